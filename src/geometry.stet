@@ -1,0 +1,95 @@
+// Positions on the sheet, and the three-mark rule.
+
+// Positions are exact, to the nanometer, so that "on one line" and "a tie" mean just that.
+pub type Millimeters = Decimal(6)
+
+// A kilometer each way is beyond any press, and keeps products of coordinates within an i128.
+pub type Coordinate = Millimeters where -1_000_000 <= it <= 1_000_000
+
+pub data Position { x: Coordinate, y: Coordinate }
+
+// The ways that positions can fall short of the three-mark rule.
+pub type Shortfall = too_few_positions | on_one_line
+
+// Whether the triangle abc has an area, which also means that its corners are distinct.
+pub spec fn is_triangle(a: Position, b: Position, c: Position) -> Bool {
+  (b.x.units - a.x.units) * (c.y.units - a.y.units)
+    != (b.y.units - a.y.units) * (c.x.units - a.x.units)
+}
+
+pub spec fn has_triangle(positions: [Position]) -> Bool {
+  any a in positions {
+    any b in positions {
+      any c in positions { is_triangle(a, b, c) }
+    }
+  }
+}
+
+spec fn has_three_distinct(positions: [Position]) -> Bool {
+  any a in positions {
+    any b in positions {
+      any c in positions { a != b and a != c and b != c }
+    }
+  }
+}
+
+// Returns none if three of the positions are distinct and aren't on one line.
+pub fn shortfall(positions: [Position]) -> Shortfall? {
+  claim (result is none) == has_triangle(positions)
+  claim (result == :too_few_positions) == not has_three_distinct(positions)
+
+  first = positions.first() else return :too_few_positions
+  second = positions.first_where(position => position != first) else return :too_few_positions
+  if positions.all(position => position == first or position == second) {
+    return :too_few_positions
+  }
+
+  if positions.all(position => is_on_line(first, second, position)) {
+    proof line_has_no_triangle(first, second, positions)
+    return :on_one_line
+  }
+
+  none
+}
+
+fn is_on_line(from: Position, to: Position, position: Position) -> Bool {
+  i128(to.x.units - from.x.units) * (position.y.units - from.y.units)
+    == i128(to.y.units - from.y.units) * (position.x.units - from.x.units)
+}
+
+proof fn line_has_no_triangle(from: Position, to: Position, positions: [Position]) {
+  require from != to, every position in positions { not is_triangle(from, to, position) }
+  claim not has_triangle(positions)
+
+  prove every a in positions {
+    every b in positions {
+      every c in positions { not is_triangle(a, b, c) }
+    }
+  } by {
+    three_on_line(from, to, a, b, c)
+  }
+}
+
+proof fn three_on_line(from: Position, to: Position, a: Position, b: Position, c: Position) {
+  require from != to
+  require not is_triangle(from, to, a), not is_triangle(from, to, b), not is_triangle(from, to, c)
+  claim not is_triangle(a, b, c)
+
+  both_parallel(
+    to.x.units - from.x.units,
+    to.y.units - from.y.units,
+    b.x.units - a.x.units,
+    b.y.units - a.y.units,
+    c.x.units - a.x.units,
+    c.y.units - a.y.units,
+  )
+}
+
+// If v and w are both parallel to u, they're parallel to each other.
+proof fn both_parallel(ux: Int, uy: Int, vx: Int, vy: Int, wx: Int, wy: Int) {
+  require ux != 0 or uy != 0, ux * vy == uy * vx, ux * wy == uy * wx
+  claim vx * wy == vy * wx
+
+  prove ux * (vx * wy - vy * wx) == 0
+  prove uy * (vx * wy - vy * wx) == 0
+}
