@@ -8,6 +8,15 @@ pub type Coordinate = Millimeters where -1_000_000 <= it <= 1_000_000
 
 pub data Position { x: Coordinate, y: Coordinate }
 
+// A position or a residual in nanometers, for arithmetic that needn't be exact.
+pub data Point { x: F64, y: F64 }
+
+pub Point is vector
+
+pub fn Position.point(self) -> Point { Point { x: F64(@x.units), y: F64(@y.units) } }
+
+pub fn Point.length_squared(self) -> F64 { @x * @x + @y * @y }
+
 // The ways that positions can fall short of the three-mark rule.
 pub type Shortfall = too_few_positions | on_one_line
 

@@ -1,4 +1,4 @@
-fn at(x: Coordinate, y: Coordinate) -> Position { Position { x, y } }
+import ./samples { at }
 
 test "three marks that form a triangle meet the rule" {
   expect shortfall([at(0, 0), at(700, 0), at(0, 500)]) is none

@@ -1,0 +1,94 @@
+// The least-squares similarity fit. It's worked out in exact fractions, so that a result that's
+// halfway between two microns is seen to be a tie.
+import big { Integer }
+import vectors { vec2 }
+import extra/space { Mat3 }
+import ./geometry { Point }
+import ./marks { Pair }
+
+// A shift, a turn and a change of size. In nanometers, it takes the reference position (x, y) to
+// (a * x - b * y + offset_x, b * x + a * y + offset_y) / divisor.
+pub data Fit { a: Integer, b: Integer, offset_x: Integer, offset_y: Integer, divisor: Integer }
+
+// Totals over the pairs, in nanometers. The products are of a reference position with itself
+// (`squares`) and with its scanned position (`dots` and `crosses`).
+data Sums {
+  reference_x: i128 = 0,
+  reference_y: i128 = 0,
+  scanned_x: i128 = 0,
+  scanned_y: i128 = 0,
+  squares: i128 = 0,
+  dots: i128 = 0,
+  crosses: i128 = 0,
+}
+
+fn add_up(pairs: [Pair]) -> Sums {
+  var sums = Sums {}
+  for pair in pairs {
+    x = i128(pair.reference.x.units)
+    y = i128(pair.reference.y.units)
+    sums.reference_x += x
+    sums.reference_y += y
+    sums.scanned_x += pair.scanned.x.units
+    sums.scanned_y += pair.scanned.y.units
+    sums.squares += x * x + y * y
+    sums.dots += x * pair.scanned.x.units + y * pair.scanned.y.units
+    sums.crosses += x * pair.scanned.y.units - y * pair.scanned.x.units
+  }
+
+  sums
+}
+
+// Returns the fit that takes the reference positions closest to the scanned ones. Returns none if
+// there's no single best one, or if it shrinks the plate to a point, which nothing can undo.
+pub fn least_squares(pairs: [Pair]) -> Fit? {
+  sums = add_up(pairs)
+  count = Integer.from_int(pairs.size)
+  x = Integer.from_i128(sums.reference_x)
+  y = Integer.from_i128(sums.reference_y)
+  scanned_x = Integer.from_i128(sums.scanned_x)
+  scanned_y = Integer.from_i128(sums.scanned_y)
+
+  // These are the three sums of products, measured from the centroids, times the count.
+  spread = count.mul(Integer.from_i128(sums.squares)).sub(x.mul(x)).sub(y.mul(y))
+  a = count.mul(Integer.from_i128(sums.dots)).sub(x.mul(scanned_x)).sub(y.mul(scanned_y))
+  b = count.mul(Integer.from_i128(sums.crosses)).sub(x.mul(scanned_y)).add(y.mul(scanned_x))
+  if spread.sign() <= 0 or (a.is_zero() and b.is_zero()) { return none }
+
+  // The offset takes the reference centroid to the scanned one.
+  Fit {
+    a: count.mul(a),
+    b: count.mul(b),
+    offset_x: spread.mul(scanned_x).sub(a.mul(x)).add(b.mul(y)),
+    offset_y: spread.mul(scanned_y).sub(b.mul(x)).sub(a.mul(y)),
+    divisor: count.mul(spread),
+  }
+}
+
+// A fit in floating point, for measuring how far each mark is from it.
+pub type Transform { matrix: Mat3<F64> }
+
+pub fn Fit.transform(self) -> Transform {
+  turn = vec2(@to_float(@a), @to_float(@b))
+  scale = turn.length()
+  offset = vec2(@to_float(@offset_x), @to_float(@offset_y))
+  Transform { matrix: Mat3.affine_2d(vec2(scale, scale), turn / scale, offset) }
+}
+
+fn Fit.to_float(self, numerator: Integer) -> F64 {
+  numerator.divide_to_float(@divisor) else panic("a fit of coordinates is within a float's range")
+}
+
+// Returns how far the mark landed from where the fit puts it, in nanometers.
+pub fn Transform.residual(self, pair: Pair) -> Point {
+  reference = pair.reference.point()
+  fitted = @matrix.project(vec2(reference.x, reference.y))
+    else panic("a similarity sends no point to infinity")
+  pair.scanned.point() - Point { x: fitted.x, y: fitted.y }
+}
+
+// Returns the residual's length in whole microns, so that a mark is judged by the number that's
+// printed. Rounding to nanometers first keeps a float's last bit from deciding a tie.
+pub fn Transform.distance(self, pair: Pair) -> F64 {
+  (@residual(pair).length_squared().sqrt().round() / 1000).round_half_even()
+}

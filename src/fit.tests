@@ -1,0 +1,61 @@
+import ./samples { at, mark }
+
+fn fit_of(pairs: [Pair]) -> Fit { least_squares(pairs) else panic("these marks have a fit") }
+
+fn distances(pairs: [Pair]) -> List<F64> {
+  transform = fit_of(pairs).transform()
+  pairs.map(pair => transform.distance(pair))
+}
+
+test "a plate that's only shifted, turned and resized is fitted exactly" {
+  // A quarter turn, twice the size, and a shift of (5, 7).
+  pairs = [
+    Pair { label: "a", reference: at(0, 0), scanned: at(5, 7) },
+    Pair { label: "b", reference: at(10, 0), scanned: at(5, 27) },
+    Pair { label: "c", reference: at(0, 30), scanned: at(-55, 7) },
+  ]
+  fit = fit_of(pairs)
+  expect fit.a.is_zero() and fit.b == fit.divisor.mul_int(2)
+  expect fit.offset_x == fit.divisor.mul_int(5_000_000)
+  expect fit.offset_y == fit.divisor.mul_int(7_000_000)
+  expect distances(pairs) == [0.0, 0.0, 0.0]
+}
+
+test "one corner's error is shared with its neighbors" {
+  pairs = [mark(0, 0, 0.4), mark(100, 0), mark(100, 100), mark(0, 100)]
+  expect distances(pairs) == [200.0, 141.0, 0.0, 141.0]
+}
+
+test "there's no fit to one position, or to a mirrored square" {
+  expect least_squares([]) is none
+  expect least_squares([mark(1, 1), mark(1, 1, 5)]) is none
+  expect least_squares([mark(0, 0, 9), mark(9, 0, -9), mark(9, 9, -9), mark(0, 9, 9)]) is none
+}
+
+// At the least sum of squares, the residuals pull the plate in no direction: they don't shift it,
+// turn it or stretch it.
+test "the residuals balance" (offsets: List<(i8, i8, i8, i8)>) {
+  var pairs: List<Pair> = [mark(-300, 0), mark(300, 0)]
+  for (x, y, dx, dy) in offsets {
+    pairs.push(
+      mark(
+        geometry.Millimeters(x),
+        geometry.Millimeters(y),
+        geometry.Millimeters.units(Int(dx) * 1000),
+        geometry.Millimeters.units(Int(dy) * 1000),
+      )
+    )
+  }
+
+  transform = fit_of(pairs).transform()
+  var pull = Point { x: 0, y: 0 }, turn = 0.0, stretch = 0.0
+  for pair in pairs {
+    residual = transform.residual(pair)
+    arm = pair.reference.point() / 1e8
+    pull += residual
+    turn += arm.x * residual.y - arm.y * residual.x
+    stretch += arm.x * residual.x + arm.y * residual.y
+  }
+
+  expect [pull.x, pull.y, turn, stretch].all(nanometers => nanometers.abs() < 0.001)
+}
