@@ -1,5 +1,7 @@
 // The least-squares similarity fit. It's worked out in exact fractions, so that a result that's
 // halfway between two microns is seen to be a tie.
+part optimal
+
 import big { Integer }
 import vectors { vec2 }
 import extra/space { Mat3 }
@@ -23,8 +25,12 @@ data Sums {
 }
 
 fn add_up(pairs: [Pair]) -> Sums {
+  claim are_sums_of(result, pairs)
+
   var sums = Sums {}
-  for pair in pairs {
+  for at, pair in pairs {
+    invariant are_sums_of(sums, pairs[..at])
+
     x = i128(pair.reference.x.units)
     y = i128(pair.reference.y.units)
     sums.reference_x += x
@@ -42,6 +48,8 @@ fn add_up(pairs: [Pair]) -> Sums {
 // Returns the fit that takes the reference positions closest to the scanned ones. Returns none if
 // there's no single best one, or if it shrinks the plate to a point, which nothing can undo.
 pub fn least_squares(pairs: [Pair]) -> Fit? {
+  claim if result is some(fit) { fit.divisor.value() > 0 and is_balanced(exact(fit), pairs) }
+
   sums = add_up(pairs)
   count = Integer.from_int(pairs.size)
   x = Integer.from_i128(sums.reference_x)
@@ -56,13 +64,19 @@ pub fn least_squares(pairs: [Pair]) -> Fit? {
   if spread.sign() <= 0 or (a.is_zero() and b.is_zero()) { return none }
 
   // The offset takes the reference centroid to the scanned one.
-  Fit {
+  fit = Fit {
     a: count.mul(a),
     b: count.mul(b),
     offset_x: spread.mul(scanned_x).sub(a.mul(x)).add(b.mul(y)),
     offset_y: spread.mul(scanned_y).sub(b.mul(x)).sub(a.mul(y)),
     divisor: count.mul(spread),
   }
+
+  prove spread.value() > 0 and pairs.size > 0
+  prove fit.divisor.value() == pairs.size * spread.value()
+  prove fit.divisor.value() > 0
+  proof closed_form_balances(exact(fit), pairs, sums, spread.value(), a.value(), b.value())
+  fit
 }
 
 // A fit in floating point, for measuring how far each mark is from it.

@@ -1,0 +1,185 @@
+// The proof that `least_squares` finds the best fit. None of this is built into the program.
+part of fit
+
+// Any shift, turn and change of size whose numbers are fractions, laid out as in a Fit.
+pub spec data Similarity { a: Int, b: Int, offset_x: Int, offset_y: Int, divisor: Int }
+
+pub spec fn exact(fit: Fit) -> Similarity {
+  Similarity {
+    a: fit.a.value(),
+    b: fit.b.value(),
+    offset_x: fit.offset_x.value(),
+    offset_y: fit.offset_y.value(),
+    divisor: fit.divisor.value(),
+  }
+}
+
+// How far `s` puts a mark from where it landed, in nanometers, times the divisor.
+pub spec fn miss_x(s: Similarity, pair: Pair) -> Int {
+  s.a * pair.reference.x.units
+    - s.b * pair.reference.y.units
+    + s.offset_x
+    - s.divisor * pair.scanned.x.units
+}
+
+pub spec fn miss_y(s: Similarity, pair: Pair) -> Int {
+  s.b * pair.reference.x.units
+    + s.a * pair.reference.y.units
+    + s.offset_y
+    - s.divisor * pair.scanned.y.units
+}
+
+spec fn stretch(s: Similarity, pair: Pair) -> Int {
+  pair.reference.x.units * miss_x(s, pair) + pair.reference.y.units * miss_y(s, pair)
+}
+
+spec fn twist(s: Similarity, pair: Pair) -> Int {
+  pair.reference.x.units * miss_y(s, pair) - pair.reference.y.units * miss_x(s, pair)
+}
+
+// The normal equations: taken together, the misses don't shift, stretch or twist the plate.
+pub spec fn is_balanced(s: Similarity, pairs: [Pair]) -> Bool {
+  pairs.sum(pair => miss_x(s, pair)) == 0
+    and pairs.sum(pair => miss_y(s, pair)) == 0
+    and pairs.sum(pair => stretch(s, pair)) == 0
+    and pairs.sum(pair => twist(s, pair)) == 0
+}
+
+spec fn are_sums_of(sums: Sums, pairs: [Pair]) -> Bool {
+  sums.reference_x == pairs.sum(p => p.reference.x.units)
+    and sums.reference_y == pairs.sum(p => p.reference.y.units)
+    and sums.scanned_x == pairs.sum(p => p.scanned.x.units)
+    and sums.scanned_y == pairs.sum(p => p.scanned.y.units)
+    and sums.squares == pairs.sum(p => square(p))
+    and sums.dots == pairs.sum(p => dot(p))
+    and sums.crosses == pairs.sum(p => cross(p))
+}
+
+spec fn square(p: Pair) -> Int {
+  p.reference.x.units * p.reference.x.units + p.reference.y.units * p.reference.y.units
+}
+
+spec fn dot(p: Pair) -> Int {
+  p.reference.x.units * p.scanned.x.units + p.reference.y.units * p.scanned.y.units
+}
+
+spec fn cross(p: Pair) -> Int {
+  p.reference.x.units * p.scanned.y.units - p.reference.y.units * p.scanned.x.units
+}
+
+// Writes each of the normal equations in terms of the totals that the code keeps.
+proof fn pulls_from_sums(s: Similarity, pairs: [Pair]) {
+  spec x = pairs.sum(p => p.reference.x.units)
+  spec y = pairs.sum(p => p.reference.y.units)
+  spec squares = pairs.sum(p => square(p))
+  claim pairs.sum(pair => miss_x(s, pair))
+    == s.a * x - s.b * y + s.offset_x * pairs.size - s.divisor * pairs.sum(p => p.scanned.x.units)
+  claim pairs.sum(pair => miss_y(s, pair))
+    == s.b * x + s.a * y + s.offset_y * pairs.size - s.divisor * pairs.sum(p => p.scanned.y.units)
+  claim pairs.sum(pair => stretch(s, pair))
+    == s.a * squares + s.offset_x * x + s.offset_y * y - s.divisor * pairs.sum(p => dot(p))
+  claim pairs.sum(pair => twist(s, pair))
+    == s.b * squares + s.offset_y * x - s.offset_x * y - s.divisor * pairs.sum(p => cross(p))
+
+  if pairs.size > 0 { pulls_from_sums(s, pairs[..pairs.size - 1]) }
+}
+
+// The formulas in `least_squares` solve the normal equations.
+proof fn closed_form_balances(
+  s: Similarity,
+  pairs: [Pair],
+  sums: Sums,
+  spread: Int,
+  a: Int,
+  b: Int,
+) {
+  spec x = sums.reference_x
+  spec y = sums.reference_y
+
+  require are_sums_of(sums, pairs)
+  require spread == pairs.size * sums.squares - x * x - y * y
+  require a == pairs.size * sums.dots - x * sums.scanned_x - y * sums.scanned_y
+  require b == pairs.size * sums.crosses - x * sums.scanned_y + y * sums.scanned_x
+  require s.a == pairs.size * a, s.b == pairs.size * b, s.divisor == pairs.size * spread
+  require s.offset_x == spread * sums.scanned_x - a * x + b * y
+  require s.offset_y == spread * sums.scanned_y - b * x - a * y
+
+  claim is_balanced(s, pairs)
+
+  prove s.a * x - s.b * y + s.offset_x * pairs.size == s.divisor * sums.scanned_x
+  prove s.b * x + s.a * y + s.offset_y * pairs.size == s.divisor * sums.scanned_y
+  prove s.a * sums.squares + s.offset_x * x + s.offset_y * y == s.divisor * sums.dots
+  prove s.b * sums.squares + s.offset_y * x - s.offset_x * y == s.divisor * sums.crosses
+  pulls_from_sums(s, pairs)
+}
+
+spec fn squared_miss(s: Similarity, pair: Pair) -> Int {
+  miss_x(s, pair) * miss_x(s, pair) + miss_y(s, pair) * miss_y(s, pair)
+}
+
+// The sum of the squared distances from the marks to `s`, times the square of the divisor.
+spec fn squared_error(s: Similarity, pairs: [Pair]) -> Int {
+  pairs.sum(pair => squared_miss(s, pair))
+}
+
+// No similarity has a smaller sum of squared distances than a balanced one.
+pub proof fn balanced_is_best(s: Similarity, other: Similarity, pairs: [Pair]) {
+  require is_balanced(s, pairs)
+  claim squared_error(s, pairs) * other.divisor * other.divisor
+    <= squared_error(other, pairs) * s.divisor * s.divisor
+
+  error_is_convex(s, other, pairs)
+}
+
+proof fn error_is_convex(s: Similarity, other: Similarity, pairs: [Pair]) {
+  claim squared_error(other, pairs) * s.divisor * s.divisor
+      - squared_error(s, pairs) * other.divisor * other.divisor
+    >= slope(
+      s,
+      other,
+      pairs.sum(pair => miss_x(s, pair)),
+      pairs.sum(pair => miss_y(s, pair)),
+      pairs.sum(pair => stretch(s, pair)),
+      pairs.sum(pair => twist(s, pair)),
+    )
+
+  if pairs.last() is some(last) {
+    error_is_convex(s, other, pairs[..pairs.size - 1])
+    miss_is_convex(s, other, last)
+  }
+}
+
+// How fast the error changes on the way from `s` to `other`, given the four pulls on `s`.
+spec fn slope(
+  s: Similarity,
+  other: Similarity,
+  x: Int,
+  y: Int,
+  stretched: Int,
+  twisted: Int,
+) -> Int {
+  2 * other.divisor * (
+    (other.offset_x * s.divisor - s.offset_x * other.divisor) * x
+      + (other.offset_y * s.divisor - s.offset_y * other.divisor) * y
+      + (other.a * s.divisor - s.a * other.divisor) * stretched
+      + (other.b * s.divisor - s.b * other.divisor) * twisted
+  )
+}
+
+proof fn miss_is_convex(s: Similarity, other: Similarity, pair: Pair) {
+  claim squared_miss(other, pair) * s.divisor * s.divisor
+      - squared_miss(s, pair) * other.divisor * other.divisor
+    >= slope(s, other, miss_x(s, pair), miss_y(s, pair), stretch(s, pair), twist(s, pair))
+
+  spec dx = miss_x(other, pair) * s.divisor - miss_x(s, pair) * other.divisor
+  spec dy = miss_y(other, pair) * s.divisor - miss_y(s, pair) * other.divisor
+  prove squared_miss(other, pair) * s.divisor * s.divisor
+      - squared_miss(s, pair) * other.divisor * other.divisor
+    == slope(s, other, miss_x(s, pair), miss_y(s, pair), stretch(s, pair), twist(s, pair))
+      + dx * dx
+      + dy * dy
+  square_is_not_negative(dx)
+  square_is_not_negative(dy)
+}
+
+proof fn square_is_not_negative(n: Int) { claim n * n >= 0 }
