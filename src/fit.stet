@@ -106,3 +106,9 @@ pub fn Transform.residual(self, pair: Pair) -> Point {
 pub fn Transform.distance(self, pair: Pair) -> F64 {
   (@residual(pair).length_squared().sqrt().round() / 1000).round_half_even()
 }
+
+// Returns the angle that turns the plate back, in radians from +x toward +y.
+pub fn Transform.turn_back(self) -> F64 {
+  inverse = @matrix.inverse() else panic("a fit never shrinks the plate to a point")
+  space.angle_of(inverse.x.xy())
+}

@@ -1,0 +1,91 @@
+// What the press operator has to do to undo a fit, in the units that are printed.
+import big { Integer }
+import ./fit { Fit, exact }
+import ./geometry { Position }
+
+pub type Degrees = Decimal(2)
+
+const nanometers_per_micron = 1000
+const microns_per_meter = 1_000_000
+
+// The plate is shifted first, and then turned and resized about the pivot.
+pub data Correction {
+  shift_x: Integer,  // in microns
+  shift_y: Integer,  // in microns
+  turn: Degrees,     // from +x toward +y
+  size: Integer,     // in microns per meter
+}
+
+// Whether `whole` is the whole number nearest to numerator / denominator, and even if that's a tie.
+spec fn is_nearest(whole: Int, numerator: Int, denominator: Int) -> Bool {
+  twice_error = 2 * (whole * denominator - numerator)
+  -denominator < twice_error < denominator
+    or ((twice_error == denominator or twice_error == -denominator) and whole % 2 == 0)
+}
+
+// Whether the shift takes the pivot from where the fit puts it back to where it belongs.
+pub spec fn shifts_back(correction: Correction, fitted: Fit, pivot: Position) -> Bool {
+  s = exact(fitted)
+  x = pivot.x.units
+  y = pivot.y.units
+  is_nearest(
+    correction.shift_x.value(),
+    x * s.divisor - (s.a * x - s.b * y + s.offset_x),
+    1000 * s.divisor,
+  )
+    and is_nearest(
+      correction.shift_y.value(),
+      y * s.divisor - (s.b * x + s.a * y + s.offset_y),
+      1000 * s.divisor,
+    )
+}
+
+pub fn undo(fitted: Fit, pivot: Position) -> Correction {
+  require not fitted.divisor.negative
+  claim shifts_back(result, fitted, pivot)
+
+  x = pivot.x.units
+  y = pivot.y.units
+  landed_x = fitted.a.mul_int(x).sub(fitted.b.mul_int(y)).add(fitted.offset_x)
+  landed_y = fitted.b.mul_int(x).add(fitted.a.mul_int(y)).add(fitted.offset_y)
+  micron = fitted.divisor.mul_int(nanometers_per_micron)
+  Correction {
+    shift_x: nearest(fitted.divisor.mul_int(x).sub(landed_x), micron),
+    shift_y: nearest(fitted.divisor.mul_int(y).sub(landed_y), micron),
+    turn: turn_back(fitted),
+    size: size_back(fitted),
+  }
+}
+
+// A float will do here, since the angle of an exact fit is never halfway between two hundredths of
+// a degree: its slope is a fraction, and no such angle's is.
+fn turn_back(fitted: Fit) -> Degrees {
+  Degrees.from_float(fitted.transform().turn_back().to_degrees(), :half_even)
+    else panic("an angle is within half a turn")
+}
+
+// A meter of the plate has to become divisor / sqrt(a² + b²) meters.
+fn size_back(fitted: Fit) -> Integer {
+  meter = fitted.divisor.mul_int(microns_per_meter)
+  length = nearest_root(meter.mul(meter), fitted.a.mul(fitted.a).add(fitted.b.mul(fitted.b)))
+  length.sub_int(microns_per_meter)
+}
+
+fn nearest(numerator: Integer, denominator: Integer) -> Integer {
+  claim if denominator.value() >= 0 {
+    is_nearest(result.value(), numerator.value(), denominator.value())
+  }
+
+  numerator.div_rounded(denominator, :half_even) else panic("the denominator isn't 0")
+}
+
+// Returns the whole number nearest to the square root of a positive fraction, with ties to even.
+fn nearest_root(numerator: Integer, denominator: Integer) -> Integer {
+  division = numerator.mul_int(4).div_rem_floor(denominator) else panic("the denominator isn't 0")
+  halves = division.quotient.magnitude.sqrt().to_integer()
+  is_exact = division.remainder.is_zero() and halves.mul(halves) == division.quotient
+
+  // Any root that's strictly between two halves rounds as the quarter between them does.
+  quarters = halves.mul_int(2).add_int(if is_exact { 0 } else { 1 })
+  nearest(quarters, Integer.from_int(4))
+}
