@@ -3,3 +3,50 @@ import ./geometry { Position }
 
 // One cross of one plate: where the layout puts it, and where it landed.
 pub data Pair { label: Text, reference: Position, scanned: Position }
+
+// Positions by label. A label can't have two, so a scanned mark has at most one reference.
+pub type Marks = Map<Text, Position>
+
+pub data Pairing {
+  pairs: List<Pair>,
+  unpaired: List<Text>,  // the scanned labels that the layout doesn't have
+}
+
+// Both lists are sorted by label, so that the order of a file's rows can't change an answer.
+pub fn pair_up(scanned: Marks, layout: Marks) -> Pairing {
+  claim every pair in result.pairs {
+    scanned.get(pair.label) == pair.scanned and layout.get(pair.label) == pair.reference
+  }
+
+  claim every label in result.unpaired { scanned.has(label) and not layout.has(label) }
+  claim every label, _ in scanned {
+    result.pairs.count(pair => pair.label == label) + result.unpaired.count(other => other == label)
+      == 1
+  }
+
+  var pairs = List<Pair>(), unpaired = List<Text>()
+  for label, position in scanned {
+    if layout.get(label) is some(reference) {
+      pairs.push(Pair { label, reference, scanned: position })
+    } else {
+      unpaired.push(label)
+    }
+  }
+
+  pairs.sort_by(pair => pair.label[..])
+  unpaired.sort()
+  Pairing { pairs, unpaired }
+}
+
+test "marks are paired by label, whatever their order" {
+  a = Position { x: 1, y: 2 }
+  b = Position { x: 3, y: 4 }
+  layout: Marks = Map.of_pairs([("TL", a), ("BR", b), ("BL", a)])
+  expect pair_up(Map.of_pairs([("TL", b), ("tl", a), ("BR", a)]), layout) == Pairing {
+    pairs: [
+      Pair { label: "BR", reference: b, scanned: a },
+      Pair { label: "TL", reference: a, scanned: b },
+    ],
+    unpaired: ["tl"],
+  }
+}
