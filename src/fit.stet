@@ -107,6 +107,13 @@ pub fn Transform.distance(self, pair: Pair) -> F64 {
   (@residual(pair).length_squared().sqrt().round() / 1000).round_half_even()
 }
 
+// The farthest that a good mark may be from the fit, in microns.
+pub type Tolerance = Int where it >= 0, "can't be negative"
+
+pub fn Transform.is_near(self, pair: Pair, tolerance: Tolerance) -> Bool {
+  @distance(pair) <= F64(tolerance)
+}
+
 // Returns the angle that turns the plate back, in radians from +x toward +y.
 pub fn Transform.turn_back(self) -> F64 {
   inverse = @matrix.inverse() else panic("a fit never shrinks the plate to a point")

@@ -1,5 +1,5 @@
 // Registration marks, and how a scanned one is paired with its reference.
-import ./geometry { Position }
+import ./geometry { Position, Shortfall, has_triangle }
 
 // One cross of one plate: where the layout puts it, and where it landed.
 pub data Pair { label: Text, reference: Position, scanned: Position }
@@ -36,6 +36,25 @@ pub fn pair_up(scanned: Marks, layout: Marks) -> Pairing {
   pairs.sort_by(pair => pair.label[..])
   unpaired.sort()
   Pairing { pairs, unpaired }
+}
+
+// Why a plate's marks don't meet the three-mark rule.
+pub type Defect = too_few_marks | in_layout(Shortfall) | in_scan(Shortfall)
+
+pub spec fn meets_three_mark_rule(pairs: [Pair]) -> Bool {
+  pairs.size >= 3
+    and has_triangle(pairs.map(pair => pair.reference))
+    and has_triangle(pairs.map(pair => pair.scanned))
+}
+
+// The rule applies to the layout too, since noise moves a scanned row of marks off its line.
+pub fn three_mark_defect(pairs: [Pair]) -> Defect? {
+  claim (result is none) == meets_three_mark_rule(pairs)
+
+  if pairs.size < 3 { return :too_few_marks }
+  if geometry.shortfall(pairs.map(pair => pair.reference)) is some(why) { return :in_layout(why) }
+  if geometry.shortfall(pairs.map(pair => pair.scanned)) is some(why) { return :in_scan(why) }
+  none
 }
 
 test "marks are paired by label, whatever their order" {
