@@ -8,6 +8,19 @@ pub type Coordinate = Millimeters where -1_000_000 <= it <= 1_000_000
 
 pub data Position { x: Coordinate, y: Coordinate }
 
+// Returns the center of the box around the positions.
+pub fn center(positions: [Position]) -> Position {
+  require not positions.is_empty()
+
+  var low = positions[0], high = positions[0]
+  for position in positions {
+    low = Position { x: min(low.x, position.x), y: min(low.y, position.y) }
+    high = Position { x: max(high.x, position.x), y: max(high.y, position.y) }
+  }
+
+  Position { x: (low.x + high.x).div(2, :half_even), y: (low.y + high.y).div(2, :half_even) }
+}
+
 // A position or a residual in nanometers, for arithmetic that needn't be exact.
 pub data Point { x: F64, y: F64 }
 

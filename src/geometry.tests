@@ -19,3 +19,7 @@ test "a line is judged exactly, where floats would round" {
   expect shortfall([ends[0], ends[1], at(999_999.999999, 999_999.999999)]) == :on_one_line
   expect shortfall([ends[0], ends[1], at(999_999.999999, 1_000_000)]) is none
 }
+
+test "the center doesn't depend on where the marks crowd" {
+  expect center([at(10, -5), at(11, 0), at(12, 0), at(691, 20)]) == at(350.5, 7.5)
+}
