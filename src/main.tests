@@ -83,6 +83,17 @@ test "an unsolvable plate gets its reason, and doesn't stop the others" with sce
     """)
 }
 
+test "a smudged mark is dropped and listed" with scenarios {
+  expect_report("K,BL,0.02,0\nK,BR,700.02,0\nK,TR,700.32,499.6\nK,TL,0.02,500", 0, """
+    K: fitted to 3 of 4 marks
+      shift x  -20 µm
+      shift y  0 µm
+      turn     0.00°
+      size     0 µm/m
+      dropped  TR, 500 µm from the fit
+    """)
+}
+
 test "far marks that can't be dropped are flagged, with a warning" with scenarios {
   rows = "K,BL,0.4,0\nK,BR,700,0\nK,TL,0,500"
   expect_report(

@@ -3,18 +3,22 @@ import ./correction { Correction, shifts_back }
 import ./fit { Fit, Tolerance, exact, is_balanced }
 import ./geometry { Position }
 import ./marks { Defect, Pair, meets_three_mark_rule }
+import ./outliers { Consensus, split }
 
 pub data Solution {
   fitted: Fit,
   correction: Correction,
-  kept: List<Pair>,     // the marks that were fitted
-  flagged: List<Pair>,  // the kept marks that are far from the fit
+  kept: List<Pair>,          // the marks that were fitted
+  flagged: List<Pair> = [],  // the kept marks that are far from the fit
+  dropped: List<Pair> = [],  // the outliers, which had no say in the fit
 }
 
 pub type Unsolvable = breaks_rule(Defect) | no_fit
 
 pub type Outcome = solved(Solution) | unsolvable(Unsolvable)
 
+// Marks are dropped only if that leaves a consensus. Otherwise all are kept, and the far ones are
+// flagged.
 pub fn solve(pairs: [Pair], pivot: Position, tolerance: Tolerance) -> Outcome {
   claim (result is :unsolvable(:breaks_rule(_))) == not meets_three_mark_rule(pairs)
   claim if result is :solved(solution) {
@@ -23,22 +27,47 @@ pub fn solve(pairs: [Pair], pivot: Position, tolerance: Tolerance) -> Outcome {
       and shifts_back(solution.correction, solution.fitted, pivot)
   }
 
+  claim if result is :solved(solution) { accounts_for_marks(solution, pairs, tolerance) }
+
   if marks.three_mark_defect(pairs) is some(defect) { return :unsolvable(:breaks_rule(defect)) }
-  fitted = fit.least_squares(pairs) else return :unsolvable(:no_fit)
-  transform = fitted.transform()
-  :solved(Solution {
-    fitted,
-    correction: correction.undo(fitted, pivot),
-    kept: pairs,
-    flagged: pairs.filter(pair => not transform.is_near(pair, tolerance)),
-  })
+
+  overall = fit.least_squares(pairs)
+  if overall is some(fitted) and split(pairs, fitted.transform(), tolerance).far.is_empty() {
+    return :solved(Solution { fitted, correction: correction.undo(fitted, pivot), kept: pairs })
+  }
+
+  if outliers.find_consensus(pairs, tolerance) is some(Consensus { fitted, kept, dropped }) {
+    return :solved(Solution { fitted, correction: correction.undo(fitted, pivot), kept, dropped })
+  }
+
+  fitted = overall else return :unsolvable(:no_fit)
+  flagged = split(pairs, fitted.transform(), tolerance).far
+  :solved(Solution { fitted, correction: correction.undo(fitted, pivot), kept: pairs, flagged })
+}
+
+// Each mark is kept or dropped, and it's listed as dropped or flagged just when it's far from the
+// fit.
+spec fn accounts_for_marks(solution: Solution, pairs: [Pair], tolerance: Tolerance) -> Bool {
+  transform = solution.fitted.transform()
+  solution.kept.size + solution.dropped.size == pairs.size
+    and (every pair in solution.kept { pairs.has(pair) })
+    and every pair in pairs {
+      solution.kept.has(pair) != solution.dropped.has(pair)
+        and transform.is_near(pair, tolerance)
+          != (solution.dropped.has(pair) or solution.flagged.has(pair))
+    }
 }
 
 // Why a solution's corrections shouldn't be trusted.
-pub type Doubt = far_marks_kept
+pub type Doubt = far_marks_kept | no_majority
 
 pub fn Solution.doubt(self) -> Doubt? {
-  if @flagged.is_empty() { none } else { :far_marks_kept }
+  if not @flagged.is_empty() { return :far_marks_kept }
+
+  // With so many dropped, the kept marks may agree by chance, or be the ones that are wrong.
+  if @dropped.size >= @kept.size { return :no_majority }
+
+  none
 }
 
 pub fn Outcome.is_trusted(self) -> Bool { self is :solved(solution) and solution.doubt() is none }

@@ -38,6 +38,48 @@ test "a smudge among three marks is flagged" {
 test "a mark is far only if it's over the tolerance" {
   // The middle mark pulls the fit a fifth of the way toward itself, which leaves it 80 µm away.
   pairs = [mark(0, 0), mark(700, 0), mark(700, 500), mark(0, 500), mark(350, 250, 0.1)]
-  expect solve(pairs, at(0, 0), 80) is :solved(loose) and loose.flagged.is_empty()
-  expect solve(pairs, at(0, 0), 79) is :solved(tight) and tight.flagged == [pairs[4]]
+  expect solve(pairs, at(0, 0), 80) is :solved(loose)
+    and loose.kept == pairs
+    and loose.flagged.is_empty()
+  expect solve(pairs, at(0, 0), 79) is :solved(tight) and tight.dropped == [pairs[4]]
+}
+
+test "a smudged corner is dropped, and doesn't move the answer" {
+  good = [mark(0, 0, 0.02), mark(700, 0, 0.02), mark(0, 500, 0.02)]
+  smudged = mark(700, 500, 0.3, -0.2)
+  solution = solution_of([good[0], smudged, good[1], good[2]])
+  expect solution.dropped == [smudged] and solution.doubt() is none
+  expect solution.correction == solution_of(good).correction
+}
+
+test "the only mark off a line is flagged, since the rest couldn't do without it" {
+  pairs = [mark(0, 0), mark(300, 0), mark(700, 0), mark(350, 500, 0.6)]
+  solution = solution_of(pairs)
+  expect solution.kept == pairs and solution.flagged.has(pairs[3])
+  expect solution.doubt() == :far_marks_kept
+}
+
+test "a smudge that drags the fit away from the good marks is the one that's dropped" {
+  // The far-off mark has so much leverage that the overall fit passes closest to it.
+  pairs = [mark(0, 0), mark(100, 0), mark(100, 100), mark(0, 100), mark(700, 500, 2)]
+  expect solution_of(pairs).dropped == [pairs[4]]
+}
+
+test "two marks whose labels were swapped are dropped" {
+  good = [mark(0, 0), mark(350, 0), mark(0, 500)]
+  swapped = [mark(700, 0, 0, 500), mark(700, 500, 0, -500)]
+  solution = solution_of(good[..] + swapped)
+  expect solution.kept == good and solution.dropped == swapped
+}
+
+test "good corners of a stretched sheet aren't dropped along with a smudge" {
+  // Each corner is 35 µm from the fit of all four, and 70 µm from the fit of the other three.
+  corners = [mark(0, 0), mark(500, 0, 0.1), mark(500, 500, 0.1), mark(0, 500)]
+  expect solution_of(corners[..] + [mark(250, 0, 0, 1)]).kept == corners
+}
+
+test "two halves that disagree aren't trusted" {
+  left = [mark(0, 0), mark(100, 250), mark(0, 500)]
+  right = [mark(700, 0, 0, 3), mark(600, 250, 0, 3), mark(700, 500, 0, 3)]
+  expect solution_of(left[..] + right).doubt() == :no_majority
 }

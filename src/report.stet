@@ -42,7 +42,10 @@ fn describe_solution(solution: Solution, scanned_count: Size) -> Text {
   text.add(row("shift y", "{signed(correction.shift_y.decimal())} µm"))
   text.add(row("turn", "{signed(correction.turn.text())}°"))
   text.add(row("size", "{signed(correction.size.decimal())} µm/m"))
-  text.add(list_far_marks("flagged", solution.flagged, solution.fitted.transform()))
+
+  transform = solution.fitted.transform()
+  text.add(list_far_marks("dropped", solution.dropped, transform))
+  text.add(list_far_marks("flagged", solution.flagged, transform))
   text
 }
 
@@ -59,6 +62,7 @@ fn list_far_marks(heading: Str, pairs: [Pair], transform: fit.Transform) -> Text
 
 table describe_doubt(doubt: Doubt) -> Str {
   :far_marks_kept => "too few marks agree to drop the far ones, so scan again before you adjust"
+  :no_majority    => "half or more of the marks were dropped, so scan again before you adjust"
 }
 
 fn describe_reason(reason: Unsolvable) -> Str {
