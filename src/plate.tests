@@ -1,3 +1,5 @@
+import random
+import ./geometry { Coordinate, Millimeters }
 import ./samples { at, mark }
 
 fn outcome(pairs: [Pair]) -> Outcome { solve(pairs, at(350, 250), 50) }
@@ -82,4 +84,70 @@ test "two halves that disagree aren't trusted" {
   left = [mark(0, 0), mark(100, 250), mark(0, 500)]
   right = [mark(700, 0, 0, 3), mark(600, 250, 0, 3), mark(700, 500, 0, 3)]
   expect solution_of(left[..] + right).doubt() == :no_majority
+}
+
+// A 700 by 500 mm sheet's marks, with the corners first. Each is shifted alike, with up to 5 µm of
+// noise on each axis.
+fn noisy_sheet(count: Size, edit rng: random.Rng) -> List<Pair> {
+  corners: List<(Int, Int)> = [(0, 0), (700, 0), (700, 500), (0, 500)]
+  List.filled_by(count, i => {
+    (x, y) = corners.get(i) else (20 + 15 * i, 20 + rng.below(460))
+    mark(Millimeters(x), Millimeters(y), microns(295 + rng.below(11)), microns(rng.below(11) - 5))
+  })
+}
+
+fn microns(count: Int) -> Millimeters { Millimeters.units(count * 1000) }
+
+// Moves a mark by 0.3 to 3 mm on each axis.
+fn smudge(edit pair: Pair, edit rng: random.Rng) {
+  [dx, dy] = List.filled_by(2, _ => microns((300 + rng.below(2700)) * (2 * rng.below(2) - 1)))
+    else panic("there are two")
+  pair.scanned = at(pair.scanned.x + dx, pair.scanned.y + dy)
+}
+
+type MarkCount = Int where 4 <= it <= 40
+
+test "smudges on under half the marks give the answer of the clean marks alone" (
+  count: MarkCount,
+  seed: u32,
+) {
+  var rng = random.new(seed)
+  var pairs = noisy_sheet(count, edit rng)
+  rng.shuffle(edit pairs)
+  smudged_count = 1 + rng.below((count - 1) / 2)
+  for edit pair in pairs[..smudged_count] { smudge(edit pair, edit rng) }
+  clean = pairs[smudged_count..]
+  if not outcome(clean).is_trusted() { return }  // The clean marks may happen to be on one line.
+
+  solution = solution_of(pairs)
+  expect solution.dropped == pairs[..smudged_count]
+  expect solution.correction == solution_of(clean).correction and solution.doubt() is none
+}
+
+// Coordinates that make for the largest and smallest sizes that a fit can have.
+table Extreme    | millimeters: Coordinate {
+  lowest         | -1_000_000
+  zero           | 0
+  nanometer      | 0.000001
+  nearly_highest | 999_999.999999
+  highest        | 1_000_000
+}
+
+test "extreme positions get an answer" (
+  rows: [(Extreme, Extreme, Extreme, Extreme); 5],
+  extra: u8,
+) {
+  pairs = List.filled_by(3 + extra % 3, i => {
+    (x, y, scanned_x, scanned_y) = rows[i]
+    Pair {
+      label: "{i}",
+      reference: at(x.millimeters, y.millimeters),
+      scanned: at(scanned_x.millimeters, scanned_y.millimeters),
+    }
+  })
+
+  if outcome(pairs) is :solved(solution) {
+    expect marks.three_mark_defect(solution.kept) is none
+    expect pairs.all(pair => solution.fitted.transform().distance(pair).is_finite())
+  }
 }
