@@ -48,7 +48,7 @@ fn add_up(pairs: [Pair]) -> Sums {
 // Returns the fit that takes the reference positions closest to the scanned ones. Returns none if
 // there's no single best one, or if it shrinks the plate to a point, which nothing can undo.
 pub fn least_squares(pairs: [Pair]) -> Fit? {
-  claim if result is some(fit) { fit.divisor.value() > 0 and is_balanced(exact(fit), pairs) }
+  claim if result is some(fit) { is_balanced(exact(fit), pairs) }
 
   sums = add_up(pairs)
   count = Integer.from_int(pairs.size)

@@ -39,7 +39,8 @@ spec fn twist(s: Similarity, pair: Pair) -> Int {
 
 // The normal equations: taken together, the misses don't shift, stretch or twist the plate.
 pub spec fn is_balanced(s: Similarity, pairs: [Pair]) -> Bool {
-  pairs.sum(pair => miss_x(s, pair)) == 0
+  s.divisor > 0
+    and pairs.sum(pair => miss_x(s, pair)) == 0
     and pairs.sum(pair => miss_y(s, pair)) == 0
     and pairs.sum(pair => stretch(s, pair)) == 0
     and pairs.sum(pair => twist(s, pair)) == 0
@@ -96,7 +97,7 @@ proof fn closed_form_balances(
   spec x = sums.reference_x
   spec y = sums.reference_y
 
-  require are_sums_of(sums, pairs)
+  require are_sums_of(sums, pairs), s.divisor > 0
   require spread == pairs.size * sums.squares - x * x - y * y
   require a == pairs.size * sums.dots - x * sums.scanned_x - y * sums.scanned_y
   require b == pairs.size * sums.crosses - x * sums.scanned_y + y * sums.scanned_x

@@ -29,6 +29,12 @@ pub fn solve(pairs: [Pair], pivot: Position, tolerance: Tolerance) -> Outcome {
 
   claim if result is :solved(solution) { accounts_for_marks(solution, pairs, tolerance) }
 
+  // Corrections that come without a warning rest on most of the marks, and on no far one.
+  claim if result is :solved(solution) and solution.doubt() is none {
+    2 * solution.kept.size > pairs.size
+      and every pair in solution.kept { solution.fitted.transform().is_near(pair, tolerance) }
+  }
+
   if marks.three_mark_defect(pairs) is some(defect) { return :unsolvable(:breaks_rule(defect)) }
 
   overall = fit.least_squares(pairs)
