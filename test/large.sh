@@ -1,0 +1,32 @@
+#!/bin/sh
+# Runs the built program, $PROGRAM, on far more marks and plates than a press has.
+set -eu
+
+# One plate has 20,000 marks, and every tenth is smudged. Then 2,000 plates have eight marks each,
+# one of which is smudged. Every plate is 0.1 mm to the right.
+awk 'BEGIN {
+  print "label,x,y" > "layout"
+  print "plate,label,x,y" > "marks"
+  for (i = 0; i < 20000; i++) {
+    x[i] = i * 37 % 701
+    y[i] = i * i % 499
+    print "m" i "," x[i] "," y[i] > "layout"
+    print "big,m" i "," x[i] + (i % 10 == 0 ? 1.1 : 0.1) "," y[i] > "marks"
+  }
+  for (plate = 0; plate < 2000; plate++) {
+    for (i = 0; i < 80; i += 10) {
+      print "p" plate ",m" i "," x[i] + (i == plate % 8 * 10 ? 1.1 : 0.1) "," y[i] > "marks"
+    }
+  }
+}'
+
+expect_count() {
+  count=$(grep -c -- "$1" out) || true
+  [ "$count" = "$2" ] || { echo "expected $2 lines with '$1', but got $count"; exit 1; }
+}
+
+"$PROGRAM" marks layout > out
+expect_count '^big: fitted to 18000 of 20000 marks$' 1
+expect_count ': fitted to 7 of 8 marks$' 2000
+expect_count 'shift x  -100 µm' 2001
+expect_count 'dropped  m[0-9]*0, 1000 µm from the fit' 4000
