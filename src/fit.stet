@@ -28,9 +28,7 @@ fn add_up(pairs: [Pair]) -> Sums {
   claim are_sums_of(result, pairs)
 
   var sums = Sums {}
-  for at, pair in pairs {
-    invariant are_sums_of(sums, pairs[..at])
-
+  for pair in pairs {
     x = i128(pair.reference.x.units)
     y = i128(pair.reference.y.units)
     sums.reference_x += x

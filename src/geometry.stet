@@ -87,31 +87,5 @@ proof fn line_has_no_triangle(from: Position, to: Position, positions: [Position
     every b in positions {
       every c in positions { not is_triangle(a, b, c) }
     }
-  } by {
-    three_on_line(from, to, a, b, c)
   }
-}
-
-proof fn three_on_line(from: Position, to: Position, a: Position, b: Position, c: Position) {
-  require from != to
-  require not is_triangle(from, to, a), not is_triangle(from, to, b), not is_triangle(from, to, c)
-  claim not is_triangle(a, b, c)
-
-  both_parallel(
-    to.x.units - from.x.units,
-    to.y.units - from.y.units,
-    b.x.units - a.x.units,
-    b.y.units - a.y.units,
-    c.x.units - a.x.units,
-    c.y.units - a.y.units,
-  )
-}
-
-// If v and w are both parallel to u, they're parallel to each other.
-proof fn both_parallel(ux: Int, uy: Int, vx: Int, vy: Int, wx: Int, wy: Int) {
-  require ux != 0 or uy != 0, ux * vy == uy * vx, ux * wy == uy * wx
-  claim vx * wy == vy * wx
-
-  prove ux * (vx * wy - vy * wx) == 0
-  prove uy * (vx * wy - vy * wx) == 0
 }

@@ -107,10 +107,6 @@ proof fn closed_form_balances(
 
   claim is_balanced(s, pairs)
 
-  prove s.a * x - s.b * y + s.offset_x * pairs.size == s.divisor * sums.scanned_x
-  prove s.b * x + s.a * y + s.offset_y * pairs.size == s.divisor * sums.scanned_y
-  prove s.a * sums.squares + s.offset_x * x + s.offset_y * y == s.divisor * sums.dots
-  prove s.b * sums.squares + s.offset_y * x - s.offset_x * y == s.divisor * sums.crosses
   pulls_from_sums(s, pairs)
 }
 
@@ -174,6 +170,8 @@ proof fn miss_is_convex(s: Similarity, other: Similarity, pair: Pair) {
 
   spec dx = miss_x(other, pair) * s.divisor - miss_x(s, pair) * other.divisor
   spec dy = miss_y(other, pair) * s.divisor - miss_y(s, pair) * other.divisor
+
+  // The two sides of the claim differ by a sum of squares.
   prove squared_miss(other, pair) * s.divisor * s.divisor
       - squared_miss(s, pair) * other.divisor * other.divisor
     == slope(s, other, miss_x(s, pair), miss_y(s, pair), stretch(s, pair), twist(s, pair))

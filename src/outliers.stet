@@ -37,9 +37,7 @@ pub fn split(pairs: [Pair], transform: Transform, tolerance: Tolerance) -> Split
   claim is_split(result.near, result.far, pairs, transform, tolerance)
 
   var near = List<Pair>(), far = List<Pair>()
-  for at, pair in pairs {
-    invariant is_split(near, far, pairs[..at], transform, tolerance)
-
+  for pair in pairs {
     if transform.is_near(pair, tolerance) { near.push(pair) } else { far.push(pair) }
   }
 
@@ -61,8 +59,6 @@ pub fn find_consensus(pairs: [Pair], tolerance: Tolerance) -> Consensus? {
 
   var best: Consensus? = none
   for (i, j, k) in starting_triples(pairs.size) {
-    invariant if best is some(found) { is_consensus(found, pairs, tolerance) }
-
     found = settle([pairs[i], pairs[j], pairs[k]], pairs, tolerance) else continue
     if best is some(leader) and not found.is_better_than(leader) { continue }
     best = found
@@ -116,8 +112,6 @@ fn grow(take start: Consensus, pairs: [Pair], tolerance: Tolerance) -> Consensus
 
   var best = start
   loop {
-    invariant is_consensus(best, pairs, tolerance)
-
     transform = best.fitted.transform()
     nearest = best.dropped.min_by(pair => transform.distance(pair)) else return best
     larger = settle(copy best.kept + [nearest], pairs, tolerance) else return best
