@@ -10,15 +10,31 @@
   are refused, even though the scan's noise moves them a little off it.
 - **What if a far mark can't be dropped,** as on a plate with just three? The plate is fitted to all
   of its marks, the far ones are flagged, and the report says not to trust the corrections.
+- **Are hundredths of a degree fine enough?** They're what SPEC.md asks for, but rounding to one can
+  leave a mark that's 500 mm from the pivot 44 µm out.
 
 ## Rules that must always hold
 1. A plate gets corrections only if it has three marks at distinct positions that aren't on one
    line. Otherwise I'm told why it's unsolvable.
 2. A scanned mark is compared with the one reference mark that has its label, or with none.
-3. The corrections undo the least-squares fit of the marks that were kept. They never push a plate
-   further out.
-4. A smudged cross doesn't skew the answer without my being told: a mark that's far from the fit is
-   dropped or flagged.
+3. The corrections undo the least-squares fit of the marks that were kept.
+4. A mark that's far from the fit never skews the answer without my being told: it's dropped, or
+   it's flagged with a warning.
 5. No mark is left out silently. A dropped mark is listed and really is far from the fit, and the
    marks that remain still meet the three-mark rule.
 6. Corrections are rounded to whole microns, and a tie goes to the even one.
+
+## Other rules
+- Nothing is dropped if every mark is near the fit of them all. Otherwise the largest set that's
+  found to agree is kept, and of two as large, the one that fits better.
+- That search starts from every three marks of a plate with up to 20, and from a fixed sample of a
+  larger plate's. The order of the rows never changes a plate's answer.
+- A mark's distance is rounded to whole microns before it's compared with the tolerance.
+- A plate whose best fit would shrink it to a point, as a mirrored square's does, is unsolvable.
+- A coordinate has at most six decimals and is within a kilometer of 0, so that it's held exactly.
+  Any other is refused, not rounded.
+- A label that's repeated in the layout or on one plate is refused, as is a blank name or a file with
+  no marks. A layout mark that a plate doesn't have is no error.
+- Labels and plate names are matched by their exact spelling, apart from spaces around them. Column
+  names ignore case and order. Other columns and empty rows are skipped.
+- Plates are reported in the order that they first appear, and far marks from the farthest.
