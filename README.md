@@ -64,6 +64,8 @@ These hold for every call that returns.
 ## What's only tested
 - The turn and the size correction, with their rounding, and the choice of the pivot.
 - Measuring a mark's distance from the fit, which uses floating point.
-- That a plate which meets the three-mark rule gets a fit, and that the search for outliers finds the
-  smudged marks. What the search proposes is checked on every run against the rules above.
+- That a plate which meets the three-mark rule gets a fit, unless the best one would shrink it to a
+  point.
+- That the search for outliers finds the smudged marks. What it proposes is checked on every run
+  against the rules above.
 - Reading the files, wording the report, the exit codes, and that no input crashes the program.
