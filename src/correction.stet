@@ -2,6 +2,7 @@
 import big { Integer }
 import ./fit { Fit, exact }
 import ./geometry { Position }
+import ./rounding { is_nearest, is_nearest_root, nearest, nearest_root }
 
 pub type Degrees = Decimal(2)
 
@@ -14,13 +15,6 @@ pub data Correction {
   shift_y: Integer,  // in microns
   turn: Degrees,     // from +x toward +y
   size: Integer,     // in microns per meter
-}
-
-// Whether `whole` is the whole number nearest to numerator / denominator, and even if that's a tie.
-spec fn is_nearest(whole: Int, numerator: Int, denominator: Int) -> Bool {
-  twice_error = 2 * (whole * denominator - numerator)
-  -denominator < twice_error < denominator
-    or ((twice_error == denominator or twice_error == -denominator) and whole % 2 == 0)
 }
 
 // Whether the shift takes the pivot from where the fit puts it back to where it belongs.
@@ -40,9 +34,21 @@ pub spec fn shifts_back(correction: Correction, fitted: Fit, pivot: Position) ->
     )
 }
 
+// Whether the size correction takes a meter to the length that the fit would make a meter again, to
+// the nearest micron. The fit multiplies every length by sqrt(a² + b²) / divisor.
+pub spec fn resizes_back(correction: Correction, fitted: Fit) -> Bool {
+  s = exact(fitted)
+  is_nearest_root(
+    1_000_000 + correction.size.value(),
+    (1_000_000 * s.divisor) * (1_000_000 * s.divisor),
+    s.a * s.a + s.b * s.b,
+  )
+}
+
 pub fn undo(fitted: Fit, pivot: Position) -> Correction {
   require not fitted.divisor.negative
   claim shifts_back(result, fitted, pivot)
+  claim resizes_back(result, fitted)
 
   x = pivot.x.units
   y = pivot.y.units
@@ -69,23 +75,4 @@ fn size_back(fitted: Fit) -> Integer {
   meter = fitted.divisor.mul_int(microns_per_meter)
   length = nearest_root(meter.mul(meter), fitted.a.mul(fitted.a).add(fitted.b.mul(fitted.b)))
   length.sub_int(microns_per_meter)
-}
-
-fn nearest(numerator: Integer, denominator: Integer) -> Integer {
-  claim if denominator.value() >= 0 {
-    is_nearest(result.value(), numerator.value(), denominator.value())
-  }
-
-  numerator.div_rounded(denominator, :half_even) else panic("the denominator isn't 0")
-}
-
-// Returns the whole number nearest to the square root of a positive fraction, with ties to even.
-fn nearest_root(numerator: Integer, denominator: Integer) -> Integer {
-  division = numerator.mul_int(4).div_rem_floor(denominator) else panic("the denominator isn't 0")
-  halves = division.quotient.magnitude.sqrt().to_integer()
-  is_exact = division.remainder.is_zero() and halves.mul(halves) == division.quotient
-
-  // Any root that's strictly between two halves rounds as the quarter between them does.
-  quarters = halves.mul_int(2).add_int(if is_exact { 0 } else { 1 })
-  nearest(quarters, Integer.from_int(4))
 }

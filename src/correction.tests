@@ -43,12 +43,6 @@ test "half a micron per meter goes to the even one" {
   }
 }
 
-test "a root is rounded to the nearest" (numerator: u16, below: u8) {
-  denominator = Int(below) + 1
-  root = nearest_root(Integer.from_int(numerator), Integer.from_int(denominator))
-  expect root.to_float() == (F64(numerator) / F64(denominator)).sqrt().round_half_even()
-}
-
 // A 200 mm plate with any small error comes back to within what the rounding leaves: 0.005 degrees
 // is 12.4 µm at a corner, and the shift and the size add under 1 µm.
 test "following the corrections brings the plate into register" (
