@@ -29,7 +29,8 @@
   found to agree is kept, and of two as large, the one that fits better.
 - That search starts from every three marks of a plate with up to 20, and from a fixed sample of a
   larger plate's. The order of the rows never changes a plate's answer.
-- A mark's distance is rounded to whole microns before it's compared with the tolerance.
+- A mark's exact distance is rounded to whole microns, with ties to even. That's the number that's
+  printed, and that's compared with the tolerance.
 - A plate whose best fit would shrink it to a point, as a mirrored square's does, is unsolvable.
 - A coordinate has at most six decimals and is within a kilometer of 0, so that it's held exactly.
   Any other is refused, not rounded.

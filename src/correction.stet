@@ -1,12 +1,11 @@
 // What the press operator has to do to undo a fit, in the units that are printed.
 import big { Integer }
-import ./fit { Fit, exact }
+import ./fit { Fit, exact, nanometers_per_micron }
 import ./geometry { Position }
 import ./rounding { is_nearest, is_nearest_root, nearest, nearest_root }
 
 pub type Degrees = Decimal(2)
 
-const nanometers_per_micron = 1000
 const microns_per_meter = 1_000_000
 
 // The plate is shifted first, and then turned and resized about the pivot.
@@ -50,14 +49,11 @@ pub fn undo(fitted: Fit, pivot: Position) -> Correction {
   claim shifts_back(result, fitted, pivot)
   claim resizes_back(result, fitted)
 
-  x = pivot.x.units
-  y = pivot.y.units
-  landed_x = fitted.a.mul_int(x).sub(fitted.b.mul_int(y)).add(fitted.offset_x)
-  landed_y = fitted.b.mul_int(x).add(fitted.a.mul_int(y)).add(fitted.offset_y)
+  (landed_x, landed_y) = fitted.place(pivot)
   micron = fitted.divisor.mul_int(nanometers_per_micron)
   Correction {
-    shift_x: nearest(fitted.divisor.mul_int(x).sub(landed_x), micron),
-    shift_y: nearest(fitted.divisor.mul_int(y).sub(landed_y), micron),
+    shift_x: nearest(fitted.divisor.mul_int(pivot.x.units).sub(landed_x), micron),
+    shift_y: nearest(fitted.divisor.mul_int(pivot.y.units).sub(landed_y), micron),
     turn: turn_back(fitted),
     size: size_back(fitted),
   }

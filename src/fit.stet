@@ -5,8 +5,11 @@ part optimal
 import big { Integer }
 import vectors { vec2 }
 import extra/space { Mat3 }
-import ./geometry { Point }
+import ./geometry { Point, Position }
 import ./marks { Pair }
+import ./rounding { is_nearest_root, root_rounds_to_at_most }
+
+pub const nanometers_per_micron = 1000
 
 // A shift, a turn and a change of size. In nanometers, it takes the reference position (x, y) to
 // (a * x - b * y + offset_x, b * x + a * y + offset_y) / divisor.
@@ -77,7 +80,68 @@ pub fn least_squares(pairs: [Pair]) -> Fit? {
   fit
 }
 
-// A fit in floating point, for measuring how far each mark is from it.
+// The farthest that a good mark may be from the fit, in microns.
+pub type Tolerance = Int where it >= 0, "can't be negative"
+
+// Whether the mark's true distance from `s` is `microns`, to the nearest micron, with ties to even.
+pub spec fn is_distance(microns: Int, s: Similarity, pair: Pair) -> Bool {
+  is_nearest_root(microns, squared_miss(s, pair), 1_000_000 * s.divisor * s.divisor)
+}
+
+// Whether that number of microns is at most the tolerance.
+pub spec fn is_within(tolerance: Int, s: Similarity, pair: Pair) -> Bool {
+  root_rounds_to_at_most(tolerance, squared_miss(s, pair), 1_000_000 * s.divisor * s.divisor)
+}
+
+// A mark is judged by the number that's printed for it.
+pub proof fn judged_as_printed(microns: Int, tolerance: Int, s: Similarity, pair: Pair) {
+  require s.divisor > 0, is_distance(microns, s, pair)
+  claim is_within(tolerance, s, pair) == (microns <= tolerance)
+
+  rounding.limit_agrees_with_root(
+    tolerance,
+    microns,
+    squared_miss(s, pair),
+    1_000_000 * s.divisor * s.divisor,
+  )
+}
+
+// Returns how far the mark landed from where the fit puts it, in whole microns.
+pub fn Fit.distance(self, pair: Pair) -> Integer {
+  claim is_distance(result.value(), exact(self), pair)
+
+  rounding.nearest_root(@squared_residual(pair), @squared_micron())
+}
+
+pub fn Fit.is_near(self, pair: Pair, tolerance: Tolerance) -> Bool {
+  claim result == is_within(tolerance, exact(self), pair)
+
+  rounding.is_root_at_most(tolerance, @squared_residual(pair), @squared_micron())
+}
+
+// This and `squared_micron` are in square nanometers, times the square of the divisor.
+fn Fit.squared_residual(self, pair: Pair) -> Integer {
+  claim result.value() == squared_miss(exact(self), pair)
+
+  (fitted_x, fitted_y) = @place(pair.reference)
+  x = fitted_x.sub(@divisor.mul_int(pair.scanned.x.units))
+  y = fitted_y.sub(@divisor.mul_int(pair.scanned.y.units))
+  x.mul(x).add(y.mul(y))
+}
+
+fn Fit.squared_micron(self) -> Integer {
+  micron = @divisor.mul_int(nanometers_per_micron)
+  micron.mul(micron)
+}
+
+// Returns where the fit puts a reference position, in nanometers, times the divisor.
+pub fn Fit.place(self, position: Position) -> (Integer, Integer) {
+  x = position.x.units
+  y = position.y.units
+  (@a.mul_int(x).sub(@b.mul_int(y)).add(@offset_x), @b.mul_int(x).add(@a.mul_int(y)).add(@offset_y))
+}
+
+// A fit in floating point, for the turn and for quick estimates.
 pub type Transform { matrix: Mat3<F64> }
 
 pub fn Fit.transform(self) -> Transform {
@@ -99,17 +163,9 @@ pub fn Transform.residual(self, pair: Pair) -> Point {
   pair.scanned.point() - Point { x: fitted.x, y: fitted.y }
 }
 
-// Returns the residual's length in whole microns, so that a mark is judged by the number that's
-// printed. Rounding to nanometers first keeps a float's last bit from deciding a tie.
-pub fn Transform.distance(self, pair: Pair) -> F64 {
+// Estimates `Fit.distance`. It can be a micron out for a mark that's within a nanometer of a tie.
+pub fn Transform.rough_distance(self, pair: Pair) -> F64 {
   (@residual(pair).length_squared().sqrt().round() / 1000).round_half_even()
-}
-
-// The farthest that a good mark may be from the fit, in microns.
-pub type Tolerance = Int where it >= 0, "can't be negative"
-
-pub fn Transform.is_near(self, pair: Pair, tolerance: Tolerance) -> Bool {
-  @distance(pair) <= F64(tolerance)
 }
 
 // Returns the angle that turns the plate back, in radians from +x toward +y.

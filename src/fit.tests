@@ -2,9 +2,9 @@ import ./samples { at, mark }
 
 fn fit_of(pairs: [Pair]) -> Fit { least_squares(pairs) else panic("these marks have a fit") }
 
-fn distances(pairs: [Pair]) -> List<F64> {
-  transform = fit_of(pairs).transform()
-  pairs.map(pair => transform.distance(pair))
+fn distances(pairs: [Pair]) -> List<Int> {
+  fitted = fit_of(pairs)
+  pairs.map(pair => fitted.distance(pair).to_int() else panic("it's a small number"))
 }
 
 test "a plate that's only shifted, turned and resized is fitted exactly" {
@@ -18,12 +18,25 @@ test "a plate that's only shifted, turned and resized is fitted exactly" {
   expect fit.a.is_zero() and fit.b == fit.divisor.mul_int(2)
   expect fit.offset_x == fit.divisor.mul_int(5_000_000)
   expect fit.offset_y == fit.divisor.mul_int(7_000_000)
-  expect distances(pairs) == [0.0, 0.0, 0.0]
+  expect distances(pairs) == [0, 0, 0]
 }
 
 test "one corner's error is shared with its neighbors" {
   pairs = [mark(0, 0, 0.4), mark(100, 0), mark(100, 100), mark(0, 100)]
-  expect distances(pairs) == [200.0, 141.0, 0.0, 141.0]
+  expect distances(pairs) == [200, 141, 0, 141]
+}
+
+test "a distance is rounded once, with ties to even" {
+  corners = fit_of([mark(0, 0), mark(700, 0), mark(0, 500), mark(700, 500)])
+  (pair, microns) = each(
+    (mark(350, 250, 0.081, 0.009011), 81),   // 81.4997 µm
+    (mark(350, 250, 0.0489, 0.0652), 82),    // 81.5 µm
+    (mark(350, 250, 0.0303, -0.0404), 50),   // 50.5 µm
+    (mark(350, 250, 0.0505, 0.000001), 51),  // 50.50000001 µm
+  )
+  expect corners.distance(pair).to_int() == microns
+  expect corners.is_near(pair, microns) and not corners.is_near(pair, microns - 1)
+  expect corners.is_near(pair, Int.max_value())
 }
 
 test "there's no fit to one position, or to a mirrored square" {

@@ -94,6 +94,13 @@ test "a smudged mark is dropped and listed" with scenarios {
     """)
 }
 
+test "a mark that's 81.4997 µm from the fit is listed as 81" with scenarios {
+  with_marks("K,A,0,0\nK,B,700,0\nK,C,0,500\nK,D,700,500\nK,E,350.081,250.009011", () => {
+    write_file("layout", "label,x,y\nA,0,0\nB,700,0\nC,0,500\nD,700,500\nE,350,250")
+    expect run_command("marks layout").stdout.ends_with("  dropped  E, 81 µm from the fit\n")
+  })
+}
+
 test "far marks that can't be dropped are flagged, with a warning" with scenarios {
   rows = "K,BL,0.4,0\nK,BR,700,0\nK,TL,0,500"
   expect_report(

@@ -4,7 +4,7 @@
 // that a good one looks the worst. So the search starts from fits of three marks, some of which
 // have no bad one among them.
 import random
-import ./fit { Fit, Tolerance, Transform, exact, is_balanced }
+import ./fit { Fit, Tolerance, exact, is_balanced, is_within }
 import ./marks { Pair, meets_three_mark_rule }
 
 // A plate with up to this many marks has all of its triples tried.
@@ -19,30 +19,44 @@ const max_refits = 100
 
 pub data Split { near: List<Pair>, far: List<Pair> }
 
-// Whether each mark is in just one of the lists, and it's the one that its distance calls for.
+// Whether each mark is in the one list that its true distance from the fit calls for.
 pub spec fn is_split(
   near: [Pair],
   far: [Pair],
   pairs: [Pair],
-  transform: Transform,
+  fitted: Fit,
   tolerance: Tolerance,
 ) -> Bool {
   near.size + far.size == pairs.size
-    and (every pair in near { pairs.has(pair) and transform.is_near(pair, tolerance) })
-    and (every pair in far { pairs.has(pair) and not transform.is_near(pair, tolerance) })
-    and every pair in pairs { near.has(pair) or far.has(pair) }
+    and near == pairs.filter(pair => is_within(tolerance, exact(fitted), pair))
+    and far == pairs.filter(pair => not is_within(tolerance, exact(fitted), pair))
 }
 
-pub fn split(pairs: [Pair], transform: Transform, tolerance: Tolerance) -> Split {
-  claim is_split(result.near, result.far, pairs, transform, tolerance)
+pub fn split(pairs: [Pair], fitted: Fit, tolerance: Tolerance) -> Split {
+  claim is_split(result.near, result.far, pairs, fitted, tolerance)
 
   var near = List<Pair>(), far = List<Pair>()
-  for pair in pairs {
-    if transform.is_near(pair, tolerance) { near.push(pair) } else { far.push(pair) }
+  for at, pair in pairs {
+    invariant is_split(near, far, pairs[..at], fitted, tolerance)
+
+    if fitted.is_near(pair, tolerance) { near.push(pair) } else { far.push(pair) }
   }
 
   Split { near, far }
 }
+
+fn rough_split(pairs: [Pair], fitted: Fit, tolerance: Tolerance) -> Split {
+  transform = fitted.transform()
+  var near = List<Pair>(), far = List<Pair>()
+  for pair in pairs {
+    if transform.rough_distance(pair) <= F64(tolerance) { near.push(pair) } else { far.push(pair) }
+  }
+
+  Split { near, far }
+}
+
+// The search measures in floating point, which is much quicker, and its winner is measured exactly.
+type Measure = rough | exact
 
 pub data Consensus { fitted: Fit, kept: List<Pair>, dropped: List<Pair> }
 
@@ -50,7 +64,7 @@ pub data Consensus { fitted: Fit, kept: List<Pair>, dropped: List<Pair> }
 pub spec fn is_consensus(found: Consensus, pairs: [Pair], tolerance: Tolerance) -> Bool {
   meets_three_mark_rule(found.kept)
     and is_balanced(exact(found.fitted), found.kept)
-    and is_split(found.kept, found.dropped, pairs, found.fitted.transform(), tolerance)
+    and is_split(found.kept, found.dropped, pairs, found.fitted, tolerance)
 }
 
 // Returns the largest consensus that the search finds, and of those the one that fits best.
@@ -59,12 +73,13 @@ pub fn find_consensus(pairs: [Pair], tolerance: Tolerance) -> Consensus? {
 
   var best: Consensus? = none
   for (i, j, k) in starting_triples(pairs.size) {
-    found = settle([pairs[i], pairs[j], pairs[k]], pairs, tolerance) else continue
+    found = settle([pairs[i], pairs[j], pairs[k]], pairs, tolerance, :rough) else continue
     if best is some(leader) and not found.is_better_than(leader) { continue }
     best = found
   }
 
-  grow(try best, pairs, tolerance)
+  winner = grow(try best, pairs, tolerance)
+  settle(winner.kept, pairs, tolerance, :exact)
 }
 
 fn starting_triples(count: Size) -> List<(Int, Int, Int)> {
@@ -86,13 +101,22 @@ fn starting_triples(count: Size) -> List<(Int, Int, Int)> {
 }
 
 // Fits `start`, then the marks that are near that fit, and so on until they stop changing.
-fn settle(take start: List<Pair>, pairs: [Pair], tolerance: Tolerance) -> Consensus? {
-  claim if result is some(found) { is_consensus(found, pairs, tolerance) }
+fn settle(
+  take start: List<Pair>,
+  pairs: [Pair],
+  tolerance: Tolerance,
+  measure: Measure,
+) -> Consensus? {
+  claim if measure is :exact and result is some(found) { is_consensus(found, pairs, tolerance) }
 
   var kept = start
   for _ in 0..max_refits {
     fitted = try fit.least_squares(kept)
-    Split { near, far } = split(pairs, fitted.transform(), tolerance)
+    Split { near, far } = match measure {
+      :rough => rough_split(pairs, fitted, tolerance)
+      :exact => split(pairs, fitted, tolerance)
+    }
+
     if near == kept {
       if marks.three_mark_defect(kept) is not none { return none }
       return Consensus { fitted, kept, dropped: far }
@@ -107,14 +131,11 @@ fn settle(take start: List<Pair>, pairs: [Pair], tolerance: Tolerance) -> Consen
 // A good mark can be far from a fit that leaves it out, and near one that includes it. So this
 // takes back the nearest of the other marks, for as long as that gives a larger consensus.
 fn grow(take start: Consensus, pairs: [Pair], tolerance: Tolerance) -> Consensus {
-  proved require is_consensus(start, pairs, tolerance)
-  claim is_consensus(result, pairs, tolerance)
-
   var best = start
   loop {
     transform = best.fitted.transform()
-    nearest = best.dropped.min_by(pair => transform.distance(pair)) else return best
-    larger = settle(copy best.kept + [nearest], pairs, tolerance) else return best
+    nearest = best.dropped.min_by(pair => transform.rough_distance(pair)) else return best
+    larger = settle(copy best.kept + [nearest], pairs, tolerance, :rough) else return best
     if larger.kept.size <= best.kept.size { return best }
     best = larger
   }

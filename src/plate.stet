@@ -1,6 +1,6 @@
 // Decides what to tell the operator about one plate.
 import ./correction { Correction, resizes_back, shifts_back }
-import ./fit { Fit, Tolerance, exact, is_balanced }
+import ./fit { Fit, Tolerance, exact, is_balanced, is_within }
 import ./geometry { Position }
 import ./marks { Defect, Pair, meets_three_mark_rule }
 import ./outliers { Consensus, split }
@@ -33,13 +33,13 @@ pub fn solve(pairs: [Pair], pivot: Position, tolerance: Tolerance) -> Outcome {
   // Corrections that come without a warning rest on most of the marks, and on no far one.
   claim if result is :solved(solution) and solution.doubt() is none {
     2 * solution.kept.size > pairs.size
-      and every pair in solution.kept { solution.fitted.transform().is_near(pair, tolerance) }
+      and every pair in solution.kept { is_within(tolerance, exact(solution.fitted), pair) }
   }
 
   if marks.three_mark_defect(pairs) is some(defect) { return :unsolvable(:breaks_rule(defect)) }
 
   overall = fit.least_squares(pairs)
-  if overall is some(fitted) and split(pairs, fitted.transform(), tolerance).far.is_empty() {
+  if overall is some(fitted) and split(pairs, fitted, tolerance).far.is_empty() {
     return :solved(Solution { fitted, correction: correction.undo(fitted, pivot), kept: pairs })
   }
 
@@ -48,19 +48,18 @@ pub fn solve(pairs: [Pair], pivot: Position, tolerance: Tolerance) -> Outcome {
   }
 
   fitted = overall else return :unsolvable(:no_fit)
-  flagged = split(pairs, fitted.transform(), tolerance).far
+  flagged = split(pairs, fitted, tolerance).far
   :solved(Solution { fitted, correction: correction.undo(fitted, pivot), kept: pairs, flagged })
 }
 
 // Each mark is kept or dropped, and it's listed as dropped or flagged just when it's far from the
 // fit.
 spec fn accounts_for_marks(solution: Solution, pairs: [Pair], tolerance: Tolerance) -> Bool {
-  transform = solution.fitted.transform()
   solution.kept.size + solution.dropped.size == pairs.size
     and (every pair in solution.kept { pairs.has(pair) })
     and every pair in pairs {
       solution.kept.has(pair) != solution.dropped.has(pair)
-        and transform.is_near(pair, tolerance)
+        and is_within(tolerance, exact(solution.fitted), pair)
           != (solution.dropped.has(pair) or solution.flagged.has(pair))
     }
 }

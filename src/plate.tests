@@ -46,6 +46,15 @@ test "a mark is far only if it's over the tolerance" {
   expect solve(pairs, at(0, 0), 79) is :solved(tight) and tight.dropped == [pairs[4]]
 }
 
+test "a mark that's a hair over the tolerance is dropped" {
+  // The middle mark is 50.50000001 µm from the fit of all five, which a rough distance calls 50.
+  corners = [mark(0, 0), mark(700, 0), mark(700, 500), mark(0, 500)]
+  smudged = mark(350, 0, 2)
+  middle = mark(350, 250, 0.063125, 0.000001)
+  expect solution_of(corners[..] + [middle]).dropped == [middle]
+  expect solution_of(corners[..] + [middle, smudged]).dropped == [middle, smudged]
+}
+
 test "a smudged corner is dropped, and doesn't move the answer" {
   good = [mark(0, 0, 0.02), mark(700, 0, 0.02), mark(0, 500, 0.02)]
   smudged = mark(700, 500, 0.3, -0.2)
@@ -148,6 +157,6 @@ test "extreme positions get an answer" (
 
   if outcome(pairs) is :solved(solution) {
     expect marks.three_mark_defect(solution.kept) is none
-    expect pairs.all(pair => solution.fitted.transform().distance(pair).is_finite())
+    expect pairs.all(pair => solution.fitted.transform().rough_distance(pair).is_finite())
   }
 }

@@ -1,6 +1,6 @@
 // Solves every plate, and words the answers for the press operator.
 import printf { replace_control_chars }
-import ./fit { Tolerance }
+import ./fit { Fit, Tolerance }
 import ./geometry { Millimeters }
 import ./marks { Defect, Marks, Pair }
 import ./plate { Doubt, Solution, Unsolvable }
@@ -43,18 +43,18 @@ fn describe_solution(solution: Solution, scanned_count: Size) -> Text {
   text.add(row("turn", "{signed(correction.turn.text())}°"))
   text.add(row("size", "{signed(correction.size.decimal())} µm/m"))
 
-  transform = solution.fitted.transform()
-  text.add(list_far_marks("dropped", solution.dropped, transform))
-  text.add(list_far_marks("flagged", solution.flagged, transform))
+  text.add(list_far_marks("dropped", solution.dropped, solution.fitted))
+  text.add(list_far_marks("flagged", solution.flagged, solution.fitted))
   text
 }
 
 // The farthest mark comes first, since it's the likeliest to be at fault.
-fn list_far_marks(heading: Str, pairs: [Pair], transform: fit.Transform) -> Text {
+fn list_far_marks(heading: Str, pairs: [Pair], fitted: Fit) -> Text {
+  var far_marks = pairs.map(pair => (pair.label, fitted.distance(pair)))
+  far_marks.sort_with((a, b) => a.1.compare(b.1) > 0)
   var text = ""
-  for pair in pairs.sorted_by(pair => -transform.distance(pair)) {
-    distance = transform.distance(pair).to_fixed(0)
-    text.add(row(heading, "{replace_control_chars(pair.label)}, {distance} µm from the fit"))
+  for (label, distance) in far_marks {
+    text.add(row(heading, "{replace_control_chars(label)}, {distance} µm from the fit"))
   }
 
   text

@@ -28,6 +28,21 @@ pub spec fn is_nearest_root(whole: Int, numerator: Int, denominator: Int) -> Boo
     and not root_rounds_to_at_most(whole - 1, numerator, denominator)
 }
 
+// The same as comparing `nearest_root` with `limit`, but much quicker.
+pub fn is_root_at_most(limit: Int, numerator: Integer, denominator: Integer) -> Bool {
+  require limit >= 0
+  claim result == root_rounds_to_at_most(limit, numerator.value(), denominator.value())
+
+  halves = Integer.from_i128(2 * i128(limit) + 1)
+  side = numerator.mul_int(4).compare(halves.mul(halves).mul(denominator))
+  side < 0 or (side == 0 and limit % 2 == 0)
+}
+
+pub proof fn limit_agrees_with_root(limit: Int, root: Int, numerator: Int, denominator: Int) {
+  require denominator > 0, is_nearest_root(root, numerator, denominator)
+  claim root_rounds_to_at_most(limit, numerator, denominator) == (root <= limit)
+}
+
 // Returns the whole number nearest to the square root of a fraction.
 pub fn nearest_root(numerator: Integer, denominator: Integer) -> Integer {
   claim is_nearest_root(result.value(), numerator.value(), denominator.value())
