@@ -8,6 +8,9 @@ pub type Degrees = Decimal(2)
 
 const microns_per_meter = 1_000_000
 
+// Half of the last printed digit, and a little more for the rounding of floats.
+const max_leftover_slope = F64(0.005_000_000_01).to_radians().tan()
+
 // The plate is shifted first, and then turned and resized about the pivot.
 pub data Correction {
   shift_x: Integer,  // in microns
@@ -44,9 +47,21 @@ pub spec fn resizes_back(correction: Correction, fitted: Fit) -> Bool {
   )
 }
 
+// Whether the turn leaves the plate within 0.005° of straight. The fit points the plate's x axis
+// along (a, b), so this turns that direction and sees how far it ends up from +x.
+pub fn turns_back(turn: Degrees, fitted: Fit) -> Bool {
+  a = fitted.to_float(fitted.a)
+  b = fitted.to_float(fitted.b)
+  angle = F64(turn).to_radians()
+  x = a * angle.cos() - b * angle.sin()
+  y = a * angle.sin() + b * angle.cos()
+  -180 <= turn <= 180 and x > 0 and y.abs() <= x * max_leftover_slope
+}
+
 pub fn undo(fitted: Fit, pivot: Position) -> Correction {
   require not fitted.divisor.negative
   claim shifts_back(result, fitted, pivot)
+  claim turns_back(result.turn, fitted)
   claim resizes_back(result, fitted)
 
   (landed_x, landed_y) = fitted.place(pivot)
@@ -61,9 +76,12 @@ pub fn undo(fitted: Fit, pivot: Position) -> Correction {
 
 // A float will do here, since the angle of an exact fit is never halfway between two hundredths of
 // a degree: its slope is a fraction, and no such angle's is.
+// No proof can follow an arctangent, so the answer is checked.
 fn turn_back(fitted: Fit) -> Degrees {
-  Degrees.from_float(fitted.transform().turn_back().to_degrees(), :half_even)
+  turn = Degrees.from_float(fitted.transform().turn_back().to_degrees(), :half_even)
     else panic("an angle is within half a turn")
+  if not turns_back(turn, fitted) { panic("the inverse of a fit undoes its turn") }
+  turn
 }
 
 // A meter of the plate has to become divisor / sqrt(a² + b²) meters.

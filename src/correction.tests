@@ -30,6 +30,36 @@ test "a turn is undone, and the shift is measured at the pivot" {
   expect summary(pairs, at(200, 100)) == "100 -200 -0.06 0"
 }
 
+// The fit of a plate that's turned about the origin, with marks a kilometer from it.
+fn turned_by(degrees: F64) -> Fit {
+  radians = degrees.to_radians()
+  cosine = Millimeters.from_float(1e6 * radians.cos(), :half_even) else panic("it's in range")
+  sine = Millimeters.from_float(1e6 * radians.sin(), :half_even) else panic("it's in range")
+  pairs = [
+    mark(0, 0),
+    mark(1_000_000, 0, cosine - 1_000_000, sine),
+    mark(0, 1_000_000, -sine, cosine - 1_000_000),
+  ]
+  fit.least_squares(pairs) else panic("these marks have a fit")
+}
+
+test "a turn of any size goes to the nearest hundredth of a degree" {
+  turn: Degrees = each(-179.99, -135, -90, -0.01, 0, 0.01, 33.33, 90, 179.99)
+  fitted = turned_by(F64(turn) + each(-0.004_999_99, 0.0, 0.004_999_99))
+  expect turn_back(fitted) == -turn
+}
+
+test "the check on a turn refuses every other one" {
+  fitted = turned_by(30 + each(-0.004_999_99, 0.0, 0.004_999_99))
+  for hundredths in -40_000..=40_000 {
+    expect turns_back(Degrees.units(hundredths), fitted) == (hundredths == -3000)
+  }
+}
+
+test "a plate that's upside down gets half a turn" {
+  expect turn_back(turned_by(each(179.999, 180.0, 180.001))).abs() == 180
+}
+
 test "a size is undone by its reciprocal" {
   expect summary([mark(0, 0), mark(100, 0, 25), mark(0, 100, 0, 25)]) == "0 0 0.00 -200000"
 }

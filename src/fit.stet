@@ -151,7 +151,7 @@ pub fn Fit.transform(self) -> Transform {
   Transform { matrix: Mat3.affine_2d(vec2(scale, scale), turn / scale, offset) }
 }
 
-fn Fit.to_float(self, numerator: Integer) -> F64 {
+pub fn Fit.to_float(self, numerator: Integer) -> F64 {
   numerator.divide_to_float(@divisor) else panic("a fit of coordinates is within a float's range")
 }
 

@@ -8,17 +8,38 @@ pub type Coordinate = Millimeters where -1_000_000 <= it <= 1_000_000
 
 pub data Position { x: Coordinate, y: Coordinate }
 
+// Whether `middle` is halfway from the least of the values to the greatest, to the nanometer.
+spec fn is_midway(middle: Coordinate, values: [Coordinate]) -> Bool {
+  any low in values {
+    any high in values {
+      (every value in values { low <= value <= high })
+        and -1 <= 2 * middle.units - low.units - high.units <= 1
+    }
+  }
+}
+
+pub spec fn is_center(middle: Position, positions: [Position]) -> Bool {
+  is_midway(middle.x, positions.map(position => position.x))
+    and is_midway(middle.y, positions.map(position => position.y))
+}
+
 // Returns the center of the box around the positions.
 pub fn center(positions: [Position]) -> Position {
   require not positions.is_empty()
+  claim is_center(result, positions)
 
-  var low = positions[0], high = positions[0]
-  for position in positions {
-    low = Position { x: min(low.x, position.x), y: min(low.y, position.y) }
-    high = Position { x: max(high.x, position.x), y: max(high.y, position.y) }
+  Position {
+    x: midway(positions.map(position => position.x)),
+    y: midway(positions.map(position => position.y)),
   }
+}
 
-  Position { x: (low.x + high.x).div(2, :half_even), y: (low.y + high.y).div(2, :half_even) }
+fn midway(values: [Coordinate]) -> Coordinate {
+  claim is_midway(result, values)
+
+  low = values.min() else panic("there's a value")
+  high = values.max() else panic("there's a value")
+  (low + high).div(2, :half_even)
 }
 
 // A position or a residual in nanometers, for arithmetic that needn't be exact.

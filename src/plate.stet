@@ -1,5 +1,5 @@
 // Decides what to tell the operator about one plate.
-import ./correction { Correction, resizes_back, shifts_back }
+import ./correction { Correction, resizes_back, shifts_back, turns_back }
 import ./fit { Fit, Tolerance, exact, is_balanced, is_within }
 import ./geometry { Position }
 import ./marks { Defect, Pair, meets_three_mark_rule }
@@ -25,6 +25,7 @@ pub fn solve(pairs: [Pair], pivot: Position, tolerance: Tolerance) -> Outcome {
     meets_three_mark_rule(solution.kept)
       and is_balanced(exact(solution.fitted), solution.kept)
       and shifts_back(solution.correction, solution.fitted, pivot)
+      and turns_back(solution.correction.turn, solution.fitted)
       and resizes_back(solution.correction, solution.fitted)
   }
 
