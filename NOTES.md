@@ -25,10 +25,13 @@
 6. Corrections are rounded to whole microns, and a tie goes to the even one.
 
 ## Other rules
-- Nothing is dropped if every mark is near the fit of them all. Otherwise the largest set that's
-  found to agree is kept, and of two as large, the one that fits better.
-- That search starts from every three marks of a plate with up to 20, and from a fixed sample of a
-  larger plate's. The order of the rows never changes a plate's answer.
+- A set of marks agrees if it meets the three-mark rule and is just the marks that are near its own
+  fit. The largest such set is kept, and of two as large, the one that fits better. So nothing is
+  dropped if every mark is near the fit of them all.
+- Every set is tried on a plate with up to 12 marks. On a larger one, the best set that's found is
+  kept. That search starts from every three marks of a plate with up to 20, and from a fixed sample
+  of a larger plate's.
+- The order of the rows never changes a plate's answer.
 - A mark's exact distance is rounded to whole microns, with ties to even. That's the number that's
   printed, and that's compared with the tolerance.
 - A plate whose best fit would shrink it to a point, as a mirrored square's does, is unsolvable.

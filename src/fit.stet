@@ -119,6 +119,13 @@ pub fn Fit.is_near(self, pair: Pair, tolerance: Tolerance) -> Bool {
   rounding.is_root_at_most(tolerance, @squared_residual(pair), @squared_micron())
 }
 
+// Returns the sum of the marks' squared residuals.
+pub fn Fit.total_error(self, pairs: [Pair]) -> Integer {
+  var total = Integer.from_int(0)
+  for pair in pairs { total = total.add(@squared_residual(pair)) }
+  total
+}
+
 // This and `squared_micron` are in square nanometers, times the square of the divisor.
 fn Fit.squared_residual(self, pair: Pair) -> Integer {
   claim result.value() == squared_miss(exact(self), pair)

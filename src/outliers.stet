@@ -1,13 +1,17 @@
 // Looks for the marks that agree with each other, so that the rest can be dropped.
 //
 // Dropping the farthest mark again and again isn't enough. A few bad marks can drag the fit so far
-// that a good one looks the worst. So the search starts from fits of three marks, some of which
-// have no bad one among them.
+// that a good one looks the worst. So a small plate has every set of its marks tried. On a larger
+// one the search starts from fits of three marks, some of which have no bad one among them.
 import random
+import ./exhaustive
 import ./fit { Fit, Tolerance, exact, is_balanced, is_within }
 import ./marks { Pair, meets_three_mark_rule }
 
-// A plate with up to this many marks has all of its triples tried.
+// A plate with up to this many marks has all of its sets tried. Each mark more doubles the work.
+const max_marks_for_all_sets = 12
+
+// One with up to this many has all of its triples tried.
 const max_marks_for_all_triples = 20
 
 // A larger one has this many. If half its marks are bad, the chance that every triple has a bad one
@@ -69,6 +73,13 @@ pub spec fn is_consensus(found: Consensus, pairs: [Pair], tolerance: Tolerance) 
 
 // Returns the largest consensus that the search finds, and of those the one that fits best.
 pub fn find_consensus(pairs: [Pair], tolerance: Tolerance) -> Consensus? {
+  claim if result is some(found) { is_consensus(found, pairs, tolerance) }
+
+  if pairs.size <= max_marks_for_all_sets { return exhaustive.best_consensus(pairs, tolerance) }
+  search_from_triples(pairs, tolerance)
+}
+
+fn search_from_triples(pairs: [Pair], tolerance: Tolerance) -> Consensus? {
   claim if result is some(found) { is_consensus(found, pairs, tolerance) }
 
   var best: Consensus? = none

@@ -1,5 +1,6 @@
 import random
 import ./geometry { Coordinate, Millimeters }
+import ./model
 import ./samples { at, mark }
 
 fn outcome(pairs: [Pair]) -> Outcome { solve(pairs, at(350, 250), 50) }
@@ -93,6 +94,66 @@ test "two halves that disagree aren't trusted" {
   left = [mark(0, 0), mark(100, 250), mark(0, 500)]
   right = [mark(700, 0, 0, 3), mark(600, 250, 0, 3), mark(700, 500, 0, 3)]
   expect solution_of(left[..] + right).doubt() == :no_majority
+}
+
+test "the six marks that agree are kept, though no three of them lead there" {
+  pairs = [
+    mark(10, 490, 0.1854, 0.038),
+    mark(350, 250, 0.1592, -0.1274),
+    mark(350, 490, 0.2948, -0.0807),
+    mark(690, 10, 0.0722, -0.2759),
+    mark(10, 250, 0.1424, -0.0358),
+    mark(690, 250, -0.3371, -0.2582),
+    mark(690, 490, 0.2728, -0.2704),
+    mark(10, 10, 0.0973, -0.0445),
+  ]
+  expect solution_of(pairs).dropped == [pairs[3], pairs[5]]
+}
+
+// These sizes have every set tried, every three marks, and a sample of those.
+test "of two sets of one size, the one that fits better is kept" {
+  half = each(3, 6, 10, 15)
+  tight =
+    List.filled_by(half, i => mark(Millimeters(40 * i), Millimeters(500 * (i % 2)), microns(i % 3)))
+  loose = List.filled_by(
+    half,
+    i => mark(Millimeters(40 * i + 20), Millimeters(500 * (i % 2)), microns(9 * (i % 3)), 3),
+  )
+  pairs = if each(true, false) { tight[..] + loose } else { loose[..] + tight }
+  expect solution_of(pairs).kept == tight
+}
+
+// Marks from a 4 by 4 grid. Their noise may be as large as the tolerance, and a fifth are smudged
+// by a few times that, so that many sets nearly agree.
+fn doubtful_sheet(count: Size, edit rng: random.Rng) -> List<Pair> {
+  var cells = List.filled_by(16, i => i)
+  rng.shuffle(edit cells)
+  noise = 10_000 + rng.below(60_000)
+  cells[..count].map(cell => {
+    limit = if rng.below(5) == 0 { 200_000 } else { noise }
+    dx = Millimeters.units(rng.below(2 * limit) - limit)
+    dy = Millimeters.units(rng.below(2 * limit) - limit)
+    mark(Millimeters(cell % 4 * 230), Millimeters(cell / 4 * 160), dx, dy)
+  })
+}
+
+fn expect_best_set(pairs: [Pair]) {
+  if model.best_set(pairs, 50) is some(best) {
+    solution = solution_of(pairs)
+    expect solution.kept == best and solution.flagged.is_empty()
+  } else {
+    expect outcome(pairs) is not :solved(Solution { flagged: [], .. })
+  }
+}
+
+test "the kept marks are the best of all the sets" (seed: u32) {
+  var rng = random.new(seed)
+  for count in 3..=8 { expect_best_set(doubtful_sheet(count, edit rng)) }
+}
+
+test "the kept marks are the best of all the sets, on larger plates" {
+  var rng = random.new(each(0..4))
+  expect_best_set(doubtful_sheet(each(9..=12), edit rng))
 }
 
 // A 700 by 500 mm sheet's marks, with the corners first. Each is shifted alike, with up to 5 µm of
