@@ -6,7 +6,7 @@ import big { Integer }
 import vectors { vec2 }
 import extra/space { Mat3 }
 import ./geometry { Point, Position }
-import ./marks { Pair }
+import ./marks { Pair, meets_three_mark_rule }
 import ./rounding { is_nearest_root, root_rounds_to_at_most }
 
 pub const nanometers_per_micron = 1000
@@ -49,7 +49,11 @@ fn add_up(pairs: [Pair]) -> Sums {
 // Returns the fit that takes the reference positions closest to the scanned ones. Returns none if
 // there's no single best one, or if it shrinks the plate to a point, which nothing can undo.
 pub fn least_squares(pairs: [Pair]) -> Fit? {
-  claim if result is some(fit) { is_balanced(exact(fit), pairs) }
+  claim if result is some(fit) {
+    is_balanced(exact(fit), pairs) and exact(fit) == best_fit(pairs)
+  }
+
+  claim (result is not none) == has_fit(pairs)
 
   sums = add_up(pairs)
   count = Integer.from_int(pairs.size)
@@ -62,6 +66,9 @@ pub fn least_squares(pairs: [Pair]) -> Fit? {
   spread = count.mul(Integer.from_i128(sums.squares)).sub(x.mul(x)).sub(y.mul(y))
   a = count.mul(Integer.from_i128(sums.dots)).sub(x.mul(scanned_x)).sub(y.mul(scanned_y))
   b = count.mul(Integer.from_i128(sums.crosses)).sub(x.mul(scanned_y)).add(y.mul(scanned_x))
+  prove spread.value() == spread_of(pairs)
+  prove a.value() == along(pairs)
+  prove b.value() == across(pairs)
   if spread.sign() <= 0 or (a.is_zero() and b.is_zero()) { return none }
 
   // The offset takes the reference centroid to the scanned one.
@@ -76,7 +83,7 @@ pub fn least_squares(pairs: [Pair]) -> Fit? {
   prove spread.value() > 0 and pairs.size > 0
   prove fit.divisor.value() == pairs.size * spread.value()
   prove fit.divisor.value() > 0
-  proof closed_form_balances(exact(fit), pairs, sums, spread.value(), a.value(), b.value())
+  proof closed_form_balances(exact(fit), pairs)
   fit
 }
 

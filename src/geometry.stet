@@ -110,3 +110,8 @@ proof fn line_has_no_triangle(from: Position, to: Position, positions: [Position
     }
   }
 }
+
+pub proof fn triangle_has_two_corners(positions: [Position]) {
+  require has_triangle(positions)
+  claim any position in positions { position != positions[0] }
+}

@@ -68,6 +68,102 @@ spec fn cross(p: Pair) -> Int {
   p.reference.x.units * p.scanned.y.units - p.reference.y.units * p.scanned.x.units
 }
 
+// The three sums of products, measured from the centroids, times the count.
+spec fn spread_of(pairs: [Pair]) -> Int {
+  x = pairs.sum(p => p.reference.x.units)
+  y = pairs.sum(p => p.reference.y.units)
+  pairs.size * pairs.sum(p => square(p)) - x * x - y * y
+}
+
+spec fn along(pairs: [Pair]) -> Int {
+  pairs.size * pairs.sum(p => dot(p))
+    - pairs.sum(p => p.reference.x.units) * pairs.sum(p => p.scanned.x.units)
+    - pairs.sum(p => p.reference.y.units) * pairs.sum(p => p.scanned.y.units)
+}
+
+spec fn across(pairs: [Pair]) -> Int {
+  pairs.size * pairs.sum(p => cross(p))
+    - pairs.sum(p => p.reference.x.units) * pairs.sum(p => p.scanned.y.units)
+    + pairs.sum(p => p.reference.y.units) * pairs.sum(p => p.scanned.x.units)
+}
+
+// Names the fit of any set of marks, so that a claim can compare sets that the code never fitted.
+pub spec fn best_fit(pairs: [Pair]) -> Similarity {
+  opaque
+  x = pairs.sum(p => p.reference.x.units)
+  y = pairs.sum(p => p.reference.y.units)
+  spread = spread_of(pairs)
+  a = along(pairs)
+  b = across(pairs)
+  Similarity {
+    a: pairs.size * a,
+    b: pairs.size * b,
+    offset_x: spread * pairs.sum(p => p.scanned.x.units) - a * x + b * y,
+    offset_y: spread * pairs.sum(p => p.scanned.y.units) - b * x - a * y,
+    divisor: pairs.size * spread,
+  }
+}
+
+pub spec fn has_fit(pairs: [Pair]) -> Bool {
+  opaque
+  spread_of(pairs) > 0 and (along(pairs) != 0 or across(pairs) != 0)
+}
+
+// Whether the marks are fitted best by shrinking the plate to a point.
+pub spec fn shrinks_to_point(pairs: [Pair]) -> Bool {
+  opaque
+  s = best_fit(pairs)
+  is_balanced(s, pairs) and s.a == 0 and s.b == 0
+}
+
+// Nothing else keeps marks that meet the three-mark rule from having a fit.
+pub proof fn three_marks_have_fit(pairs: [Pair]) {
+  require meets_three_mark_rule(pairs)
+  claim has_fit(pairs) != shrinks_to_point(pairs)
+
+  spec x = pairs.sum(p => p.reference.x.units)
+  spec y = pairs.sum(p => p.reference.y.units)
+
+  // Two of the marks are apart, so they can't both be at the centroid.
+  geometry.triangle_has_two_corners(pairs.map(pair => pair.reference))
+  other = pairs.first_where(pair => pair.reference != pairs[0].reference)
+  prove other is not none
+  if other is some(apart) { one_is_off_center(pairs[0], apart, pairs.size, x, y) }
+
+  prove pairs.sum(p => off_center(p, pairs.size, x, y)) > 0
+  scatter_from_sums(pairs, pairs.size, x, y)
+  prove pairs.size * spread_of(pairs) > 0
+  prove spread_of(pairs) > 0
+  closed_form_balances(best_fit(pairs), pairs)
+}
+
+// The squared distance of a reference position from (x, y) / count, times the square of the count.
+spec fn off_center(p: Pair, count: Int, x: Int, y: Int) -> Int {
+  claim result >= 0
+  claim if result == 0 {
+    count * p.reference.x.units == x and count * p.reference.y.units == y
+  }
+
+  dx = count * p.reference.x.units - x
+  dy = count * p.reference.y.units - y
+  dx * dx + dy * dy
+}
+
+proof fn one_is_off_center(p: Pair, q: Pair, count: Int, x: Int, y: Int) {
+  require count > 0, p.reference != q.reference
+  claim off_center(p, count, x, y) > 0 or off_center(q, count, x, y) > 0
+}
+
+proof fn scatter_from_sums(pairs: [Pair], count: Int, x: Int, y: Int) {
+  claim pairs.sum(p => off_center(p, count, x, y))
+    == count * count * pairs.sum(p => square(p))
+      - 2 * count * x * pairs.sum(p => p.reference.x.units)
+      - 2 * count * y * pairs.sum(p => p.reference.y.units)
+      + pairs.size * (x * x + y * y)
+
+  if pairs.size > 0 { scatter_from_sums(pairs[..pairs.size - 1], count, x, y) }
+}
+
 // Writes each of the normal equations in terms of the totals that the code keeps.
 proof fn pulls_from_sums(s: Similarity, pairs: [Pair]) {
   spec x = pairs.sum(p => p.reference.x.units)
@@ -85,26 +181,9 @@ proof fn pulls_from_sums(s: Similarity, pairs: [Pair]) {
   if pairs.size > 0 { pulls_from_sums(s, pairs[..pairs.size - 1]) }
 }
 
-// The formulas in `least_squares` solve the normal equations.
-proof fn closed_form_balances(
-  s: Similarity,
-  pairs: [Pair],
-  sums: Sums,
-  spread: Int,
-  a: Int,
-  b: Int,
-) {
-  spec x = sums.reference_x
-  spec y = sums.reference_y
-
-  require are_sums_of(sums, pairs), s.divisor > 0
-  require spread == pairs.size * sums.squares - x * x - y * y
-  require a == pairs.size * sums.dots - x * sums.scanned_x - y * sums.scanned_y
-  require b == pairs.size * sums.crosses - x * sums.scanned_y + y * sums.scanned_x
-  require s.a == pairs.size * a, s.b == pairs.size * b, s.divisor == pairs.size * spread
-  require s.offset_x == spread * sums.scanned_x - a * x + b * y
-  require s.offset_y == spread * sums.scanned_y - b * x - a * y
-
+// The formulas in `best_fit` solve the normal equations.
+proof fn closed_form_balances(s: Similarity, pairs: [Pair]) {
+  require s == best_fit(pairs), s.divisor > 0
   claim is_balanced(s, pairs)
 
   pulls_from_sums(s, pairs)

@@ -21,6 +21,7 @@ pub type Outcome = solved(Solution) | unsolvable(Unsolvable)
 // flagged.
 pub fn solve(pairs: [Pair], pivot: Position, tolerance: Tolerance) -> Outcome {
   claim (result is :unsolvable(:breaks_rule(_))) == not meets_three_mark_rule(pairs)
+  claim if result is :unsolvable(:no_fit) { fit.shrinks_to_point(pairs) }
   claim if result is :solved(solution) {
     meets_three_mark_rule(solution.kept)
       and is_balanced(exact(solution.fitted), solution.kept)
@@ -39,6 +40,7 @@ pub fn solve(pairs: [Pair], pivot: Position, tolerance: Tolerance) -> Outcome {
 
   if marks.three_mark_defect(pairs) is some(defect) { return :unsolvable(:breaks_rule(defect)) }
 
+  proof fit.three_marks_have_fit(pairs)
   overall = fit.least_squares(pairs)
   if overall is some(fitted) and split(pairs, fitted, tolerance).far.is_empty() {
     return :solved(Solution { fitted, correction: correction.undo(fitted, pivot), kept: pairs })
