@@ -1,13 +1,40 @@
 // Finds the best consensus by trying every set of marks, from the largest down.
-import ./fit { Tolerance }
-import ./marks { Pair }
+import ./fit { Tolerance, best_fit, exact, has_fit, is_within, squared_error }
+import ./marks { Pair, meets_three_mark_rule }
 import ./outliers { Consensus, is_consensus }
+
+// Whether `set` meets the three-mark rule, and is just the marks that are near its own fit.
+pub spec fn agrees(set: [Pair], pairs: [Pair], tolerance: Tolerance) -> Bool {
+  meets_three_mark_rule(set)
+    and has_fit(set)
+    and set == pairs.filter(pair => is_within(tolerance, best_fit(set), pair))
+}
+
+// Whether `set` has more marks than `other`, or as many and a smaller sum of squared distances.
+pub spec fn beats(set: [Pair], other: [Pair]) -> Bool {
+  set.size > other.size or (set.size == other.size and has_less_error(set, other))
+}
+
+spec fn has_less_error(set: [Pair], other: [Pair]) -> Bool {
+  opaque
+  s = best_fit(set)
+  t = best_fit(other)
+  squared_error(s, set) * (t.divisor * t.divisor)
+    < squared_error(t, other) * (s.divisor * s.divisor)
+}
 
 // Returns the largest consensus, and of those the one that fits best.
 pub fn best_consensus(pairs: [Pair], tolerance: Tolerance) -> Consensus? {
   claim if result is some(found) { is_consensus(found, pairs, tolerance) }
+  claim every set: List<Pair> {
+    if agrees(set, pairs, tolerance) { result is some(found) and not beats(set, found.kept) }
+  }
 
   for size in reverse 3..pairs.size + 1 {
+    invariant every set: List<Pair> {
+      if agrees(set, pairs, tolerance) { set.size < size }
+    }
+
     if best_of_size(pairs, size, tolerance) is some(best) { return best }
   }
 
@@ -15,10 +42,35 @@ pub fn best_consensus(pairs: [Pair], tolerance: Tolerance) -> Consensus? {
 }
 
 fn best_of_size(pairs: [Pair], size: Size, tolerance: Tolerance) -> Consensus? {
-  claim if result is some(found) { is_consensus(found, pairs, tolerance) }
+  claim if result is some(found) {
+    is_consensus(found, pairs, tolerance) and found.kept.size == size
+  }
+
+  claim every set: List<Pair> {
+    if set.size == size and agrees(set, pairs, tolerance) {
+      result is some(found) and not has_less_error(set, found.kept)
+    }
+  }
+
+  sets = sublists(pairs, size)
+  prove every set: List<Pair> {
+    if agrees(set, pairs, tolerance) { is_sublist(set, pairs) }
+  } by {
+    filter_is_sublist(pairs, best_fit(set), tolerance)
+  }
 
   var best: Consensus? = none
-  for kept in sublists(pairs, size) {
+  for at, kept in sets {
+    invariant if best is some(leader) {
+      is_consensus(leader, pairs, tolerance) and leader.kept.size == size
+    }
+
+    invariant every set in sets[..at] {
+      if agrees(set, pairs, tolerance) {
+        best is some(leader) and not has_less_error(set, leader.kept)
+      }
+    }
+
     found = consensus_of(kept, pairs, tolerance) else continue
     if best is some(leader) and not fits_better(found, leader) { continue }
     best = found
@@ -29,6 +81,11 @@ fn best_of_size(pairs: [Pair], size: Size, tolerance: Tolerance) -> Consensus? {
 
 // Returns every way to choose `size` of the pairs, each in their order.
 fn sublists(pairs: [Pair], size: Size) -> List<List<Pair>> {
+  claim every part in result { part.size == size }
+  claim every part: List<Pair> {
+    if part.size == size and is_sublist(part, pairs) { result.has(part) }
+  }
+
   if size == 0 { return [[]] }
   if size > pairs.size { return [] }
 
@@ -38,7 +95,8 @@ fn sublists(pairs: [Pair], size: Size) -> List<List<Pair>> {
 
 // Returns none unless the marks that are near the fit of `kept` are just those.
 fn consensus_of(kept: [Pair], pairs: [Pair], tolerance: Tolerance) -> Consensus? {
-  claim if result is some(found) { is_consensus(found, pairs, tolerance) }
+  claim if result is some(found) { is_consensus(found, pairs, tolerance) and found.kept == kept }
+  claim if agrees(kept, pairs, tolerance) { result is not none }
 
   fitted = try fit.least_squares(kept)
 
@@ -51,8 +109,61 @@ fn consensus_of(kept: [Pair], pairs: [Pair], tolerance: Tolerance) -> Consensus?
 }
 
 fn fits_better(found: Consensus, other: Consensus) -> Bool {
+  proved require exact(found.fitted) == best_fit(found.kept),
+    exact(other.fitted) == best_fit(other.kept)
+  claim result == has_less_error(found.kept, other.kept)
+
   error = found.fitted.total_error(found.kept).mul(other.fitted.divisor.mul(other.fitted.divisor))
   other_error =
     other.fitted.total_error(other.kept).mul(found.fitted.divisor.mul(found.fitted.divisor))
   error.compare(other_error) < 0
+}
+
+// Whether `part` is `pairs` with some left out.
+spec fn is_sublist(part: [Pair], pairs: [Pair]) -> Bool {
+  claim if result { part.size <= pairs.size }
+
+  last = part.last() else return true
+  if pairs.size == 0 { return false }
+  rest = pairs[..pairs.size - 1]
+  is_sublist(part, rest) or (last == pairs[rest.size] and is_sublist(part[..part.size - 1], rest))
+}
+
+proof fn filter_is_sublist(pairs: [Pair], s: fit.Similarity, tolerance: Tolerance) {
+  claim is_sublist(pairs.filter(pair => is_within(tolerance, s, pair)), pairs)
+
+  if pairs.size > 0 { filter_is_sublist(pairs[..pairs.size - 1], s, tolerance) }
+}
+
+proof fn less_error_is_an_order(a: [Pair], b: [Pair], c: [Pair]) {
+  about has_less_error(a, b), has_less_error(b, c)
+
+  require best_fit(b).divisor > 0, best_fit(c).divisor > 0
+
+  claim if has_less_error(a, b) and has_less_error(b, c) { has_less_error(a, c) }
+
+  (s, t, u) = (best_fit(a), best_fit(b), best_fit(c))
+  mul_nonnegative(s.divisor.abs(), s.divisor.abs())
+  mul_monotonic(1, t.divisor, t.divisor)
+  mul_monotonic(1, u.divisor, u.divisor)
+  fractions_are_ordered(
+    squared_error(s, a),
+    s.divisor * s.divisor,
+    squared_error(t, b),
+    t.divisor * t.divisor,
+    squared_error(u, c),
+    u.divisor * u.divisor,
+  )
+}
+
+// If a / p < b / q and b / q < c / r, then a / p < c / r.
+proof fn fractions_are_ordered(a: Int, p: Int, b: Int, q: Int, c: Int, r: Int) {
+  require p >= 0, q > 0, r > 0
+  claim if a * q < b * p and b * r < c * q { a * r < c * p }
+
+  if a * q < b * p and b * r < c * q {
+    mul_monotonic(a * q + 1, b * p, r)
+    mul_monotonic(b * r, c * q, p)
+    if c * p <= a * r { mul_monotonic(c * p, a * r, q) }
+  }
 }

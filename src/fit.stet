@@ -128,6 +128,8 @@ pub fn Fit.is_near(self, pair: Pair, tolerance: Tolerance) -> Bool {
 
 // Returns the sum of the marks' squared residuals.
 pub fn Fit.total_error(self, pairs: [Pair]) -> Integer {
+  claim result.value() == squared_error(exact(self), pairs)
+
   var total = Integer.from_int(0)
   for pair in pairs { total = total.add(@squared_residual(pair)) }
   total

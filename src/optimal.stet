@@ -194,7 +194,7 @@ spec fn squared_miss(s: Similarity, pair: Pair) -> Int {
 }
 
 // The sum of the squared distances from the marks to `s`, times the square of the divisor.
-spec fn squared_error(s: Similarity, pairs: [Pair]) -> Int {
+pub spec fn squared_error(s: Similarity, pairs: [Pair]) -> Int {
   pairs.sum(pair => squared_miss(s, pair))
 }
 

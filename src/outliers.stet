@@ -4,12 +4,12 @@
 // that a good one looks the worst. So a small plate has every set of its marks tried. On a larger
 // one the search starts from fits of three marks, some of which have no bad one among them.
 import random
-import ./exhaustive
-import ./fit { Fit, Tolerance, exact, is_balanced, is_within }
+import ./exhaustive { agrees, beats }
+import ./fit { Fit, Tolerance, best_fit, exact, is_balanced, is_within }
 import ./marks { Pair, meets_three_mark_rule }
 
 // A plate with up to this many marks has all of its sets tried. Each mark more doubles the work.
-const max_marks_for_all_sets = 12
+pub const max_marks_for_all_sets = 12
 
 // One with up to this many has all of its triples tried.
 const max_marks_for_all_triples = 20
@@ -68,12 +68,18 @@ pub data Consensus { fitted: Fit, kept: List<Pair>, dropped: List<Pair> }
 pub spec fn is_consensus(found: Consensus, pairs: [Pair], tolerance: Tolerance) -> Bool {
   meets_three_mark_rule(found.kept)
     and is_balanced(exact(found.fitted), found.kept)
+    and exact(found.fitted) == best_fit(found.kept)
     and is_split(found.kept, found.dropped, pairs, found.fitted, tolerance)
 }
 
 // Returns the largest consensus that the search finds, and of those the one that fits best.
 pub fn find_consensus(pairs: [Pair], tolerance: Tolerance) -> Consensus? {
   claim if result is some(found) { is_consensus(found, pairs, tolerance) }
+  claim if pairs.size <= max_marks_for_all_sets {
+    every set: List<Pair> {
+      if agrees(set, pairs, tolerance) { result is some(found) and not beats(set, found.kept) }
+    }
+  }
 
   if pairs.size <= max_marks_for_all_sets { return exhaustive.best_consensus(pairs, tolerance) }
   search_from_triples(pairs, tolerance)

@@ -1,5 +1,6 @@
 // Decides what to tell the operator about one plate.
 import ./correction { Correction, resizes_back, shifts_back, turns_back }
+import ./exhaustive { agrees, beats }
 import ./fit { Fit, Tolerance, exact, is_balanced, is_within }
 import ./geometry { Position }
 import ./marks { Defect, Pair, meets_three_mark_rule }
@@ -32,6 +33,22 @@ pub fn solve(pairs: [Pair], pivot: Position, tolerance: Tolerance) -> Outcome {
 
   claim if result is :solved(solution) { accounts_for_marks(solution, pairs, tolerance) }
 
+  // On a small plate, no set of marks that agrees is larger than the kept one, or fits better.
+  claim if pairs.size <= outliers.max_marks_for_all_sets {
+    every set: List<Pair> {
+      if agrees(set, pairs, tolerance) {
+        result is :solved(solution)
+          and solution.flagged.is_empty()
+          and not beats(set, solution.kept)
+      }
+    }
+  }
+
+  // On any plate, nothing is dropped if all the marks agree.
+  claim if agrees(pairs, pairs, tolerance) {
+    result is :solved(solution) and solution.kept == pairs and solution.doubt() is none
+  }
+
   // Corrections that come without a warning rest on most of the marks, and on no far one.
   claim if result is :solved(solution) and solution.doubt() is none {
     2 * solution.kept.size > pairs.size
@@ -42,6 +59,11 @@ pub fn solve(pairs: [Pair], pivot: Position, tolerance: Tolerance) -> Outcome {
 
   proof fit.three_marks_have_fit(pairs)
   overall = fit.least_squares(pairs)
+  prove if agrees(pairs, pairs, tolerance) {
+    overall is some(whole)
+      and pairs.filter(pair => is_within(tolerance, exact(whole), pair)) == pairs
+  }
+
   if overall is some(fitted) and split(pairs, fitted, tolerance).far.is_empty() {
     return :solved(Solution { fitted, correction: correction.undo(fitted, pivot), kept: pairs })
   }
