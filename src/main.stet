@@ -43,9 +43,9 @@ fn complain(exit: Exit, message: Str) -> u8 {
 fn main() -> u8 {
   options = cli.read<Options>("platereg") catch e { return cli.report(e) }
   answer = run(options) catch e { return complain(:bad_input, e.message) }
-  io.with_stdout(add => add(answer.text)) catch e {
+  io.with_stdout(add => add(answer.text())) catch e {
     return complain(:output_lost, "the output is incomplete: {e.text()}")
   }
 
-  if answer.is_trusted { Exit.all_trusted.code } else { Exit.needs_attention.code }
+  if answer.is_trusted() { Exit.all_trusted.code } else { Exit.needs_attention.code }
 }

@@ -147,7 +147,7 @@ test "damaged input is refused or reported on" (position: u16, new_byte: u8?) {
   index = Int(position) % bytes.size
   if new_byte is some(byte) { bytes[index] = byte } else { bytes.truncate(index) }
   plates = input.read_plates(bytes.utf8_lossy()) catch _ { return }
-  expect report.build(plates, input.read_layout(layout_file), 50).text.starts_with(heading)
+  expect report.build(plates, input.read_layout(layout_file), 50).text().starts_with(heading)
 }
 
 test "a reader that goes away ends the tool with 141" with scenarios {

@@ -1,63 +1,193 @@
 // Solves every plate, and words the answers for the press operator.
+import big { Integer }
 import printf { replace_control_chars }
+import ./correction { Correction }
 import ./fit { Fit, Tolerance }
-import ./geometry { Millimeters }
+import ./geometry { Millimeters, Position }
 import ./marks { Defect, Marks, Pair }
-import ./plate { Doubt, Solution, Unsolvable }
+import ./plate { Doubt, Outcome, Solution, Unsolvable }
 
-pub data Report { text: Text, is_trusted: Bool }
+// Some lines of the report, which a blank line sets apart from the rest.
+pub data Section { lines: List<Text>, is_trusted: Bool }
+
+pub data Report { pivot: Position, heading: List<Text>, plates: List<Section> }
 
 pub fn build(plates: Map<Text, Marks>, layout: Marks, tolerance: Tolerance) -> Report {
   require not layout.is_empty()
+  claim geometry.is_center(result.pivot, layout.values())
 
-  pivot = geometry.center(layout.values())
-  var text = "Shift each plate, then turn and resize it about x {short(pivot.x)} mm, y {short(pivot.y)} mm.\n"
-  text.add("A positive turn goes from +x toward +y.\n")
-  var is_trusted = true
-  for name, scanned in plates {
-    pairing = marks.pair_up(scanned, layout)
-    outcome = plate.solve(pairing.pairs, pivot, tolerance)
-    if not outcome.is_trusted() { is_trusted = false }
-
-    text.add("\n{replace_control_chars(name)}: ")
-    text.add(match outcome {
-      :solved(solution) => describe_solution(solution, scanned.size)
-      :unsolvable(reason) => "unsolvable: {describe_reason(reason)}\n"
-    })
-
-    for label in pairing.unpaired {
-      text.add(row("ignored", "{replace_control_chars(label)}, which isn't in the layout"))
-    }
+  // Each plate has its own section, in order.
+  claim result.plates.size == plates.size
+  claim every i, entry in plates.entry_list() {
+    reports_on(result.plates[i], entry.key, entry.value, layout, result.pivot, tolerance)
   }
 
-  Report { text, is_trusted }
+  pivot = geometry.center(layout.values())
+  heading: List<Text> = [
+    "Shift each plate, then turn and resize it about x {short(pivot.x)} mm, y {short(pivot.y)} mm.",
+    "A positive turn goes from +x toward +y.",
+  ]
+  var sections = List<Section>()
+  for name, scanned in plates {
+    sections.push(report_on(name, scanned, layout, pivot, tolerance))
+  }
+
+  Report { pivot, heading, plates: sections }
 }
 
-fn describe_solution(solution: Solution, scanned_count: Size) -> Text {
-  var text = "fitted to {solution.kept.size} of {scanned_count} marks\n"
-  if solution.doubt() is some(doubt) { text.add(row("WARNING", describe_doubt(doubt))) }
+pub fn Report.is_trusted(self) -> Bool { @plates.all(section => section.is_trusted) }
 
-  correction = solution.correction
-  text.add(row("shift x", "{signed(correction.shift_x.decimal())} µm"))
-  text.add(row("shift y", "{signed(correction.shift_y.decimal())} µm"))
-  text.add(row("turn", "{signed(correction.turn.text())}°"))
-  text.add(row("size", "{signed(correction.size.decimal())} µm/m"))
+pub fn Report.text(self) -> Text {
+  var text = ""
+  for line in @heading { text.add("{line}\n") }
+  for section in @plates {
+    text.add("\n")
+    for line in section.lines { text.add("{line}\n") }
+  }
 
-  text.add(list_far_marks("dropped", solution.dropped, solution.fitted))
-  text.add(list_far_marks("flagged", solution.flagged, solution.fitted))
   text
+}
+
+spec fn reports_on(
+  section: Section,
+  name: Str,
+  scanned: Marks,
+  layout: Marks,
+  pivot: Position,
+  tolerance: Tolerance,
+) -> Bool {
+  opaque
+  if marks.pair_up(scanned, layout) returns pairing {
+    if plate.solve(pairing.pairs, pivot, tolerance) returns outcome {
+      if replace_control_chars(name) returns shown {
+        section.is_trusted == outcome.is_trusted()
+          and (every label in pairing.unpaired { lists_ignored(section.lines, label) })
+          and match outcome {
+            :unsolvable(reason) => section.lines.size == 1 + pairing.unpaired.size
+              and section.lines[0] == "{shown}: unsolvable: {describe_reason(reason)}"
+            :solved(solution) => section.lines.size
+                == 1 + row_count(solution) + pairing.unpaired.size
+              and section.lines[0]
+                == "{shown}: fitted to {solution.kept.size} of {scanned.size} marks"
+              and shows_solution(section.lines, solution)
+          }
+      }
+    }
+  }
+}
+
+spec fn row_count(solution: Solution) -> Int {
+  4 + solution.dropped.size + solution.flagged.size + if solution.doubt() is none { 0 } else { 1 }
+}
+
+spec fn shows_solution(lines: [Text], solution: Solution) -> Bool {
+  opaque
+  (if solution.doubt() is some(doubt) { lines.has("  WARNING  {describe_doubt(doubt)}") })
+    and shows_correction(lines, solution.correction)
+    and (every pair in solution.dropped { lists_far(lines, "dropped", pair, solution.fitted) })
+    and every pair in solution.flagged { lists_far(lines, "flagged", pair, solution.fitted) }
+}
+
+spec fn shows_correction(lines: [Text], correction: Correction) -> Bool {
+  Correction { shift_x, shift_y, turn, size } = correction
+  lines.any(line => line.bytes == "  shift x  " + with_sign(shift_x.value()) + " µm")
+    and lines.any(line => line.bytes == "  shift y  " + with_sign(shift_y.value()) + " µm")
+    and lines.any(
+      line => line.bytes == "  turn     " + (if turn > 0 { "+" } else { "" }) + turn.text() + "°"
+    )
+    and lines.any(line => line.bytes == "  size     " + with_sign(size.value()) + " µm/m")
+}
+
+spec fn with_sign(number: Int) -> [u8] {
+  (if number > 0 { "+" } else { "" }) + signed_decimal(number)
+}
+
+spec fn lists_far(lines: [Text], heading: Str, pair: Pair, fitted: Fit) -> Bool {
+  if replace_control_chars(pair.label) returns label {
+    if fitted.distance(pair) returns microns {
+      lines.has("  {heading}  {label}, {microns.decimal()} µm from the fit")
+    }
+  }
+}
+
+spec fn lists_ignored(lines: [Text], label: Str) -> Bool {
+  if replace_control_chars(label) returns shown {
+    lines.has("  ignored  {shown}, which isn't in the layout")
+  }
+}
+
+fn report_on(
+  name: Str,
+  scanned: Marks,
+  layout: Marks,
+  pivot: Position,
+  tolerance: Tolerance,
+) -> Section {
+  claim reports_on(result, name, scanned, layout, pivot, tolerance)
+
+  pairing = marks.pair_up(scanned, layout)
+  outcome = plate.solve(pairing.pairs, pivot, tolerance)
+  shown = replace_control_chars(name)
+  (title, rows) = match outcome {
+    :unsolvable(reason) => ("{shown}: unsolvable: {describe_reason(reason)}", List<Text>())
+    :solved(solution) =>
+      ("{shown}: fitted to {solution.kept.size} of {scanned.size} marks", solution_rows(solution))
+  }
+
+  var lines: List<Text> = [title]
+  lines.extend(rows)
+  lines.append(ignored_rows(pairing.unpaired))
+  prove if outcome is :solved(solution) { shows_solution(lines, solution) } by {
+    if outcome is :solved(solution) { more_lines_show_it(rows, lines, solution) }
+  }
+
+  Section { lines, is_trusted: outcome.is_trusted() }
+}
+
+fn solution_rows(solution: Solution) -> List<Text> {
+  claim result.size == row_count(solution) and shows_solution(result, solution)
+
+  var rows = List<Text>()
+  if solution.doubt() is some(doubt) { rows.push("  WARNING  {describe_doubt(doubt)}") }
+  rows.append(correction_rows(solution.correction))
+  rows.append(far_rows("dropped", solution.dropped, solution.fitted))
+  rows.append(far_rows("flagged", solution.flagged, solution.fitted))
+  rows
+}
+
+fn correction_rows(correction: Correction) -> List<Text> {
+  claim result.size == 4 and shows_correction(result, correction)
+
+  plus = if correction.turn > 0 { "+" } else { "" }
+  [
+    "  shift x  {signed(correction.shift_x)} µm",
+    "  shift y  {signed(correction.shift_y)} µm",
+    "  turn     {plus}{correction.turn.text()}°",
+    "  size     {signed(correction.size)} µm/m",
+  ]
 }
 
 // The farthest mark comes first, since it's the likeliest to be at fault.
-fn list_far_marks(heading: Str, pairs: [Pair], fitted: Fit) -> Text {
-  var far_marks = pairs.map(pair => (pair.label, fitted.distance(pair)))
-  far_marks.sort_with((a, b) => a.1.compare(b.1) > 0)
-  var text = ""
-  for (label, distance) in far_marks {
-    text.add(row(heading, "{replace_control_chars(label)}, {distance} µm from the fit"))
-  }
+fn far_rows(heading: Str, pairs: [Pair], fitted: Fit) -> List<Text> {
+  claim result.size == pairs.size
+    and every pair in pairs { lists_far(result, heading, pair, fitted) }
 
-  text
+  var rows = pairs.map(pair => {
+    microns = fitted.distance(pair)
+    (
+      microns,
+      "  {heading}  {replace_control_chars(pair.label)}, {microns.decimal()} µm from the fit",
+    )
+  })
+
+  rows.sort_with((a, b) => a.0.compare(b.0) > 0)
+  rows.map(row => row.1)
+}
+
+fn ignored_rows(labels: [Text]) -> List<Text> {
+  claim result.size == labels.size and every label in labels { lists_ignored(result, label) }
+
+  labels.map(label => "  ignored  {replace_control_chars(label)}, which isn't in the layout")
 }
 
 table describe_doubt(doubt: Doubt) -> Str {
@@ -80,14 +210,15 @@ table describe_defect(defect: Defect) -> Str {
   :in_scan(:on_one_line)         => "its marks all lie on one line in the scan"
 }
 
-fn row(heading: Str, value: Str) -> Text { "  {heading.pad_end(7)}  {value}\n" }
+fn signed(number: Integer) -> Text {
+  claim result.bytes == with_sign(number.value())
 
-// Puts a plus before a number that's over zero.
-fn signed(number: Str) -> Text {
-  is_zero = number.trim_chars(zero_digits).is_empty()
-  if is_zero or number.starts_with("-") { number } else { "+{number}" }
+  if number.sign() > 0 { "+{number.decimal()}" } else { number.decimal() }
 }
 
-const zero_digits = ascii_set("0.")
-
 fn short(length: Millimeters) -> Text { length.text().without_trailing_zeros() }
+
+proof fn more_lines_show_it(rows: [Text], lines: [Text], solution: Solution) {
+  require shows_solution(rows, solution), every row in rows { lines.has(row) }
+  claim shows_solution(lines, solution)
+}
