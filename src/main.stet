@@ -31,6 +31,15 @@ fn read_file<T: Owned>(file: cli.File, parse: fn(Str) -> T fails InputError) -> 
 }
 
 fn run(options: Options) -> Report {
+  claim if succeeds {
+    any report.build(plates, layout, tolerance) returned built {
+      identical(result, built)
+        and tolerance == options.tolerance
+        and (any input.read_plates(_) returned marks_read { identical(plates, marks_read) })
+        and any input.read_layout(_) returned layout_read { identical(layout, layout_read) }
+    }
+  }
+
   plates = read_file(options.marks, text => input.read_plates(text))
   layout = read_file(options.layout, text => input.read_layout(text))
   report.build(plates, layout, options.tolerance)
@@ -41,6 +50,20 @@ fn complain(exit: Exit, message: Str) -> u8 {
 }
 
 fn main() -> u8 {
+  // Unless output was lost, the whole report is printed, and the exit code is 0 just when every
+  // plate is trusted.
+  claim every run(_) returned built {
+    if io.with_stdout failed _ {
+      result == 3
+    } else {
+      io.printed() == report.whole_text(built)
+        and result == if built.plates.all(section => section.is_trusted) { 0 } else { 1 }
+    }
+  }
+
+  claim if run failed _ { result == 2 and io.with_stdout never called }
+  claim run called or cli.report called
+
   options = cli.read<Options>("platereg") catch e { return cli.report(e) }
   answer = run(options) catch e { return complain(:bad_input, e.message) }
   io.with_stdout(add => add(answer.text())) catch e {

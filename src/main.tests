@@ -120,6 +120,27 @@ test "far marks that can't be dropped are flagged, with a warning" with scenario
   )
 }
 
+test "a plate that loses half its marks gets a warning, and its farthest comes first"
+    with scenarios {
+  with_marks("K,A,0,0\nK,B,700,0\nK,C,0,500\nK,D,702,500\nK,E,350,9\nK,F,348,500\nK,G,1,1", () => {
+    write_file("layout", "label,x,y\nA,0,0\nB,700,0\nC,0,500\nD,700,500\nE,350,0\nF,350,500")
+    section = """
+      K: fitted to 3 of 7 marks
+        WARNING  half or more of the marks were dropped, so scan again before you adjust
+        shift x  0 µm
+        shift y  0 µm
+        turn     0.00°
+        size     0 µm/m
+        dropped  E, 9000 µm from the fit
+        dropped  D, 2000 µm from the fit
+        dropped  F, 2000 µm from the fit
+        ignored  G, which isn't in the layout
+      """
+    expect run_command("marks layout")
+      == CommandResult { exit_code: 1, stdout: "{heading}{section}\n" }
+  })
+}
+
 test "a name can't send codes to the terminal" with scenarios {
   expect_report("\u{1b}[2J,\"a\nb\",0,0", 1, """
     \u{fffd}[2J: unsolvable: fewer than three of its marks are paired with the layout

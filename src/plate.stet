@@ -49,10 +49,11 @@ pub fn solve(pairs: [Pair], pivot: Position, tolerance: Tolerance) -> Outcome {
     result is :solved(solution) and solution.kept == pairs and solution.doubt() is none
   }
 
-  // Corrections that come without a warning rest on most of the marks, and on no far one.
-  claim if result is :solved(solution) and solution.doubt() is none {
-    2 * solution.kept.size > pairs.size
-      and every pair in solution.kept { is_within(tolerance, exact(solution.fitted), pair) }
+  // Corrections come without a warning just when they rest on most of the marks, and on no far one.
+  claim if result is :solved(solution) {
+    (solution.doubt() is none)
+      == (2 * solution.kept.size > pairs.size
+        and solution.kept.all(pair => is_within(tolerance, exact(solution.fitted), pair)))
   }
 
   if marks.three_mark_defect(pairs) is some(defect) { return :unsolvable(:breaks_rule(defect)) }
@@ -82,6 +83,8 @@ pub fn solve(pairs: [Pair], pivot: Position, tolerance: Tolerance) -> Outcome {
 spec fn accounts_for_marks(solution: Solution, pairs: [Pair], tolerance: Tolerance) -> Bool {
   solution.kept.size + solution.dropped.size == pairs.size
     and (every pair in solution.kept { pairs.has(pair) })
+    and (every pair in solution.dropped { pairs.has(pair) })
+    and (every pair in solution.flagged { solution.kept.has(pair) })
     and every pair in pairs {
       solution.kept.has(pair) != solution.dropped.has(pair)
         and is_within(tolerance, exact(solution.fitted), pair)

@@ -37,14 +37,25 @@ pub fn build(plates: Map<Text, Marks>, layout: Marks, tolerance: Tolerance) -> R
 
 pub fn Report.is_trusted(self) -> Bool { @plates.all(section => section.is_trusted) }
 
-pub fn Report.text(self) -> Text {
-  var text = ""
-  for line in @heading { text.add("{line}\n") }
-  for section in @plates {
-    text.add("\n")
-    for line in section.lines { text.add("{line}\n") }
-  }
+spec fn as_bytes(lines: [Text]) -> [u8] { lines.flat_map(line => "{line}\n".bytes) }
 
+pub spec fn whole_text(report: Report) -> [u8] {
+  as_bytes(report.heading) + report.plates.flat_map(section => "\n".bytes + as_bytes(section.lines))
+}
+
+pub fn Report.text(self) -> Text {
+  claim result.bytes == whole_text(self)
+
+  var text = join_lines(@heading)
+  for section in @plates { text.add("\n{join_lines(section.lines)}") }
+  text
+}
+
+fn join_lines(lines: [Text]) -> Text {
+  claim result.bytes == as_bytes(lines)
+
+  var text = ""
+  for line in lines { text.add("{line}\n") }
   text
 }
 
@@ -60,7 +71,7 @@ spec fn reports_on(
   if marks.pair_up(scanned, layout) returns pairing {
     if plate.solve(pairing.pairs, pivot, tolerance) returns outcome {
       if replace_control_chars(name) returns shown {
-        section.is_trusted == outcome.is_trusted()
+        section.is_trusted == (outcome is :solved(solved) and solved.doubt() is none)
           and (every label in pairing.unpaired { lists_ignored(section.lines, label) })
           and match outcome {
             :unsolvable(reason) => section.lines.size == 1 + pairing.unpaired.size
