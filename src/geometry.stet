@@ -68,7 +68,7 @@ pub spec fn has_triangle(positions: [Position]) -> Bool {
   }
 }
 
-spec fn has_three_distinct(positions: [Position]) -> Bool {
+pub spec fn has_three_distinct(positions: [Position]) -> Bool {
   any a in positions {
     any b in positions {
       any c in positions { a != b and a != c and b != c }

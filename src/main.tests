@@ -83,6 +83,31 @@ test "an unsolvable plate gets its reason, and doesn't stop the others" with sce
     """)
 }
 
+test "the other reasons for an unsolvable plate are worded too" with scenarios {
+  rows = """
+    twice,A,0,0
+    twice,A2,1,1
+    twice,B,700,0
+    flat,A,0,0
+    flat,B,700,0
+    flat,C,350,0
+    mirror,A,700,0
+    mirror,B,0,0
+    mirror,C,700,700
+    mirror,D,0,700
+    """
+  with_marks(rows, () => {
+    write_file("layout", "label,x,y\nA,0,0\nA2,0,0\nB,700,0\nC,0,700\nD,700,700")
+    result = run_command("marks layout")
+    expect result.exit_code == 1
+    expect result.stdout.lines()[3..].filter(line => not line.is_empty()) == [
+      "twice: unsolvable: its marks have fewer than three distinct positions in the layout",
+      "flat: unsolvable: its marks all lie on one line in the scan",
+      "mirror: unsolvable: no turn or size matches its marks, so the scan may be mirrored or mislabeled",
+    ]
+  })
+}
+
 test "a smudged mark is dropped and listed" with scenarios {
   expect_report("K,BL,0.02,0\nK,BR,700.02,0\nK,TR,700.32,499.6\nK,TL,0.02,500", 0, """
     K: fitted to 3 of 4 marks

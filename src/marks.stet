@@ -1,5 +1,5 @@
 // Registration marks, and how a scanned one is paired with its reference.
-import ./geometry { Position, Shortfall, has_triangle }
+import ./geometry { Position, Shortfall, has_three_distinct, has_triangle }
 
 // One cross of one plate: where the layout puts it, and where it landed.
 pub data Pair { label: Text, reference: Position, scanned: Position }
@@ -47,9 +47,26 @@ pub spec fn meets_three_mark_rule(pairs: [Pair]) -> Bool {
     and has_triangle(pairs.map(pair => pair.scanned))
 }
 
+// Whether `defect` is true of the marks.
+pub spec fn has_defect(pairs: [Pair], defect: Defect) -> Bool {
+  match defect {
+    :too_few_marks => pairs.size < 3
+    :in_layout(why) => falls_short(pairs.map(pair => pair.reference), why)
+    :in_scan(why) => falls_short(pairs.map(pair => pair.scanned), why)
+  }
+}
+
+spec fn falls_short(positions: [Position], why: Shortfall) -> Bool {
+  match why {
+    :too_few_positions => not has_three_distinct(positions)
+    :on_one_line => has_three_distinct(positions) and not has_triangle(positions)
+  }
+}
+
 // The rule applies to the layout too, since noise moves a scanned row of marks off its line.
 pub fn three_mark_defect(pairs: [Pair]) -> Defect? {
   claim (result is none) == meets_three_mark_rule(pairs)
+  claim if result is some(defect) { has_defect(pairs, defect) }
 
   if pairs.size < 3 { return :too_few_marks }
   if geometry.shortfall(pairs.map(pair => pair.reference)) is some(why) { return :in_layout(why) }

@@ -22,6 +22,7 @@ pub type Outcome = solved(Solution) | unsolvable(Unsolvable)
 // flagged.
 pub fn solve(pairs: [Pair], pivot: Position, tolerance: Tolerance) -> Outcome {
   claim (result is :unsolvable(:breaks_rule(_))) == not meets_three_mark_rule(pairs)
+  claim if result is :unsolvable(:breaks_rule(defect)) { marks.has_defect(pairs, defect) }
   claim if result is :unsolvable(:no_fit) { fit.shrinks_to_point(pairs) }
   claim if result is :solved(solution) {
     meets_three_mark_rule(solution.kept)
