@@ -1,7 +1,7 @@
 import random
 import ./geometry { Coordinate, Millimeters }
 import ./model
-import ./samples { at, mark }
+import ./samples { at, doubtful_sheet, mark }
 
 fn outcome(pairs: [Pair]) -> Outcome { solve(pairs, at(350, 250), 50) }
 
@@ -121,20 +121,6 @@ test "of two sets of one size, the one that fits better is kept" {
   )
   pairs = if each(true, false) { tight[..] + loose } else { loose[..] + tight }
   expect solution_of(pairs).kept == tight
-}
-
-// Marks from a 4 by 4 grid. Their noise may be as large as the tolerance, and a fifth are smudged
-// by a few times that, so that many sets nearly agree.
-fn doubtful_sheet(count: Size, edit rng: random.Rng) -> List<Pair> {
-  var cells = List.filled_by(16, i => i)
-  rng.shuffle(edit cells)
-  noise = 10_000 + rng.below(60_000)
-  cells[..count].map(cell => {
-    limit = if rng.below(5) == 0 { 200_000 } else { noise }
-    dx = Millimeters.units(rng.below(2 * limit) - limit)
-    dy = Millimeters.units(rng.below(2 * limit) - limit)
-    mark(Millimeters(cell % 4 * 230), Millimeters(cell / 4 * 160), dx, dy)
-  })
 }
 
 fn expect_best_set(pairs: [Pair]) {
