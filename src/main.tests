@@ -2,6 +2,7 @@
 import server/scenarios { CommandResult, run_command, start_command, write_file }
 
 const layout_file = "label,x,y\nBL,0,0\nBR,700,0\nTR,700,500\nTL,0,500\nBC,350,0\n"
+const centered_layout = "label,x,y\nA,0,0\nB,700,0\nC,0,500\nD,700,500\nE,350,250"
 
 const heading = """
   Shift each plate, then turn and resize it about x 350 mm, y 250 mm.
@@ -119,9 +120,18 @@ test "a smudged mark is dropped and listed" with scenarios {
     """)
 }
 
+test "a mark may be 50 µm from the fit, unless the tolerance is set" with scenarios {
+  // The middle mark pulls the fit a fifth of the way toward itself.
+  (x, fitted) = each(("350.0625", 5), ("350.06375", 4))
+  with_marks("K,A,0,0\nK,B,700,0\nK,C,0,500\nK,D,700,500\nK,E,{x},250", () => {
+    write_file("layout", centered_layout)
+    expect run_command("marks layout").stdout.contains("K: fitted to {fitted} of 5 marks")
+  })
+}
+
 test "a mark that's 81.4997 µm from the fit is listed as 81" with scenarios {
   with_marks("K,A,0,0\nK,B,700,0\nK,C,0,500\nK,D,700,500\nK,E,350.081,250.009011", () => {
-    write_file("layout", "label,x,y\nA,0,0\nB,700,0\nC,0,500\nD,700,500\nE,350,250")
+    write_file("layout", centered_layout)
     expect run_command("marks layout").stdout.ends_with("  dropped  E, 81 µm from the fit\n")
   })
 }

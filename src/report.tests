@@ -1,0 +1,78 @@
+import random
+import ./model { Model }
+import ./samples { at, doubtful_sheet, mark }
+
+fn report_for(pairs: [Pair]) -> Report {
+  scanned: Marks = Map.of(pairs, pair => (pair.label, pair.scanned))
+  layout: Marks = Map.of(pairs, pair => (pair.label, pair.reference))
+  build(Map.of_pairs([("K", scanned)]), layout, 50)
+}
+
+// Shifts the plate by up to 2 mm, and turns and resizes it by up to 2 mm in a meter.
+fn misplace(edit pairs: [Pair], edit rng: random.Rng) {
+  press = Model {
+    from: geometry.Point { x: 0, y: 0 },
+    to: geometry.Point { x: 4e6 * rng.float() - 2e6, y: 4e6 * rng.float() - 2e6 },
+    a: 0.998 + 0.004 * rng.float(),
+    b: 0.004 * rng.float() - 0.002,
+  }
+
+  for edit pair in pairs {
+    landed = press.place(pair.scanned.point())
+    pair.scanned = at(from_nanometers(landed.x), from_nanometers(landed.y))
+  }
+}
+
+fn from_nanometers(length: F64) -> Millimeters {
+  Millimeters.units(length.to_int() else panic("it's on the sheet"))
+}
+
+// Expects one line to start with `prefix`, and go on with `value` to the nearest `step`.
+fn expect_number(lines: [Text], prefix: Str, value: F64, step: F64 = 1) {
+  [rest] = lines.filter_map(line => line.strip_prefix(prefix).map(tail => "{tail}"))
+    else panic("there isn't just one line for {prefix}")
+  printed = rest.cut(' ').0.trim_suffix("°").to_float() else panic("{rest} has no number")
+  expect (printed - value).abs() <= 0.500_001 * step
+}
+
+test "every number that's printed is the plain model's, rounded" (seed: u32) {
+  var rng = random.new(seed)
+  var pairs = doubtful_sheet(5 + rng.below(3), edit rng)
+  misplace(edit pairs, edit rng)
+  best = model.best_set(pairs, 50)
+  kept = best else pairs
+  fitted = Model(kept)
+
+  report = report_for(pairs)
+  lines = report.plates[0].lines
+  pivot = report.pivot.point()
+  shift = (pivot - fitted.place(pivot)) / 1000
+  expect lines[0] == "K: fitted to {kept.size} of {pairs.size} marks"
+  expect_number(lines, "  shift x  ", shift.x)
+  expect_number(lines, "  shift y  ", shift.y)
+  expect_number(lines, "  turn     ", -fitted.b.atan2(fitted.a).to_degrees(), step: 0.01)
+  expect_number(lines, "  size     ", 1e6 / fitted.a.hypot(fitted.b) - 1e6)
+
+  heading = if best is none { "flagged" } else { "dropped" }
+  for pair in pairs.filter(pair => fitted.microns_from(pair) > 50.5) {
+    expect_number(lines, "  {heading}  {pair.label}, ", fitted.microns_from(pair))
+  }
+
+  expect report.is_trusted() == (best is not none and 2 * kept.size > pairs.size)
+}
+
+// The two halves fit equally well, so only the labels can decide between them. The larger plates
+// have their marks sampled.
+test "the order of the rows doesn't change the report" (seed: u32) {
+  var rng = random.new(seed)
+  half = each(3, 7, 12)
+  var pairs = List<Pair>()
+  for i in 0..half {
+    y = Millimeters(500 * (i % 2))
+    pairs.extend([mark(Millimeters(50 * i), y), mark(Millimeters(50 * i + 25), y, 0, 3)])
+  }
+
+  before = report_for(pairs)
+  rng.shuffle(edit pairs)
+  expect report_for(pairs) == before
+}
