@@ -18,6 +18,7 @@ pub fn pair_up(scanned: Marks, layout: Marks) -> Pairing {
     scanned.get(pair.label) == pair.scanned and layout.get(pair.label) == pair.reference
   }
 
+  claim result.unpaired.is_sorted()
   claim every label in result.unpaired { scanned.has(label) and not layout.has(label) }
   claim every label, _ in scanned {
     result.pairs.count(pair => pair.label == label) + result.unpaired.count(other => other == label)

@@ -9,7 +9,7 @@ import ./fit { Fit, Tolerance, best_fit, exact, is_balanced, is_within }
 import ./marks { Pair, meets_three_mark_rule }
 
 // A plate with up to this many marks has all of its sets tried. Each mark more doubles the work.
-pub const max_marks_for_all_sets = 12
+const max_marks_for_all_sets = 12
 
 // One with up to this many has all of its triples tried.
 const max_marks_for_all_triples = 20

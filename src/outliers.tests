@@ -20,6 +20,12 @@ test "the exact distance overrules the rough one" {
   expect kept_of(corners[..] + [mark(350, 250, 0.063125, 0.000001)]) == corners[..]
 }
 
+test "the search starts from every three of 20 marks" {
+  triples = starting_triples(20)
+  expect triples.all(((i, j, k)) => 0 <= i < j < k < 20)
+  expect Set.of(triples).size == 20 * 19 * 18 / 6
+}
+
 // The search isn't exhaustive, so this holds it to the number of plates that it gets right today.
 test "the search nearly always finds the best set on a noisy plate" {
   var rng = random.new(1), misses = 0

@@ -35,7 +35,7 @@ pub fn solve(pairs: [Pair], pivot: Position, tolerance: Tolerance) -> Outcome {
   claim if result is :solved(solution) { accounts_for_marks(solution, pairs, tolerance) }
 
   // On a small plate, no set of marks that agrees is larger than the kept one, or fits better.
-  claim if pairs.size <= outliers.max_marks_for_all_sets {
+  claim if pairs.size <= 12 {
     every set: List<Pair> {
       if agrees(set, pairs, tolerance) {
         result is :solved(solution)
