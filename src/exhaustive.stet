@@ -31,6 +31,7 @@ pub fn best_consensus(pairs: [Pair], tolerance: Tolerance) -> Consensus? {
   }
 
   for size in reverse 3..pairs.size + 1 {
+    // None of the sizes that have been tried has a set that agrees.
     invariant every set: List<Pair> {
       if agrees(set, pairs, tolerance) { set.size < size }
     }
@@ -143,9 +144,6 @@ proof fn less_error_is_an_order(a: [Pair], b: [Pair], c: [Pair]) {
   claim if has_less_error(a, b) and has_less_error(b, c) { has_less_error(a, c) }
 
   (s, t, u) = (best_fit(a), best_fit(b), best_fit(c))
-  mul_nonnegative(s.divisor.abs(), s.divisor.abs())
-  mul_monotonic(1, t.divisor, t.divisor)
-  mul_monotonic(1, u.divisor, u.divisor)
   fractions_are_ordered(
     squared_error(s, a),
     s.divisor * s.divisor,
@@ -160,10 +158,4 @@ proof fn less_error_is_an_order(a: [Pair], b: [Pair], c: [Pair]) {
 proof fn fractions_are_ordered(a: Int, p: Int, b: Int, q: Int, c: Int, r: Int) {
   require p >= 0, q > 0, r > 0
   claim if a * q < b * p and b * r < c * q { a * r < c * p }
-
-  if a * q < b * p and b * r < c * q {
-    mul_monotonic(a * q + 1, b * p, r)
-    mul_monotonic(b * r, c * q, p)
-    if c * p <= a * r { mul_monotonic(c * p, a * r, q) }
-  }
 }

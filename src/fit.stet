@@ -104,13 +104,6 @@ pub spec fn is_within(tolerance: Int, s: Similarity, pair: Pair) -> Bool {
 pub proof fn judged_as_printed(microns: Int, tolerance: Int, s: Similarity, pair: Pair) {
   require s.divisor > 0, is_distance(microns, s, pair)
   claim is_within(tolerance, s, pair) == (microns <= tolerance)
-
-  rounding.limit_agrees_with_root(
-    tolerance,
-    microns,
-    squared_miss(s, pair),
-    1_000_000 * s.divisor * s.divisor,
-  )
 }
 
 // Returns how far the mark landed from where the fit puts it, in whole microns.

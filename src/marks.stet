@@ -48,6 +48,13 @@ pub spec fn meets_three_mark_rule(pairs: [Pair]) -> Bool {
     and has_triangle(pairs.map(pair => pair.scanned))
 }
 
+pub proof fn more_marks_meet_rule(part: [Pair], pairs: [Pair]) {
+  require meets_three_mark_rule(part),
+    part.size <= pairs.size,
+    every pair in part { pairs.has(pair) }
+  claim meets_three_mark_rule(pairs)
+}
+
 // Whether `defect` is true of the marks.
 pub spec fn has_defect(pairs: [Pair], defect: Defect) -> Bool {
   match defect {

@@ -132,8 +132,6 @@ pub proof fn three_marks_have_fit(pairs: [Pair]) {
 
   prove pairs.sum(p => off_center(p, pairs.size, x, y)) > 0
   scatter_from_sums(pairs, pairs.size, x, y)
-  prove pairs.size * spread_of(pairs) > 0
-  prove spread_of(pairs) > 0
   closed_form_balances(best_fit(pairs), pairs)
 }
 

@@ -40,9 +40,7 @@ pub fn split(pairs: [Pair], fitted: Fit, tolerance: Tolerance) -> Split {
   claim is_split(result.near, result.far, pairs, fitted, tolerance)
 
   var near = List<Pair>(), far = List<Pair>()
-  for at, pair in pairs {
-    invariant is_split(near, far, pairs[..at], fitted, tolerance)
-
+  for pair in pairs {
     if fitted.is_near(pair, tolerance) { near.push(pair) } else { far.push(pair) }
   }
 

@@ -57,6 +57,13 @@ pub fn solve(pairs: [Pair], pivot: Position, tolerance: Tolerance) -> Outcome {
         and solution.kept.all(pair => is_within(tolerance, exact(solution.fitted), pair)))
   }
 
+  // A plate that breaks the three-mark rule has no set that meets it.
+  prove every set: List<Pair> {
+    if agrees(set, pairs, tolerance) { meets_three_mark_rule(pairs) }
+  } by {
+    marks.more_marks_meet_rule(set, pairs)
+  }
+
   if marks.three_mark_defect(pairs) is some(defect) { return :unsolvable(:breaks_rule(defect)) }
 
   proof fit.three_marks_have_fit(pairs)

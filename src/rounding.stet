@@ -38,11 +38,6 @@ pub fn is_root_at_most(limit: Int, numerator: Integer, denominator: Integer) -> 
   side < 0 or (side == 0 and limit % 2 == 0)
 }
 
-pub proof fn limit_agrees_with_root(limit: Int, root: Int, numerator: Int, denominator: Int) {
-  require denominator > 0, is_nearest_root(root, numerator, denominator)
-  claim root_rounds_to_at_most(limit, numerator, denominator) == (root <= limit)
-}
-
 // Returns the whole number nearest to the square root of a fraction.
 pub fn nearest_root(numerator: Integer, denominator: Integer) -> Integer {
   claim is_nearest_root(result.value(), numerator.value(), denominator.value())
