@@ -31,7 +31,8 @@
 - Every set is tried on a plate with up to 12 marks. On a larger one, the best set that's found is
   kept. That search starts from every three marks of a plate with up to 20, and from a fixed sample
   of a larger plate's.
-- The order of the rows never changes a plate's answer.
+- The order of the rows never changes a plate's answer. The labels decide between two sets that are as
+  large and fit just as well.
 - A mark's exact distance is rounded to whole microns, with ties to even. That's the number that's
   printed, and that's compared with the tolerance.
 - A plate whose best fit would shrink it to a point, as a mirrored square's does, is unsolvable.
@@ -41,4 +42,5 @@
   no marks. A layout mark that a plate doesn't have is no error.
 - Labels and plate names are matched by their exact spelling, apart from spaces around them. Column
   names ignore case and order. Other columns and empty rows are skipped.
-- Plates are reported in the order that they first appear, and far marks from the farthest.
+- Plates are reported in the order that they first appear, and far marks from the farthest. Marks that
+  are equally far, and ignored ones, go by label.

@@ -51,21 +51,39 @@ mark list has the columns `plate,label,x,y`, and the layout has `label,x,y`.
 | 3 | The report couldn't be written. |
 
 ## What's proved
-These hold for every call that returns.
+These hold for every run that finishes. They start from the marks as they were read, and end at the
+text that's printed and the exit code.
 - Each scanned mark is paired once, with the reference mark that has its label, or is set aside
   because there's none.
-- A plate is refused under the three-mark rule just when its marks break that rule. The marks that
-  remain after dropping still meet it.
+- A plate is refused under the three-mark rule just when its marks break that rule, and the reason is
+  true of them. The marks that remain after dropping still meet it. Any other plate gets a fit, unless
+  the best one would shrink it to a point.
 - No other shift, turn and size has a smaller sum of squared distances to the kept marks.
-- The shift undoes that fit at the pivot, to the nearest micron, with ties going to even.
-- Each paired mark is kept or dropped, and it's dropped or flagged just when it's measured as far from
-  the final fit. Corrections without a warning rest on over half of those marks, and on no far one.
+- The shift undoes that fit at the center of the layout, to the nearest micron, and the size undoes it
+  to the nearest micron per meter. Ties go to even.
+- Each paired mark is kept or dropped. It's dropped or flagged just when its exact distance from the
+  final fit, rounded to whole microns, is over the tolerance. That's the distance that's printed.
+- Nothing is dropped if every mark is near the fit of them all.
+- On a plate with up to 12 paired marks, if any set of marks agrees, the largest is kept, and of two
+  as large, the one that fits better. A set agrees if it meets the three-mark rule and is just the
+  marks that are near its own fit.
+- Corrections come with a warning unless they rest on over half of the paired marks, and on no far one.
+- Each plate has its own section of the report. That has its corrections and any warning, or says that
+  it's unsolvable, and has a line for each dropped, flagged and ignored mark.
+- Unless the output is lost, the whole report is printed. The exit code is then 1 if any plate is
+  unsolvable or has a warning, and otherwise 0.
+
+## What's checked on every run
+The program stops with no report if one of these fails.
+- The turn leaves the fitted plate within 0.005° of straight. The check uses floating point, and allows
+  0.00000000001° more for that. The check itself is only tested.
+- Each square root, for a size or a distance, is right. The proofs above rely on this check.
 
 ## What's only tested
-- The turn and the size correction, with their rounding, and the choice of the pivot.
-- Measuring a mark's distance from the fit, which uses floating point.
-- That a plate which meets the three-mark rule gets a fit, unless the best one would shrink it to a
-  point.
-- That the search for outliers finds the smudged marks. What it proposes is checked on every run
-  against the rules above.
-- Reading the files, wording the report, the exit codes, and that no input crashes the program.
+- That the search finds the smudged marks on a plate with over 12. Whatever it keeps is proved to
+  agree, but it can miss a better set. It did on about 2% of drawn plates with 13 or 16 marks, many of
+  which had noise near the tolerance.
+- Reading the files and the options, and the messages for those that are wrong.
+- The report's heading, the order of a section's lines, and the wording of reasons and warnings.
+- That the order of the rows doesn't change a plate's answer.
+- That no input crashes the program.
