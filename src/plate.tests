@@ -71,6 +71,14 @@ test "the only mark off a line is flagged, since the rest couldn't do without it
   expect solution.doubt() == :far_marks_kept
 }
 
+test "a good mark isn't dropped to make room for a smudge that's the only mark off a line" {
+  // The smudge is near the fit of itself and the last two marks on the line.
+  pairs = [mark(0, 0), mark(350, 0), mark(700, 0), mark(0, 500, 0.2)]
+  solution = solution_of(pairs)
+  expect solution.dropped.is_empty() and solution.flagged.has(pairs[3])
+  expect solution.doubt() == :far_marks_kept
+}
+
 test "a smudge that drags the fit away from the good marks is the one that's dropped" {
   // The far-off mark has so much leverage that the overall fit passes closest to it.
   pairs = [mark(0, 0), mark(100, 0), mark(100, 100), mark(0, 100), mark(700, 500, 2)]
