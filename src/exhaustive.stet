@@ -1,11 +1,12 @@
 // Finds the best consensus by trying every set of marks, from the largest down.
 import ./fit { Tolerance, best_fit, exact, has_fit, is_within, squared_error }
-import ./marks { Pair, meets_three_mark_rule }
+import ./marks { Pair }
 import ./outliers { Consensus, is_consensus }
 
-// Whether `set` meets the three-mark rule, and is just the marks that are near its own fit.
+// Whether `set` has three or more marks, and is just the marks that are near its own fit. They may
+// be on one line: that's too little to correct a plate by, but it still shows which marks are good.
 pub spec fn agrees(set: [Pair], pairs: [Pair], tolerance: Tolerance) -> Bool {
-  meets_three_mark_rule(set)
+  set.size >= 3
     and has_fit(set)
     and set == pairs.filter(pair => is_within(tolerance, best_fit(set), pair))
 }

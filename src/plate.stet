@@ -34,19 +34,25 @@ pub fn solve(pairs: [Pair], pivot: Position, tolerance: Tolerance) -> Outcome {
 
   claim if result is :solved(solution) { accounts_for_marks(solution, pairs, tolerance) }
 
-  // On a small plate, no set of marks that agrees is larger than the kept one, or fits better.
+  // On a small plate, marks are never dropped in favor of a worse set than one that agrees.
+  claim if pairs.size <= 12 and result is :solved(solution) and solution.flagged.is_empty() {
+    every set: List<Pair> {
+      if agrees(set, pairs, tolerance) { not beats(set, solution.kept) }
+    }
+  }
+
+  // And its far marks are dropped, unless a set that breaks the three-mark rule is at least as
+  // good.
   claim if pairs.size <= 12 {
     every set: List<Pair> {
-      if agrees(set, pairs, tolerance) {
-        result is :solved(solution)
-          and solution.flagged.is_empty()
-          and not beats(set, solution.kept)
+      if agrees(set, pairs, tolerance) and beats_every_line(set, pairs, tolerance) {
+        result is :solved(solution) and solution.flagged.is_empty()
       }
     }
   }
 
   // On any plate, nothing is dropped if all the marks agree.
-  claim if agrees(pairs, pairs, tolerance) {
+  claim if meets_three_mark_rule(pairs) and agrees(pairs, pairs, tolerance) {
     result is :solved(solution) and solution.kept == pairs and solution.doubt() is none
   }
 
@@ -59,7 +65,7 @@ pub fn solve(pairs: [Pair], pivot: Position, tolerance: Tolerance) -> Outcome {
 
   // A plate that breaks the three-mark rule has no set that meets it.
   prove every set: List<Pair> {
-    if agrees(set, pairs, tolerance) { meets_three_mark_rule(pairs) }
+    if agrees(set, pairs, tolerance) and meets_three_mark_rule(set) { meets_three_mark_rule(pairs) }
   } by {
     marks.more_marks_meet_rule(set, pairs)
   }
@@ -84,6 +90,13 @@ pub fn solve(pairs: [Pair], pivot: Position, tolerance: Tolerance) -> Outcome {
   fitted = overall else return :unsolvable(:no_fit)
   flagged = split(pairs, fitted, tolerance).far
   :solved(Solution { fitted, correction: correction.undo(fitted, pivot), kept: pairs, flagged })
+}
+
+// Whether `set` meets the three-mark rule, and beats each set that agrees but doesn't meet it.
+spec fn beats_every_line(set: [Pair], pairs: [Pair], tolerance: Tolerance) -> Bool {
+  meets_three_mark_rule(set) and every line: List<Pair> {
+    if agrees(line, pairs, tolerance) and not meets_three_mark_rule(line) { beats(set, line) }
+  }
 }
 
 // Each mark is kept or dropped, and it's listed as dropped or flagged just when it's far from the

@@ -188,6 +188,24 @@ test "smudges on under half the marks give the answer of the clean marks alone" 
   expect solution.correction == solution_of(clean).correction and solution.doubt() is none
 }
 
+// Most of the marks are in a row, as along a color bar. The sizes have every set tried, every three
+// marks, and a sample of those.
+test "a good mark is never dropped on account of one smudge" (seed: u32) {
+  var rng = random.new(seed)
+  in_row = each(3, 4, 6, 13, 24)
+  var pairs = List.filled_by(in_row, i => mark(Millimeters(700 * i / (in_row - 1)), 0))
+  for i in 0..=rng.below(2) {
+    pairs.push(mark(Millimeters(rng.below(700)), Millimeters(500 - 100 * i)))
+  }
+
+  // Half of the time it's a mark off the row. It's moved by 60 to 400 µm.
+  smudged = if rng.below(2) == 0 { in_row } else { rng.below(pairs.size) }
+  offset = microns((60 + rng.below(340)) * (2 * rng.below(2) - 1))
+  Position { x, y } = pairs[smudged].scanned
+  pairs[smudged].scanned = if rng.below(2) == 0 { at(x + offset, y) } else { at(x, y + offset) }
+  expect solution_of(pairs).dropped.all(pair => pair == pairs[smudged])
+}
+
 // Coordinates that make for the largest and smallest sizes that a fit can have.
 table Extreme    | millimeters: Coordinate {
   lowest         | -1_000_000
