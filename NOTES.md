@@ -8,8 +8,9 @@
 - **What's a size change in microns?** It's printed in microns per meter.
 - **Which positions does the three-mark rule mean?** Both. Marks that are on one line in the layout
   are refused, even though the scan's noise moves them a little off it.
-- **What if a far mark can't be dropped,** as on a plate with just three? The plate is fitted to all
-  of its marks, the far ones are flagged, and the report says not to trust the corrections.
+- **What if a far mark can't be dropped,** as on a plate with just three, or when the rest are on one
+  line? The plate is fitted to all of its marks, the far ones are flagged, and the report says not to
+  trust the corrections.
 - **Are hundredths of a degree fine enough?** They're what SPEC.md asks for, but rounding to one can
   leave a mark that's 500 mm from the pivot 44 µm out.
 
@@ -25,9 +26,10 @@
 6. Corrections are rounded to whole microns, and a tie goes to the even one.
 
 ## Other rules
-- A set of marks agrees if it meets the three-mark rule and is just the marks that are near its own
-  fit. The largest such set is kept, and of two as large, the one that fits better. So nothing is
-  dropped if every mark is near the fit of them all.
+- A set of three or more marks agrees if it's just the marks that are near its own fit. The largest
+  such set is kept, and of two as large, the one that fits better. So nothing is dropped if every mark
+  is near the fit of them all. If that best set breaks the three-mark rule, nothing is dropped, and
+  the far marks are flagged.
 - Every set is tried on a plate with up to 12 marks. On a larger one, the best set that's found is
   kept. That search starts from every three marks of a plate with up to 20, and from a fixed sample
   of a larger plate's.

@@ -64,9 +64,10 @@ text that's printed and the exit code.
 - Each paired mark is kept or dropped. It's dropped or flagged just when its exact distance from the
   final fit, rounded to whole microns, is over the tolerance. That's the distance that's printed.
 - Nothing is dropped if every mark is near the fit of them all.
-- On a plate with up to 12 paired marks, if any set of marks agrees, the largest is kept, and of two
-  as large, the one that fits better. A set agrees if it meets the three-mark rule and is just the
-  marks that are near its own fit.
+- On a plate with up to 12 paired marks, marks are dropped only to keep the best set that agrees:
+  the largest, and of two as large, the one that fits better. That set is kept, unless it or one
+  that's just as good breaks the three-mark rule. A set agrees if it has three or more marks, and is
+  just the marks that are near its own fit.
 - Corrections come with a warning unless they rest on over half of the paired marks, and on no far one.
 - Each plate has its own section of the report. That has its corrections and any warning, or says that
   it's unsolvable, and has a line for each dropped, flagged and ignored mark.

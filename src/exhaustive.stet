@@ -106,7 +106,7 @@ fn consensus_of(kept: [Pair], pairs: [Pair], tolerance: Tolerance) -> Consensus?
   if not kept.all(pair => fitted.is_near(pair, tolerance)) { return none }
 
   outliers.Split { near, far } = outliers.split(pairs, fitted, tolerance)
-  if near != kept or marks.three_mark_defect(kept) is not none { return none }
+  if near != kept { return none }
   Consensus { fitted, kept: near, dropped: far }
 }
 

@@ -35,7 +35,7 @@ pub fn Model.microns_from(self, pair: Pair) -> F64 {
 }
 
 // Tries every set of marks. Of those that are just the marks near their own fit, returns the
-// largest, and of two as large, the one that fits better.
+// largest, and of two as large, the one that fits better. It may break the three-mark rule.
 pub fn best_set(pairs: [Pair], tolerance: F64) -> List<Pair>? {
   var best: List<Pair>? = none, best_rank = (0, 0.0)
   for mask in 0..(1 << pairs.size) {
@@ -49,8 +49,6 @@ pub fn best_set(pairs: [Pair], tolerance: F64) -> List<Pair>? {
     if pairs.filter(pair => model.microns_from(pair).round_half_even() <= tolerance) != kept {
       continue
     }
-
-    if marks.three_mark_defect(kept) is not none { continue }
 
     rank = (kept.size, -kept.sum(pair => model.microns_from(pair).powi(2)))
     if rank > best_rank {

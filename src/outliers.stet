@@ -5,8 +5,8 @@
 // one the search starts from fits of three marks, some of which have no bad one among them.
 import random
 import ./exhaustive { agrees, beats }
-import ./fit { Fit, Tolerance, best_fit, exact, is_balanced, is_within }
-import ./marks { Pair, meets_three_mark_rule }
+import ./fit { Fit, Tolerance, best_fit, exact, has_fit, is_balanced, is_within }
+import ./marks { Pair }
 
 // A plate with up to this many marks has all of its sets tried. Each mark more doubles the work.
 const max_marks_for_all_sets = 12
@@ -62,9 +62,9 @@ type Measure = rough | exact
 
 pub data Consensus { fitted: Fit, kept: List<Pair>, dropped: List<Pair> }
 
-// Whether the kept marks meet the three-mark rule, and are just those that are near their own fit.
+// Whether the kept marks are just those that are near their own fit. They may be on one line.
 pub spec fn is_consensus(found: Consensus, pairs: [Pair], tolerance: Tolerance) -> Bool {
-  meets_three_mark_rule(found.kept)
+  has_fit(found.kept)
     and is_balanced(exact(found.fitted), found.kept)
     and exact(found.fitted) == best_fit(found.kept)
     and is_split(found.kept, found.dropped, pairs, found.fitted, tolerance)
@@ -133,7 +133,7 @@ fn settle(
     }
 
     if near == kept {
-      if marks.three_mark_defect(kept) is not none { return none }
+      if kept.size < 3 { return none }
       return Consensus { fitted, kept, dropped: far }
     }
 

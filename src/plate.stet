@@ -18,7 +18,8 @@ pub type Unsolvable = breaks_rule(Defect) | no_fit
 
 pub type Outcome = solved(Solution) | unsolvable(Unsolvable)
 
-// Marks are dropped only if that leaves a consensus. Otherwise all are kept, and the far ones are
+// Marks are dropped only if the best consensus meets the three-mark rule. The next best won't do,
+// since it may have a smudge in place of a good mark. Otherwise all are kept, and the far ones are
 // flagged.
 pub fn solve(pairs: [Pair], pivot: Position, tolerance: Tolerance) -> Outcome {
   claim (result is :unsolvable(:breaks_rule(_))) == not meets_three_mark_rule(pairs)
@@ -35,14 +36,13 @@ pub fn solve(pairs: [Pair], pivot: Position, tolerance: Tolerance) -> Outcome {
   claim if result is :solved(solution) { accounts_for_marks(solution, pairs, tolerance) }
 
   // On a small plate, marks are never dropped in favor of a worse set than one that agrees.
-  claim if pairs.size <= 12 and result is :solved(solution) and solution.flagged.is_empty() {
-    every set: List<Pair> {
+  claim if pairs.size <= 12 and result is :solved(solution) and not solution.dropped.is_empty() {
+    solution.flagged.is_empty() and every set: List<Pair> {
       if agrees(set, pairs, tolerance) { not beats(set, solution.kept) }
     }
   }
 
-  // And its far marks are dropped, unless a set that breaks the three-mark rule is at least as
-  // good.
+  // Its far marks are dropped and not flagged, if the best set meets the three-mark rule.
   claim if pairs.size <= 12 {
     every set: List<Pair> {
       if agrees(set, pairs, tolerance) and beats_every_line(set, pairs, tolerance) {
@@ -83,7 +83,9 @@ pub fn solve(pairs: [Pair], pivot: Position, tolerance: Tolerance) -> Outcome {
     return :solved(Solution { fitted, correction: correction.undo(fitted, pivot), kept: pairs })
   }
 
-  if outliers.find_consensus(pairs, tolerance) is some(Consensus { fitted, kept, dropped }) {
+  best = outliers.find_consensus(pairs, tolerance)
+  prove if best is some(found) and found.kept.size >= 3 { agrees(found.kept, pairs, tolerance) }
+  if best is some(Consensus { fitted, kept, dropped }) and marks.three_mark_defect(kept) is none {
     return :solved(Solution { fitted, correction: correction.undo(fitted, pivot), kept, dropped })
   }
 

@@ -132,7 +132,7 @@ test "of two sets of one size, the one that fits better is kept" {
 }
 
 fn expect_best_set(pairs: [Pair]) {
-  if model.best_set(pairs, 50) is some(best) {
+  if model.best_set(pairs, 50) is some(best) and marks.three_mark_defect(best) is none {
     solution = solution_of(pairs)
     expect solution.kept == best and solution.flagged.is_empty()
   } else {

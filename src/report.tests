@@ -39,7 +39,8 @@ test "every number that's printed is the plain model's, rounded" (seed: u32) {
   var rng = random.new(seed)
   var pairs = doubtful_sheet(5 + rng.below(3), edit rng)
   misplace(edit pairs, edit rng)
-  best = model.best_set(pairs, 50)
+  var best = model.best_set(pairs, 50)
+  if best is some(set) and marks.three_mark_defect(set) is not none { best = none }
   kept = best else pairs
   fitted = Model(kept)
 
