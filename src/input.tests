@@ -16,6 +16,16 @@ test "a spreadsheet's export is read, with its columns in any order" {
   expect layout == Map.of_pairs([("TL", at(-1, 2.5)), ("BR", at(100, 0))])
 }
 
+test "other columns may share a name, and an empty row may be anywhere and of any length" {
+  text = each(
+    "label,x,unit,y,unit\nA,1,mm,2,mm\n",
+    ",,\nlabel,x,y\nA,1,2\n",
+    "label,x,y\nA,1,2\n \n",
+    "label,x,y\n,\nA,1,2\n",
+  )
+  expect read_layout(text) == Map.of_pairs([("A", at(1, 2))])
+}
+
 test "marks are grouped by plate, in the order that the plates first appear" {
   plates = read_plates("plate,label,x,y\nyellow,a,1,2\ncyan,a,3,4\nyellow,b,5,6")
   expect plates.keys() == ["yellow", "cyan"]
