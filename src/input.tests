@@ -1,3 +1,4 @@
+import random
 import ./samples { at }
 
 fn layout_error(text: Str) -> Text {
@@ -24,6 +25,46 @@ test "other columns may share a name, and an empty row may be anywhere and of an
     "label,x,y\n,\nA,1,2\n",
   )
   expect read_layout(text) == Map.of_pairs([("A", at(1, 2))])
+}
+
+// Writes the rows with their columns shuffled, among other columns and empty rows.
+fn cluttered(rows: [List<Text>], edit rng: random.Rng) -> Text {
+  fillers: List<Text> = ["", " ", "unit", "Unit", "x2", "7", "\"a, b\""]
+  blanks: List<Text> = ["", " ", "\t", "\u{a0}", "\"\""]
+  var order = List.filled_by(rows[0].size + rng.below(4), i => i)
+  rng.shuffle(edit order)
+
+  var lines = List<Text>()
+  for row in rows {
+    var cells = List<Text>()
+    for i in order { cells.push(row.get(i) else fillers[rng.below(fillers.size)]) }
+    lines.push(cells.join(","))
+  }
+
+  for _ in 0..rng.below(4) {
+    empty_row = List.filled_by(1 + rng.below(8), _ => blanks[rng.below(blanks.size)]).join(",")
+    lines.insert(rng.below(lines.size + 1), empty_row)
+  }
+
+  lines.join("\n")
+}
+
+test "other columns and empty rows never change what's read" (seed: u32) {
+  var rng = random.new(seed)
+  rows: List<List<Text>> = [
+    ["plate", "label", "x", "y"],
+    ["K", "a", "1", "2"],
+    ["K", "b", "3", "4"],
+  ]
+  text = cluttered(rows, edit rng)
+  expected: Marks = Map.of_pairs([("a", at(1, 2)), ("b", at(3, 4))])
+  expect read_layout(text) == expected
+  expect read_plates(text) == Map.of_pairs([("K", expected)])
+}
+
+test "a column that's needed can't be there twice" {
+  header = each("label,x,y,x", "label,x,y, Y", "LABEL,x,y,label")
+  expect layout_error("{header}\na,1,2,3") == "line 1: two columns have the same name"
 }
 
 test "marks are grouped by plate, in the order that the plates first appear" {
