@@ -40,8 +40,9 @@
 - A plate whose best fit would shrink it to a point, as a mirrored square's does, is unsolvable.
 - A coordinate has at most six decimals and is within a kilometer of 0, so that it's held exactly.
   Any other is refused, not rounded.
-- A label that's repeated in the layout or on one plate is refused, as is a blank name or a file with
-  no marks. A layout mark that a plate doesn't have is no error.
+- A label that's repeated in the layout or on one plate is refused, as is a blank name, a file with
+  no marks, a needed column that's there twice, or a row that's longer or shorter than the header. A
+  layout mark that a plate doesn't have is no error.
 - Labels and plate names are matched by their exact spelling, apart from spaces around them. Column
   names ignore case and order. Other columns and empty rows are skipped.
 - Plates are reported in the order that they first appear, and far marks from the farthest. Marks that

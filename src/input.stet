@@ -42,40 +42,54 @@ pub fn read_plates(text: Str) -> Map<Text, Marks> {
   plates
 }
 
-fn each_row(text: Str, columns: [Str], handle: fn(csv.Reader) fails InputError) {
-  {
-    var reader = csv.named_reader(text, ',')
-    reader.rename_columns(name => unicode.trim(name).lower_ascii())
-    for column in columns {
-      if not reader.names.has(column) {
-        fail InputError { message: "the header row has no column \"{column}\"" }
-      }
-    }
+// A row's cells, and the name of each one's column.
+data Row { line: Int, names: [Text], cells: [Text] }
 
-    // A spreadsheet saves an empty row as a line of commas.
-    while reader.next() {
-      if not reader.row.all(cell => cell.is_blank()) { handle(reader) }
+// This reads the header itself, since `csv.named_reader` is strict about the rows and columns that
+// are to be skipped too.
+fn each_row(text: Str, columns: [Str], handle: fn(Row) fails InputError) {
+  var reader = csv.reader(text, ',')
+  header: List<Text> = if next_row(edit reader) { reader.row } else { [] }
+  names = header.map(name => unicode.trim(name).lower_ascii())
+  for column in columns {
+    match names.count(name => name == column) {
+      0 => fail InputError { message: "the header row has no column \"{column}\"" }
+      1 => {}
+      else => fail malformed(reader.line, :duplicate_column)
     }
-  } catch csv.ParseError(e) {
-    fail at_line(e.line, e.kind.message().text())
+  }
+
+  while next_row(edit reader) {
+    if reader.row.size != names.size { fail malformed(reader.line, :wrong_cell_count) }
+    handle(Row { line: reader.line, names, cells: reader.row })
   }
 }
 
-fn read_cell(row: csv.Reader, column: Str) -> Text {
-  unicode.trim(row.get(column) else panic("each_row has checked the header"))
+// Moves to the next row that isn't empty. A spreadsheet saves an empty one as a line of commas.
+fn next_row(edit reader: csv.Reader) -> Bool {
+  while (reader.next() catch e { fail malformed(e.line, e.kind) }) {
+    if not reader.row.all(cell => cell.is_blank()) { return true }
+  }
+
+  false
 }
 
-fn read_name(row: csv.Reader, column: Str) -> Text {
+fn read_cell(row: Row, column: Str) -> Text {
+  at = row.names.find_where(name => name == column) else panic("each_row has checked the header")
+  unicode.trim(row.cells[at])
+}
+
+fn read_name(row: Row, column: Str) -> Text {
   name = read_cell(row, column)
   if name.is_empty() { fail at_line(row.line, "the {column} is blank") }
   name
 }
 
-fn read_position(row: csv.Reader) -> Position {
+fn read_position(row: Row) -> Position {
   Position { x: read_coordinate(row, "x"), y: read_coordinate(row, "y") }
 }
 
-fn read_coordinate(row: csv.Reader, column: Str) -> Coordinate {
+fn read_coordinate(row: Row, column: Str) -> Coordinate {
   cell = read_cell(row, column)
   if Millimeters.read(cell) is some(number) and Coordinate.of(number) is some(coordinate) {
     return coordinate
@@ -84,6 +98,8 @@ fn read_coordinate(row: csv.Reader, column: Str) -> Coordinate {
   expected = "millimeters from -1000000 to 1000000, with at most 6 decimals"
   fail at_line(row.line, "{column} is \"{cell}\", but has to be {expected}")
 }
+
+fn malformed(line: Int, kind: csv.ErrorKind) -> InputError { at_line(line, kind.message().text()) }
 
 fn at_line(line: Int, problem: Str) -> InputError {
   InputError { message: "line {line}: {problem}" }

@@ -95,6 +95,7 @@ test "a damaged file is refused" {
   expect layout_error("label,x,y\n") == "there are no marks"
   expect plates_error("plate,label,x,y\n") == "there are no marks"
   expect plates_error("plate,label,x,y\n ,a,1,2") == "line 2: the plate is blank"
-  expect layout_error("label,x,y\na,1,5,2")
+  expect layout_error("label,x,y\n{each("a,1,5,2", "a,1")}")
     == "line 2: a row has a different number of cells than the header"
+  expect layout_error("label,x,y\na,1,2\n\"b,3,4") == "line 3: a quote isn't closed"
 }
