@@ -1,6 +1,18 @@
 # Notes
 
 ## Open questions about the spec
+- **Should a plate get a warning when another set of marks is as large and agrees too?** It gets
+  none: the better fit wins, and in an exact tie the labels decide. Take four corners and a center
+  mark on a 700 by 500 mm sheet that has stretched 0.2 mm along x. Two good corners are dropped, and
+  the shift in y is -41 or +41 µm, depending on the labels. A warning would catch that, but also
+  about a quarter of four-mark plates with one smudge of 0.1 to 0.4 mm, and an eighth of five-mark
+  ones.
+- **Does a plate with over 12 marks need the very best set?** It gets the best that a search finds,
+  and README.md says how often that falls short. On a noisy or stretched sheet, the two fits have
+  been 150 µm apart at a mark, with no warning. Trying every set doubles the work with each mark.
+- **Is a correction ever too large to believe?** There's no limit. A mark list that holds each mark's
+  offset, and not its position, can get a size of +30926440085 µm/m with no warning. The alternative
+  is to warn beyond some turn and size that a press could have.
 - **How far is "far from the fit"?** SPEC.md gives no number. It's over 50 µm, and `--tolerance`
   changes that.
 - **What does a plate turn about?** The shift depends on that point. It's the center of the box

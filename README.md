@@ -42,6 +42,8 @@ mark list has the columns `plate,label,x,y`, and the layout has `label,x,y`.
   dropped.
 - Spread five or more marks over the sheet if you can. With few marks, or one that's far from the
   rest, a small smudge can look just like a turn or a change of size.
+- A sheet that has stretched along one axis has no good fit, and its good marks may be dropped with
+  no warning. If the dropped marks aren't smudged, don't trust the corrections.
 
 | Exit code | Meaning |
 |-|-|
@@ -49,6 +51,8 @@ mark list has the columns `plate,label,x,y`, and the layout has `label,x,y`.
 | 1 | Some plate is unsolvable or has a warning. The others are still reported. |
 | 2 | An argument or a file is wrong, and nothing is reported. |
 | 3 | The report couldn't be written. |
+| 101 | A check that's made on every run failed, which is a bug, or `--help` couldn't be written. |
+| 141 | The report went to a pipe that was closed, as by `head`. |
 
 ## What's proved
 These hold for every run that finishes. They start from the marks as they were read, and end at the
@@ -82,8 +86,9 @@ The program stops with no report if one of these fails.
 
 ## What's only tested
 - That the search finds the smudged marks on a plate with over 12. Whatever it keeps is proved to
-  agree, but it can miss a better set. It did on about 2% of drawn plates with 13 or 16 marks, many of
-  which had noise near the tolerance.
+  agree, but it can miss a better set. On drawn plates with 13 to 20 marks, it missed none with 15 µm
+  of noise, 5 to 8% with 35 µm, and about 20% of those that were stretched by 0.25 mm along one axis.
+- That one smudge among perfect marks never gets a good one dropped.
 - Reading the files and the options, and the messages for those that are wrong.
 - The report's heading, the order of a section's lines, and the wording of reasons and warnings.
 - That the order of the rows doesn't change a plate's answer.
