@@ -3,6 +3,7 @@ import server/scenarios { CommandResult, run_command, start_command, write_file 
 
 const layout_file = "label,x,y\nBL,0,0\nBR,700,0\nTR,700,500\nTL,0,500\nBC,350,0\n"
 const centered_layout = "label,x,y\nA,0,0\nB,700,0\nC,0,500\nD,700,500\nE,350,250"
+const six_mark_layout = "label,x,y\nBL,0,0\nBM,350,0\nBR,700,0\nTL,0,500\nTM,350,500\nTR,700,500"
 
 const heading = """
   Shift each plate, then turn and resize it about x 350 mm, y 250 mm.
@@ -19,8 +20,15 @@ fn with_marks(rows: Str, scene: fn()) {
   })
 }
 
-fn expect_report(rows: Str, exit_code: u8, plates: Str, options: Str = "") {
+fn expect_report(
+  rows: Str,
+  exit_code: u8,
+  plates: Str,
+  options: Str = "",
+  layout: Str = layout_file,
+) {
   with_marks(rows, () => {
+    write_file("layout", layout)
     expect run_command("marks layout {options}")
       == CommandResult { exit_code, stdout: "{heading}{plates}\n" }
   })
@@ -174,6 +182,69 @@ test "a plate that loses half its marks gets a warning, and its farthest comes f
     expect run_command("marks layout")
       == CommandResult { exit_code: 1, stdout: "{heading}{section}\n" }
   })
+}
+
+test "a stretched sheet gets a warning, whichever corners its labels drop" with scenarios {
+  (corner, turn, first, second) = each(("TR", "-0.01", "BL", "TR"), ("A", "+0.01", "BR", "TL"))
+  rows = """
+    cyan,BL,0,0
+    cyan,BM,350.1,0
+    cyan,BR,700.2,0
+    cyan,TL,0,500
+    cyan,TM,350.1,500
+    cyan,{corner},700.2,500
+    """
+  plates = """
+    cyan: fitted to 4 of 6 marks
+      WARNING  other marks agree nearly as well, so check the dropped ones before you adjust
+      shift x  -100 µm
+      shift y  0 µm
+      turn     {turn}°
+      size     -141 µm/m
+      dropped  {first}, 104 µm from the fit
+      dropped  {second}, 104 µm from the fit
+    """
+  expect_report(rows, 1, plates, layout: six_mark_layout.replace("TR", corner))
+}
+
+test "other marks that agree get a warning only if they fit nearly as well" with scenarios {
+  rows = """
+    cyan,BL,0.009,0.036
+    cyan,BR,700,0
+    cyan,TR,700.116,500
+    cyan,TL,0,500
+    magenta,BL,-0.032,0.028
+    magenta,BR,700,0
+    magenta,TR,700.122,500
+    magenta,TL,0,500
+    """
+  expect_report(rows, 1, """
+    cyan: fitted to 3 of 4 marks
+      WARNING  other marks agree nearly as well, so check the dropped ones before you adjust
+      shift x  -2 µm
+      shift y  -9 µm
+      turn     0.00°
+      size     +16 µm/m
+      dropped  TR, 116 µm from the fit
+
+    magenta: fitted to 3 of 4 marks
+      shift x  +8 µm
+      shift y  -7 µm
+      turn     0.00°
+      size     -6 µm/m
+      dropped  TR, 122 µm from the fit
+    """)
+}
+
+test "a small smudge among good marks gets no warning" with scenarios {
+  expect_report("cyan,BL,0.004,-0.003\ncyan,BR,700,0\ncyan,TR,700.12,500\ncyan,TL,0,500", 0, """
+    cyan: fitted to 3 of 4 marks
+      shift x  -1 µm
+      shift y  +1 µm
+      turn     0.00°
+      size     +1 µm/m
+      dropped  TR, 120 µm from the fit
+    """)
 }
 
 test "a name can't send codes to the terminal" with scenarios {
