@@ -24,6 +24,22 @@ spec fn has_less_error(set: [Pair], other: [Pair]) -> Bool {
     < squared_error(t, other) * (s.divisor * s.divisor)
 }
 
+// Whether `set` is another choice of as many marks as `kept`, which agrees and fits nearly as well.
+pub spec fn is_rival(set: [Pair], kept: [Pair], pairs: [Pair], tolerance: Tolerance) -> Bool {
+  set != kept
+    and set.size == kept.size
+    and agrees(set, pairs, tolerance)
+    and has_at_most_four_times_the_error(set, kept)
+}
+
+spec fn has_at_most_four_times_the_error(set: [Pair], other: [Pair]) -> Bool {
+  opaque
+  s = best_fit(set)
+  t = best_fit(other)
+  squared_error(s, set) * (t.divisor * t.divisor)
+    <= 4 * (squared_error(t, other) * (s.divisor * s.divisor))
+}
+
 // Returns the largest consensus, and of those the one that fits best.
 pub fn best_consensus(pairs: [Pair], tolerance: Tolerance) -> Consensus? {
   claim if result is some(found) { is_consensus(found, pairs, tolerance) }

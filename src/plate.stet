@@ -1,6 +1,6 @@
 // Decides what to tell the operator about one plate.
 import ./correction { Correction, resizes_back, shifts_back, turns_back }
-import ./exhaustive { agrees, beats }
+import ./exhaustive { agrees, beats, is_rival }
 import ./fit { Fit, Tolerance, exact, is_balanced, is_within }
 import ./geometry { Position }
 import ./marks { Defect, Pair, meets_three_mark_rule }
@@ -56,11 +56,13 @@ pub fn solve(pairs: [Pair], pivot: Position, tolerance: Tolerance) -> Outcome {
     result is :solved(solution) and solution.kept == pairs and solution.doubt() is none
   }
 
-  // Corrections come without a warning just when they rest on most of the marks, and on no far one.
+  // Corrections come without a warning just when they rest on most of the marks and on no far one,
+  // and those marks were the clear choice.
   claim if result is :solved(solution) {
     (solution.doubt() is none)
       == (2 * solution.kept.size > pairs.size
-        and solution.kept.all(pair => is_within(tolerance, exact(solution.fitted), pair)))
+        and solution.kept.all(pair => is_within(tolerance, exact(solution.fitted), pair))
+        and is_clear_choice(solution.kept, pairs, tolerance))
   }
 
   // A plate that breaks the three-mark rule has no set that meets it.
@@ -99,6 +101,11 @@ spec fn beats_every_line(set: [Pair], pairs: [Pair], tolerance: Tolerance) -> Bo
   meets_three_mark_rule(set) and every line: List<Pair> {
     if agrees(line, pairs, tolerance) and not meets_three_mark_rule(line) { beats(set, line) }
   }
+}
+
+// Whether no other marks could have been kept with nearly as good a reason.
+spec fn is_clear_choice(kept: [Pair], pairs: [Pair], tolerance: Tolerance) -> Bool {
+  pairs.size > 12 or every set: List<Pair> { not is_rival(set, kept, pairs, tolerance) }
 }
 
 // Each mark is kept or dropped, and it's listed as dropped or flagged just when it's far from the

@@ -1,6 +1,6 @@
 import random
 import ./model { Model }
-import ./samples { at, doubtful_sheet, mark }
+import ./samples { at, doubtful_sheet, mark, stretched_sheet }
 
 fn report_for(pairs: [Pair]) -> Report {
   scanned: Marks = Map.of(pairs, pair => (pair.label, pair.scanned))
@@ -76,4 +76,28 @@ test "the order of the rows doesn't change the report" (seed: u32) {
   before = report_for(pairs)
   rng.shuffle(edit pairs)
   expect report_for(pairs) == before
+}
+
+// Gives the marks new labels, in another order, and expects the same title and corrections if the
+// plate has no warning.
+fn expect_labels_not_to_matter(take pairs: List<Pair>, edit rng: random.Rng) {
+  before = report_for(pairs).plates[0]
+  rng.shuffle(edit pairs)
+  for i, edit pair in pairs { pair.label = "{i}" }
+  after = report_for(pairs).plates[0]
+  expect after.is_trusted == before.is_trusted
+  if before.is_trusted { expect after.lines[..5] == before.lines[..5] }
+}
+
+test "renaming the labels never changes corrections that have no warning" (seed: u32) {
+  var rng = random.new(seed)
+  for count in 4..=8 {
+    expect_labels_not_to_matter(stretched_sheet(count, edit rng), edit rng)
+    expect_labels_not_to_matter(doubtful_sheet(count, edit rng), edit rng)
+  }
+}
+
+test "renaming the labels never changes corrections that have no warning, on larger plates" {
+  var rng = random.new(each(0..4))
+  expect_labels_not_to_matter(stretched_sheet(each(9..=12), edit rng), edit rng)
 }

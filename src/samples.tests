@@ -23,3 +23,16 @@ pub fn doubtful_sheet(count: Size, edit rng: random.Rng) -> List<Pair> {
     mark(Millimeters(cell % 4 * 230), Millimeters(cell / 4 * 160), dx, dy)
   })
 }
+
+// Marks from a 4 by 4 grid that has stretched along x by 0.1 to 0.4 mm. Each is followed by its
+// mirror image, so that sets often fit just as well as each other.
+pub fn stretched_sheet(count: Size, edit rng: random.Rng) -> List<Pair> {
+  var cells = List.filled_by(8, i => i)
+  rng.shuffle(edit cells)
+  stretch = Millimeters.units(33_000 + rng.below(100_000))
+  List.filled_by(count, i => {
+    cell = cells[i / 2]
+    column = if i % 2 == 0 { cell % 2 } else { 3 - cell % 2 }
+    mark(Millimeters(column * 230), Millimeters(cell / 2 * 160), stretch * column)
+  })
+}
