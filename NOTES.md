@@ -1,12 +1,6 @@
 # Notes
 
 ## Open questions about the spec
-- **Should a plate get a warning when another set of marks is as large and agrees too?** It gets
-  none: the better fit wins, and in an exact tie the labels decide. Take four corners and a center
-  mark on a 700 by 500 mm sheet that has stretched 0.2 mm along x. Two good corners are dropped, and
-  the shift in y is -41 or +41 µm, depending on the labels. A warning would catch that, but also
-  about a quarter of four-mark plates with one smudge of 0.1 to 0.4 mm, and an eighth of five-mark
-  ones.
 - **Does a plate with over 12 marks need the very best set?** It gets the best that a search finds,
   and README.md says how often that falls short. On a noisy or stretched sheet, the two fits have
   been 150 µm apart at a mark, with no warning. Trying every set doubles the work with each mark.
@@ -36,6 +30,8 @@
 5. No mark is left out silently. A dropped mark is listed and really is far from the fit, and the
    marks that remain still meet the three-mark rule.
 6. Corrections are rounded to whole microns, and a tie goes to the even one.
+7. On a plate with up to 12 paired marks, renaming the labels in both files never changes
+   corrections that come without a warning.
 
 ## Other rules
 - A set of three or more marks agrees if it's just the marks that are near its own fit. The largest
@@ -47,6 +43,8 @@
   of a larger plate's.
 - The order of the rows never changes a plate's answer. The labels decide between two sets that are as
   large and fit just as well.
+- A rival's sum of squared distances is compared with the kept set's exactly, so just four times as
+  much gets the warning. A rival counts even if it's on one line.
 - A mark's exact distance is rounded to whole microns, with ties to even. That's the number that's
   printed, and that's compared with the tolerance.
 - A plate whose best fit would shrink it to a point, as a mirrored square's does, is unsolvable.

@@ -38,12 +38,21 @@ mark list has the columns `plate,label,x,y`, and the layout has `label,x,y`.
 - A mark is far if it's over 50 µm from the fit. `--tolerance 30` makes that 30 µm.
 - `dropped` is a far mark that was left out of the fit. `flagged` is one that had to stay in.
   `ignored` is one whose label isn't in the layout.
-- A plate gets a `WARNING` if it has a flagged mark, or if half or more of its paired marks were
-  dropped.
 - Spread five or more marks over the sheet if you can. With few marks, or one that's far from the
   rest, a small smudge can look just like a turn or a change of size.
-- A sheet that has stretched along one axis has no good fit, and its good marks may be dropped with
-  no warning. If the dropped marks aren't smudged, don't trust the corrections.
+- A sheet that has stretched along one axis has no good fit, and its good marks may be dropped. If
+  the dropped marks aren't smudged, don't trust the corrections.
+
+A plate gets one `WARNING` at most, right under its title. It's the first of these that applies.
+
+| Warning | When |
+|-|-|
+| too few marks agree to drop the far ones | The plate has a flagged mark. |
+| half or more of the marks were dropped | That's of its paired marks. |
+| other marks agree nearly as well | It has up to 12 paired marks, and the kept ones have a rival: another set of as many marks that agrees, with at most four times their sum of squared distances. |
+
+A set agrees if it has three or more marks, and is just the marks that are near its own fit.
+**A small smudge or a slight stretch can still pass without a warning.**
 
 | Exit code | Meaning |
 |-|-|
@@ -70,9 +79,8 @@ text that's printed and the exit code.
 - Nothing is dropped if every mark is near the fit of them all.
 - On a plate with up to 12 paired marks, marks are dropped only to keep the best set that agrees:
   the largest, and of two as large, the one that fits better. That set is kept, unless it or one
-  that's just as good breaks the three-mark rule. A set agrees if it has three or more marks, and is
-  just the marks that are near its own fit.
-- Corrections come with a warning unless they rest on over half of the paired marks, and on no far one.
+  that's just as good breaks the three-mark rule.
+- Corrections come with a warning just when one of the reasons above is true of the plate.
 - Each plate has its own section of the report. That has its corrections and any warning, or says that
   it's unsolvable, and has a line for each dropped, flagged and ignored mark.
 - Unless the output is lost, the whole report is printed. The exit code is then 1 if any plate is
@@ -92,4 +100,6 @@ The program stops with no report if one of these fails.
 - Reading the files and the options, and the messages for those that are wrong.
 - The report's heading, the order of a section's lines, and the wording of reasons and warnings.
 - That the order of the rows doesn't change a plate's answer.
+- That on a plate with up to 12 paired marks, renaming the labels doesn't change corrections that
+  come without a warning.
 - That no input crashes the program.

@@ -1,7 +1,11 @@
 // Finds the best consensus by trying every set of marks, from the largest down.
+import big { Integer }
 import ./fit { Tolerance, best_fit, exact, has_fit, is_within, squared_error }
 import ./marks { Pair }
 import ./outliers { Consensus, is_consensus }
+
+// A rival's sum of squared distances is at most this many times the kept set's.
+const rival_error_ratio = 4
 
 // Whether `set` has three or more marks, and is just the marks that are near its own fit. They may
 // be on one line: that's too little to correct a plate by, but it still shows which marks are good.
@@ -97,6 +101,31 @@ fn best_of_size(pairs: [Pair], size: Size, tolerance: Tolerance) -> Consensus? {
   best
 }
 
+// Whether other marks agree nearly as well as those that `best` keeps. They may be on one line.
+pub fn has_rival(best: Consensus, pairs: [Pair], tolerance: Tolerance) -> Bool {
+  proved require is_consensus(best, pairs, tolerance) and best.kept.size >= 3
+  claim result == any set: List<Pair> { is_rival(set, best.kept, pairs, tolerance) }
+
+  sets = sublists(pairs, best.kept.size)
+  prove every set: List<Pair> {
+    if agrees(set, pairs, tolerance) { is_sublist(set, pairs) }
+  } by {
+    filter_is_sublist(pairs, best_fit(set), tolerance)
+  }
+
+  for at, kept in sets {
+    invariant every set in sets[..at] { not is_rival(set, best.kept, pairs, tolerance) }
+
+    if kept == best.kept { continue }
+    if consensus_of(kept, pairs, tolerance) is some(other) and fits_nearly_as_well(other, best) {
+      prove is_rival(kept, best.kept, pairs, tolerance)
+      return true
+    }
+  }
+
+  false
+}
+
 // Returns every way to choose `size` of the pairs, each in their order.
 fn sublists(pairs: [Pair], size: Size) -> List<List<Pair>> {
   claim every part in result { part.size == size }
@@ -114,7 +143,7 @@ fn sublists(pairs: [Pair], size: Size) -> List<List<Pair>> {
 // Returns none unless the marks that are near the fit of `kept` are just those.
 fn consensus_of(kept: [Pair], pairs: [Pair], tolerance: Tolerance) -> Consensus? {
   claim if result is some(found) { is_consensus(found, pairs, tolerance) and found.kept == kept }
-  claim if agrees(kept, pairs, tolerance) { result is not none }
+  claim if kept.size >= 3 { (result is not none) == agrees(kept, pairs, tolerance) }
 
   fitted = try fit.least_squares(kept)
 
@@ -131,10 +160,21 @@ fn fits_better(found: Consensus, other: Consensus) -> Bool {
     exact(other.fitted) == best_fit(other.kept)
   claim result == has_less_error(found.kept, other.kept)
 
-  error = found.fitted.total_error(found.kept).mul(other.fitted.divisor.mul(other.fitted.divisor))
-  other_error =
-    other.fitted.total_error(other.kept).mul(found.fitted.divisor.mul(found.fitted.divisor))
-  error.compare(other_error) < 0
+  error_beside(found, other).compare(error_beside(other, found)) < 0
+}
+
+fn fits_nearly_as_well(found: Consensus, other: Consensus) -> Bool {
+  proved require exact(found.fitted) == best_fit(found.kept),
+    exact(other.fitted) == best_fit(other.kept)
+  claim result == has_at_most_four_times_the_error(found.kept, other.kept)
+
+  error_beside(found, other).compare(error_beside(other, found).mul_int(rival_error_ratio)) <= 0
+}
+
+// Returns the sum of squared distances of `found`, over the denominator that it shares with
+// `other`.
+fn error_beside(found: Consensus, other: Consensus) -> Integer {
+  found.fitted.total_error(found.kept).mul(other.fitted.divisor.mul(other.fitted.divisor))
 }
 
 // Whether `part` is `pairs` with some left out.

@@ -34,28 +34,46 @@ pub fn Model.microns_from(self, pair: Pair) -> F64 {
   miss.x.hypot(miss.y) / 1000
 }
 
-// Tries every set of marks. Of those that are just the marks near their own fit, returns the
-// largest, and of two as large, the one that fits better. It may break the three-mark rule.
-pub fn best_set(pairs: [Pair], tolerance: F64) -> List<Pair>? {
-  var best: List<Pair>? = none, best_rank = (0, 0.0)
+// Returns every set of `size` marks that's just the marks near its own fit.
+fn sets_that_agree(pairs: [Pair], size: Int, tolerance: F64) -> List<List<Pair>> {
+  var sets = List<List<Pair>>()
   for mask in 0..(1 << pairs.size) {
+    if u64(mask).count_ones() != size { continue }
+
     var kept = List<Pair>()
     for i, pair in pairs {
       if (mask >> i) % 2 == 1 { kept.push(pair) }
     }
 
-    if kept.size < 3 { continue }
     model = Model(kept)
-    if pairs.filter(pair => model.microns_from(pair).round_half_even() <= tolerance) != kept {
-      continue
-    }
-
-    rank = (kept.size, -kept.sum(pair => model.microns_from(pair).powi(2)))
-    if rank > best_rank {
-      best = kept
-      best_rank = rank
+    if pairs.filter(pair => model.microns_from(pair).round_half_even() <= tolerance) == kept {
+      sets.push(kept)
     }
   }
 
-  best
+  sets
+}
+
+fn error_of(set: [Pair]) -> F64 {
+  model = Model(set)
+  set.sum(pair => model.microns_from(pair).powi(2))
+}
+
+// Of the sets that agree, returns the largest, and of two as large, the one that fits better. It
+// may break the three-mark rule.
+pub fn best_set(pairs: [Pair], tolerance: F64) -> List<Pair>? {
+  for size in reverse 3..=pairs.size {
+    sets = sets_that_agree(pairs, size, tolerance)
+    if sets.min_by(set => error_of(set)) is some(best) { return best }
+  }
+
+  none
+}
+
+// Whether the plate has up to 12 marks, and another set as large as `kept` agrees, with at most
+// four times its error.
+pub fn has_rival(kept: [Pair], pairs: [Pair], tolerance: F64) -> Bool {
+  pairs.size <= 12
+    and sets_that_agree(pairs, kept.size, tolerance)
+      .any(set => set != kept and error_of(set) <= 4 * error_of(kept))
 }

@@ -9,7 +9,7 @@ import ./fit { Fit, Tolerance, best_fit, exact, has_fit, is_balanced, is_within 
 import ./marks { Pair }
 
 // A plate with up to this many marks has all of its sets tried. Each mark more doubles the work.
-const max_marks_for_all_sets = 12
+pub const max_marks_for_all_sets = 12
 
 // One with up to this many has all of its triples tried.
 const max_marks_for_all_triples = 20

@@ -4,7 +4,7 @@ import ./exhaustive { agrees, beats, is_rival }
 import ./fit { Fit, Tolerance, exact, is_balanced, is_within }
 import ./geometry { Position }
 import ./marks { Defect, Pair, meets_three_mark_rule }
-import ./outliers { Consensus, split }
+import ./outliers { Consensus, max_marks_for_all_sets, split }
 
 pub data Solution {
   fitted: Fit,
@@ -12,6 +12,7 @@ pub data Solution {
   kept: List<Pair>,          // the marks that were fitted
   flagged: List<Pair> = [],  // the kept marks that are far from the fit
   dropped: List<Pair> = [],  // the outliers, which had no say in the fit
+  has_rival: Bool = false,   // whether other marks agree nearly as well
 }
 
 pub type Unsolvable = breaks_rule(Defect) | no_fit
@@ -87,8 +88,17 @@ pub fn solve(pairs: [Pair], pivot: Position, tolerance: Tolerance) -> Outcome {
 
   best = outliers.find_consensus(pairs, tolerance)
   prove if best is some(found) and found.kept.size >= 3 { agrees(found.kept, pairs, tolerance) }
-  if best is some(Consensus { fitted, kept, dropped }) and marks.three_mark_defect(kept) is none {
-    return :solved(Solution { fitted, correction: correction.undo(fitted, pivot), kept, dropped })
+  if best is some(found) and marks.three_mark_defect(found.kept) is none {
+    has_rival =
+      pairs.size <= max_marks_for_all_sets and exhaustive.has_rival(found, pairs, tolerance)
+    Consensus { fitted, kept, dropped } = found
+    return :solved(Solution {
+      fitted,
+      correction: correction.undo(fitted, pivot),
+      kept,
+      dropped,
+      has_rival,
+    })
   }
 
   fitted = overall else return :unsolvable(:no_fit)
@@ -123,13 +133,15 @@ spec fn accounts_for_marks(solution: Solution, pairs: [Pair], tolerance: Toleran
 }
 
 // Why a solution's corrections shouldn't be trusted.
-pub type Doubt = far_marks_kept | no_majority
+pub type Doubt = far_marks_kept | no_majority | rival_set
 
 pub fn Solution.doubt(self) -> Doubt? {
   if not @flagged.is_empty() { return :far_marks_kept }
 
   // With so many dropped, the kept marks may agree by chance, or be the ones that are wrong.
   if @dropped.size >= @kept.size { return :no_majority }
+
+  if @has_rival { return :rival_set }
 
   none
 }

@@ -104,6 +104,37 @@ test "two halves that disagree aren't trusted" {
   expect solution_of(left[..] + right).doubt() == :no_majority
 }
 
+// Two sets of three share the middle mark. The first is in register, and the second is 0.5% too
+// large. Each has one mark that's out, by `first` and `second`.
+fn two_wings(first: Millimeters, second: Millimeters) -> List<Pair> {
+  [
+    mark(350, 250),
+    mark(150, 250),
+    mark(150, 50, first),
+    mark(550, 250, 1),
+    mark(550, 450, 1 + second, 1),
+  ]
+}
+
+test "a rival may have just four times the error, and no more" {
+  (first, second, doubt) = each<(Millimeters, Millimeters, Doubt?)>(
+    (0.01, 0.02, :rival_set),
+    (0.01, 0.020001, none),
+    (0, 0, :rival_set),
+    (0, 0.000001, none),
+  )
+  pairs = two_wings(first, second)
+  solution = solution_of(pairs)
+  expect solution.kept.size == 3 and solution.doubt() == doubt
+}
+
+test "a rival counts even if it's on one line" {
+  triangle = [mark(350, 250), mark(150, 250), mark(150, 50, 0.01)]
+  line = [mark(350, 350, 0.01, 0.5), mark(350, 450, 0, 1)]
+  solution = solution_of(triangle[..] + line)
+  expect solution.kept == triangle and solution.doubt() == :rival_set
+}
+
 test "the six marks that agree are kept, though no three of them lead there" {
   pairs = [
     mark(10, 490, 0.1854, 0.038),
@@ -135,6 +166,7 @@ fn expect_best_set(pairs: [Pair]) {
   if model.best_set(pairs, 50) is some(best) and marks.three_mark_defect(best) is none {
     solution = solution_of(pairs)
     expect solution.kept == best and solution.flagged.is_empty()
+    expect solution.has_rival == model.has_rival(best, pairs, 50)
   } else {
     expect outcome(pairs) is not :solved(Solution { flagged: [], .. })
   }
@@ -185,7 +217,8 @@ test "smudges on under half the marks give the answer of the clean marks alone" 
 
   solution = solution_of(pairs)
   expect solution.dropped == pairs[..smudged_count]
-  expect solution.correction == solution_of(clean).correction and solution.doubt() is none
+  expect solution.correction == solution_of(clean).correction
+  expect solution.doubt() == if model.has_rival(clean, pairs, 50) { :rival_set } else { none }
 }
 
 // Most of the marks are in a row, as along a color bar. The sizes have every set tried, every three

@@ -204,6 +204,7 @@ fn ignored_rows(labels: [Text]) -> List<Text> {
 table describe_doubt(doubt: Doubt) -> Str {
   :far_marks_kept => "too few marks agree to drop the far ones, so scan again before you adjust"
   :no_majority    => "half or more of the marks were dropped, so scan again before you adjust"
+  :rival_set      => "other marks agree nearly as well, so check the dropped ones before you adjust"
 }
 
 fn describe_reason(reason: Unsolvable) -> Str {

@@ -59,7 +59,8 @@ test "every number that's printed is the plain model's, rounded" (seed: u32) {
     expect_number(lines, "  {heading}  {pair.label}, ", fitted.microns_from(pair))
   }
 
-  expect report.is_trusted() == (best is not none and 2 * kept.size > pairs.size)
+  expect report.is_trusted()
+    == (best is not none and 2 * kept.size > pairs.size and not model.has_rival(kept, pairs, 50))
 }
 
 // The two halves fit equally well, so only the labels can decide between them. The larger plates
