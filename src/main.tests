@@ -1,5 +1,6 @@
 // These tests run the real main on a simulated machine.
 import server/scenarios { CommandResult, run_command, start_command, write_file }
+import ./geometry { Millimeters }
 
 const layout_file = "label,x,y\nBL,0,0\nBR,700,0\nTR,700,500\nTL,0,500\nBC,350,0\n"
 const centered_layout = "label,x,y\nA,0,0\nB,700,0\nC,0,500\nD,700,500\nE,350,250"
@@ -245,6 +246,80 @@ test "a small smudge among good marks gets no warning" with scenarios {
       size     +1 µm/m
       dropped  TR, 120 µm from the fit
     """)
+}
+
+test "a larger plate gets a warning if it loses over a quarter of its marks" with scenarios {
+  // The marks are a 4 by 4 grid, and all but the smudged ones are shifted alike.
+  smudges: Map<Text, Text> = Map.of_pairs([
+    ("A1", "0.43,-0.02"),
+    ("B3", "480.03,160.48"),
+    ("C2", "239.43,319.98"),
+    ("D4", "720.03,479.28"),
+  ])
+  var layout = "label,x,y\n", cyan = "", magenta = ""
+  for row, letter in ["A", "B", "C", "D"] {
+    for column in 0..4 {
+      label = "{letter}{column + 1}"
+      (x, y) = (Millimeters(240 * column), Millimeters(160 * row))
+      scanned = smudges.get(label) else "{x + 0.03},{y - 0.02}"
+      layout.add("{label},{x},{y}\n")
+      cyan.add("cyan,{label},{scanned}\n")
+      magenta.add("magenta,{label},{if label == "A4" { "720.33,0.28" } else { scanned }}\n")
+    }
+  }
+
+  stdout = """
+    Shift each plate, then turn and resize it about x 360 mm, y 240 mm.
+    A positive turn goes from +x toward +y.
+
+    cyan: fitted to 12 of 16 marks
+      shift x  -30 µm
+      shift y  +20 µm
+      turn     0.00°
+      size     0 µm/m
+      dropped  D4, 700 µm from the fit
+      dropped  C2, 600 µm from the fit
+      dropped  B3, 500 µm from the fit
+      dropped  A1, 400 µm from the fit
+
+    magenta: fitted to 11 of 16 marks
+      WARNING  over a quarter of the marks were dropped, so check them before you adjust
+      shift x  -30 µm
+      shift y  +20 µm
+      turn     0.00°
+      size     0 µm/m
+      dropped  D4, 700 µm from the fit
+      dropped  C2, 600 µm from the fit
+      dropped  B3, 500 µm from the fit
+      dropped  A4, 424 µm from the fit
+      dropped  A1, 400 µm from the fit
+
+    """
+  with_marks(cyan + magenta, () => {
+    write_file("layout", layout)
+    expect run_command("marks layout") == CommandResult { exit_code: 1, stdout }
+  })
+}
+
+test "a stretched sheet that loses 7 of its 15 good marks gets a warning" with scenarios {
+  var layout = "label,x,y\n", rows = ""
+  for row, letter in ["A", "B", "C"] {
+    for column in 0..5 {
+      (x, y) = (Millimeters(175 * column), 250 * row)
+      layout.add("{letter}{column},{x},{y}\n")
+      rows.add("K,{letter}{column},{x + Millimeters.units(62_500 * column)},{y}\n")
+    }
+  }
+
+  with_marks(rows, () => {
+    write_file("layout", layout)
+    result = run_command("marks layout")
+    expect result.stdout.lines()[3..5] == [
+      "K: fitted to 8 of 15 marks",
+      "  WARNING  over a quarter of the marks were dropped, so check them before you adjust",
+    ]
+    expect result.exit_code == 1
+  })
 }
 
 test "a name can't send codes to the terminal" with scenarios {
