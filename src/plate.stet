@@ -113,9 +113,14 @@ spec fn beats_every_line(set: [Pair], pairs: [Pair], tolerance: Tolerance) -> Bo
   }
 }
 
-// Whether no other marks could have been kept with nearly as good a reason.
+// Whether no other marks could have been kept with nearly as good a reason. A large plate's sets
+// aren't all tried, so it has to keep three quarters of its marks.
 spec fn is_clear_choice(kept: [Pair], pairs: [Pair], tolerance: Tolerance) -> Bool {
-  pairs.size > 12 or every set: List<Pair> { not is_rival(set, kept, pairs, tolerance) }
+  if pairs.size <= 12 {
+    every set: List<Pair> { not is_rival(set, kept, pairs, tolerance) }
+  } else {
+    4 * kept.size >= 3 * pairs.size
+  }
 }
 
 // Each mark is kept or dropped, and it's listed as dropped or flagged just when it's far from the

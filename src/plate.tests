@@ -218,7 +218,8 @@ test "smudges on under half the marks give the answer of the clean marks alone" 
   solution = solution_of(pairs)
   expect solution.dropped == pairs[..smudged_count]
   expect solution.correction == solution_of(clean).correction
-  expect solution.doubt() == if model.has_rival(clean, pairs, 50) { :rival_set } else { none }
+  expect (solution.doubt() is none)
+    == if count <= 12 { not model.has_rival(clean, pairs, 50) } else { 4 * smudged_count <= count }
 }
 
 // Most of the marks are in a row, as along a color bar. The sizes have every set tried, every three
