@@ -1,9 +1,6 @@
 # Notes
 
 ## Open questions about the spec
-- **Does a plate with over 12 marks need the very best set?** It gets the best that a search finds,
-  and README.md says how often that falls short. On a noisy or stretched sheet, the two fits have
-  been 150 µm apart at a mark, with no warning. Trying every set doubles the work with each mark.
 - **Is a correction ever too large to believe?** There's no limit. A mark list that holds each mark's
   offset, and not its position, can get a size of +30926440085 µm/m with no warning. The alternative
   is to warn beyond some turn and size that a press could have.
@@ -40,7 +37,7 @@
   the far marks are flagged.
 - Every set is tried on a plate with up to 12 marks. On a larger one, the best set that's found is
   kept. That search starts from every three marks of a plate with up to 20, and from a fixed sample
-  of a larger plate's.
+  of a larger plate's. It doesn't look for rivals.
 - The order of the rows never changes a plate's answer. The labels decide between two sets that are as
   large and fit just as well.
 - A rival's sum of squared distances is compared with the kept set's exactly, so just four times as

@@ -50,6 +50,7 @@ A plate gets one `WARNING` at most, right under its title. It's the first of the
 | too few marks agree to drop the far ones | The plate has a flagged mark. |
 | half or more of the marks were dropped | That's of its paired marks. |
 | other marks agree nearly as well | It has up to 12 paired marks, and the kept ones have a rival: another set of as many marks that agrees, with at most four times their sum of squared distances. |
+| over a quarter of the marks were dropped | It has over 12 paired marks, and over a quarter of those were dropped. |
 
 A set agrees if it has three or more marks, and is just the marks that are near its own fit.
 **A small smudge or a slight stretch can still pass without a warning.**

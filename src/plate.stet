@@ -138,7 +138,7 @@ spec fn accounts_for_marks(solution: Solution, pairs: [Pair], tolerance: Toleran
 }
 
 // Why a solution's corrections shouldn't be trusted.
-pub type Doubt = far_marks_kept | no_majority | rival_set
+pub type Doubt = far_marks_kept | no_majority | rival_set | many_dropped
 
 pub fn Solution.doubt(self) -> Doubt? {
   if not @flagged.is_empty() { return :far_marks_kept }
@@ -147,6 +147,10 @@ pub fn Solution.doubt(self) -> Doubt? {
   if @dropped.size >= @kept.size { return :no_majority }
 
   if @has_rival { return :rival_set }
+
+  // A large plate's search can miss the best set, and doesn't look for rivals.
+  paired = @kept.size + @dropped.size
+  if paired > max_marks_for_all_sets and 4 * @dropped.size > paired { return :many_dropped }
 
   none
 }

@@ -201,6 +201,22 @@ fn smudge(edit pair: Pair, edit rng: random.Rng) {
   pair.scanned = at(pair.scanned.x + dx, pair.scanned.y + dy)
 }
 
+test "only a plate with over 12 marks gets a warning for losing over a quarter" {
+  (count, smudged_count, doubt) = each<(Size, Size, Doubt?)>(
+    (12, 5, none),
+    (13, 3, none),
+    (13, 4, :many_dropped),
+    (24, 6, none),
+    (24, 7, :many_dropped),
+    (24, 12, :no_majority),
+  )
+  var rng = random.new(1)
+  var pairs = noisy_sheet(count, edit rng)
+  for edit pair in pairs[count - smudged_count..] { smudge(edit pair, edit rng) }
+  solution = solution_of(pairs)
+  expect solution.dropped.size == smudged_count and solution.doubt() == doubt
+}
+
 type MarkCount = Int where 4 <= it <= 40
 
 test "smudges on under half the marks give the answer of the clean marks alone" (
@@ -218,8 +234,14 @@ test "smudges on under half the marks give the answer of the clean marks alone" 
   solution = solution_of(pairs)
   expect solution.dropped == pairs[..smudged_count]
   expect solution.correction == solution_of(clean).correction
-  expect (solution.doubt() is none)
-    == if count <= 12 { not model.has_rival(clean, pairs, 50) } else { 4 * smudged_count <= count }
+  expect solution.doubt()
+    == if model.has_rival(clean, pairs, 50) {
+      :rival_set
+    } else if count > 12 and 4 * smudged_count > count {
+      :many_dropped
+    } else {
+      none
+    }
 }
 
 // Most of the marks are in a row, as along a color bar. The sizes have every set tried, every three
