@@ -322,6 +322,136 @@ test "a stretched sheet that loses 7 of its 15 good marks gets a warning" with s
   })
 }
 
+test "a scan in inches gets a warning" with scenarios {
+  rows = """
+    cyan,BL,0,0
+    cyan,BR,27.5591,0
+    cyan,TR,27.5591,19.685
+    cyan,TL,0,19.685
+    """
+  plates = """
+    cyan: fitted to 4 of 4 marks
+      WARNING  the corrections are too large for a press, so check the units, axes and labels
+      shift x  +336220 µm
+      shift y  +240158 µm
+      turn     0.00°
+      size     +24399990 µm/m
+    """
+  expect_report(rows, 1, plates)
+}
+
+test "a correction that's printed as just the limit gets no warning" with scenarios {
+  rows = """
+    a,BL,10.0005,-10
+    a,BR,710.0005,-10
+    a,TR,710.0005,490
+    a,TL,10.0005,490
+    b,BL,4.43429,-6.09439
+    b,BR,704.32682,6.17115
+    b,TR,695.56571,506.09439
+    b,TL,-4.32682,493.82885
+    c,BL,3.46535,2.47525
+    c,BR,696.53465,2.47525
+    c,TR,696.53465,497.52475
+    c,TL,3.46535,497.52475
+    """
+  plates = """
+    a: fitted to 4 of 4 marks
+      shift x  -10000 µm
+      shift y  +10000 µm
+      turn     0.00°
+      size     0 µm/m
+
+    b: fitted to 4 of 4 marks
+      shift x  0 µm
+      shift y  0 µm
+      turn     -1.00°
+      size     0 µm/m
+
+    c: fitted to 4 of 4 marks
+      shift x  0 µm
+      shift y  0 µm
+      turn     0.00°
+      size     +10000 µm/m
+    """
+  expect_report(rows, 0, plates)
+}
+
+test "a correction that's one step over the limit gets a warning" with scenarios {
+  rows = """
+    a,BL,0,10.001
+    a,BR,700,10.001
+    a,TR,700,510.001
+    a,TL,0,510.001
+    b,BL,-4.35235,6.20826
+    b,BR,695.53889,-6.13058
+    b,TR,704.35235,493.79174
+    b,TL,4.46111,506.13058
+    c,BL,-3.53571,-2.52551
+    c,BR,703.53571,-2.52551
+    c,TR,703.53571,502.52551
+    c,TL,-3.53571,502.52551
+    """
+  plates = """
+    a: fitted to 4 of 4 marks
+      WARNING  the corrections are too large for a press, so check the units, axes and labels
+      shift x  0 µm
+      shift y  -10001 µm
+      turn     0.00°
+      size     0 µm/m
+
+    b: fitted to 4 of 4 marks
+      WARNING  the corrections are too large for a press, so check the units, axes and labels
+      shift x  0 µm
+      shift y  0 µm
+      turn     +1.01°
+      size     0 µm/m
+
+    c: fitted to 4 of 4 marks
+      WARNING  the corrections are too large for a press, so check the units, axes and labels
+      shift x  0 µm
+      shift y  0 µm
+      turn     0.00°
+      size     -10001 µm/m
+    """
+  expect_report(rows, 1, plates)
+}
+
+test "too large comes after far marks, and before a rival" with scenarios {
+  rows = """
+    cyan,BL,20,0
+    cyan,BM,370.1,0
+    cyan,BR,720.2,0
+    cyan,TL,20,500
+    cyan,TM,370.1,500
+    cyan,TR,720.2,500
+    magenta,BL,20,0
+    magenta,BR,720,0
+    magenta,TL,20.4,500
+    """
+  plates = """
+    cyan: fitted to 4 of 6 marks
+      WARNING  the corrections are too large for a press, so check the units, axes and labels
+      shift x  -20100 µm
+      shift y  0 µm
+      turn     -0.01°
+      size     -141 µm/m
+      dropped  BL, 104 µm from the fit
+      dropped  TR, 104 µm from the fit
+
+    magenta: fitted to 3 of 3 marks
+      WARNING  too few marks agree to drop the far ones, so scan again before you adjust
+      shift x  -20134 µm
+      shift y  +47 µm
+      turn     +0.02°
+      size     +189 µm/m
+      flagged  BL, 163 µm from the fit
+      flagged  TL, 132 µm from the fit
+      flagged  BR, 95 µm from the fit
+    """
+  expect_report(rows, 1, plates, layout: six_mark_layout)
+}
+
 test "a name can't send codes to the terminal" with scenarios {
   expect_report("\u{1b}[2J,\"a\nb\",0,0", 1, """
     \u{fffd}[2J: unsolvable: fewer than three of its marks are paired with the layout
