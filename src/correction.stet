@@ -58,6 +58,14 @@ pub fn turns_back(turn: Degrees, fitted: Fit) -> Bool {
   -180 <= turn <= 180 and x > 0 and y.abs() <= x * max_leftover_slope
 }
 
+// Whether each number that's printed is one that a press could be set by.
+pub spec fn is_within_limits(correction: Correction) -> Bool {
+  -10_000 <= correction.shift_x.value() <= 10_000
+    and -10_000 <= correction.shift_y.value() <= 10_000
+    and -100 <= correction.turn.units <= 100
+    and -10_000 <= correction.size.value() <= 10_000
+}
+
 pub fn undo(fitted: Fit, pivot: Position) -> Correction {
   require not fitted.divisor.negative
   claim shifts_back(result, fitted, pivot)

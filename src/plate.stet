@@ -1,5 +1,5 @@
 // Decides what to tell the operator about one plate.
-import ./correction { Correction, resizes_back, shifts_back, turns_back }
+import ./correction { Correction, is_within_limits, resizes_back, shifts_back, turns_back }
 import ./exhaustive { agrees, beats, is_rival }
 import ./fit { Fit, Tolerance, exact, is_balanced, is_within }
 import ./geometry { Position }
@@ -52,18 +52,20 @@ pub fn solve(pairs: [Pair], pivot: Position, tolerance: Tolerance) -> Outcome {
     }
   }
 
-  // On any plate, nothing is dropped if all the marks agree.
+  // On any plate, nothing is dropped if all the marks agree, and only a limit can bring a warning.
   claim if meets_three_mark_rule(pairs) and agrees(pairs, pairs, tolerance) {
-    result is :solved(solution) and solution.kept == pairs and solution.doubt() is none
+    result is :solved(solution) and solution.kept == pairs
+      and (solution.doubt() is none) == is_within_limits(solution.correction)
   }
 
   // Corrections come without a warning just when they rest on most of the marks and on no far one,
-  // and those marks were the clear choice.
+  // those marks were the clear choice, and a press could be set by them.
   claim if result is :solved(solution) {
     (solution.doubt() is none)
       == (2 * solution.kept.size > pairs.size
         and solution.kept.all(pair => is_within(tolerance, exact(solution.fitted), pair))
-        and is_clear_choice(solution.kept, pairs, tolerance))
+        and is_clear_choice(solution.kept, pairs, tolerance)
+        and is_within_limits(solution.correction))
   }
 
   // A plate that breaks the three-mark rule has no set that meets it.

@@ -8,13 +8,14 @@ fn report_for(pairs: [Pair]) -> Report {
   build(Map.of_pairs([("K", scanned)]), layout, 50)
 }
 
-// Shifts the plate by up to 2 mm, and turns and resizes it by up to 2 mm in a meter.
-fn misplace(edit pairs: [Pair], edit rng: random.Rng) {
+// Shifts the plate by up to `most` mm, and turns and resizes it by up to that much in a meter.
+fn misplace(edit pairs: [Pair], edit rng: random.Rng, most: F64 = 2) {
+  [x, y, a, b] = List.filled_by(4, _ => most * (2 * rng.float() - 1)) else panic("there are four")
   press = Model {
     from: geometry.Point { x: 0, y: 0 },
-    to: geometry.Point { x: 4e6 * rng.float() - 2e6, y: 4e6 * rng.float() - 2e6 },
-    a: 0.998 + 0.004 * rng.float(),
-    b: 0.004 * rng.float() - 0.002,
+    to: geometry.Point { x: x * 1e6, y: y * 1e6 },
+    a: 1 + a / 1000,
+    b: b / 1000,
   }
 
   for edit pair in pairs {
@@ -27,12 +28,15 @@ fn from_nanometers(length: F64) -> Millimeters {
   Millimeters.units(length.to_int() else panic("it's on the sheet"))
 }
 
-// Expects one line to start with `prefix`, and go on with `value` to the nearest `step`.
-fn expect_number(lines: [Text], prefix: Str, value: F64, step: F64 = 1) {
+// Expects one line to start with `prefix`, and returns the number that follows.
+fn number_after(prefix: Str, lines: [Text]) -> F64 {
   [rest] = lines.filter_map(line => line.strip_prefix(prefix).map(tail => "{tail}"))
     else panic("there isn't just one line for {prefix}")
-  printed = rest.cut(' ').0.trim_suffix("°").to_float() else panic("{rest} has no number")
-  expect (printed - value).abs() <= 0.500_001 * step
+  rest.cut(' ').0.trim_suffix("°").to_float() else panic("{rest} has no number")
+}
+
+fn expect_number(lines: [Text], prefix: Str, value: F64, step: F64 = 1) {
+  expect (number_after(prefix, lines) - value).abs() <= 0.500_001 * step
 }
 
 test "every number that's printed is the plain model's, rounded" (seed: u32) {
@@ -61,6 +65,17 @@ test "every number that's printed is the plain model's, rounded" (seed: u32) {
 
   expect report.is_trusted()
     == (best is not none and 2 * kept.size > pairs.size and not model.has_rival(kept, pairs, 50))
+}
+
+test "perfect marks have no warning just when the printed numbers are within the limits" (
+  seed: u32,
+) {
+  var rng = random.new(seed)
+  var pairs = [mark(-350, -250), mark(350, -250), mark(350, 250), mark(-350, 250)]
+  misplace(edit pairs, edit rng, most: each(11.0, 20.0, 2000.0))
+  Section { lines, is_trusted } = report_for(pairs).plates[0]
+  limits = [("  shift x  ", 1e4), ("  shift y  ", 1e4), ("  turn     ", 1.0), ("  size     ", 1e4)]
+  expect is_trusted == limits.all(((prefix, limit)) => number_after(prefix, lines).abs() <= limit)
 }
 
 // The two halves fit equally well, so only the labels can decide between them. The larger plates
