@@ -1,9 +1,6 @@
 # Notes
 
 ## Open questions about the spec
-- **Is a correction ever too large to believe?** There's no limit. A mark list that holds each mark's
-  offset, and not its position, can get a size of +30926440085 µm/m with no warning. The alternative
-  is to warn beyond some turn and size that a press could have.
 - **How far is "far from the fit"?** SPEC.md gives no number. It's over 50 µm, and `--tolerance`
   changes that.
 - **What does a plate turn about?** The shift depends on that point. It's the center of the box
@@ -29,6 +26,8 @@
 6. Corrections are rounded to whole microns, and a tie goes to the even one.
 7. On a plate with up to 12 paired marks, renaming the labels in both files never changes
    corrections that come without a warning.
+8. Corrections that come without a warning are at most 10000 µm in each shift, 1.00° in turn and
+   10000 µm/m in size, in either direction, as they're printed.
 
 ## Other rules
 - A set of three or more marks agrees if it's just the marks that are near its own fit. The largest

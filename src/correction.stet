@@ -8,6 +8,11 @@ pub type Degrees = Decimal(2)
 
 const microns_per_meter = 1_000_000
 
+// The most that a press can be set by, in either direction.
+const max_shift = 10_000  // in microns
+const max_turn: Degrees = 1
+const max_size = 10_000  // in microns per meter
+
 // Half of the last printed digit, and a little more for the rounding of floats.
 const max_leftover_slope = F64(0.005_000_000_01).to_radians().tan()
 
@@ -64,6 +69,19 @@ pub spec fn is_within_limits(correction: Correction) -> Bool {
     and -10_000 <= correction.shift_y.value() <= 10_000
     and -100 <= correction.turn.units <= 100
     and -10_000 <= correction.size.value() <= 10_000
+}
+
+pub fn Correction.is_too_large(self) -> Bool {
+  claim result == not is_within_limits(self)
+
+  is_over(@shift_x, max_shift)
+    or is_over(@shift_y, max_shift)
+    or @turn.abs() > max_turn
+    or is_over(@size, max_size)
+}
+
+fn is_over(number: Integer, limit: Int) -> Bool {
+  number.abs().compare(Integer.from_int(limit)) > 0
 }
 
 pub fn undo(fitted: Fit, pivot: Position) -> Correction {

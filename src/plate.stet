@@ -54,7 +54,8 @@ pub fn solve(pairs: [Pair], pivot: Position, tolerance: Tolerance) -> Outcome {
 
   // On any plate, nothing is dropped if all the marks agree, and only a limit can bring a warning.
   claim if meets_three_mark_rule(pairs) and agrees(pairs, pairs, tolerance) {
-    result is :solved(solution) and solution.kept == pairs
+    result is :solved(solution)
+      and solution.kept == pairs
       and (solution.doubt() is none) == is_within_limits(solution.correction)
   }
 
@@ -140,7 +141,7 @@ spec fn accounts_for_marks(solution: Solution, pairs: [Pair], tolerance: Toleran
 }
 
 // Why a solution's corrections shouldn't be trusted.
-pub type Doubt = far_marks_kept | no_majority | rival_set | many_dropped
+pub type Doubt = far_marks_kept | no_majority | too_large | rival_set | many_dropped
 
 pub fn Solution.doubt(self) -> Doubt? {
   if not @flagged.is_empty() { return :far_marks_kept }
@@ -148,6 +149,7 @@ pub fn Solution.doubt(self) -> Doubt? {
   // With so many dropped, the kept marks may agree by chance, or be the ones that are wrong.
   if @dropped.size >= @kept.size { return :no_majority }
 
+  if @correction.is_too_large() { return :too_large }
   if @has_rival { return :rival_set }
 
   // A large plate's search can miss the best set, and doesn't look for rivals.
