@@ -28,6 +28,8 @@
    corrections that come without a warning.
 8. Corrections that come without a warning are at most 10000 µm in each shift, 1.00° in turn and
    10000 µm/m in size, in either direction, as they're printed.
+9. A plate gets a warning just when one of the five reasons in README.md is true of it, and the
+   warning names the first that is.
 
 ## Other rules
 - A set of three or more marks agrees if it's just the marks that are near its own fit. The largest

@@ -82,7 +82,8 @@ text that's printed and the exit code.
 - On a plate with up to 12 paired marks, marks are dropped only to keep the best set that agrees:
   the largest, and of two as large, the one that fits better. That set is kept, unless it or one
   that's just as good breaks the three-mark rule.
-- Corrections come with a warning just when one of the reasons above is true of the plate.
+- Corrections come with a warning just when one of the five reasons above is true of the plate, and
+  the warning is for the first that is.
 - Each plate has its own section of the report. That has its corrections and any warning, or says that
   it's unsolvable, and has a line for each dropped, flagged and ignored mark.
 - Unless the output is lost, the whole report is printed. The exit code is then 1 if any plate is

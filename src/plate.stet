@@ -69,6 +69,10 @@ pub fn solve(pairs: [Pair], pivot: Position, tolerance: Tolerance) -> Outcome {
         and is_within_limits(solution.correction))
   }
 
+  claim if result is :solved(solution) {
+    solution.doubt() == first_reason(solution, pairs, tolerance)
+  }
+
   // A plate that breaks the three-mark rule has no set that meets it.
   prove every set: List<Pair> {
     if agrees(set, pairs, tolerance) and meets_three_mark_rule(set) { meets_three_mark_rule(pairs) }
@@ -123,6 +127,26 @@ spec fn is_clear_choice(kept: [Pair], pairs: [Pair], tolerance: Tolerance) -> Bo
     every set: List<Pair> { not is_rival(set, kept, pairs, tolerance) }
   } else {
     4 * kept.size >= 3 * pairs.size
+  }
+}
+
+// The first of the five reasons for a warning that's true of the plate.
+spec fn first_reason(solution: Solution, pairs: [Pair], tolerance: Tolerance) -> Doubt? {
+  dropped = pairs.size - solution.kept.size
+  if solution.kept.any(pair => not is_within(tolerance, exact(solution.fitted), pair)) {
+    :far_marks_kept
+  } else if 2 * dropped >= pairs.size {
+    :no_majority
+  } else if not is_within_limits(solution.correction) {
+    :too_large
+  } else if pairs.size <= 12
+      and dropped > 0
+      and any set: List<Pair> { is_rival(set, solution.kept, pairs, tolerance) } {
+    :rival_set
+  } else if pairs.size > 12 and 4 * dropped > pairs.size {
+    :many_dropped
+  } else {
+    none
   }
 }
 

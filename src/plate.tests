@@ -217,6 +217,16 @@ test "only a plate with over 12 marks gets a warning for losing over a quarter" 
   expect solution.dropped.size == smudged_count and solution.doubt() == doubt
 }
 
+test "too large comes after a lost majority, and before a lost quarter" {
+  (smudged_count, doubt) = each<(Size, Doubt)>((8, :no_majority), (5, :too_large))
+  var rng = random.new(1)
+  var pairs = noisy_sheet(16, edit rng)
+  for edit pair in pairs { pair.scanned.x += 20 }
+  for edit pair in pairs[16 - smudged_count..] { smudge(edit pair, edit rng) }
+  solution = solution_of(pairs)
+  expect solution.dropped.size == smudged_count and solution.doubt() == doubt
+}
+
 type MarkCount = Int where 4 <= it <= 40
 
 test "smudges on under half the marks give the answer of the clean marks alone" (

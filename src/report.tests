@@ -78,6 +78,21 @@ test "perfect marks have no warning just when the printed numbers are within the
   expect is_trusted == limits.all(((prefix, limit)) => number_after(prefix, lines).abs() <= limit)
 }
 
+test "marks that aren't in the layout don't count toward a quarter" {
+  (count, smudged_count, is_trusted) = each((12, 5, true), (13, 4, false))
+  pairs = List.filled_by(count, i => {
+    smudge = Millimeters(if i < smudged_count { i + 1 } else { 0 })
+    mark(Millimeters(50 * i), Millimeters(500 * (i % 2)), smudge)
+  })
+
+  var scanned: Marks = Map.of(pairs, pair => (pair.label, pair.scanned))
+  for i in 0..8 { scanned["extra {i}"] = at(0, 0) }
+  layout: Marks = Map.of(pairs, pair => (pair.label, pair.reference))
+  section = report_on("K", scanned, layout, at(0, 0), 50)
+  expect section.lines[0] == "K: fitted to {count - smudged_count} of {count + 8} marks"
+  expect section.is_trusted == is_trusted
+}
+
 // The two halves fit equally well, so only the labels can decide between them. The larger plates
 // have their marks sampled.
 test "the order of the rows doesn't change the report" (seed: u32) {
