@@ -84,6 +84,8 @@ text that's printed and the exit code.
   that's just as good breaks the three-mark rule.
 - Corrections come with a warning just when one of the five reasons above is true of the plate, and
   the warning is for the first that is.
+- On a plate with up to 12 paired marks, corrections that have no warning stay the same, and still
+  have none, whatever the paired marks' labels and order.
 - Each plate has its own section of the report. That has its corrections and any warning, or says that
   it's unsolvable, and has a line for each dropped, flagged and ignored mark.
 - Unless the output is lost, the whole report is printed. The exit code is then 1 if any plate is
@@ -103,6 +105,5 @@ The program stops with no report if one of these fails.
 - Reading the files and the options, and the messages for those that are wrong.
 - The report's heading, the order of a section's lines, and the wording of reasons and warnings.
 - That the order of the rows doesn't change a plate's answer.
-- That on a plate with up to 12 paired marks, renaming the labels doesn't change corrections that
-  come without a warning.
+- That renaming the labels in both files changes only the labels and the order of the paired marks.
 - That no input crashes the program.

@@ -216,3 +216,9 @@ proof fn fractions_are_ordered(a: Int, p: Int, b: Int, q: Int, c: Int, r: Int) {
   require p >= 0, q > 0, r > 0
   claim if a * q < b * p and b * r < c * q { a * r < c * p }
 }
+
+// Of two sets of one size that agree, one that isn't the other's rival is beaten by it.
+pub proof fn rival_or_beaten(set: [Pair], kept: [Pair], pairs: [Pair], tolerance: Tolerance) {
+  require agrees(set, pairs, tolerance), set != kept, set.size <= kept.size
+  claim is_rival(set, kept, pairs, tolerance) or beats(kept, set)
+}

@@ -109,6 +109,22 @@ pub spec fn has_fit(pairs: [Pair]) -> Bool {
   spread_of(pairs) > 0 and (along(pairs) != 0 or across(pairs) != 0)
 }
 
+pub spec fn have_same_sums(pairs: [Pair], others: [Pair]) -> Bool {
+  pairs.size == others.size
+    and pairs.sum(p => p.reference.x.units) == others.sum(p => p.reference.x.units)
+    and pairs.sum(p => p.reference.y.units) == others.sum(p => p.reference.y.units)
+    and pairs.sum(p => p.scanned.x.units) == others.sum(p => p.scanned.x.units)
+    and pairs.sum(p => p.scanned.y.units) == others.sum(p => p.scanned.y.units)
+    and pairs.sum(p => square(p)) == others.sum(p => square(p))
+    and pairs.sum(p => dot(p)) == others.sum(p => dot(p))
+    and pairs.sum(p => cross(p)) == others.sum(p => cross(p))
+}
+
+pub proof fn same_sums_same_fit(pairs: [Pair], others: [Pair]) {
+  require have_same_sums(pairs, others)
+  claim best_fit(pairs) == best_fit(others) and has_fit(pairs) == has_fit(others)
+}
+
 // Whether the marks are fitted best by shrinking the plate to a point.
 pub spec fn shrinks_to_point(pairs: [Pair]) -> Bool {
   opaque

@@ -1,7 +1,9 @@
 // Decides what to tell the operator about one plate.
+part renaming
+
 import ./correction { Correction, is_within_limits, resizes_back, shifts_back, turns_back }
 import ./exhaustive { agrees, beats, is_rival }
-import ./fit { Fit, Tolerance, exact, is_balanced, is_within }
+import ./fit { Fit, Tolerance, best_fit, exact, has_fit, is_balanced, is_within, squared_error }
 import ./geometry { Position }
 import ./marks { Defect, Pair, meets_three_mark_rule }
 import ./outliers { Consensus, max_marks_for_all_sets, split }
@@ -35,6 +37,13 @@ pub fn solve(pairs: [Pair], pivot: Position, tolerance: Tolerance) -> Outcome {
   }
 
   claim if result is :solved(solution) { accounts_for_marks(solution, pairs, tolerance) }
+
+  // The corrections depend on the kept marks alone, and those agree unless some are flagged.
+  claim if result is :solved(solution) {
+    exact(solution.fitted) == best_fit(solution.kept)
+      and solution.correction == correction.undo(solution.fitted, pivot)
+      and if solution.flagged.is_empty() { agrees(solution.kept, pairs, tolerance) }
+  }
 
   // On a small plate, marks are never dropped in favor of a worse set than one that agrees.
   claim if pairs.size <= 12 and result is :solved(solution) and not solution.dropped.is_empty() {
