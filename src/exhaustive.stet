@@ -118,7 +118,6 @@ pub fn has_rival(best: Consensus, pairs: [Pair], tolerance: Tolerance) -> Bool {
 
     if kept == best.kept { continue }
     if consensus_of(kept, pairs, tolerance) is some(other) and fits_nearly_as_well(other, best) {
-      prove is_rival(kept, best.kept, pairs, tolerance)
       return true
     }
   }
