@@ -1,19 +1,5 @@
 # Notes
 
-## Open questions about the spec
-- **How far is "far from the fit"?** SPEC.md gives no number. It's over 50 µm, and `--tolerance`
-  changes that.
-- **What does a plate turn about?** The shift depends on that point. It's the center of the box
-  around the layout's marks, the same for every plate, and the report prints it.
-- **What's a size change in microns?** It's printed in microns per meter.
-- **Which positions does the three-mark rule mean?** Both. Marks that are on one line in the layout
-  are refused, even though the scan's noise moves them a little off it.
-- **What if a far mark can't be dropped,** as on a plate with just three, or when the rest are on one
-  line? The plate is fitted to all of its marks, the far ones are flagged, and the report says not to
-  trust the corrections.
-- **Are hundredths of a degree fine enough?** They're what SPEC.md asks for, but rounding to one can
-  leave a mark that's 500 mm from the pivot 44 µm out.
-
 ## Rules that must always hold
 1. A plate gets corrections only if it has three marks at distinct positions that aren't on one
    line. Otherwise I'm told why it's unsolvable.
@@ -32,6 +18,16 @@
    warning names the first that is.
 
 ## Other rules
+- A mark is far if it's over 50 µm from the fit, and `--tolerance` changes that.
+- A plate is turned and resized about the center of the box around the layout's marks. That point is
+  the same for every plate, and the report prints it.
+- A size change is printed in microns per meter.
+- A turn is printed in hundredths of a degree, though that can leave a mark that's 500 mm from the
+  pivot 44 µm out.
+- The three-mark rule applies to both the layout's positions and the scan's. So marks that are on one
+  line in the layout are refused, even though the scan's noise moves them a little off it.
+- If a far mark can't be dropped, as on a plate with just three or when the rest are on one line, the
+  plate is fitted to all of its marks. The far ones are flagged, and the plate gets a warning.
 - A set of three or more marks agrees if it's just the marks that are near its own fit. The largest
   such set is kept, and of two as large, the one that fits better. So nothing is dropped if every mark
   is near the fit of them all. If that best set breaks the three-mark rule, nothing is dropped, and

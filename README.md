@@ -48,7 +48,7 @@ A plate gets one `WARNING` at most, right under its title. It's the first of the
 | Warning | When |
 |-|-|
 | too few marks agree to drop the far ones | The plate has a flagged mark. |
-| half or more of the marks were dropped | That's of its paired marks. |
+| half or more of the marks were dropped | Half or more of its paired marks were dropped. |
 | the corrections are too large for a press | In either direction, a printed shift is over 10000 µm, the turn is over 1.00°, or the size is over 10000 µm/m. |
 | other marks agree nearly as well | It has up to 12 paired marks, and the kept ones have a rival: another set of as many marks that agrees, with at most four times their sum of squared distances. |
 | over a quarter of the marks were dropped | It has over 12 paired marks, and over a quarter of those were dropped. |
