@@ -4,18 +4,23 @@
 1. A plate gets corrections only if it has three marks at distinct positions that aren't on one
    line. Otherwise I'm told why it's unsolvable.
 2. A scanned mark is compared with the one reference mark that has its label, or with none.
-3. The corrections undo the least-squares fit of the marks that were kept.
+3. The corrections undo the least-squares fit of the marks that were kept. With a key plate, they
+   bring that fit onto the key's instead, but for their rounding.
 4. A mark that's far from the fit never skews the answer without my being told: it's dropped, or
    it's flagged with a warning.
 5. No mark is left out silently. A dropped mark is listed and really is far from the fit, and the
    marks that remain still meet the three-mark rule.
 6. Corrections are rounded to whole microns, and a tie goes to the even one.
 7. On a plate with up to 12 paired marks, renaming the labels in both files never changes
-   corrections that come without a warning.
+   corrections that come without a warning. With a key, that holds if the key has up to 12 too.
 8. Corrections that come without a warning are at most 10000 µm in each shift, 1.00° in turn and
    10000 µm/m in size, in either direction, as they're printed.
-9. A plate gets a warning just when one of the five reasons in README.md is true of it, and the
-   warning names the first that is.
+9. A plate gets a warning just when one of the reasons in README.md is true of it, and the warning
+   names the first that is.
+10. With a key, moving and turning the whole scan exactly, by any amount, never changes the report,
+    where no plate has over 12 paired marks.
+11. A plate is called in register just when neither it nor the key has a warning, and `apart` is
+    within the register limit.
 
 ## Other rules
 - A mark is far if it's over 50 µm from the fit, and `--tolerance` changes that.
@@ -51,3 +56,12 @@
   names ignore case and order. Other columns and empty rows are skipped.
 - Plates are reported in the order that they first appear, and far marks from the farthest. Marks that
   are equally far, and ignored ones, go by label.
+- With a key, a plate's corrections come from the two exact fits, and are rounded once. So they can
+  differ from what I'd get by subtracting the key's numbers in a report without a key.
+- With a key, a mark's distance is still from its own plate's fit, as measured on the scan.
+- `apart` and `left` use the box around all of the layout's marks, even those that no plate has. They
+  are rounded to whole microns, with ties to even, and those numbers are compared with the limit.
+- `apart` is exact before it's rounded, and so is `left` if the turn is 0.00°. No fraction holds any
+  other turn, so `left` then uses one that's within 0.000000000000001° of what's printed.
+- If the key has no fit, no plate has an answer that a mark could skew. So only ignored marks are
+  listed, as for any unsolvable plate.
