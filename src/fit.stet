@@ -150,6 +150,28 @@ pub fn Fit.place(self, position: Position) -> (Integer, Integer) {
   (@a.mul_int(x).sub(@b.mul_int(y)).add(@offset_x), @b.mul_int(x).add(@a.mul_int(y)).add(@offset_y))
 }
 
+// Returns the fit that does what this one does, and then what `next` does.
+pub fn Fit.then(self, next: Fit) -> Fit {
+  Fit {
+    a: next.a.mul(@a).sub(next.b.mul(@b)),
+    b: next.b.mul(@a).add(next.a.mul(@b)),
+    offset_x: next.a.mul(@offset_x).sub(next.b.mul(@offset_y)).add(next.offset_x.mul(@divisor)),
+    offset_y: next.b.mul(@offset_x).add(next.a.mul(@offset_y)).add(next.offset_y.mul(@divisor)),
+    divisor: next.divisor.mul(@divisor),
+  }
+}
+
+// Returns the fit that takes each position back to where this one found it.
+pub fn Fit.inverse(self) -> Fit {
+  Fit {
+    a: @a.mul(@divisor),
+    b: @b.mul(@divisor).neg(),
+    offset_x: @a.mul(@offset_x).add(@b.mul(@offset_y)).neg(),
+    offset_y: @b.mul(@offset_x).sub(@a.mul(@offset_y)),
+    divisor: @a.mul(@a).add(@b.mul(@b)),
+  }
+}
+
 // A fit in floating point, for the turn and for quick estimates.
 pub type Transform { matrix: Mat3<F64> }
 

@@ -72,3 +72,24 @@ test "the residuals balance" (offsets: List<(i8, i8, i8, i8)>) {
 
   expect [pull.x, pull.y, turn, stretch].all(nanometers => nanometers.abs() < 0.001)
 }
+
+// The fit that takes the origin to `origin`, and the point 1 mm along x to `unit`.
+fn fit_through(origin: Position, unit: Position) -> Fit {
+  fit_of([
+    Pair { label: "a", reference: at(0, 0), scanned: origin },
+    Pair { label: "b", reference: at(1, 0), scanned: unit },
+  ])
+}
+
+fn takes(fitted: Fit, from: Position, to: Position) -> Bool {
+  fitted.place(from) == (fitted.divisor.mul_int(to.x.units), fitted.divisor.mul_int(to.y.units))
+}
+
+test "one fit can follow another, or be undone" {
+  first = fit_through(at(5, 7), at(8, 11))
+  second = fit_through(at(-1, 2), at(0, 0))
+  expect takes(first, at(2, 1), at(7, 18)) and takes(second, at(7, 18), at(42, 6))
+  expect takes(first.then(second), at(2, 1), at(42, 6))
+  expect takes(first.inverse(), at(7, 18), at(2, 1))
+  expect takes(first.then(second).then(second.inverse()), at(2, 1), at(7, 18))
+}
