@@ -1,10 +1,11 @@
-// platereg MARKS LAYOUT [--tolerance MICRONS]
+// platereg MARKS LAYOUT [--tolerance MICRONS] [--key PLATE]
 import cli
 import io
 import system
+import unicode
 import ./fit { Tolerance }
 import ./input { InputError }
-import ./report { Report }
+import ./report { KeyChoice, Report }
 
 // Prints the shift, turn and size change that bring each printing plate into register.
 // Both files are CSV with a header row, and positions are in millimeters.
@@ -12,10 +13,14 @@ data Options {
   marks: cli.File,            // the scanned marks, with the columns plate, label, x and y
   layout: cli.File,           // the reference positions, with the columns label, x and y
   tolerance: Tolerance = 50,  // how far from the fit a good mark may be
+  key: Text?,                 // the plate to leave alone, and bring the others to
 }
 
 Options is cli.Cli {
-  marks as "MARKS", layout as "LAYOUT", tolerance as "-t --tolerance MICRONS"
+  marks as "MARKS",
+  layout as "LAYOUT",
+  tolerance as "-t --tolerance MICRONS",
+  key as "-k --key PLATE"
 }
 
 table Exit        | code: u8 {
@@ -32,7 +37,7 @@ fn read_file<T: Owned>(file: cli.File, parse: fn(Str) -> T fails InputError) -> 
 
 fn run(options: Options) -> Report {
   claim if succeeds {
-    any report.build(plates, layout, tolerance) returned built {
+    any report.build(plates, layout, tolerance, _) returned built {
       identical(result, built)
         and tolerance == options.tolerance
         and (any input.read_plates(_) returned marks_read { identical(plates, marks_read) })
@@ -42,7 +47,12 @@ fn run(options: Options) -> Report {
 
   plates = read_file(options.marks, text => input.read_plates(text))
   layout = read_file(options.layout, text => input.read_layout(text))
-  report.build(plates, layout, options.tolerance)
+  choice = options.key.map(name => KeyChoice { name: unicode.trim(name) })
+  if choice is some(chosen) and not plates.has(chosen.name) {
+    fail InputError { message: "{options.marks.text()}: there's no plate \"{chosen.name}\"" }
+  }
+
+  report.build(plates, layout, options.tolerance, choice)
 }
 
 fn complain(exit: Exit, message: Str) -> u8 {

@@ -4,6 +4,7 @@ import ./geometry { Millimeters }
 
 const layout_file = "label,x,y\nBL,0,0\nBR,700,0\nTR,700,500\nTL,0,500\nBC,350,0\n"
 const centered_layout = "label,x,y\nA,0,0\nB,700,0\nC,0,500\nD,700,500\nE,350,250"
+const key_layout = "label,x,y\nBL,0,0\nBR,700,0\nTL,0,500\nTR,700,500\nC,350,250"
 const six_mark_layout = "label,x,y\nBL,0,0\nBM,350,0\nBR,700,0\nTL,0,500\nTM,350,500\nTR,700,500"
 
 const heading = """
@@ -470,6 +471,146 @@ test "bad input is refused, with the file's name" with scenarios {
     expect run_command("layout marks") == refusal(`layout: the header row has no column "plate"`)
     expect run_command("marks layout -t -1").stderr.contains("can't be negative")
     expect run_command("--help").stdout.contains("usage")
+  })
+}
+
+fn expect_key_report(
+  rows: Str,
+  exit_code: u8,
+  plates: Str,
+  options: Str = "--key black",
+  key: Str = "black",
+  layout: Str = key_layout,
+) {
+  stdout = """
+    Leave {key} alone. Shift each other plate, then turn and resize it about x 350 mm, y 250 mm.
+    The axes are the layout's, and a positive turn goes from +x toward +y.
+
+    {plates}
+
+    """
+  with_marks(rows, () => {
+    write_file("layout", layout)
+    expect run_command("marks layout {options}") == CommandResult { exit_code, stdout }
+  })
+}
+
+const hand_laid_report = """
+  cyan: fitted to 5 of 5 marks
+    shift x  -182 µm
+    shift y  +119 µm
+    turn     -0.03°
+    size     -26 µm/m
+
+  magenta: fitted to 4 of 5 marks
+    shift x  +32 µm
+    shift y  -41 µm
+    turn     0.00°
+    size     +10 µm/m
+    dropped  TR, 386 µm from the fit
+
+  yellow: fitted to 5 of 5 marks
+    shift x  -52 µm
+    shift y  -93 µm
+    turn     +0.02°
+    size     -455 µm/m
+
+  black: key plate, fitted to 5 of 5 marks
+  """
+
+test "the other plates are brought to the key" with scenarios {
+  rows = """
+    cyan,BL,3.505,-2.404
+    cyan,BR,703.499,2.846
+    cyan,TL,-0.251,497.589
+    cyan,TR,699.753,502.845
+    cyan,C,351.632,250.22
+    magenta,BL,3.172,-2.059
+    magenta,BR,703.144,2.831
+    magenta,TL,-0.318,497.93
+    magenta,TR,699.952,503.058
+    magenta,C,351.411,250.375
+    yellow,BL,3.006,-2.002
+    yellow,BR,703.307,2.64
+    yellow,TL,-0.312,498.214
+    yellow,TR,699.983,502.866
+    yellow,C,351.498,250.434
+    black,BL,3.197,-2.104
+    black,BR,703.181,2.786
+    black,TL,-0.287,497.889
+    black,TR,699.69,502.77
+    black,C,351.444,250.343
+    """
+  expect_key_report(rows, 0, hand_laid_report)
+}
+
+test "the key lists its marks, and corrections are rounded only once" with scenarios {
+  rows = """
+    black,BL,0.0204,0.0106
+    black,BR,700.4204,0.0106
+    black,TL,0.0204,500.0106
+    black,TR,700.0204,500.0106
+    black,C,350.0204,250.0106
+    black,bar,5,5
+    cyan,BL,0.0329,-0.0029
+    cyan,BR,700.0329,-0.0029
+    cyan,TL,0.0329,499.9971
+    cyan,TR,700.0329,499.9971
+    cyan,C,350.0329,249.9971
+    magenta,BL,0.0226,0.0106
+    magenta,BR,700.0226,0.0106
+    magenta,TL,0.0226,500.0106
+    magenta,TR,700.0226,500.0106
+    magenta,C,350.0226,250.0106
+    """
+  expect_key_report(rows, 0, """
+    black: key plate, fitted to 4 of 6 marks
+      dropped  BR, 400 µm from the fit
+      ignored  bar, which isn't in the layout
+
+    cyan: fitted to 5 of 5 marks
+      shift x  -12 µm
+      shift y  +14 µm
+      turn     0.00°
+      size     0 µm/m
+
+    magenta: fitted to 5 of 5 marks
+      shift x  -2 µm
+      shift y  0 µm
+      turn     0.00°
+      size     0 µm/m
+    """)
+}
+
+test "no plate gets corrections if the key has no fit" with scenarios {
+  rows = """
+    cyan,BL,0.1,0
+    cyan,BR,700.1,0
+    cyan,TL,0.1,500
+    cyan,TR,700.1,500
+    cyan,C,350.1,250
+    cyan,bar,5,5
+    black,BL,0,0
+    black,C,350,250
+    black,TR,700,500
+    yellow,BL,0,0
+    yellow,TR,700,500
+    """
+  expect_key_report(rows, 1, """
+    cyan: unsolvable: the key plate has no fit
+      ignored  bar, which isn't in the layout
+
+    black: unsolvable: its marks all lie on one line in the layout
+
+    yellow: unsolvable: fewer than three of its marks are paired with the layout
+    """)
+}
+
+test "the key's name is matched as plate names are" with scenarios {
+  with_marks("black,BL,0,0\nblack,BR,700,0\nblack,TL,0,500", () => {
+    expect run_command("marks layout --key Black") == refusal(`marks: there's no plate "Black"`)
+    expect run_command("marks layout --key=") == refusal(`marks: there's no plate ""`)
+    expect run_command("marks layout --key ' black\u{a0}'") == run_command("marks layout -k black")
   })
 }
 

@@ -15,9 +15,15 @@ pub data Solution {
   flagged: List<Pair> = [],  // the kept marks that are far from the fit
   dropped: List<Pair> = [],  // the outliers, which had no say in the fit
   has_rival: Bool = false,   // whether other marks agree nearly as well
+  role: Role = :alone,
 }
 
-pub type Unsolvable = breaks_rule(Defect) | no_fit
+pub type Role =
+  | alone     // there's no key, so its correction brings it to the layout
+  | key       // it's left alone, so its correction isn't printed
+  | follower  // its correction brings it to the key
+
+pub type Unsolvable = breaks_rule(Defect) | no_fit | key_has_no_fit
 
 pub type Outcome = solved(Solution) | unsolvable(Unsolvable)
 

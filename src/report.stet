@@ -6,14 +6,24 @@ import ./fit { Fit, Tolerance }
 import ./geometry { Millimeters, Position }
 import ./marks { Defect, Marks, Pair }
 import ./plate { Doubt, Outcome, Solution, Unsolvable }
+import ./register { Key }
 
 // Some lines of the report, which a blank line sets apart from the rest.
 pub data Section { lines: List<Text>, is_trusted: Bool }
 
 pub data Report { pivot: Position, heading: List<Text>, plates: List<Section> }
 
-pub fn build(plates: Map<Text, Marks>, layout: Marks, tolerance: Tolerance) -> Report {
+// What the operator asked for with `--key`.
+pub data KeyChoice { name: Text }
+
+pub fn build(
+  plates: Map<Text, Marks>,
+  layout: Marks,
+  tolerance: Tolerance,
+  choice: KeyChoice? = none,
+) -> Report {
   require not layout.is_empty()
+  require if choice is some(chosen) { plates.has(chosen.name) }
   claim geometry.is_center(result.pivot, layout.values())
 
   // Each plate has its own section, in order.
@@ -23,16 +33,29 @@ pub fn build(plates: Map<Text, Marks>, layout: Marks, tolerance: Tolerance) -> R
   }
 
   pivot = geometry.center(layout.values())
-  heading: List<Text> = [
-    "Shift each plate, then turn and resize it about x {short(pivot.x)} mm, y {short(pivot.y)} mm.",
-    "A positive turn goes from +x toward +y.",
-  ]
+  key = choice.map(chosen => {
+    pairing = marks.pair_up(plates[chosen.name], layout)
+    register.solve_key(chosen.name, pairing.pairs, pivot, tolerance)
+  })
+
   var sections = List<Section>()
   for name, scanned in plates {
-    sections.push(report_on(name, scanned, layout, pivot, tolerance))
+    sections.push(report_on(name, scanned, layout, pivot, tolerance, key))
   }
 
-  Report { pivot, heading, plates: sections }
+  Report { pivot, heading: heading_lines(pivot, choice), plates: sections }
+}
+
+fn heading_lines(pivot: Position, choice: KeyChoice?) -> List<Text> {
+  rest = "then turn and resize it about x {short(pivot.x)} mm, y {short(pivot.y)} mm."
+  if choice is some(chosen) {
+    return [
+      "Leave {replace_control_chars(chosen.name)} alone. Shift each other plate, {rest}",
+      "The axes are the layout's, and a positive turn goes from +x toward +y.",
+    ]
+  }
+
+  ["Shift each plate, {rest}", "A positive turn goes from +x toward +y."]
 }
 
 pub fn Report.is_trusted(self) -> Bool { @plates.all(section => section.is_trusted) }
@@ -133,16 +156,27 @@ fn report_on(
   layout: Marks,
   pivot: Position,
   tolerance: Tolerance,
+  key: Key? = none,
 ) -> Section {
   claim reports_on(result, name, scanned, layout, pivot, tolerance)
 
   pairing = marks.pair_up(scanned, layout)
-  outcome = plate.solve(pairing.pairs, pivot, tolerance)
+  outcome = match key {
+    none => plate.solve(pairing.pairs, pivot, tolerance)
+    some(solved) if solved.name == name => solved.outcome
+    some(solved) => register.solve_other(pairing.pairs, solved, pivot, tolerance)
+  }
+
   shown = replace_control_chars(name)
   (title, rows) = match outcome {
     :unsolvable(reason) => ("{shown}: unsolvable: {describe_reason(reason)}", List<Text>())
-    :solved(solution) =>
-      ("{shown}: fitted to {solution.kept.size} of {scanned.size} marks", solution_rows(solution))
+    :solved(solution) => {
+      role = if solution.role is :key { "key plate, " } else { "" }
+      (
+        "{shown}: {role}fitted to {solution.kept.size} of {scanned.size} marks",
+        solution_rows(solution),
+      )
+    }
   }
 
   var lines: List<Text> = [title]
@@ -160,7 +194,7 @@ fn solution_rows(solution: Solution) -> List<Text> {
 
   var rows = List<Text>()
   if solution.doubt() is some(doubt) { rows.push("  WARNING  {describe_doubt(doubt)}") }
-  rows.append(correction_rows(solution.correction))
+  if solution.role is not :key { rows.append(correction_rows(solution.correction)) }
   rows.append(far_rows("dropped", solution.dropped, solution.fitted))
   rows.append(far_rows("flagged", solution.flagged, solution.fitted))
   rows
@@ -213,6 +247,7 @@ fn describe_reason(reason: Unsolvable) -> Str {
   match reason {
     :breaks_rule(defect) => describe_defect(defect)
     :no_fit => "no turn or size matches its marks, so the scan may be mirrored or mislabeled"
+    :key_has_no_fit => "the key plate has no fit"
   }
 }
 
