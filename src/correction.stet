@@ -77,8 +77,10 @@ pub fn Correction.is_too_large(self) -> Bool {
   is_over(@shift_x, max_shift)
     or is_over(@shift_y, max_shift)
     or @turn.abs() > max_turn
-    or is_over(@size, max_size)
+    or @is_size_too_large()
 }
+
+pub fn Correction.is_size_too_large(self) -> Bool { is_over(@size, max_size) }
 
 fn is_over(number: Integer, limit: Int) -> Bool {
   number.abs().compare(Integer.from_int(limit)) > 0

@@ -544,6 +544,32 @@ test "the other plates are brought to the key" with scenarios {
   expect_key_report(rows, 0, hand_laid_report)
 }
 
+test "the key may lie anywhere, at any angle" with scenarios {
+  rows = """
+    cyan,BL,522.404,18.505
+    cyan,BR,517.154,718.499
+    cyan,TL,22.411,14.749
+    cyan,TR,17.155,714.753
+    cyan,C,269.78,366.632
+    magenta,BL,522.059,18.172
+    magenta,BR,517.169,718.144
+    magenta,TL,22.07,14.682
+    magenta,TR,16.942,714.952
+    magenta,C,269.625,366.411
+    yellow,BL,522.002,18.006
+    yellow,BR,517.36,718.307
+    yellow,TL,21.786,14.688
+    yellow,TR,17.134,714.983
+    yellow,C,269.566,366.498
+    black,BL,522.104,18.197
+    black,BR,517.214,718.181
+    black,TL,22.111,14.713
+    black,TR,17.23,714.69
+    black,C,269.657,366.444
+    """
+  expect_key_report(rows, 0, hand_laid_report, options: "-k black")
+}
+
 test "the key lists its marks, and corrections are rounded only once" with scenarios {
   rows = """
     black,BL,0.0204,0.0106
@@ -579,6 +605,96 @@ test "the key lists its marks, and corrections are rounded only once" with scena
       shift y  0 µm
       turn     0.00°
       size     0 µm/m
+    """)
+}
+
+test "with a key, too large goes by the corrections that are printed" with scenarios {
+  rows = """
+    black,BL,25,0
+    black,BR,725,0
+    black,TL,25,500
+    black,TR,725,500
+    black,C,375,250
+    cyan,BL,35,0
+    cyan,BR,735,0
+    cyan,TL,35,500
+    cyan,TR,735,500
+    cyan,C,385,250
+    magenta,BL,14.999,0
+    magenta,BR,714.999,0
+    magenta,TL,14.999,500
+    magenta,TR,714.999,500
+    magenta,C,364.999,250
+    yellow,BL,0,0
+    yellow,BR,700,0
+    yellow,TL,0,500
+    yellow,TR,700,500
+    yellow,C,350,250
+    """
+  expect_key_report(rows, 1, """
+    black: key plate, fitted to 5 of 5 marks
+
+    cyan: fitted to 5 of 5 marks
+      shift x  -10000 µm
+      shift y  0 µm
+      turn     0.00°
+      size     0 µm/m
+
+    magenta: fitted to 5 of 5 marks
+      WARNING  the corrections are too large for a press, so check the units, axes and labels
+      shift x  +10001 µm
+      shift y  0 µm
+      turn     0.00°
+      size     0 µm/m
+
+    yellow: fitted to 5 of 5 marks
+      WARNING  the corrections are too large for a press, so check the units, axes and labels
+      shift x  +25000 µm
+      shift y  0 µm
+      turn     0.00°
+      size     0 µm/m
+    """)
+}
+
+test "a key that's scanned in inches brings a warning to each plate that has none" with scenarios {
+  rows = """
+    black,BL,0,0
+    black,BR,27.5591,0
+    black,TL,0,19.685
+    black,TR,27.5591,19.685
+    black,C,13.7795,9.8425
+    cyan,BL,0.01,0
+    cyan,BR,27.5691,0
+    cyan,TL,0.01,19.685
+    cyan,TR,27.5691,19.685
+    cyan,C,13.7895,9.8425
+    magenta,BL,0.1,0
+    magenta,BR,700.1,0
+    magenta,TL,0.1,500
+    magenta,TR,700.1,500
+    magenta,C,350.1,250
+    yellow,BL,0,0
+    yellow,TR,27.5591,19.685
+    """
+  expect_key_report(rows, 1, """
+    black: key plate, fitted to 5 of 5 marks
+      WARNING  the scan isn't the layout's size, so check the units
+
+    cyan: fitted to 5 of 5 marks
+      WARNING  the key plate has a warning, so check it before you adjust
+      shift x  -254 µm
+      shift y  0 µm
+      turn     0.00°
+      size     0 µm/m
+
+    magenta: fitted to 5 of 5 marks
+      WARNING  the corrections are too large for a press, so check the units, axes and labels
+      shift x  -8542536 µm
+      shift y  -6099998 µm
+      turn     0.00°
+      size     -960630 µm/m
+
+    yellow: unsolvable: fewer than three of its marks are paired with the layout
     """)
 }
 

@@ -19,9 +19,9 @@ pub data Solution {
 }
 
 pub type Role =
-  | alone     // there's no key, so its correction brings it to the layout
-  | key       // it's left alone, so its correction isn't printed
-  | follower  // its correction brings it to the key
+  | alone                            // there's no key, so its correction brings it to the layout
+  | key                              // it's left alone, so its correction isn't printed
+  | follower(key_has_warning: Bool)  // its correction brings it to the key
 
 pub type Unsolvable = breaks_rule(Defect) | no_fit | key_has_no_fit
 
@@ -180,7 +180,14 @@ spec fn accounts_for_marks(solution: Solution, pairs: [Pair], tolerance: Toleran
 }
 
 // Why a solution's corrections shouldn't be trusted.
-pub type Doubt = far_marks_kept | no_majority | too_large | rival_set | many_dropped
+pub type Doubt =
+  | far_marks_kept
+  | no_majority
+  | too_large
+  | wrong_size
+  | rival_set
+  | many_dropped
+  | key_has_warning
 
 pub fn Solution.doubt(self) -> Doubt? {
   if not @flagged.is_empty() { return :far_marks_kept }
@@ -188,12 +195,19 @@ pub fn Solution.doubt(self) -> Doubt? {
   // With so many dropped, the kept marks may agree by chance, or be the ones that are wrong.
   if @dropped.size >= @kept.size { return :no_majority }
 
-  if @correction.is_too_large() { return :too_large }
+  // The key's shift and turn only show how the proof lay on the scanner.
+  if @role is :key {
+    if @correction.is_size_too_large() { return :wrong_size }
+  } else if @correction.is_too_large() {
+    return :too_large
+  }
+
   if @has_rival { return :rival_set }
 
   // A large plate's search can miss the best set, and doesn't look for rivals.
   paired = @kept.size + @dropped.size
   if paired > max_marks_for_all_sets and 4 * @dropped.size > paired { return :many_dropped }
+  if @role is :follower(true) { return :key_has_warning }
 
   none
 }

@@ -23,7 +23,11 @@ pub fn solve_other(pairs: [Pair], key: Key, pivot: Position, tolerance: Toleranc
   :solved(key_solution) = key.outcome else return :unsolvable(:key_has_no_fit)
 
   placing = place_on_layout(own.fitted, key_solution.fitted)
-  :solved(Solution { ..own, correction: correction.undo(placing, pivot), role: :follower })
+  :solved(Solution {
+    ..own,
+    correction: correction.undo(placing, pivot),
+    role: :follower(key_has_warning: key_solution.doubt() is not none),
+  })
 }
 
 // Both fits include how the proof lay on the scanner, so undoing the key's cancels that.

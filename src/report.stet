@@ -236,11 +236,13 @@ fn ignored_rows(labels: [Text]) -> List<Text> {
 }
 
 table describe_doubt(doubt: Doubt) -> Str {
-  :far_marks_kept => "too few marks agree to drop the far ones, so scan again before you adjust"
-  :no_majority    => "half or more of the marks were dropped, so scan again before you adjust"
-  :too_large      => "the corrections are too large for a press, so check the units, axes and labels"
-  :rival_set      => "other marks agree nearly as well, so check the dropped ones before you adjust"
-  :many_dropped   => "over a quarter of the marks were dropped, so check them before you adjust"
+  :far_marks_kept  => "too few marks agree to drop the far ones, so scan again before you adjust"
+  :no_majority     => "half or more of the marks were dropped, so scan again before you adjust"
+  :too_large       => "the corrections are too large for a press, so check the units, axes and labels"
+  :wrong_size      => "the scan isn't the layout's size, so check the units"
+  :rival_set       => "other marks agree nearly as well, so check the dropped ones before you adjust"
+  :many_dropped    => "over a quarter of the marks were dropped, so check them before you adjust"
+  :key_has_warning => "the key plate has a warning, so check it before you adjust"
 }
 
 fn describe_reason(reason: Unsolvable) -> Str {

@@ -1,0 +1,54 @@
+import ./geometry { Millimeters }
+import ./plate { Doubt }
+import ./samples { at, mark }
+
+fn key_of(pairs: [Pair]) -> Key { solve_key("K", pairs, at(350, 250), 50) }
+
+fn solution_in(outcome: Outcome) -> Solution {
+  :solved(solution) = outcome else panic("this plate is solvable")
+  solution
+}
+
+fn follower(pairs: [Pair], key: Key) -> Solution {
+  solution_in(solve_other(pairs, key, at(350, 250), 50))
+}
+
+// Marks in two rows that are all shifted by `dx`. The first `smudged` are each out by another
+// amount.
+fn two_rows(count: Size, smudged: Size = 0, dx: Millimeters = 0) -> List<Pair> {
+  List.filled_by(count, i => {
+    smudge = Millimeters(if i < smudged { (i + 1) * (i + 1) } else { 0 })
+    mark(Millimeters(50 * i), Millimeters(500 * (i % 2)), dx + smudge)
+  })
+}
+
+test "the key's size may be corrected by just 10000 µm/m, either way" {
+  (length, doubt) = each<(Millimeters, Doubt?)>(
+    (1010, none),
+    (1010.0005, none),
+    (1010.001, :wrong_size),
+    (990, none),
+    (989.999, :wrong_size),
+  )
+  dx = 1000 - length
+  pairs = [mark(0, 0), mark(length, 0, dx), mark(0, length, 0, dx)]
+  expect solution_in(key_of(pairs).outcome).doubt() == doubt
+}
+
+test "the key's wrong size comes where too large does" {
+  (count, smudged, doubt) =
+    each<(Size, Size, Doubt)>((3, 1, :far_marks_kept), (8, 4, :no_majority), (13, 4, :wrong_size))
+  var pairs = two_rows(count, smudged)
+  for edit pair in pairs { pair.scanned = at(pair.scanned.x * 2, pair.scanned.y * 2) }
+  expect solution_in(key_of(pairs).outcome).doubt() == doubt
+}
+
+test "any warning on the key reaches the other plates, after their own" {
+  (count, smudged, doubt) =
+    each<(Size, Size, Doubt)>((3, 1, :far_marks_kept), (8, 4, :no_majority), (13, 4, :many_dropped))
+  key = key_of(two_rows(count, smudged, dx: 30))
+  expect solution_in(key.outcome).doubt() == doubt
+  expect follower(two_rows(5, dx: 30), key).doubt() == :key_has_warning
+  expect follower(two_rows(5), key).doubt() == :too_large
+  expect follower(two_rows(13, 4, dx: 30), key).doubt() == :many_dropped
+}
