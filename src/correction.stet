@@ -16,6 +16,9 @@ const max_size = 10_000  // in microns per meter
 // Half of the last printed digit, and a little more for the rounding of floats.
 const max_leftover_slope = F64(0.005_000_000_01).to_radians().tan()
 
+// The tangent of half the turn's angle is held as a fraction with this denominator.
+const tangent_steps = 1 << 62
+
 // The plate is shifted first, and then turned and resized about the pivot.
 pub data Correction {
   shift_x: Integer,  // in microns
@@ -82,7 +85,7 @@ pub fn Correction.is_too_large(self) -> Bool {
 
 pub fn Correction.is_size_too_large(self) -> Bool { is_over(@size, max_size) }
 
-fn is_over(number: Integer, limit: Int) -> Bool {
+pub fn is_over(number: Integer, limit: Int) -> Bool {
   number.abs().compare(Integer.from_int(limit)) > 0
 }
 
@@ -100,6 +103,35 @@ pub fn undo(fitted: Fit, pivot: Position) -> Correction {
     turn: turn_back(fitted),
     size: size_back(fitted),
   }
+}
+
+// Returns what the shift and then the turn do to a plate. No fraction is the sine of such a turn,
+// unless that's 0. So this rounds the tangent of half the angle, and builds an exact turn from
+// that, which doesn't resize at all. Within a press's limits, its angle is right to
+// 0.000000000000001°.
+pub fn Correction.shift_and_turn(self, pivot: Position) -> Fit {
+  run = Integer.from_int(tangent_steps)
+  rise = Integer.from_float((F64(@turn).to_radians() / 2).tan() * F64(tangent_steps))
+    else panic("the tangent of a float is finite")
+  turn = Fit {
+    a: run.mul(run).sub(rise.mul(rise)),
+    b: run.mul(rise).mul_int(2),
+    offset_x: Integer.from_int(0),
+    offset_y: Integer.from_int(0),
+    divisor: run.mul(run).add(rise.mul(rise)),
+  }
+
+  to_pivot = shift_by(Integer.from_int(pivot.x.units), Integer.from_int(pivot.y.units))
+  shift_by(@shift_x.mul_int(nanometers_per_micron), @shift_y.mul_int(nanometers_per_micron))
+    .then(to_pivot.inverse())
+    .then(turn)
+    .then(to_pivot)
+}
+
+// The lengths are in nanometers.
+fn shift_by(x: Integer, y: Integer) -> Fit {
+  one = Integer.from_int(1)
+  Fit { a: one, b: Integer.from_int(0), offset_x: x, offset_y: y, divisor: one }
 }
 
 // A float will do here, since the angle of an exact fit is never halfway between two hundredths of

@@ -105,3 +105,14 @@ test "following the corrections brings the plate into register" (
 }
 
 fn to_float(number: Integer) -> F64 { number.to_float() else panic("it's a small number") }
+
+test "the shift and turn go by the printed angle, and don't resize" {
+  zero = Integer.from_int(0)
+  for hundredths in -100..=100 {
+    turn = Degrees.units(hundredths)
+    move = Correction { shift_x: zero, shift_y: zero, turn, size: zero }.shift_and_turn(at(3, 4))
+    expect move.a.mul(move.a).add(move.b.mul(move.b)) == move.divisor.mul(move.divisor)
+    expect move.a.sign() > 0 and move.b.sign() == hundredths.sign()
+    expect (move.to_float(move.b) - F64(turn).to_radians().sin()).abs() < F64(1e-15).to_radians()
+  }
+}

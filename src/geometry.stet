@@ -37,9 +37,26 @@ pub fn center(positions: [Position]) -> Position {
 fn midway(values: [Coordinate]) -> Coordinate {
   claim is_midway(result, values)
 
-  low = values.min() else panic("there's a value")
-  high = values.max() else panic("there's a value")
+  (low, high) = extremes(values)
   (low + high).div(2, :half_even)
+}
+
+// Returns the corners of the box around the positions.
+pub fn corners(positions: [Position]) -> [Position; 4] {
+  require not positions.is_empty()
+
+  (left, right) = extremes(positions.map(position => position.x))
+  (bottom, top) = extremes(positions.map(position => position.y))
+  [
+    Position { x: left, y: bottom },
+    Position { x: right, y: bottom },
+    Position { x: left, y: top },
+    Position { x: right, y: top },
+  ]
+}
+
+fn extremes(values: [Coordinate]) -> (Coordinate, Coordinate) {
+  (values.min() else panic("there's a value"), values.max() else panic("there's a value"))
 }
 
 // A position or a residual in nanometers, for arithmetic that needn't be exact.

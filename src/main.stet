@@ -1,4 +1,4 @@
-// platereg MARKS LAYOUT [--tolerance MICRONS] [--key PLATE]
+// platereg MARKS LAYOUT [--tolerance MICRONS] [--key PLATE [--register MICRONS]]
 import cli
 import io
 import system
@@ -7,6 +7,8 @@ import ./fit { Tolerance }
 import ./input { InputError }
 import ./report { KeyChoice, Report }
 
+const default_register_limit = 100  // in microns
+
 // Prints the shift, turn and size change that bring each printing plate into register.
 // Both files are CSV with a header row, and positions are in millimeters.
 data Options {
@@ -14,13 +16,15 @@ data Options {
   layout: cli.File,           // the reference positions, with the columns label, x and y
   tolerance: Tolerance = 50,  // how far from the fit a good mark may be
   key: Text?,                 // the plate to leave alone, and bring the others to
-}
+  register: Tolerance?,       // how far from the key a plate in register may be (100 by default)
+} where register is none or key is not none, "--register needs --key"
 
 Options is cli.Cli {
   marks as "MARKS",
   layout as "LAYOUT",
   tolerance as "-t --tolerance MICRONS",
-  key as "-k --key PLATE"
+  key as "-k --key PLATE",
+  register as "--register MICRONS"
 }
 
 table Exit        | code: u8 {
@@ -47,7 +51,8 @@ fn run(options: Options) -> Report {
 
   plates = read_file(options.marks, text => input.read_plates(text))
   layout = read_file(options.layout, text => input.read_layout(text))
-  choice = options.key.map(name => KeyChoice { name: unicode.trim(name) })
+  limit = options.register else default_register_limit
+  choice = options.key.map(name => KeyChoice { name: unicode.trim(name), limit })
   if choice is some(chosen) and not plates.has(chosen.name) {
     fail InputError { message: "{options.marks.text()}: there's no plate \"{chosen.name}\"" }
   }

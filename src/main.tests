@@ -501,12 +501,18 @@ const hand_laid_report = """
     shift y  +119 µm
     turn     -0.03°
     size     -26 µm/m
+    apart    434 µm from black
+    left     12 µm after the shift and turn
+    verdict  shift and turn it
 
   magenta: fitted to 4 of 5 marks
     shift x  +32 µm
     shift y  -41 µm
     turn     0.00°
     size     +10 µm/m
+    apart    56 µm from black
+    left     5 µm after the shift and turn
+    verdict  in register
     dropped  TR, 386 µm from the fit
 
   yellow: fitted to 5 of 5 marks
@@ -514,6 +520,9 @@ const hand_laid_report = """
     shift y  -93 µm
     turn     +0.02°
     size     -455 µm/m
+    apart    327 µm from black
+    left     196 µm after the shift and turn
+    verdict  the shift and turn won't be enough
 
   black: key plate, fitted to 5 of 5 marks
   """
@@ -599,13 +608,122 @@ test "the key lists its marks, and corrections are rounded only once" with scena
       shift y  +14 µm
       turn     0.00°
       size     0 µm/m
+      apart    18 µm from black
+      left     1 µm after the shift and turn
+      verdict  in register
 
     magenta: fitted to 5 of 5 marks
       shift x  -2 µm
       shift y  0 µm
       turn     0.00°
       size     0 µm/m
+      apart    2 µm from black
+      left     0 µm after the shift and turn
+      verdict  in register
     """)
+}
+
+test "the verdict goes by the corners of the layout's box, and the register limit" with scenarios {
+  rows = """
+    K,L,0,250
+    K,R,700,250
+    K,B,350,0
+    K,T,350,500
+    C,L,0.048,250.064
+    C,R,700.048,250.064
+    C,B,350.048,0.064
+    C,T,350.048,500.064
+    M,L,0.081,250
+    M,R,700.081,250
+    M,B,350.081,0
+    M,T,350.081,500
+    Y,L,0.0349,250
+    Y,R,700.1651,250
+    Y,B,350.1,-0.0465
+    Y,T,350.1,500.0465
+    spot,L,-0.0658,250
+    spot,R,700.0658,250
+    spot,B,350,-0.047
+    spot,T,350,500.047
+    """
+  plates = """
+    K: key plate, fitted to 4 of 4 marks
+
+    C: fitted to 4 of 4 marks
+      shift x  -48 µm
+      shift y  -64 µm
+      turn     0.00°
+      size     0 µm/m
+      apart    80 µm from K
+      left     0 µm after the shift and turn
+      verdict  in register
+
+    M: fitted to 4 of 4 marks
+      shift x  -81 µm
+      shift y  0 µm
+      turn     0.00°
+      size     0 µm/m
+      apart    81 µm from K
+      left     0 µm after the shift and turn
+      verdict  shift and turn it
+
+    Y: fitted to 4 of 4 marks
+      shift x  -100 µm
+      shift y  0 µm
+      turn     0.00°
+      size     -186 µm/m
+      apart    172 µm from K
+      left     80 µm after the shift and turn
+      verdict  shift and turn it
+
+    spot: fitted to 4 of 4 marks
+      shift x  0 µm
+      shift y  0 µm
+      turn     0.00°
+      size     -188 µm/m
+      apart    81 µm from K
+      left     81 µm after the shift and turn
+      verdict  the shift and turn won't be enough
+    """
+  layout = "label,x,y\nL,0,250\nR,700,250\nB,350,0\nT,350,500"
+  expect_key_report(rows, 0, plates, options: "--key K --register 80", key: "K", layout: layout)
+}
+
+test "the register limit is 100 µm unless it's set, and a tie goes to the even micron"
+    with scenarios {
+  (dx, options, verdict) = each<(Millimeters, Text, Text)>(
+    (0.1005, "", "in register"),
+    (0.100501, "", "shift and turn it"),
+    (0.1015, "--register 101", "shift and turn it"),
+    (0.101499, "--register 101", "in register"),
+    (0.0005, "--register 0", "in register"),
+    (9, "--register {Int.max_value()}", "in register"),
+  )
+  rows = "K,BL,0,0\nK,BR,700,0\nK,TL,0,500\nC,BL,{dx},0\nC,BR,{dx + 700},0\nC,TL,{dx},500"
+  with_marks(rows, () => {
+    result = run_command("marks layout -k K {options}")
+    expect result.stdout.ends_with("  verdict  {verdict}\n") and result.exit_code == 0
+  })
+}
+
+test "a register limit needs a key, and can't be negative" with scenarios {
+  (options, problem) = each(
+    ("--register 100", "--register needs --key"),
+    ("-k K --register -1", "can't be negative"),
+    ("-k K --register 0.5", "--register"),
+  )
+  with_marks("K,BL,0,0", () => {
+    result = run_command("marks layout {options}")
+    expect result.exit_code == 2 and result.stdout.is_empty() and result.stderr.contains(problem)
+  })
+}
+
+test "the key's name can't send codes to the terminal" with scenarios {
+  rows = ["BL,0,0", "BR,700,0", "TL,0,500"].map(mark => "\u{1b}K,{mark}\nC,{mark}\n")
+  with_marks(rows.join(""), () => {
+    expect run_command("marks layout -k \u{1b}K").stdout.count("\u{fffd}K") == 3
+    expect not run_command("marks layout -k \u{1b}C").stderr.contains("\u{1b}")
+  })
 }
 
 test "with a key, too large goes by the corrections that are printed" with scenarios {
@@ -639,6 +757,9 @@ test "with a key, too large goes by the corrections that are printed" with scena
       shift y  0 µm
       turn     0.00°
       size     0 µm/m
+      apart    10000 µm from black
+      left     0 µm after the shift and turn
+      verdict  shift and turn it
 
     magenta: fitted to 5 of 5 marks
       WARNING  the corrections are too large for a press, so check the units, axes and labels

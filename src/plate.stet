@@ -4,6 +4,7 @@ part renaming
 import ./correction { Correction, is_within_limits, resizes_back, shifts_back, turns_back }
 import ./exhaustive { agrees, beats, is_rival }
 import ./fit { Fit, Tolerance, best_fit, exact, has_fit, is_balanced, is_within, squared_error }
+import ./gap { Gap }
 import ./geometry { Position }
 import ./marks { Defect, Pair, meets_three_mark_rule }
 import ./outliers { Consensus, max_marks_for_all_sets, split }
@@ -16,6 +17,7 @@ pub data Solution {
   dropped: List<Pair> = [],  // the outliers, which had no say in the fit
   has_rival: Bool = false,   // whether other marks agree nearly as well
   role: Role = :alone,
+  gap: Gap? = none,  // how far it is from the key, if it's a follower with no warning
 }
 
 pub type Role =

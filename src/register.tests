@@ -2,7 +2,10 @@ import ./geometry { Millimeters }
 import ./plate { Doubt }
 import ./samples { at, mark }
 
-fn key_of(pairs: [Pair]) -> Key { solve_key("K", pairs, at(350, 250), 50) }
+fn key_of(pairs: [Pair]) -> Key {
+  gauge = Gauge { corners: geometry.corners([at(0, 0), at(700, 500)]), limit: 100 }
+  Key { name: "K", outcome: solve_key(pairs, at(350, 250), 50), gauge }
+}
 
 fn solution_in(outcome: Outcome) -> Solution {
   :solved(solution) = outcome else panic("this plate is solvable")
@@ -51,4 +54,18 @@ test "any warning on the key reaches the other plates, after their own" {
   expect follower(two_rows(5, dx: 30), key).doubt() == :key_has_warning
   expect follower(two_rows(5), key).doubt() == :too_large
   expect follower(two_rows(13, 4, dx: 30), key).doubt() == :many_dropped
+}
+
+test "what's left with no turn is rounded exactly, with ties to even" {
+  // The plate is larger than the key. That moves each corner of this box by five times `step`.
+  (step, left) = each<(Millimeters, Int)>((0.0201, 100), (0.020101, 101), (0.0203, 102))
+  corners = geometry.corners([at(-50, -50), at(750, 550)])
+  key = Key { ..key_of(two_rows(4)), gauge: Gauge { corners, limit: 100 } }
+  pairs = [(-1, -1), (1, -1), (1, 1), (-1, 1)].map(((x, y)) => {
+    mark(Millimeters(350 + 400 * x), Millimeters(250 + 300 * y), step * 4 * x + 1, step * 3 * y)
+  })
+
+  measured = follower(pairs, key).gap else panic("it has no warning")
+  expect measured.left.to_int() == left
+  expect measured.verdict == if left == 100 { :shift_and_turn } else { :not_enough }
 }

@@ -3,6 +3,7 @@ import big { Integer }
 import printf { replace_control_chars }
 import ./correction { Correction }
 import ./fit { Fit, Tolerance }
+import ./gap { Gap, Gauge, Verdict }
 import ./geometry { Millimeters, Position }
 import ./marks { Defect, Marks, Pair }
 import ./plate { Doubt, Outcome, Solution, Unsolvable }
@@ -13,8 +14,8 @@ pub data Section { lines: List<Text>, is_trusted: Bool }
 
 pub data Report { pivot: Position, heading: List<Text>, plates: List<Section> }
 
-// What the operator asked for with `--key`.
-pub data KeyChoice { name: Text }
+// What the operator asked for with `--key` and `--register`.
+pub data KeyChoice { name: Text, limit: Tolerance }
 
 pub fn build(
   plates: Map<Text, Marks>,
@@ -33,9 +34,10 @@ pub fn build(
   }
 
   pivot = geometry.center(layout.values())
-  key = choice.map(chosen => {
-    pairing = marks.pair_up(plates[chosen.name], layout)
-    register.solve_key(chosen.name, pairing.pairs, pivot, tolerance)
+  key = choice.map(chosen => Key {
+    name: chosen.name,
+    outcome: register.solve_key(marks.pair_up(plates[chosen.name], layout).pairs, pivot, tolerance),
+    gauge: Gauge { corners: geometry.corners(layout.values()), limit: chosen.limit },
   })
 
   var sections = List<Section>()
@@ -174,7 +176,7 @@ fn report_on(
       role = if solution.role is :key { "key plate, " } else { "" }
       (
         "{shown}: {role}fitted to {solution.kept.size} of {scanned.size} marks",
-        solution_rows(solution),
+        solution_rows(solution, key),
       )
     }
   }
@@ -189,12 +191,17 @@ fn report_on(
   Section { lines, is_trusted: outcome.is_trusted() }
 }
 
-fn solution_rows(solution: Solution) -> List<Text> {
+fn solution_rows(solution: Solution, key: Key?) -> List<Text> {
   claim result.size == row_count(solution) and shows_solution(result, solution)
 
   var rows = List<Text>()
   if solution.doubt() is some(doubt) { rows.push("  WARNING  {describe_doubt(doubt)}") }
   if solution.role is not :key { rows.append(correction_rows(solution.correction)) }
+  if solution.gap is some(measured) {
+    key_name = key?.name else panic("a gap is measured from a key")
+    rows.append(gap_rows(measured, key_name))
+  }
+
   rows.append(far_rows("dropped", solution.dropped, solution.fitted))
   rows.append(far_rows("flagged", solution.flagged, solution.fitted))
   rows
@@ -209,6 +216,14 @@ fn correction_rows(correction: Correction) -> List<Text> {
     "  shift y  {signed(correction.shift_y)} µm",
     "  turn     {plus}{correction.turn.text()}°",
     "  size     {signed(correction.size)} µm/m",
+  ]
+}
+
+fn gap_rows(measured: Gap, key_name: Str) -> List<Text> {
+  [
+    "  apart    {measured.apart.decimal()} µm from {replace_control_chars(key_name)}",
+    "  left     {measured.left.decimal()} µm after the shift and turn",
+    "  verdict  {describe_verdict(measured.verdict)}",
   ]
 }
 
@@ -243,6 +258,12 @@ table describe_doubt(doubt: Doubt) -> Str {
   :rival_set       => "other marks agree nearly as well, so check the dropped ones before you adjust"
   :many_dropped    => "over a quarter of the marks were dropped, so check them before you adjust"
   :key_has_warning => "the key plate has a warning, so check it before you adjust"
+}
+
+table describe_verdict(verdict: Verdict) -> Str {
+  :in_register    => "in register"
+  :shift_and_turn => "shift and turn it"
+  :not_enough     => "the shift and turn won't be enough"
 }
 
 fn describe_reason(reason: Unsolvable) -> Str {
