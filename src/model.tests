@@ -29,6 +29,27 @@ pub fn Model.place(self, point: Point) -> Point {
   @to + Point { x: @a * p.x - @b * p.y, y: @b * p.x + @a * p.y }
 }
 
+// Returns the model that applies this one, and then undoes the key's.
+pub fn Model.placed_by(self, key: Model) -> Model {
+  scale = key.a * key.a + key.b * key.b
+  undo_key = Model { from: key.to, to: key.from, a: key.a / scale, b: -key.b / scale }
+  Model {
+    from: @from,
+    to: undo_key.place(@to),
+    a: undo_key.a * @a - undo_key.b * @b,
+    b: undo_key.b * @a + undo_key.a * @b,
+  }
+}
+
+// What the operator does: a shift in microns, then a turn and a change of size about the pivot.
+pub fn adjustment(shift: Point, degrees: F64, microns_per_meter: F64, pivot: Point) -> Model {
+  scale = 1 + microns_per_meter / 1e6
+  angle = degrees.to_radians()
+  Model { from: pivot - shift * 1000, to: pivot, a: scale * angle.cos(), b: scale * angle.sin() }
+}
+
+pub fn microns_between(p: Point, q: Point) -> F64 { (p.x - q.x).hypot(p.y - q.y) / 1000 }
+
 pub fn Model.microns_from(self, pair: Pair) -> F64 {
   miss = pair.scanned.point() - @place(pair.reference.point())
   miss.x.hypot(miss.y) / 1000

@@ -1,4 +1,5 @@
 import random
+import ./geometry { Point }
 import ./model { Model }
 import ./samples { at, doubtful_sheet, mark, stretched_sheet }
 
@@ -12,16 +13,18 @@ fn report_for(pairs: [Pair]) -> Report {
 fn misplace(edit pairs: [Pair], edit rng: random.Rng, most: F64 = 2) {
   [x, y, a, b] = List.filled_by(4, _ => most * (2 * rng.float() - 1)) else panic("there are four")
   press = Model {
-    from: geometry.Point { x: 0, y: 0 },
-    to: geometry.Point { x: x * 1e6, y: y * 1e6 },
+    from: Point { x: 0, y: 0 },
+    to: Point { x: x * 1e6, y: y * 1e6 },
     a: 1 + a / 1000,
     b: b / 1000,
   }
 
-  for edit pair in pairs {
-    landed = press.place(pair.scanned.point())
-    pair.scanned = at(from_nanometers(landed.x), from_nanometers(landed.y))
-  }
+  for edit pair in pairs { pair.scanned = land(press, pair.scanned) }
+}
+
+fn land(press: Model, position: Position) -> Position {
+  landed = press.place(position.point())
+  at(from_nanometers(landed.x), from_nanometers(landed.y))
 }
 
 fn from_nanometers(length: F64) -> Millimeters {
@@ -74,8 +77,12 @@ test "perfect marks have no warning just when the printed numbers are within the
   var pairs = [mark(-350, -250), mark(350, -250), mark(350, 250), mark(-350, 250)]
   misplace(edit pairs, edit rng, most: each(11.0, 20.0, 2000.0))
   Section { lines, is_trusted } = report_for(pairs).plates[0]
+  expect is_trusted == prints_within_limits(lines)
+}
+
+fn prints_within_limits(lines: [Text]) -> Bool {
   limits = [("  shift x  ", 1e4), ("  shift y  ", 1e4), ("  turn     ", 1.0), ("  size     ", 1e4)]
-  expect is_trusted == limits.all(((prefix, limit)) => number_after(prefix, lines).abs() <= limit)
+  limits.all(((prefix, limit)) => number_after(prefix, lines).abs() <= limit)
 }
 
 test "marks that aren't in the layout don't count toward a quarter" {
@@ -131,4 +138,125 @@ test "renaming the labels never changes corrections that have no warning" (seed:
 test "renaming the labels never changes corrections that have no warning, on larger plates" {
   var rng = random.new(each(0..4))
   expect_labels_not_to_matter(stretched_sheet(each(9..=12), edit rng), edit rng)
+}
+
+// Reports on a key and the plates that follow it. The layout has the marks of them all.
+fn key_report(plates: [List<Pair>], limit: Tolerance = 100) -> Report {
+  var scans = Map<Text, Marks>(), layout: Marks = Map()
+  for i, pairs in plates {
+    scans["{i}"] = Map.of(pairs, pair => (pair.label, pair.scanned))
+    for pair in pairs { layout[pair.label] = pair.reference }
+  }
+
+  build(scans, layout, 50, KeyChoice { name: "0", limit })
+}
+
+// A key and one other plate, which are laid on the scanner at any angle, and up to 100 mm off.
+fn hand_laid_proof(edit rng: random.Rng) -> List<List<Pair>> {
+  lay = model.adjustment(
+    Point { x: 1e5 * rng.float(), y: -1e5 * rng.float() },
+    360 * rng.float(),
+    0,
+    Point { x: 0, y: 0 },
+  )
+  List.filled_by(2, _ => {
+    var pairs = doubtful_sheet(4 + rng.below(4), edit rng)
+    misplace(edit pairs, edit rng, most: [0.02, 0.1, 0.5, 9.0][rng.below(4)])
+    for edit pair in pairs { pair.scanned = land(lay, pair.scanned) }
+    pairs
+  })
+}
+
+// Returns the model of the marks that should be kept, and whether they call for no warning.
+fn modeled(pairs: [Pair]) -> (Model, Bool) {
+  if model.best_set(pairs, 50) is some(kept) and marks.three_mark_defect(kept) is none {
+    return (Model(kept), 2 * kept.size > pairs.size and not model.has_rival(kept, pairs, 50))
+  }
+
+  (Model(pairs), false)
+}
+
+fn printed_shift(lines: [Text]) -> Point {
+  Point { x: number_after("  shift x  ", lines), y: number_after("  shift y  ", lines) }
+}
+
+fn box_corners(pairs: [Pair]) -> List<Point> {
+  xs = pairs.map(pair => pair.reference.x).sorted()
+  ys = pairs.map(pair => pair.reference.y).sorted()
+  last = pairs.size - 1
+  [(0, 0), (0, last), (last, 0), (last, last)].map(((i, j)) => at(xs[i], ys[j]).point())
+}
+
+fn expect_key_report_to_match_model(key: [Pair], own: [Pair], limit: Tolerance) {
+  report = key_report([copy key, copy own], limit)
+  lines = report.plates[1].lines
+  (key_fit, key_has_good_marks) = modeled(key)
+  (own_fit, has_good_marks) = modeled(own)
+  placing = own_fit.placed_by(key_fit)
+  pivot = report.pivot.point()
+  shift = (pivot - placing.place(pivot)) / 1000
+  expect_number(lines, "  shift x  ", shift.x)
+  expect_number(lines, "  shift y  ", shift.y)
+  expect_number(lines, "  turn     ", -placing.b.atan2(placing.a).to_degrees(), step: 0.01)
+  expect_number(lines, "  size     ", 1e6 / placing.a.hypot(placing.b) - 1e6)
+
+  key_size = (1e6 / key_fit.a.hypot(key_fit.b) - 1e6).round_half_even()
+  is_key_trusted = key_has_good_marks and key_size.abs() <= 1e4
+  is_trusted = is_key_trusted and has_good_marks and prints_within_limits(lines)
+  expect report.plates.map(section => section.is_trusted) == [is_key_trusted, is_trusted]
+  if not is_trusted {
+    expect not lines.any(line => ["  apart", "  left", "  verdict"].any(s => line.starts_with(s)))
+    return
+  }
+
+  press = model.adjustment(printed_shift(lines), number_after("  turn     ", lines), 0, pivot)
+  var apart = 0.0, left = 0.0
+  for corner in box_corners(key + own) {
+    apart = max(apart, model.microns_between(placing.place(corner), corner))
+    left = max(left, model.microns_between(press.place(placing.place(corner)), corner))
+  }
+
+  expect_number(lines, "  apart    ", apart)
+  expect_number(lines, "  left     ", left)
+  expect lines[7]
+    == if number_after("  apart    ", lines) <= F64(limit) {
+      "  verdict  in register"
+    } else if number_after("  left     ", lines) <= F64(limit) {
+      "  verdict  shift and turn it"
+    } else {
+      "  verdict  the shift and turn won't be enough"
+    }
+}
+
+fn meet_the_rule(plates: [List<Pair>]) -> Bool {
+  plates.all(pairs => marks.three_mark_defect(pairs) is none)
+}
+
+test "with a key, every number, warning and verdict is the plain model's" (seed: u32) {
+  var rng = random.new(seed)
+  for _ in 0..4 {
+    plates = hand_laid_proof(edit rng)
+    if meet_the_rule(plates) {
+      expect_key_report_to_match_model(plates[0], plates[1], rng.below(300))
+    }
+  }
+}
+
+// The box is at most 690 by 480 mm, so 0.005° is 36.7 µm at a corner. The shift and the size add
+// under 1 µm. That's on the layout, and a key that's too large by 1% or so makes it that much more.
+test "following the corrections brings a plate's fit onto the key's" (seed: u32) {
+  var rng = random.new(seed)
+  plates = hand_laid_proof(edit rng)
+  if not meet_the_rule(plates) { return }
+
+  report = key_report(plates)
+  lines = report.plates[1].lines
+  (turn, size) = (number_after("  turn     ", lines), number_after("  size     ", lines))
+  press = model.adjustment(printed_shift(lines), turn, size, report.pivot.point())
+  key_fit = modeled(plates[0]).0
+  placing = modeled(plates[1]).0.placed_by(key_fit)
+  for corner in box_corners(plates[0] + plates[1]) {
+    scanned_again = key_fit.place(press.place(placing.place(corner)))
+    expect model.microns_between(scanned_again, key_fit.place(corner)) < 38.2
+  }
 }
