@@ -1,7 +1,7 @@
 import random
 import ./geometry { Coordinate, Millimeters }
 import ./model
-import ./samples { at, doubtful_sheet, mark }
+import ./samples { ExtremeRows, at, doubtful_sheet, extreme_sheet, mark }
 
 fn outcome(pairs: [Pair]) -> Outcome { solve(pairs, at(350, 250), 50) }
 
@@ -272,28 +272,8 @@ test "a good mark is never dropped on account of one smudge" (seed: u32) {
   expect solution_of(pairs).dropped.all(pair => pair == pairs[smudged])
 }
 
-// Coordinates that make for the largest and smallest sizes that a fit can have.
-table Extreme    | millimeters: Coordinate {
-  lowest         | -1_000_000
-  zero           | 0
-  nanometer      | 0.000001
-  nearly_highest | 999_999.999999
-  highest        | 1_000_000
-}
-
-test "extreme positions get an answer" (
-  rows: [(Extreme, Extreme, Extreme, Extreme); 5],
-  extra: u8,
-) {
-  pairs = List.filled_by(3 + extra % 3, i => {
-    (x, y, scanned_x, scanned_y) = rows[i]
-    Pair {
-      label: "{i}",
-      reference: at(x.millimeters, y.millimeters),
-      scanned: at(scanned_x.millimeters, scanned_y.millimeters),
-    }
-  })
-
+test "extreme positions get an answer" (rows: ExtremeRows, extra: u8) {
+  pairs = extreme_sheet(rows, extra)
   if outcome(pairs) is :solved(solution) {
     expect marks.three_mark_defect(solution.kept) is none
     expect pairs.all(pair => solution.fitted.transform().rough_distance(pair).is_finite())

@@ -1,6 +1,6 @@
 import ./geometry { Millimeters }
 import ./plate { Doubt }
-import ./samples { at, mark }
+import ./samples { ExtremeRows, at, extreme_sheet, mark }
 
 fn key_of(pairs: [Pair]) -> Key {
   gauge = Gauge { corners: geometry.corners([at(0, 0), at(700, 500)]), limit: 100 }
@@ -68,4 +68,22 @@ test "what's left with no turn is rounded exactly, with ties to even" {
   measured = follower(pairs, key).gap else panic("it has no warning")
   expect measured.left.to_int() == left
   expect measured.verdict == if left == 100 { :shift_and_turn } else { :not_enough }
+}
+
+test "extreme positions get an answer" (key_rows: ExtremeRows, rows: ExtremeRows, extra: u8) {
+  key = key_of(extreme_sheet(key_rows, extra))
+  pairs = extreme_sheet(rows, extra / 3)
+  expect (solve_other(pairs, key, at(350, 250), 50) is :solved(_))
+    == (key.outcome is :solved(_) and plate.solve(pairs, at(350, 250), 50) is :solved(_))
+}
+
+test "the largest plate can follow the smallest key, and the smallest the largest" {
+  (near, far) =
+    ([at(0, 0), at(0.000001, 0), at(0, 0.000001)], [at(-1e6, -1e6), at(1e6, -1e6), at(-1e6, 1e6)])
+  shrunk = List.filled_by(3, i => Pair { label: "{i}", reference: far[i], scanned: near[i] })
+  grown = List.filled_by(3, i => Pair { label: "{i}", reference: near[i], scanned: far[i] })
+  expect follower(grown, key_of(shrunk)).correction.size.to_int() == -1_000_000
+  expect follower(shrunk, key_of(grown)).correction.size.decimal()
+    == "3999999999999999999999999000000"
+  expect follower(shrunk, key_of(shrunk)).doubt() == :key_has_warning
 }

@@ -260,3 +260,78 @@ test "following the corrections brings a plate's fit onto the key's" (seed: u32)
     expect model.microns_between(scanned_again, key_fit.place(corner)) < 38.2
   }
 }
+
+// Plates that have ties, rivals, far marks and sizes of every kind. Their scanned positions are
+// multiples of 25 nm.
+fn doubtful_proof(most_marks: Size, edit rng: random.Rng) -> List<List<Pair>> {
+  List.filled_by(3, _ => {
+    count = most_marks - rng.below(5)
+    var pairs = if rng.below(2) == 0 {
+      stretched_sheet(count, edit rng)
+    } else {
+      doubtful_sheet(count, edit rng)
+    }
+
+    if rng.below(3) == 0 { misplace(edit pairs, edit rng, most: 14) }
+    for edit pair in pairs {
+      Position { x, y } = pair.scanned
+      pair.scanned = at(Millimeters.units(x.units / 25 * 25), Millimeters.units(y.units / 25 * 25))
+    }
+
+    pairs
+  })
+}
+
+// Turns the scan exactly, by an angle whose cosine and sine are in 25ths, and moves it by up to 900
+// m.
+fn expect_lay_not_to_matter(take plates: List<List<Pair>>, edit rng: random.Rng) {
+  before = key_report(plates)
+  var (cosine, sine) = [(25, 0), (24, 7), (20, 15), (15, 20), (7, 24)][rng.below(5)]
+  for _ in 0..rng.below(4) { (cosine, sine) = (-sine, cosine) }
+  [dx, dy] = List.filled_by(2, _ => rng.below(1_800_000_000_000) - 900_000_000_000)
+    else panic("there are two")
+  for edit pairs in plates {
+    for edit pair in pairs {
+      (x, y) = (pair.scanned.x.units / 25, pair.scanned.y.units / 25)
+      pair.scanned = at(
+        Millimeters.units(cosine * x - sine * y + dx),
+        Millimeters.units(sine * x + cosine * y + dy),
+      )
+    }
+  }
+
+  expect key_report(plates) == before
+}
+
+test "with a key, moving and turning the whole scan never changes the report" (seed: u32) {
+  var rng = random.new(seed)
+  for _ in 0..3 {
+    expect_lay_not_to_matter(doubtful_proof(7, edit rng), edit rng)
+  }
+}
+
+test "with a key, moving and turning the whole scan never changes the report, on larger plates" {
+  var rng = random.new(each(0..4))
+  expect_lay_not_to_matter(doubtful_proof(12, edit rng), edit rng)
+}
+
+test "with a key, renaming the labels never changes corrections that have no warning" (seed: u32) {
+  var rng = random.new(seed)
+  var plates = doubtful_proof(7, edit rng)
+  before = key_report(plates)
+  var labels = Set.of(plates.flat_map(pairs => pairs.map(pair => pair.label))).keys()
+  rng.shuffle(edit labels)
+  for edit pairs in plates {
+    for edit pair in pairs {
+      pair.label = "{labels.find(pair.label) else panic("it's listed")}"
+    }
+  }
+
+  after = key_report(plates)
+  for i in 1..plates.size {
+    expect after.plates[i].is_trusted == before.plates[i].is_trusted
+    if before.plates[i].is_trusted {
+      expect after.plates[i].lines[..8] == before.plates[i].lines[..8]
+    }
+  }
+}

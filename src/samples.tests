@@ -36,3 +36,25 @@ pub fn stretched_sheet(count: Size, edit rng: random.Rng) -> List<Pair> {
     mark(Millimeters(column * 230), Millimeters(cell / 2 * 160), stretch * column)
   })
 }
+
+// Coordinates that make for the largest and smallest sizes that a fit can have.
+pub table Extreme | millimeters: Coordinate {
+  lowest          | -1_000_000
+  zero            | 0
+  nanometer       | 0.000001
+  nearly_highest  | 999_999.999999
+  highest         | 1_000_000
+}
+
+pub type ExtremeRows = [(Extreme, Extreme, Extreme, Extreme); 5]
+
+pub fn extreme_sheet(rows: ExtremeRows, extra: u8) -> List<Pair> {
+  List.filled_by(3 + extra % 3, i => {
+    (x, y, scanned_x, scanned_y) = rows[i]
+    Pair {
+      label: "{i}",
+      reference: at(x.millimeters, y.millimeters),
+      scanned: at(scanned_x.millimeters, scanned_y.millimeters),
+    }
+  })
+}

@@ -30,3 +30,11 @@ expect_count '^big: fitted to 18000 of 20000 marks$' 1
 expect_count ': fitted to 7 of 8 marks$' 2000
 expect_count 'shift x  -100 µm' 2001
 expect_count 'dropped  m[0-9]*0, 1000 µm from the fit' 4000
+
+# The large plate is the key, and the others are all in register with it.
+"$PROGRAM" marks layout --key big > out
+expect_count '^big: key plate, fitted to 18000 of 20000 marks$' 1
+expect_count 'shift x  0 µm' 2000
+expect_count 'apart    0 µm from big' 2000
+expect_count 'verdict  in register' 2000
+expect_count 'dropped  m[0-9]*0, 1000 µm from the fit' 4000
