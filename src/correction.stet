@@ -105,31 +105,47 @@ pub fn undo(fitted: Fit, pivot: Position) -> Correction {
   }
 }
 
-// Returns what the shift and then the turn do to a plate. No fraction is the sine of such a turn,
-// unless that's 0. So this rounds the tangent of half the angle, and builds an exact turn from
-// that, which doesn't resize at all. Within a press's limits, its angle is right to
-// 0.000000000000001°.
+// Returns what the shift and then the turn do to a plate.
 pub fn Correction.shift_and_turn(self, pivot: Position) -> Fit {
+  // It doesn't resize, and the point that the shift takes to the pivot ends up there.
+  claim fit.is_rigid(exact(result))
+  spec x = pivot.x.units - 1000 * @shift_x.value()
+  spec y = pivot.y.units - 1000 * @shift_y.value()
+  claim fit.put_x(exact(result), x, y, 1) == pivot.x.units * result.divisor.value()
+  claim fit.put_y(exact(result), x, y, 1) == pivot.y.units * result.divisor.value()
+
+  to_pivot = shift_by(Integer.from_int(pivot.x.units), Integer.from_int(pivot.y.units))
+  shift_by(@shift_x.mul_int(nanometers_per_micron), @shift_y.mul_int(nanometers_per_micron))
+    .then(to_pivot.inverse())
+    .then(turn_by(@turn))
+    .then(to_pivot)
+}
+
+// No fraction is the sine of a press's turn, unless that's 0. So this rounds the tangent of half
+// the angle, and builds a turn about the origin from that, which doesn't resize at all. Within a
+// press's limits, its angle is right to 0.000000000000001°.
+fn turn_by(turn: Degrees) -> Fit {
+  claim fit.is_rigid(exact(result))
+    and result.offset_x.value() == 0
+    and result.offset_y.value() == 0
+
   run = Integer.from_int(tangent_steps)
-  rise = Integer.from_float((F64(@turn).to_radians() / 2).tan() * F64(tangent_steps))
+  rise = Integer.from_float((F64(turn).to_radians() / 2).tan() * F64(tangent_steps))
     else panic("the tangent of a float is finite")
-  turn = Fit {
+  Fit {
     a: run.mul(run).sub(rise.mul(rise)),
     b: run.mul(rise).mul_int(2),
     offset_x: Integer.from_int(0),
     offset_y: Integer.from_int(0),
     divisor: run.mul(run).add(rise.mul(rise)),
   }
-
-  to_pivot = shift_by(Integer.from_int(pivot.x.units), Integer.from_int(pivot.y.units))
-  shift_by(@shift_x.mul_int(nanometers_per_micron), @shift_y.mul_int(nanometers_per_micron))
-    .then(to_pivot.inverse())
-    .then(turn)
-    .then(to_pivot)
 }
 
 // The lengths are in nanometers.
 fn shift_by(x: Integer, y: Integer) -> Fit {
+  claim exact(result)
+    == fit.Similarity { a: 1, b: 0, offset_x: x.value(), offset_y: y.value(), divisor: 1 }
+
   one = Integer.from_int(1)
   Fit { a: one, b: Integer.from_int(0), offset_x: x, offset_y: y, divisor: one }
 }

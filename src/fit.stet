@@ -1,6 +1,6 @@
 // The least-squares similarity fit. It's worked out in exact fractions, so that a result that's
 // halfway between two microns is seen to be a tie.
-part optimal
+part chaining, optimal
 
 import big { Integer }
 import vectors { vec2 }
@@ -152,6 +152,9 @@ pub fn Fit.place(self, position: Position) -> (Integer, Integer) {
 
 // Returns the fit that does what this one does, and then what `next` does.
 pub fn Fit.then(self, next: Fit) -> Fit {
+  claim exact(result) == chained(exact(self), exact(next))
+  claim every position: Position { add_up_to(exact(result), exact(self), exact(next), position) }
+
   Fit {
     a: next.a.mul(@a).sub(next.b.mul(@b)),
     b: next.b.mul(@a).add(next.a.mul(@b)),
@@ -163,6 +166,8 @@ pub fn Fit.then(self, next: Fit) -> Fit {
 
 // Returns the fit that takes each position back to where this one found it.
 pub fn Fit.inverse(self) -> Fit {
+  claim exact(result) == inverted(exact(self))
+
   Fit {
     a: @a.mul(@divisor),
     b: @b.mul(@divisor).neg(),

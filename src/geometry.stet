@@ -41,9 +41,30 @@ fn midway(values: [Coordinate]) -> Coordinate {
   (low + high).div(2, :half_even)
 }
 
+pub spec fn is_inside(position: Position, low: Position, high: Position) -> Bool {
+  low.x <= position.x <= high.x and low.y <= position.y <= high.y
+}
+
+// Whether these are the corners of a box, from its least to its greatest.
+pub spec fn is_box(box: [Position; 4]) -> Bool {
+  box[1] == Position { x: box[3].x, y: box[0].y }
+    and box[2] == Position { x: box[0].x, y: box[3].y }
+}
+
+// Whether the box holds all of the positions, and has one on each of its sides.
+pub spec fn is_box_around(box: [Position; 4], positions: [Position]) -> Bool {
+  is_box(box)
+    and (every position in positions { is_inside(position, box[0], box[3]) })
+    and every corner in [box[0], box[3]] {
+      positions.any(position => position.x == corner.x)
+        and positions.any(position => position.y == corner.y)
+    }
+}
+
 // Returns the corners of the box around the positions.
 pub fn corners(positions: [Position]) -> [Position; 4] {
   require not positions.is_empty()
+  claim is_box_around(result, positions)
 
   (left, right) = extremes(positions.map(position => position.x))
   (bottom, top) = extremes(positions.map(position => position.y))

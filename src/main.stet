@@ -41,9 +41,11 @@ fn read_file<T: Owned>(file: cli.File, parse: fn(Str) -> T fails InputError) -> 
 
 fn run(options: Options) -> Report {
   claim if succeeds {
-    any report.build(plates, layout, tolerance, _) returned built {
+    any report.build(plates, layout, tolerance, choice) returned built {
       identical(result, built)
         and tolerance == options.tolerance
+        and choice?.name == options.key.map(name => unicode.trim(name))
+        and (if choice is some(chosen) { chosen.limit == (options.register else 100) })
         and (any input.read_plates(_) returned marks_read { identical(plates, marks_read) })
         and any input.read_layout(_) returned layout_read { identical(layout, layout_read) }
     }

@@ -44,6 +44,10 @@ pub fn solve(pairs: [Pair], pivot: Position, tolerance: Tolerance) -> Outcome {
       and resizes_back(solution.correction, solution.fitted)
   }
 
+  claim result is not :unsolvable(:key_has_no_fit)
+  claim if result is :solved(solution) { solution.role is :alone and solution.gap is none }
+  claim if result is :solved(solution) { fit.is_proper(exact(solution.fitted)) }
+  claim if result is :solved(solution) { records_its_marks(solution, pairs, tolerance) }
   claim if result is :solved(solution) { accounts_for_marks(solution, pairs, tolerance) }
 
   // The corrections depend on the kept marks alone, and those agree unless some are flagged.
@@ -147,14 +151,16 @@ spec fn is_clear_choice(kept: [Pair], pairs: [Pair], tolerance: Tolerance) -> Bo
   }
 }
 
-// The first of the five reasons for a warning that's true of the plate.
-spec fn first_reason(solution: Solution, pairs: [Pair], tolerance: Tolerance) -> Doubt? {
+// The first of the reasons for a warning that's true of the plate.
+pub spec fn first_reason(solution: Solution, pairs: [Pair], tolerance: Tolerance) -> Doubt? {
   dropped = pairs.size - solution.kept.size
   if solution.kept.any(pair => not is_within(tolerance, exact(solution.fitted), pair)) {
     :far_marks_kept
   } else if 2 * dropped >= pairs.size {
     :no_majority
-  } else if not is_within_limits(solution.correction) {
+  } else if solution.role is :key and not (-10_000 <= solution.correction.size.value() <= 10_000) {
+    :wrong_size
+  } else if solution.role is not :key and not is_within_limits(solution.correction) {
     :too_large
   } else if pairs.size <= 12
       and dropped > 0
@@ -162,9 +168,22 @@ spec fn first_reason(solution: Solution, pairs: [Pair], tolerance: Tolerance) ->
     :rival_set
   } else if pairs.size > 12 and 4 * dropped > pairs.size {
     :many_dropped
+  } else if solution.role == :follower(true) {
+    :key_has_warning
   } else {
     none
   }
+}
+
+// Whether what `doubt` reads about the marks is true of them. A key plate changes none of that.
+pub spec fn records_its_marks(solution: Solution, pairs: [Pair], tolerance: Tolerance) -> Bool {
+  solution.kept.size + solution.dropped.size == pairs.size
+    and solution.flagged.is_empty()
+      == solution.kept.all(pair => is_within(tolerance, exact(solution.fitted), pair))
+    and solution.has_rival
+      == (pairs.size <= 12
+        and solution.dropped.size > 0
+        and any set: List<Pair> { is_rival(set, solution.kept, pairs, tolerance) })
 }
 
 // Each mark is kept or dropped, and it's listed as dropped or flagged just when it's far from the

@@ -1,14 +1,28 @@
 // Brings each plate into register with a key plate, which is left alone.
-import ./correction
-import ./fit { Fit, Tolerance }
+import ./correction { resizes_back, shifts_back, turns_back }
+import ./fit { Fit, Tolerance, exact, is_proper }
 import ./gap { Gauge }
 import ./geometry { Position }
 import ./marks { Pair }
-import ./plate { Outcome, Solution }
+import ./plate { Outcome, Solution, first_reason }
 
 pub data Key { name: Text, outcome: Outcome, gauge: Gauge }
 
 pub fn solve_key(pairs: [Pair], pivot: Position, tolerance: Tolerance) -> Outcome {
+  // Only its role differs from what it gets without a key, and with that its warning.
+  claim if plate.solve(pairs, pivot, tolerance) returns alone {
+    if alone is :solved(own) {
+      result == :solved(Solution { ..own, role: :key })
+    } else {
+      result == alone
+    }
+  }
+
+  claim if result is :solved(solution) {
+    is_proper(exact(solution.fitted))
+      and solution.doubt() == first_reason(solution, pairs, tolerance)
+  }
+
   match plate.solve(pairs, pivot, tolerance) {
     :solved(solution) => :solved(Solution { ..solution, role: :key })
     :unsolvable(reason) => :unsolvable(reason)
@@ -17,6 +31,27 @@ pub fn solve_key(pairs: [Pair], pivot: Position, tolerance: Tolerance) -> Outcom
 
 // Solves any plate but the key. Its marks are fitted just as they are without a key.
 pub fn solve_other(pairs: [Pair], key: Key, pivot: Position, tolerance: Tolerance) -> Outcome {
+  claim if plate.solve(pairs, pivot, tolerance) returns alone {
+    match (alone, key.outcome) {
+      (:unsolvable(_), _) => result == alone
+      (:solved(_), :unsolvable(_)) => result == :unsolvable(:key_has_no_fit)
+      (:solved(own), :solved(held)) =>
+        result is :solved(solution) and follows(solution, own, held, pivot, key.gauge)
+    }
+  }
+
+  claim if result is :solved(solution) {
+    solution.doubt() == first_reason(solution, pairs, tolerance)
+  }
+
+  // It's called in register just when neither plate has a warning, and `apart` is within the limit.
+  claim if result is :solved(solution) {
+    (solution.gap is not none) == (solution.doubt() is none and key.outcome.is_trusted())
+      and if solution.gap is some(measured) {
+        (measured.verdict is :in_register) == (measured.apart.value() <= key.gauge.limit)
+      }
+  }
+
   outcome = plate.solve(pairs, pivot, tolerance)
   :solved(own) = outcome else return outcome
   :solved(key_solution) = key.outcome else return :unsolvable(:key_has_no_fit)
@@ -35,5 +70,53 @@ pub fn solve_other(pairs: [Pair], key: Key, pivot: Position, tolerance: Toleranc
   :solved(solution)
 }
 
+// Whether `solution` has the fit and the marks of `own`, and corrections that undo its placing.
+spec fn follows(
+  solution: Solution,
+  own: Solution,
+  key: Solution,
+  pivot: Position,
+  gauge: Gauge,
+) -> Bool {
+  solution == Solution {
+    ..own,
+    correction: solution.correction,
+    role: :follower(key.doubt() is not none),
+    gap: solution.gap,
+  }
+    and if place_on_layout(own.fitted, key.fitted) returns placing {
+      (if is_proper(exact(key.fitted)) { is_proper(exact(placing)) })
+        and shifts_back(solution.correction, placing, pivot)
+        and turns_back(solution.correction.turn, placing)
+        and resizes_back(solution.correction, placing)
+        and if solution.gap is some(measured) {
+          gap.is_gap(measured, placing, solution.correction, pivot, gauge)
+        }
+    }
+}
+
 // Both fits include how the proof lay on the scanner, so undoing the key's cancels that.
-fn place_on_layout(fitted: Fit, key_fit: Fit) -> Fit { fitted.then(key_fit.inverse()) }
+fn place_on_layout(fitted: Fit, key_fit: Fit) -> Fit {
+  // The plate's fit is just the key's fit of its placing. So undoing that brings one onto the
+  // other.
+  claim every position: Position {
+    fit.add_up_to(exact(fitted), exact(result), exact(key_fit), position)
+  }
+
+  claim if is_proper(exact(fitted)) and is_proper(exact(key_fit)) { is_proper(exact(result)) }
+
+  prove every position: Position {
+    fit.add_up_to(
+      exact(fitted),
+      fit.chained(exact(fitted), fit.inverted(exact(key_fit))),
+      exact(key_fit),
+      position,
+    )
+  } by {
+    fit.inverse_cancels(exact(fitted), exact(key_fit), position)
+  }
+
+  proof fit.inverse_keeps_kind(exact(key_fit))
+  proof fit.chain_keeps_kind(exact(fitted), fit.inverted(exact(key_fit)))
+  fitted.then(key_fit.inverse())
+}

@@ -29,23 +29,43 @@ pub fn build(
 
   // Each plate has its own section, in order.
   claim result.plates.size == plates.size
-  claim every i, entry in plates.entry_list() {
-    reports_on(result.plates[i], entry.key, entry.value, layout, result.pivot, tolerance)
+  claim if find_key(choice, plates, layout, result.pivot, tolerance) returns key {
+    every i, entry in plates.entry_list() {
+      reports_on(result.plates[i], entry.key, entry.value, layout, result.pivot, tolerance, key)
+    }
   }
 
   pivot = geometry.center(layout.values())
-  key = choice.map(chosen => Key {
-    name: chosen.name,
-    outcome: register.solve_key(marks.pair_up(plates[chosen.name], layout).pairs, pivot, tolerance),
-    gauge: Gauge { corners: geometry.corners(layout.values()), limit: chosen.limit },
-  })
-
+  key = find_key(choice, plates, layout, pivot, tolerance)
   var sections = List<Section>()
   for name, scanned in plates {
     sections.push(report_on(name, scanned, layout, pivot, tolerance, key))
   }
 
   Report { pivot, heading: heading_lines(pivot, choice), plates: sections }
+}
+
+fn find_key(
+  choice: KeyChoice?,
+  plates: Map<Text, Marks>,
+  layout: Marks,
+  pivot: Position,
+  tolerance: Tolerance,
+) -> Key? {
+  claim (result is none) == (choice is none)
+  claim if result is some(key) {
+    choice == KeyChoice { name: key.name, limit: key.gauge.limit }
+      and geometry.is_box_around(key.gauge.corners, layout.values())
+      and key.outcome
+        == register.solve_key(marks.pair_up(plates[key.name], layout).pairs, pivot, tolerance)
+  }
+
+  KeyChoice { name, limit } = try choice
+  Key {
+    name,
+    outcome: register.solve_key(marks.pair_up(plates[name], layout).pairs, pivot, tolerance),
+    gauge: Gauge { corners: geometry.corners(layout.values()), limit },
+  }
 }
 
 fn heading_lines(pivot: Position, choice: KeyChoice?) -> List<Text> {
@@ -91,10 +111,11 @@ spec fn reports_on(
   layout: Marks,
   pivot: Position,
   tolerance: Tolerance,
+  key: Key?,
 ) -> Bool {
   opaque
   if marks.pair_up(scanned, layout) returns pairing {
-    if plate.solve(pairing.pairs, pivot, tolerance) returns outcome {
+    if outcome_for(name, pairing.pairs, pivot, tolerance, key) returns outcome {
       if replace_control_chars(name) returns shown {
         section.is_trusted == (outcome is :solved(solved) and solved.doubt() is none)
           and (every label in pairing.unpaired { lists_ignored(section.lines, label) })
@@ -104,8 +125,12 @@ spec fn reports_on(
             :solved(solution) => section.lines.size
                 == 1 + row_count(solution) + pairing.unpaired.size
               and section.lines[0]
-                == "{shown}: fitted to {solution.kept.size} of {scanned.size} marks"
-              and shows_solution(section.lines, solution)
+                == if solution.role is :key {
+                  "{shown}: key plate, fitted to {solution.kept.size} of {scanned.size} marks"
+                } else {
+                  "{shown}: fitted to {solution.kept.size} of {scanned.size} marks"
+                }
+              and shows_solution(section.lines, solution, key)
           }
       }
     }
@@ -113,13 +138,20 @@ spec fn reports_on(
 }
 
 spec fn row_count(solution: Solution) -> Int {
-  4 + solution.dropped.size + solution.flagged.size + if solution.doubt() is none { 0 } else { 1 }
+  (if solution.role is :key { 0 } else { 4 })
+    + (if solution.gap is none { 0 } else { 3 })
+    + solution.dropped.size
+    + solution.flagged.size
+    + if solution.doubt() is none { 0 } else { 1 }
 }
 
-spec fn shows_solution(lines: [Text], solution: Solution) -> Bool {
+spec fn shows_solution(lines: [Text], solution: Solution, key: Key?) -> Bool {
   opaque
   (if solution.doubt() is some(doubt) { lines.has("  WARNING  {describe_doubt(doubt)}") })
-    and shows_correction(lines, solution.correction)
+    and (solution.role is :key or shows_correction(lines, solution.correction))
+    and (if solution.gap is some(measured) {
+      key is some(held) and shows_gap(lines, measured, held.name)
+    })
     and (every pair in solution.dropped { lists_far(lines, "dropped", pair, solution.fitted) })
     and every pair in solution.flagged { lists_far(lines, "flagged", pair, solution.fitted) }
 }
@@ -132,6 +164,14 @@ spec fn shows_correction(lines: [Text], correction: Correction) -> Bool {
       line => line.bytes == "  turn     " + (if turn > 0 { "+" } else { "" }) + turn.text() + "°"
     )
     and lines.any(line => line.bytes == "  size     " + with_sign(size.value()) + " µm/m")
+}
+
+spec fn shows_gap(lines: [Text], measured: Gap, key_name: Str) -> Bool {
+  if replace_control_chars(key_name) returns shown {
+    lines.has("  apart    {measured.apart.decimal()} µm from {shown}")
+      and lines.has("  left     {measured.left.decimal()} µm after the shift and turn")
+      and lines.has("  verdict  {describe_verdict(measured.verdict)}")
+  }
 }
 
 spec fn with_sign(number: Int) -> [u8] {
@@ -160,15 +200,10 @@ fn report_on(
   tolerance: Tolerance,
   key: Key? = none,
 ) -> Section {
-  claim reports_on(result, name, scanned, layout, pivot, tolerance)
+  claim reports_on(result, name, scanned, layout, pivot, tolerance, key)
 
   pairing = marks.pair_up(scanned, layout)
-  outcome = match key {
-    none => plate.solve(pairing.pairs, pivot, tolerance)
-    some(solved) if solved.name == name => solved.outcome
-    some(solved) => register.solve_other(pairing.pairs, solved, pivot, tolerance)
-  }
-
+  outcome = outcome_for(name, pairing.pairs, pivot, tolerance, key)
   shown = replace_control_chars(name)
   (title, rows) = match outcome {
     :unsolvable(reason) => ("{shown}: unsolvable: {describe_reason(reason)}", List<Text>())
@@ -184,15 +219,36 @@ fn report_on(
   var lines: List<Text> = [title]
   lines.extend(rows)
   lines.append(ignored_rows(pairing.unpaired))
-  prove if outcome is :solved(solution) { shows_solution(lines, solution) } by {
-    if outcome is :solved(solution) { more_lines_show_it(rows, lines, solution) }
+  prove if outcome is :solved(solution) { shows_solution(lines, solution, key) } by {
+    if outcome is :solved(solution) { more_lines_show_it(rows, lines, solution, key) }
   }
 
   Section { lines, is_trusted: outcome.is_trusted() }
 }
 
+fn outcome_for(
+  name: Str,
+  pairs: [Pair],
+  pivot: Position,
+  tolerance: Tolerance,
+  key: Key?,
+) -> Outcome {
+  claim if key is none { result == plate.solve(pairs, pivot, tolerance) }
+  claim if key is some(held) {
+    result
+      == if held.name == name {
+        held.outcome
+      } else {
+        register.solve_other(pairs, held, pivot, tolerance)
+      }
+  }
+
+  held = key else return plate.solve(pairs, pivot, tolerance)
+  if held.name == name { held.outcome } else { register.solve_other(pairs, held, pivot, tolerance) }
+}
+
 fn solution_rows(solution: Solution, key: Key?) -> List<Text> {
-  claim result.size == row_count(solution) and shows_solution(result, solution)
+  claim result.size == row_count(solution) and shows_solution(result, solution, key)
 
   var rows = List<Text>()
   if solution.doubt() is some(doubt) { rows.push("  WARNING  {describe_doubt(doubt)}") }
@@ -220,6 +276,8 @@ fn correction_rows(correction: Correction) -> List<Text> {
 }
 
 fn gap_rows(measured: Gap, key_name: Str) -> List<Text> {
+  claim result.size == 3 and shows_gap(result, measured, key_name)
+
   [
     "  apart    {measured.apart.decimal()} µm from {replace_control_chars(key_name)}",
     "  left     {measured.left.decimal()} µm after the shift and turn",
@@ -290,7 +348,7 @@ fn signed(number: Integer) -> Text {
 
 fn short(length: Millimeters) -> Text { length.text().without_trailing_zeros() }
 
-proof fn more_lines_show_it(rows: [Text], lines: [Text], solution: Solution) {
-  require shows_solution(rows, solution), every row in rows { lines.has(row) }
-  claim shows_solution(lines, solution)
+proof fn more_lines_show_it(rows: [Text], lines: [Text], solution: Solution, key: Key?) {
+  require shows_solution(rows, solution, key), every row in rows { lines.has(row) }
+  claim shows_solution(lines, solution, key)
 }
