@@ -5,6 +5,7 @@ import ./correction { Correction, is_over }
 import ./fit { Fit, Similarity, Tolerance, exact, is_distance, is_within }
 import ./geometry { Position }
 import ./marks { Pair }
+import ./rounding
 
 // The register limit, and the corners of the layout that it's applied to.
 pub data Gauge { corners: [Position; 4], limit: Tolerance }
@@ -79,4 +80,63 @@ fn larger(a: Integer, b: Integer) -> Integer {
 // A mark that's in register. Its distance from a fit is how far that fit moves it.
 fn unmoved(position: Position) -> Pair {
   Pair { label: "", reference: position, scanned: position }
+}
+
+// No point in the box is farther out than its corners are. So a plate that's in register, or that a
+// shift and turn would bring there, has its fit within the limit at every mark of the layout.
+pub proof fn corners_are_worst(
+  microns: Int,
+  limit: Int,
+  s: Similarity,
+  box: [Position; 4],
+  at: Position,
+) {
+  require s.divisor > 0, geometry.is_box(box), is_farthest_move(microns, s, box), microns <= limit
+  require geometry.is_inside(at, box[0], box[3])
+  claim is_within(limit, s, unmoved(at))
+
+  spec bend = (s.a - s.divisor) * (s.a - s.divisor) + s.b * s.b
+  spec slope_x = 2 * ((s.a - s.divisor) * s.offset_x + s.b * s.offset_y)
+  spec slope_y = 2 * ((s.a - s.divisor) * s.offset_y - s.b * s.offset_x)
+  prove every p in [at, box[0], box[1], box[2], box[3]] {
+    fit.squared_miss(s, unmoved(p))
+      == parabola(bend, slope_x, p.x.units)
+        + parabola(bend, slope_y, p.y.units)
+        + s.offset_x * s.offset_x
+        + s.offset_y * s.offset_y
+  }
+
+  an_end_is_highest(bend, slope_x, box[0].x.units, at.x.units, box[3].x.units)
+  an_end_is_highest(bend, slope_y, box[0].y.units, at.y.units, box[3].y.units)
+  prove any corner in box {
+    fit.squared_miss(s, unmoved(at)) <= fit.squared_miss(s, unmoved(corner))
+  }
+
+  prove is_within(microns, s, unmoved(at))
+  rounding.larger_limit_holds(
+    microns,
+    limit,
+    fit.squared_miss(s, unmoved(at)),
+    1_000_000 * s.divisor * s.divisor,
+  )
+}
+
+spec fn parabola(bend: Int, slope: Int, x: Int) -> Int { bend * x * x + slope * x }
+
+proof fn an_end_is_highest(bend: Int, slope: Int, low: Int, x: Int, high: Int) {
+  require bend >= 0, low <= x <= high
+  claim parabola(bend, slope, x) <= parabola(bend, slope, low)
+    or parabola(bend, slope, x) <= parabola(bend, slope, high)
+
+  prove parabola(bend, slope, x) - parabola(bend, slope, low)
+    == (x - low) * (bend * (x + low) + slope)
+  prove parabola(bend, slope, high) - parabola(bend, slope, x)
+    == (high - x) * (bend * (x + high) + slope)
+  prove bend * (x + low) <= bend * (x + high)
+
+  if bend * (x + low) + slope <= 0 {
+    prove (x - low) * (bend * (x + low) + slope) <= 0
+  } else {
+    prove (high - x) * (bend * (x + high) + slope) >= 0
+  }
 }

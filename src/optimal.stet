@@ -203,7 +203,7 @@ proof fn closed_form_balances(s: Similarity, pairs: [Pair]) {
   pulls_from_sums(s, pairs)
 }
 
-spec fn squared_miss(s: Similarity, pair: Pair) -> Int {
+pub spec fn squared_miss(s: Similarity, pair: Pair) -> Int {
   miss_x(s, pair) * miss_x(s, pair) + miss_y(s, pair) * miss_y(s, pair)
 }
 

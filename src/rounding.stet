@@ -28,6 +28,11 @@ pub spec fn is_nearest_root(whole: Int, numerator: Int, denominator: Int) -> Boo
     and not root_rounds_to_at_most(whole - 1, numerator, denominator)
 }
 
+pub proof fn larger_limit_holds(whole: Int, larger: Int, numerator: Int, denominator: Int) {
+  require denominator > 0, whole <= larger, root_rounds_to_at_most(whole, numerator, denominator)
+  claim root_rounds_to_at_most(larger, numerator, denominator)
+}
+
 // The same as comparing `nearest_root` with `limit`, but much quicker.
 pub fn is_root_at_most(limit: Int, numerator: Integer, denominator: Integer) -> Bool {
   require limit >= 0
