@@ -83,7 +83,11 @@ pub fn Correction.is_too_large(self) -> Bool {
     or @is_size_too_large()
 }
 
-pub fn Correction.is_size_too_large(self) -> Bool { is_over(@size, max_size) }
+pub fn Correction.is_size_too_large(self) -> Bool {
+  claim result == not (-10_000 <= @size.value() <= 10_000)
+
+  is_over(@size, max_size)
+}
 
 pub fn is_over(number: Integer, limit: Int) -> Bool {
   number.abs().compare(Integer.from_int(limit)) > 0

@@ -1,10 +1,12 @@
 // Brings each plate into register with a key plate, which is left alone.
+part steady
+
 import ./correction { resizes_back, shifts_back, turns_back }
-import ./fit { Fit, Tolerance, exact, is_proper }
+import ./fit { Fit, Similarity, Tolerance, exact, is_proper }
 import ./gap { Gauge }
 import ./geometry { Position }
 import ./marks { Pair }
-import ./plate { Outcome, Solution, first_reason }
+import ./plate { Outcome, Solution, first_reason, has_good_marks }
 
 pub data Key { name: Text, outcome: Outcome, gauge: Gauge }
 
@@ -86,29 +88,35 @@ spec fn follows(
   }
     and if place_on_layout(own.fitted, key.fitted) returns placing {
       (if is_proper(exact(key.fitted)) { is_proper(exact(placing)) })
+        and solution.correction == correction.undo(placing, pivot)
         and shifts_back(solution.correction, placing, pivot)
         and turns_back(solution.correction.turn, placing)
         and resizes_back(solution.correction, placing)
         and if solution.gap is some(measured) {
-          gap.is_gap(measured, placing, solution.correction, pivot, gauge)
+          measured == gap.measure(placing, solution.correction, pivot, gauge)
+            and gap.is_gap(measured, placing, solution.correction, pivot, gauge)
         }
     }
 }
 
+spec fn placing_of(s: Similarity, key: Similarity) -> Similarity {
+  fit.chained(s, fit.inverted(key))
+}
+
 // Both fits include how the proof lay on the scanner, so undoing the key's cancels that.
 fn place_on_layout(fitted: Fit, key_fit: Fit) -> Fit {
-  // The plate's fit is just the key's fit of its placing. So undoing that brings one onto the
-  // other.
+  // The placing and then the key's fit are just the plate's fit, so undoing it leaves the key's.
   claim every position: Position {
     fit.add_up_to(exact(fitted), exact(result), exact(key_fit), position)
   }
 
+  claim exact(result) == placing_of(exact(fitted), exact(key_fit))
   claim if is_proper(exact(fitted)) and is_proper(exact(key_fit)) { is_proper(exact(result)) }
 
   prove every position: Position {
     fit.add_up_to(
       exact(fitted),
-      fit.chained(exact(fitted), fit.inverted(exact(key_fit))),
+      placing_of(exact(fitted), exact(key_fit)),
       exact(key_fit),
       position,
     )

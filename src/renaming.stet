@@ -3,7 +3,7 @@
 part of plate
 
 // Whether two lists have the same marks, apart from their labels and their order.
-spec fn are_same_marks(pairs: [Pair], renamed: [Pair]) -> Bool {
+pub spec fn are_same_marks(pairs: [Pair], renamed: [Pair]) -> Bool {
   is_permutation(pairs.map(pair => unlabeled(pair)), renamed.map(pair => unlabeled(pair)))
 }
 
@@ -26,17 +26,45 @@ pub proof fn labels_are_ignored(
     }
   }
 
+  labels_keep_fit(pairs, renamed, pivot, tolerance)
+}
+
+// Whether the marks of a plate with up to 12 give no reason for a warning.
+pub spec fn has_good_marks(solution: Solution) -> Bool {
+  solution.flagged.is_empty()
+    and solution.dropped.size < solution.kept.size
+    and not solution.has_rival
+}
+
+pub proof fn labels_keep_fit(
+  pairs: [Pair],
+  renamed: [Pair],
+  pivot: Position,
+  tolerance: Tolerance,
+) {
+  require pairs.size <= 12, are_same_marks(pairs, renamed)
+  claim if solve(pairs, pivot, tolerance) returns outcome {
+    if solve(renamed, pivot, tolerance) returns renamed_outcome {
+      if outcome is :solved(solution) and has_good_marks(solution) {
+        renamed_outcome is :solved(other)
+          and has_good_marks(other)
+          and other.fitted == solution.fitted
+          and other.correction == solution.correction
+      }
+    }
+  }
+
   same_marks_fit_alike(pairs, renamed)
   if solve(pairs, pivot, tolerance) returns outcome {
     if solve(renamed, pivot, tolerance) returns renamed_outcome {
-      if outcome is :solved(solution) and first_reason(solution, pairs, tolerance) is none {
+      if outcome is :solved(solution) and has_good_marks(solution) {
         trusted_is_winner(pairs, pivot, tolerance)
         winner_has_twin(solution.kept, pairs, renamed, tolerance)
         winner_is_kept(twin(solution.kept, renamed, tolerance), renamed, pivot, tolerance)
         if renamed_outcome is :solved(other) {
           same_fit(solution.fitted, other.fitted)
           prove other.correction == solution.correction
-          prove first_reason(other, renamed, tolerance) is none
+          prove has_good_marks(other)
         }
       }
     }
@@ -55,7 +83,7 @@ spec fn is_clear_winner(kept: [Pair], pairs: [Pair], tolerance: Tolerance) -> Bo
 proof fn trusted_is_winner(pairs: [Pair], pivot: Position, tolerance: Tolerance) {
   require pairs.size <= 12
   claim if solve(pairs, pivot, tolerance) returns outcome {
-    if outcome is :solved(solution) and first_reason(solution, pairs, tolerance) is none {
+    if outcome is :solved(solution) and has_good_marks(solution) {
       is_clear_winner(solution.kept, pairs, tolerance)
     }
   }
@@ -163,7 +191,7 @@ proof fn fit_ignores_order(set: [Pair], other: [Pair]) {
   claim fit_alike(set, other)
 }
 
-proof fn same_fit(a: Fit, b: Fit) {
+pub proof fn same_fit(a: Fit, b: Fit) {
   require exact(a) == exact(b)
   claim a == b
 

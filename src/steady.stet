@@ -1,0 +1,131 @@
+// The proofs of what can't change a plate's corrections and verdict, if they come without a
+// warning. None of this is built into the program.
+part of register
+
+// The paired marks of a key and of one other plate.
+data Scan { key: List<Pair>, own: List<Pair> }
+
+// Whether the plate, if it has no warning in the first scan, has none in the second, and has the
+// same corrections, distances and verdict.
+spec fn gets_same_advice(
+  first: Scan,
+  second: Scan,
+  name: Text,
+  gauge: Gauge,
+  pivot: Position,
+  tolerance: Tolerance,
+) -> Bool {
+  if solve_key(first.key, pivot, tolerance) returns first_key {
+    if solve_key(second.key, pivot, tolerance) returns second_key {
+      if solve_other(
+        first.own,
+        Key { name, outcome: first_key, gauge },
+        pivot,
+        tolerance,
+      ) returns before {
+        if solve_other(
+          second.own,
+          Key { name, outcome: second_key, gauge },
+          pivot,
+          tolerance,
+        ) returns after {
+          if before is :solved(solution) and solution.doubt() is none {
+            after is :solved(other)
+              and other.doubt() is none
+              and other.correction == solution.correction
+              and other.gap == solution.gap
+          }
+        }
+      }
+    }
+  }
+}
+
+pub proof fn labels_are_ignored(
+  scan: Scan,
+  renamed: Scan,
+  name: Text,
+  gauge: Gauge,
+  pivot: Position,
+  tolerance: Tolerance,
+) {
+  require scan.key.size <= 12, plate.are_same_marks(scan.key, renamed.key)
+  require scan.own.size <= 12, plate.are_same_marks(scan.own, renamed.own)
+  claim gets_same_advice(scan, renamed, name, gauge, pivot, tolerance)
+
+  plate.labels_keep_fit(scan.key, renamed.key, pivot, tolerance)
+  plate.labels_keep_fit(scan.own, renamed.own, pivot, tolerance)
+  same_placing_same_advice(scan, renamed, name, gauge, pivot, tolerance)
+}
+
+// Whether good marks in the first scan are good in the second, and give the same placing and the
+// same size for the key.
+spec fn is_placed_alike(first: Scan, second: Scan, pivot: Position, tolerance: Tolerance) -> Bool {
+  if plate.solve(first.key, pivot, tolerance) returns :solved(key) and has_good_marks(key) {
+    if plate.solve(first.own, pivot, tolerance) returns :solved(own) and has_good_marks(own) {
+      if plate.solve(second.key, pivot, tolerance) returns second_key
+          and plate.solve(second.own, pivot, tolerance) returns after {
+        second_key is :solved(other_key)
+          and has_good_marks(other_key)
+          and after is :solved(other)
+          and has_good_marks(other)
+          and other_key.correction.size.value() == key.correction.size.value()
+          and placing_of(exact(other.fitted), exact(other_key.fitted))
+            == placing_of(exact(own.fitted), exact(key.fitted))
+      }
+    }
+  }
+}
+
+proof fn same_placing_same_advice(
+  first: Scan,
+  second: Scan,
+  name: Text,
+  gauge: Gauge,
+  pivot: Position,
+  tolerance: Tolerance,
+) {
+  require second.key.size <= 12, second.own.size <= 12
+  claim if is_placed_alike(first, second, pivot, tolerance) {
+    gets_same_advice(first, second, name, gauge, pivot, tolerance)
+  }
+
+  if is_placed_alike(first, second, pivot, tolerance)
+      and solve_key(first.key, pivot, tolerance) returns first_key
+      and solve_key(second.key, pivot, tolerance) returns second_key
+      and solve_other(
+        first.own,
+        Key { name, outcome: first_key, gauge },
+        pivot,
+        tolerance,
+      ) returns :solved(own)
+      and solve_other(
+        second.own,
+        Key { name, outcome: second_key, gauge },
+        pivot,
+        tolerance,
+      ) returns after
+      and own.doubt() is none {
+    prove plate.solve(first.key, pivot, tolerance) is :solved(alone) and has_good_marks(alone)
+    prove plate.solve(first.own, pivot, tolerance) is :solved(alone) and has_good_marks(alone)
+    prove plate.solve(second.key, pivot, tolerance) returns _
+    prove plate.solve(second.own, pivot, tolerance) returns _
+    prove plate.solve(second.key, pivot, tolerance) is :solved(alone) and has_good_marks(alone)
+    prove plate.solve(second.own, pivot, tolerance) is :solved(alone) and has_good_marks(alone)
+    prove first_key is :solved(_) and second_key is :solved(_) and after is :solved(_)
+    if first_key is :solved(key) and second_key is :solved(other_key) and after is :solved(other) {
+      prove has_good_marks(other_key) and has_good_marks(other)
+      prove other_key.correction.size.value() == key.correction.size.value()
+      prove other_key.kept.size + other_key.dropped.size <= 12
+      prove other.kept.size + other.dropped.size <= 12
+      prove other_key.role is :key and key.role is :key and key.doubt() is none
+      prove other_key.doubt() is none
+      plate.same_fit(
+        place_on_layout(own.fitted, key.fitted),
+        place_on_layout(other.fitted, other_key.fitted),
+      )
+      prove other.correction == own.correction
+      prove other.doubt() is none
+    }
+  }
+}
