@@ -1,6 +1,6 @@
 // The least-squares similarity fit. It's worked out in exact fractions, so that a result that's
 // halfway between two microns is seen to be a tie.
-part chaining, optimal
+part chaining, motion, optimal
 
 import big { Integer }
 import vectors { vec2 }
