@@ -1,9 +1,11 @@
 // Decides what to tell the operator about one plate.
-part renaming
+part moving, renaming
 
 import ./correction { Correction, is_within_limits, resizes_back, shifts_back, turns_back }
 import ./exhaustive { agrees, beats, is_rival }
-import ./fit { Fit, Tolerance, best_fit, exact, has_fit, is_balanced, is_within, squared_error }
+import ./fit {
+  Fit, Tolerance, are_moved, best_fit, exact, has_fit, is_balanced, is_within, squared_error,
+}
 import ./gap { Gap }
 import ./geometry { Position }
 import ./marks { Defect, Pair, meets_three_mark_rule }

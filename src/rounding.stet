@@ -33,6 +33,16 @@ pub proof fn larger_limit_holds(whole: Int, larger: Int, numerator: Int, denomin
   claim root_rounds_to_at_most(larger, numerator, denominator)
 }
 
+pub proof fn one_root_is_nearest(whole: Int, other: Int, numerator: Int, denominator: Int) {
+  require denominator > 0,
+    is_nearest_root(whole, numerator, denominator),
+    is_nearest_root(other, numerator, denominator)
+  claim whole == other
+
+  if whole < other { larger_limit_holds(whole, other - 1, numerator, denominator) }
+  if other < whole { larger_limit_holds(other, whole - 1, numerator, denominator) }
+}
+
 // The same as comparing `nearest_root` with `limit`, but much quicker.
 pub fn is_root_at_most(limit: Int, numerator: Integer, denominator: Integer) -> Bool {
   require limit >= 0

@@ -2,6 +2,8 @@
 // warning. None of this is built into the program.
 part of register
 
+import ./rounding
+
 // The paired marks of a key and of one other plate.
 data Scan { key: List<Pair>, own: List<Pair> }
 
@@ -56,6 +58,47 @@ pub proof fn labels_are_ignored(
   plate.labels_keep_fit(scan.key, renamed.key, pivot, tolerance)
   plate.labels_keep_fit(scan.own, renamed.own, pivot, tolerance)
   same_placing_same_advice(scan, renamed, name, gauge, pivot, tolerance)
+}
+
+pub proof fn motion_is_ignored(
+  scan: Scan,
+  moved: Scan,
+  motion: Similarity,
+  name: Text,
+  gauge: Gauge,
+  pivot: Position,
+  tolerance: Tolerance,
+) {
+  require scan.key.size <= 12, fit.are_moved(scan.key, moved.key, motion)
+  require scan.own.size <= 12, fit.are_moved(scan.own, moved.own, motion)
+  claim gets_same_advice(scan, moved, name, gauge, pivot, tolerance)
+
+  plate.motion_keeps_marks(scan.key, moved.key, motion, pivot, tolerance)
+  plate.motion_keeps_marks(scan.own, moved.own, motion, pivot, tolerance)
+  if plate.solve(scan.key, pivot, tolerance) returns :solved(key)
+      and has_good_marks(key)
+      and plate.solve(scan.own, pivot, tolerance) returns :solved(own)
+      and has_good_marks(own)
+      and plate.solve(moved.key, pivot, tolerance) returns :solved(moved_key)
+      and plate.solve(moved.own, pivot, tolerance) returns :solved(moved_own) {
+    s = exact(key.fitted)
+    fit.motion_cancels(
+      exact(own.fitted),
+      exact(moved_own.fitted),
+      s,
+      exact(moved_key.fitted),
+      motion,
+    )
+    rounding.one_root_is_nearest(
+      1_000_000 + key.correction.size.value(),
+      1_000_000 + moved_key.correction.size.value(),
+      (1_000_000 * s.divisor) * (1_000_000 * s.divisor),
+      s.a * s.a + s.b * s.b,
+    )
+  }
+
+  prove is_placed_alike(scan, moved, pivot, tolerance)
+  same_placing_same_advice(scan, moved, name, gauge, pivot, tolerance)
 }
 
 // Whether good marks in the first scan are good in the second, and give the same placing and the
