@@ -27,6 +27,44 @@ magenta: fitted to 4 of 5 marks
 yellow: unsolvable: its marks all lie on one line in the layout
 ```
 
+## With a key plate
+Without a key, the way that the proof lay on the scanner goes into every correction. `--key PLATE`, or
+`-k`, leaves that plate alone and brings the others to it, so the proof may lie anywhere, at any angle.
+
+    out/platereg examples/marks.csv examples/layout.csv --key magenta
+
+```
+Leave magenta alone. Shift each other plate, then turn and resize it about x 350 mm, y 250 mm.
+The axes are the layout's, and a positive turn goes from +x toward +y.
+
+cyan: fitted to 5 of 5 marks
+  shift x  -124 µm
+  shift y  +91 µm
+  turn     -0.03°
+  size     -103 µm/m
+  apart    353 µm from magenta
+  left     45 µm after the shift and turn
+  verdict  shift and turn it
+
+magenta: key plate, fitted to 4 of 5 marks
+  dropped  TR, 417 µm from the fit
+
+yellow: unsolvable: its marks all lie on one line in the layout
+```
+
+Each other plate is placed on the layout by applying its fit and then undoing the key's, and its
+corrections undo that placing. Unless it has a warning, it gets three more lines.
+- `apart` is the farthest that the placing moves any corner of the box around the layout's marks.
+- `left` is the same after the printed shift and turn, with no resizing.
+- The verdict is `in register` if `apart` is at most the register limit. That's 100 µm, and
+  `--register 80` makes it 80 µm. Otherwise it's `shift and turn it` if `left` is at most the limit, or
+  else `the shift and turn won't be enough`. A verdict never changes the exit code.
+
+**`apart` and `left` compare the fits, so a single mark can be farther out.**
+
+If the key is unsolvable, no plate gets corrections. A key that isn't in the mark list is refused, and
+so is `--register` without `--key`.
+
 ## Input
 Both files are UTF-8 CSV with a header row, and positions are in millimeters, on the same axes. The
 mark list has the columns `plate,label,x,y`, and the layout has `label,x,y`.
@@ -50,8 +88,10 @@ A plate gets one `WARNING` at most, right under its title. It's the first of the
 | too few marks agree to drop the far ones | The plate has a flagged mark. |
 | half or more of the marks were dropped | Half or more of its paired marks were dropped. |
 | the corrections are too large for a press | In either direction, a printed shift is over 10000 µm, the turn is over 1.00°, or the size is over 10000 µm/m. |
+| the scan isn't the layout's size | It's the key, and its size correction without a key is over 10000 µm/m, in either direction. The key gets this in place of the one above. |
 | other marks agree nearly as well | It has up to 12 paired marks, and the kept ones have a rival: another set of as many marks that agrees, with at most four times their sum of squared distances. |
 | over a quarter of the marks were dropped | It has over 12 paired marks, and over a quarter of those were dropped. |
+| the key plate has a warning | It isn't the key, and the key has a warning. |
 
 A set agrees if it has three or more marks, and is just the marks that are near its own fit.
 **A small smudge or a slight stretch can still pass without a warning.**
@@ -75,26 +115,41 @@ text that's printed and the exit code.
   the best one would shrink it to a point.
 - No other shift, turn and size has a smaller sum of squared distances to the kept marks.
 - The shift undoes that fit at the center of the layout, to the nearest micron, and the size undoes it
-  to the nearest micron per meter. Ties go to even.
+  to the nearest micron per meter. Ties go to even. With a key, they undo the plate's placing instead.
 - Each paired mark is kept or dropped. It's dropped or flagged just when its exact distance from the
   final fit, rounded to whole microns, is over the tolerance. That's the distance that's printed.
 - Nothing is dropped if every mark is near the fit of them all.
 - On a plate with up to 12 paired marks, marks are dropped only to keep the best set that agrees:
   the largest, and of two as large, the one that fits better. That set is kept, unless it or one
   that's just as good breaks the three-mark rule.
-- Corrections come with a warning just when one of the five reasons above is true of the plate, and
-  the warning is for the first that is.
-- On a plate with up to 12 paired marks, corrections that have no warning stay the same, and still
-  have none, whatever the paired marks' labels and order.
-- Each plate has its own section of the report. That has its corrections and any warning, or says that
-  it's unsolvable, and has a line for each dropped, flagged and ignored mark.
+- Corrections come with a warning just when one of the reasons above is true of the plate, and the
+  warning is for the first that is. That goes for the key's warning too.
+- Without a key, on a plate with up to 12 paired marks, corrections that have no warning stay the same,
+  and still have none, whatever the paired marks' labels and order.
+- Each plate has its own section of the report. That has any warning, its corrections unless it's the
+  key, and any `apart`, `left` and verdict, or says that it's unsolvable. It has a line for each
+  dropped, flagged and ignored mark.
 - Unless the output is lost, the whole report is printed. The exit code is then 1 if any plate is
   unsolvable or has a warning, and otherwise 0.
 
+With a key:
+- Each plate's fit, and its kept, dropped and flagged marks, are what they are without one. If the key
+  has no fit, each plate that has one is unsolvable for that reason.
+- A plate's placing, followed by the key's fit, puts every point just where the plate's own fit does.
+  So undoing the placing brings the plate's fit onto the key's.
+- `apart` is the farthest that the placing moves a corner of the layout's box, to the nearest micron,
+  with ties to even. No point inside the box moves farther. `left` is the same after the printed shift
+  and a turn about the pivot that doesn't resize. That turn's angle is only tested.
+- A plate has a verdict just when neither it nor the key has a warning. That's "in register" just when
+  `apart` is within the limit, and "shift and turn it" just when only `left` is.
+- Where a plate and the key have up to 12 paired marks each, and the plate has no warning, its
+  corrections, `apart`, `left` and verdict stay the same, and it still has no warning, whatever the
+  paired marks' labels and order. So they do if both plates' marks are moved and turned alike, exactly.
+
 ## What's checked on every run
 The program stops with no report if one of these fails.
-- The turn leaves the fitted plate within 0.005° of straight. The check uses floating point, and allows
-  0.00000000001° more for that. The check itself is only tested.
+- The turn leaves the fitted plate within 0.005° of straight, or with a key, of the key's angle. The
+  check uses floating point, and allows 0.00000000001° more for that. The check itself is only tested.
 - Each square root, for a size or a distance, is right. The proofs above rely on this check.
 
 ## What's only tested
@@ -103,7 +158,11 @@ The program stops with no report if one of these fails.
   of noise, 5 to 8% with 35 µm, and about 20% of those that were stretched by 0.25 mm along one axis.
 - That one smudge among perfect marks never gets a good one dropped.
 - Reading the files and the options, and the messages for those that are wrong.
-- The report's heading, the order of a section's lines, and the wording of reasons and warnings.
+- The report's heading, the order of a section's lines, and the wording of reasons, warnings and
+  verdicts.
 - That the order of the rows doesn't change a plate's answer.
 - That renaming the labels in both files changes only the labels and the order of the paired marks.
+- That with a key, moving and turning the whole scan leaves all the rest of the report the same too,
+  with its warnings and its lines for marks, where no plate has over 12 paired marks.
+- That `left` turns the plate by the printed angle.
 - That no input crashes the program.
