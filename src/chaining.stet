@@ -61,16 +61,9 @@ pub proof fn inverse_cancels(s: Similarity, key: Similarity, at: Position) {
 pub proof fn chain_keeps_kind(first: Similarity, second: Similarity) {
   claim if is_rigid(first) and is_rigid(second) { is_rigid(chained(first, second)) }
   claim if is_proper(first) and is_proper(second) { is_proper(chained(first, second)) }
-
-  both = chained(first, second)
-  prove both.a * both.a + both.b * both.b
-    == (first.a * first.a + first.b * first.b) * (second.a * second.a + second.b * second.b)
 }
 
 pub proof fn inverse_keeps_kind(s: Similarity) {
   claim if is_rigid(s) { is_rigid(inverted(s)) }
   claim if is_proper(s) { is_proper(inverted(s)) }
-
-  back = inverted(s)
-  prove back.a * back.a + back.b * back.b == (s.a * s.a + s.b * s.b) * (s.divisor * s.divisor)
 }

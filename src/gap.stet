@@ -5,7 +5,6 @@ import ./correction { Correction, is_over }
 import ./fit { Fit, Similarity, Tolerance, exact, is_distance, is_within }
 import ./geometry { Position }
 import ./marks { Pair }
-import ./rounding
 
 // The register limit, and the corners of the layout that it's applied to.
 pub data Gauge { corners: [Position; 4], limit: Tolerance }
@@ -108,17 +107,13 @@ pub proof fn corners_are_worst(
 
   an_end_is_highest(bend, slope_x, box[0].x.units, at.x.units, box[3].x.units)
   an_end_is_highest(bend, slope_y, box[0].y.units, at.y.units, box[3].y.units)
+
+  // The squared distance is a parabola in x plus one in y, so it's highest at a corner.
   prove any corner in box {
     fit.squared_miss(s, unmoved(at)) <= fit.squared_miss(s, unmoved(corner))
   }
 
   prove is_within(microns, s, unmoved(at))
-  rounding.larger_limit_holds(
-    microns,
-    limit,
-    fit.squared_miss(s, unmoved(at)),
-    1_000_000 * s.divisor * s.divisor,
-  )
 }
 
 spec fn parabola(bend: Int, slope: Int, x: Int) -> Int { bend * x * x + slope * x }

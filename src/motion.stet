@@ -53,7 +53,6 @@ proof fn turn_keeps_products(
   prove scale * outer(turned_v, turned_w)
     == (motion.a * motion.a + motion.b * motion.b) * outer(v, w)
   cancel(scale, inner(turned_v, turned_w), inner(v, w))
-  cancel(scale, outer(turned_v, turned_w), outer(v, w))
 }
 
 proof fn cancel(factor: Int, a: Int, b: Int) {
@@ -65,7 +64,6 @@ pub proof fn motion_reverses(pairs: [Pair], moved: [Pair], motion: Similarity) {
   require is_rigid(motion)
   claim are_moved(pairs, moved, motion) == are_moved(moved, pairs, inverted(motion))
 
-  inverse_keeps_kind(motion)
   if pairs.size == moved.size {
     prove every i in 0..pairs.size {
       is_moved(pairs[i], moved[i], motion) == is_moved(moved[i], pairs[i], inverted(motion))
@@ -90,7 +88,6 @@ proof fn mark_moves_back(pair: Pair, moved: Pair, motion: Similarity) {
     and back_y == motion.a * out_y - motion.b * out_x
   prove back.divisor * out_x == motion.a * back_x - motion.b * back_y
     and back.divisor * out_y == motion.b * back_x + motion.a * back_y
-  prove back.divisor > 0
 }
 
 pub proof fn motion_has_one_result(
@@ -101,11 +98,6 @@ pub proof fn motion_has_one_result(
 ) {
   require are_moved(pairs, moved, motion), are_moved(pairs, other, motion)
   claim moved == other
-
-  prove every i in 0..pairs.size { moved[i] == other[i] } by {
-    cancel(motion.divisor, moved[i].scanned.x.units, other[i].scanned.x.units)
-    cancel(motion.divisor, moved[i].scanned.y.units, other[i].scanned.y.units)
-  }
 }
 
 proof fn sums_move(pairs: [Pair], moved: [Pair], motion: Similarity) {
@@ -142,7 +134,6 @@ pub proof fn fit_moves(pairs: [Pair], moved: [Pair], motion: Similarity) {
   before = Arrow { x: along(pairs), y: across(pairs) }
   after = Arrow { x: along(moved), y: across(moved) }
   prove spread_of(moved) == spread_of(pairs)
-  prove is_turned(before, after, motion)
   turn_keeps_products(before, after, before, after, motion)
   prove (inner(before, before) == 0) == (before.x == 0 and before.y == 0)
   prove (inner(after, after) == 0) == (after.x == 0 and after.y == 0)
@@ -176,7 +167,6 @@ pub proof fn distances_stay(
   if pairs.size > 0 {
     last = pairs.size - 1
     miss_stays(s, t, pairs[last], moved[last], motion)
-    prove is_within(tolerance, s, pairs[last]) == is_within(tolerance, t, moved[last])
     distances_stay(s, t, pairs[..last], moved[..last], motion, tolerance)
   }
 }

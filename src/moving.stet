@@ -23,7 +23,7 @@ pub proof fn motion_keeps_marks(
 
   if solve(pairs, pivot, tolerance) returns :solved(solution) and has_good_marks(solution) {
     winner = beside(best_fit(solution.kept), pairs, moved, tolerance)
-    trusted_is_winner(pairs, pivot, tolerance)
+    trusted_is_winner(pairs, pivot, tolerance)  // Good marks beat every other set.
     winner_moves(solution.kept, pairs, moved, motion, tolerance)
     winner_is_kept(winner, moved, pivot, tolerance)
     fit.fit_moves(solution.kept, winner, motion)
@@ -107,7 +107,6 @@ proof fn winner_moves(
   } by {
     back = beside(best_fit(set), moved, pairs, tolerance)
     moved_set_agrees(set, moved, pairs, fit.inverted(motion), tolerance)
-    fit.motion_reverses(back, set, motion)
     prove back.size <= kept.size and not is_rival(back, kept, pairs, tolerance)
     if back == kept { fit.motion_has_one_result(kept, set, winner, motion) }
   }

@@ -28,19 +28,11 @@ pub spec fn is_nearest_root(whole: Int, numerator: Int, denominator: Int) -> Boo
     and not root_rounds_to_at_most(whole - 1, numerator, denominator)
 }
 
-pub proof fn larger_limit_holds(whole: Int, larger: Int, numerator: Int, denominator: Int) {
-  require denominator > 0, whole <= larger, root_rounds_to_at_most(whole, numerator, denominator)
-  claim root_rounds_to_at_most(larger, numerator, denominator)
-}
-
 pub proof fn one_root_is_nearest(whole: Int, other: Int, numerator: Int, denominator: Int) {
   require denominator > 0,
     is_nearest_root(whole, numerator, denominator),
     is_nearest_root(other, numerator, denominator)
   claim whole == other
-
-  if whole < other { larger_limit_holds(whole, other - 1, numerator, denominator) }
-  if other < whole { larger_limit_holds(other, whole - 1, numerator, denominator) }
 }
 
 // The same as comparing `nearest_root` with `limit`, but much quicker.

@@ -155,20 +155,11 @@ proof fn same_placing_same_advice(
     prove plate.solve(second.own, pivot, tolerance) returns _
     prove plate.solve(second.key, pivot, tolerance) is :solved(alone) and has_good_marks(alone)
     prove plate.solve(second.own, pivot, tolerance) is :solved(alone) and has_good_marks(alone)
-    prove first_key is :solved(_) and second_key is :solved(_) and after is :solved(_)
     if first_key is :solved(key) and second_key is :solved(other_key) and after is :solved(other) {
-      prove has_good_marks(other_key) and has_good_marks(other)
-      prove other_key.correction.size.value() == key.correction.size.value()
-      prove other_key.kept.size + other_key.dropped.size <= 12
-      prove other.kept.size + other.dropped.size <= 12
-      prove other_key.role is :key and key.role is :key and key.doubt() is none
-      prove other_key.doubt() is none
       plate.same_fit(
         place_on_layout(own.fitted, key.fitted),
         place_on_layout(other.fitted, other_key.fitted),
       )
-      prove other.correction == own.correction
-      prove other.doubt() is none
     }
   }
 }
