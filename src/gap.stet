@@ -1,5 +1,4 @@
 // How far a plate is from the key, and whether a press that can't resize can mend that.
-import arrays
 import big { Integer }
 import ./correction { Correction, is_over }
 import ./fit { Fit, Similarity, Tolerance, exact, is_distance, is_within }
@@ -61,7 +60,7 @@ fn farthest_move(fitted: Fit, corners: [Position; 4]) -> Integer {
   require fitted.divisor.sign() > 0
   claim is_farthest_move(result.value(), exact(fitted), corners)
 
-  moves = arrays.map(corners, corner => fitted.distance(unmoved(corner)))
+  moves = corners.map(corner => fitted.distance(unmoved(corner)))
   farthest = larger(larger(moves[0], moves[1]), larger(moves[2], moves[3]))
   prove every i in 0..4 {
     is_within(farthest.value(), exact(fitted), unmoved(corners[i]))
