@@ -1,5 +1,10 @@
 # Notes
 
+## Open question
+- Should `--brief` hide the dropped and ignored marks of a plate that's in register? The ticket asks
+  for one line in place of the section, but rules 4 and 5 say that no mark is left out silently, and
+  the ticket doesn't lift them. So for now those marks are still listed, under the short line.
+
 ## Rules that must always hold
 1. A plate gets corrections only if it has three marks at distinct positions that aren't on one
    line. Otherwise I'm told why it's unsolvable.
@@ -21,6 +26,8 @@
     where no plate has over 12 paired marks.
 11. A plate is called in register just when neither it nor the key has a warning, and `apart` is
     within the register limit.
+12. A plate that isn't in register is reported just the same with `--brief` as without it.
+13. `--brief` never changes the exit code of a run with a key.
 
 ## Other rules
 - A mark is far if it's over 50 µm from the fit, and `--tolerance` changes that.
