@@ -63,7 +63,14 @@ corrections undo that placing. Unless it has a warning, it gets three more lines
 **`apart` and `left` compare the fits, so a single mark can be farther out.**
 
 If the key is unsolvable, no plate gets corrections. A key that isn't in the mark list is refused, and
-so is `--register` without `--key`.
+so is `--register` or `--brief` without `--key`.
+
+With `--brief`, or `-b`, a plate whose verdict is `in register` gets one line in place of its section:
+
+    cyan: in register, 43 µm from black
+
+The number is its `apart`. If it has dropped or ignored marks, they're still listed under that line.
+The rest of the report and the exit code are the same as without `--brief`.
 
 ## Input
 Both files are UTF-8 CSV with a header row, and positions are in millimeters, on the same axes. The

@@ -1,4 +1,4 @@
-// platereg MARKS LAYOUT [--tolerance MICRONS] [--key PLATE [--register MICRONS]]
+// platereg MARKS LAYOUT [--tolerance MICRONS] [--key PLATE [--register MICRONS] [--brief]]
 import cli
 import io
 import system
@@ -17,14 +17,18 @@ data Options {
   tolerance: Tolerance = 50,  // how far from the fit a good mark may be
   key: Text?,                 // the plate to leave alone, and bring the others to
   register: Tolerance?,       // how far from the key a plate in register may be (100 by default)
-} where register is none or key is not none, "--register needs --key"
+  brief: Bool,                // show a plate that's in register by one line (needs --key)
+}
+  where register is none or key is not none, "--register needs --key",
+    not brief or key is not none, "--brief needs --key"
 
 Options is cli.Cli {
   marks as "MARKS",
   layout as "LAYOUT",
   tolerance as "-t --tolerance MICRONS",
   key as "-k --key PLATE",
-  register as "--register MICRONS"
+  register as "--register MICRONS",
+  brief as "-b --brief"
 }
 
 table Exit        | code: u8 {
@@ -45,7 +49,9 @@ fn run(options: Options) -> Report {
       identical(result, built)
         and tolerance == options.tolerance
         and choice?.name == options.key.map(name => unicode.trim(name))
-        and (if choice is some(chosen) { chosen.limit == (options.register else 100) })
+        and (if choice is some(chosen) {
+          chosen.limit == (options.register else 100) and chosen.is_brief == options.brief
+        })
         and (any input.read_plates(_) returned marks_read { identical(plates, marks_read) })
         and any input.read_layout(_) returned layout_read { identical(layout, layout_read) }
     }
@@ -54,7 +60,8 @@ fn run(options: Options) -> Report {
   plates = read_file(options.marks, text => input.read_plates(text))
   layout = read_file(options.layout, text => input.read_layout(text))
   limit = options.register else default_register_limit
-  choice = options.key.map(name => KeyChoice { name: unicode.trim(name), limit })
+  choice =
+    options.key.map(name => KeyChoice { name: unicode.trim(name), limit, is_brief: options.brief })
   if choice is some(chosen) and not plates.has(chosen.name) {
     fail InputError { message: "{options.marks.text()}: there's no plate \"{chosen.name}\"" }
   }

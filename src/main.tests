@@ -5,6 +5,7 @@ import ./geometry { Millimeters }
 const layout_file = "label,x,y\nBL,0,0\nBR,700,0\nTR,700,500\nTL,0,500\nBC,350,0\n"
 const centered_layout = "label,x,y\nA,0,0\nB,700,0\nC,0,500\nD,700,500\nE,350,250"
 const key_layout = "label,x,y\nBL,0,0\nBR,700,0\nTL,0,500\nTR,700,500\nC,350,250"
+const inset_layout = "label,x,y\nBL,10,10\nBR,690,10\nTL,10,490\nTR,690,490\n"
 const six_mark_layout = "label,x,y\nBL,0,0\nBM,350,0\nBR,700,0\nTL,0,500\nTM,350,500\nTR,700,500"
 
 const heading = """
@@ -848,6 +849,275 @@ test "the key's name is matched as plate names are" with scenarios {
     expect run_command("marks layout --key Black") == refusal(`marks: there's no plate "Black"`)
     expect run_command("marks layout --key=") == refusal(`marks: there's no plate ""`)
     expect run_command("marks layout --key ' black\u{a0}'") == run_command("marks layout -k black")
+  })
+}
+
+test "with --brief, a plate that's in register takes one line, in its place" with scenarios {
+  rows = """
+    cyan,BL,10.043,10
+    cyan,BR,690.043,10
+    cyan,TL,10.043,490
+    cyan,TR,690.043,490
+    magenta,BL,9.7,10.4
+    magenta,BR,689.7,10.4
+    magenta,TL,9.7,490.4
+    magenta,TR,689.7,490.4
+    yellow,BL,9.83,9.88
+    yellow,BR,690.17,9.88
+    yellow,TL,9.83,490.12
+    yellow,TR,690.17,490.12
+    black,BL,10,10
+    black,BR,690,10
+    black,TL,10,490
+    black,TR,690,490
+    """
+  plates = """
+    cyan: in register, 43 µm from black
+
+    magenta: fitted to 4 of 4 marks
+      shift x  +300 µm
+      shift y  -400 µm
+      turn     0.00°
+      size     0 µm/m
+      apart    500 µm from black
+      left     0 µm after the shift and turn
+      verdict  shift and turn it
+
+    yellow: fitted to 4 of 4 marks
+      shift x  0 µm
+      shift y  0 µm
+      turn     0.00°
+      size     -500 µm/m
+      apart    208 µm from black
+      left     208 µm after the shift and turn
+      verdict  the shift and turn won't be enough
+
+    black: key plate, fitted to 4 of 4 marks
+    """
+  expect_key_report(rows, 0, plates, options: "--key black --brief", layout: inset_layout)
+}
+
+test "a plate that's just at the register limit gets the short line" with scenarios {
+  rows = """
+    black,BL,10,10
+    black,BR,690,10
+    black,TL,10,490
+    black,TR,690,490
+    cyan,BL,10.06,9.92
+    cyan,BR,690.06,9.92
+    cyan,TL,10.06,489.92
+    cyan,TR,690.06,489.92
+    magenta,BL,10.1005,10
+    magenta,BR,690.1005,10
+    magenta,TL,10.1005,490
+    magenta,TR,690.1005,490
+    yellow,BL,10.1006,10
+    yellow,BR,690.1006,10
+    yellow,TL,10.1006,490
+    yellow,TR,690.1006,490
+    """
+  plates = """
+    black: key plate, fitted to 4 of 4 marks
+
+    cyan: in register, 100 µm from black
+
+    magenta: in register, 100 µm from black
+
+    yellow: fitted to 4 of 4 marks
+      shift x  -101 µm
+      shift y  0 µm
+      turn     0.00°
+      size     0 µm/m
+      apart    101 µm from black
+      left     0 µm after the shift and turn
+      verdict  shift and turn it
+    """
+  expect_key_report(rows, 0, plates, options: "-k black -b", layout: inset_layout)
+}
+
+test "--register moves the limit for the short line" with scenarios {
+  rows = """
+    black,BL,10,10
+    black,BR,690,10
+    black,TL,10,490
+    black,TR,690,490
+    cyan,BL,10.024,10.032
+    cyan,BR,690.024,10.032
+    cyan,TL,10.024,490.032
+    cyan,TR,690.024,490.032
+    magenta,BL,10.043,10
+    magenta,BR,690.043,10
+    magenta,TL,10.043,490
+    magenta,TR,690.043,490
+    """
+  plates = """
+    black: key plate, fitted to 4 of 4 marks
+
+    cyan: in register, 40 µm from black
+
+    magenta: fitted to 4 of 4 marks
+      shift x  -43 µm
+      shift y  0 µm
+      turn     0.00°
+      size     0 µm/m
+      apart    43 µm from black
+      left     0 µm after the shift and turn
+      verdict  shift and turn it
+    """
+  expect_key_report(rows, 0, plates, options: "-b -k black --register 40", layout: inset_layout)
+}
+
+test "the heading and the key's section stay, even if all other plates are in register"
+    with scenarios {
+  rows = """
+    cyan,BL,510,17
+    cyan,BR,510,697
+    cyan,TL,30,17
+    cyan,TR,30,697
+    PMS 286 C,BL,510,17
+    PMS 286 C,BR,510,697
+    PMS 286 C,TL,30,17
+    PMS 286 C,TR,30,697
+    spot varnish,BL,510.034,17.024
+    spot varnish,BR,509.966,697.024
+    spot varnish,TL,30.034,16.976
+    spot varnish,TR,29.966,696.976
+    """
+  plates = """
+    cyan: in register, 0 µm from PMS 286 C
+
+    PMS 286 C: key plate, fitted to 4 of 4 marks
+
+    spot varnish: in register, 42 µm from PMS 286 C
+    """
+  expect_key_report(
+    rows,
+    0,
+    plates,
+    options: "--brief --key 'PMS 286 C'",
+    key: "PMS 286 C",
+    layout: inset_layout,
+  )
+}
+
+test "no plate gets the short line if the key has a warning" with scenarios {
+  rows = """
+    black,BL,3.2,5.2
+    black,BR,696.8,5.2
+    black,TL,3.2,494.8
+    black,TR,696.8,494.8
+    cyan,BL,3.2,5.2
+    cyan,BR,696.8,5.2
+    cyan,TL,3.2,494.8
+    cyan,TR,696.8,494.8
+    """
+  plates = """
+    black: key plate, fitted to 4 of 4 marks
+      WARNING  the scan isn't the layout's size, so check the units
+
+    cyan: fitted to 4 of 4 marks
+      WARNING  the key plate has a warning, so check it before you adjust
+      shift x  0 µm
+      shift y  0 µm
+      turn     0.00°
+      size     0 µm/m
+    """
+  expect_key_report(rows, 1, plates, options: "-k black -b", layout: inset_layout)
+}
+
+test "--brief leaves a plate that's unsolvable or has a warning as it is" with scenarios {
+  rows = """
+    black,BL,10,10
+    black,BR,690,10
+    black,TL,10,490
+    black,TR,690,490
+    cyan,BL,10,10.012
+    cyan,BR,690,10.012
+    cyan,TL,10,490.012
+    cyan,TR,690,490.012
+    magenta,BL,10,10
+    magenta,TR,690,490
+    yellow,BL,22,10
+    yellow,BR,702,10
+    yellow,TL,22,490
+    yellow,TR,702,490
+    """
+  plates = """
+    black: key plate, fitted to 4 of 4 marks
+
+    cyan: in register, 12 µm from black
+
+    magenta: unsolvable: fewer than three of its marks are paired with the layout
+
+    yellow: fitted to 4 of 4 marks
+      WARNING  the corrections are too large for a press, so check the units, axes and labels
+      shift x  -12000 µm
+      shift y  0 µm
+      turn     0.00°
+      size     0 µm/m
+    """
+  expect_key_report(rows, 1, plates, options: "-k black -b", layout: inset_layout)
+}
+
+test "--brief needs a key, takes no value, and is in the help" with scenarios {
+  rows = """
+    black,BL,10,10
+    black,BR,690,10
+    black,TL,10,490
+    black,TR,690,490
+    cyan,BL,10.043,10
+    cyan,BR,690.043,10
+    cyan,TL,10.043,490
+    cyan,TR,690.043,490
+    """
+  (options, problem) = each(
+    ("--brief", "--brief needs --key"),
+    ("-b", "--brief needs --key"),
+    ("-b --register 80", "needs --key"),
+    ("-k black --brief=1", "--brief"),
+  )
+  with_marks(rows, () => {
+    write_file("layout", inset_layout)
+    result = run_command("marks layout {options}")
+    expect result.exit_code == 2 and result.stdout.is_empty() and result.stderr.contains(problem)
+    expect run_command("--help").stdout.contains("-b, --brief")
+  })
+}
+
+test "dropped and ignored marks are still listed under the short line" with scenarios {
+  rows = """
+    black,BL,0,0
+    black,BR,700,0
+    black,TL,0,500
+    cyan,BL,0.02,0
+    cyan,BR,700.02,0
+    cyan,TL,0.02,500
+    cyan,TR,700.42,500
+    cyan,C,350.02,250
+    cyan,bar,5,5
+    magenta,BL,0,0.03
+    magenta,BR,700,0.03
+    magenta,TL,0,500.03
+    magenta,tr,700,500.03
+    """
+  plates = """
+    black: key plate, fitted to 3 of 3 marks
+
+    cyan: in register, 20 µm from black
+      dropped  TR, 400 µm from the fit
+      ignored  bar, which isn't in the layout
+
+    magenta: in register, 30 µm from black
+      ignored  tr, which isn't in the layout
+    """
+  expect_key_report(rows, 0, plates, options: "-k black -b")
+}
+
+test "the short line's names can't send codes to the terminal" with scenarios {
+  rows = ["BL,0,0", "BR,700,0", "TL,0,500"].map(mark => "\u{1b}K,{mark}\n\u{1b}C,{mark}\n")
+  with_marks(rows.join(""), () => {
+    stdout = run_command("marks layout -b -k \u{1b}K").stdout
+    expect stdout.ends_with("\n\n\u{fffd}C: in register, 0 µm from \u{fffd}K\n")
   })
 }
 

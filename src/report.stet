@@ -14,8 +14,8 @@ pub data Section { lines: List<Text>, is_trusted: Bool }
 
 pub data Report { pivot: Position, heading: List<Text>, plates: List<Section> }
 
-// What the operator asked for with `--key` and `--register`.
-pub data KeyChoice { name: Text, limit: Tolerance }
+// What the operator asked for with `--key`, `--register` and `--brief`.
+pub data KeyChoice { name: Text, limit: Tolerance, is_brief: Bool = false }
 
 pub fn build(
   plates: Map<Text, Marks>,
@@ -31,15 +31,25 @@ pub fn build(
   claim result.plates.size == plates.size
   claim if find_key(choice, plates, layout, result.pivot, tolerance) returns key {
     every i, entry in plates.entry_list() {
-      reports_on(result.plates[i], entry.key, entry.value, layout, result.pivot, tolerance, key)
+      reports_on(
+        result.plates[i],
+        entry.key,
+        entry.value,
+        layout,
+        result.pivot,
+        tolerance,
+        key,
+        choice is some(chosen) and chosen.is_brief,
+      )
     }
   }
 
   pivot = geometry.center(layout.values())
   key = find_key(choice, plates, layout, pivot, tolerance)
+  is_brief = choice?.is_brief else false
   var sections = List<Section>()
   for name, scanned in plates {
-    sections.push(report_on(name, scanned, layout, pivot, tolerance, key))
+    sections.push(report_on(name, scanned, layout, pivot, tolerance, key, is_brief))
   }
 
   Report { pivot, heading: heading_lines(pivot, choice), plates: sections }
@@ -54,13 +64,14 @@ fn find_key(
 ) -> Key? {
   claim (result is none) == (choice is none)
   claim if result is some(key) {
-    choice == KeyChoice { name: key.name, limit: key.gauge.limit }
+    choice?.name == key.name
+      and choice?.limit == key.gauge.limit
       and geometry.is_box_around(key.gauge.corners, layout.values())
       and key.outcome
         == register.solve_key(marks.pair_up(plates[key.name], layout).pairs, pivot, tolerance)
   }
 
-  KeyChoice { name, limit } = try choice
+  KeyChoice { name, limit, .. } = try choice
   Key {
     name,
     outcome: register.solve_key(marks.pair_up(plates[name], layout).pairs, pivot, tolerance),
@@ -112,6 +123,7 @@ spec fn reports_on(
   pivot: Position,
   tolerance: Tolerance,
   key: Key?,
+  is_brief: Bool,
 ) -> Bool {
   opaque
   if marks.pair_up(scanned, layout) returns pairing {
@@ -122,6 +134,9 @@ spec fn reports_on(
           and match outcome {
             :unsolvable(reason) => section.lines.size == 1 + pairing.unpaired.size
               and section.lines[0] == "{shown}: unsolvable: {describe_reason(reason)}"
+            :solved(solution) if is_brief and solution.gap?.verdict == Verdict.in_register =>
+              section.lines.size == 1 + solution.dropped.size + pairing.unpaired.size
+                and shows_briefly(section.lines, shown, solution, key)
             :solved(solution) => section.lines.size
                 == 1 + row_count(solution) + pairing.unpaired.size
               and section.lines[0]
@@ -154,6 +169,17 @@ spec fn shows_solution(lines: [Text], solution: Solution, key: Key?) -> Bool {
     })
     and (every pair in solution.dropped { lists_far(lines, "dropped", pair, solution.fitted) })
     and every pair in solution.flagged { lists_far(lines, "flagged", pair, solution.fitted) }
+}
+
+// The short line leaves out no far mark: the dropped ones are listed, and none is flagged.
+spec fn shows_briefly(lines: [Text], name: Str, solution: Solution, key: Key?) -> Bool {
+  solution.gap is some(measured)
+    and key is some(held)
+    and (if replace_control_chars(held.name) returns key_name {
+      lines.first() == "{name}: in register, {measured.apart.decimal()} µm from {key_name}"
+    })
+    and (every pair in solution.dropped { lists_far(lines, "dropped", pair, solution.fitted) })
+    and solution.flagged.is_empty()
 }
 
 spec fn shows_correction(lines: [Text], correction: Correction) -> Bool {
@@ -199,14 +225,24 @@ fn report_on(
   pivot: Position,
   tolerance: Tolerance,
   key: Key? = none,
+  is_brief: Bool = false,
 ) -> Section {
-  claim reports_on(result, name, scanned, layout, pivot, tolerance, key)
+  claim reports_on(result, name, scanned, layout, pivot, tolerance, key, is_brief)
 
   pairing = marks.pair_up(scanned, layout)
   outcome = outcome_for(name, pairing.pairs, pivot, tolerance, key)
   shown = replace_control_chars(name)
   (title, rows) = match outcome {
     :unsolvable(reason) => ("{shown}: unsolvable: {describe_reason(reason)}", List<Text>())
+    // Its dropped and ignored marks are still listed, since none may be left out silently.
+    :solved(solution)
+        if is_brief and solution.gap is some(measured) and measured.verdict is :in_register => {
+      key_name = replace_control_chars(name_of(key))
+      (
+        "{shown}: in register, {measured.apart.decimal()} µm from {key_name}",
+        far_rows("dropped", solution.dropped, solution.fitted),
+      )
+    }
     :solved(solution) => {
       role = if solution.role is :key { "key plate, " } else { "" }
       (
@@ -219,7 +255,9 @@ fn report_on(
   var lines: List<Text> = [title]
   lines.extend(rows)
   lines.append(ignored_rows(pairing.unpaired))
-  prove if outcome is :solved(solution) { shows_solution(lines, solution, key) } by {
+  prove if outcome is :solved(solution) and shows_solution(rows, solution, key) {
+    shows_solution(lines, solution, key)
+  } by {
     if outcome is :solved(solution) { more_lines_show_it(rows, lines, solution, key) }
   }
 
@@ -253,15 +291,13 @@ fn solution_rows(solution: Solution, key: Key?) -> List<Text> {
   var rows = List<Text>()
   if solution.doubt() is some(doubt) { rows.push("  WARNING  {describe_doubt(doubt)}") }
   if solution.role is not :key { rows.append(correction_rows(solution.correction)) }
-  if solution.gap is some(measured) {
-    key_name = key?.name else panic("a gap is measured from a key")
-    rows.append(gap_rows(measured, key_name))
-  }
-
+  if solution.gap is some(measured) { rows.append(gap_rows(measured, name_of(key))) }
   rows.append(far_rows("dropped", solution.dropped, solution.fitted))
   rows.append(far_rows("flagged", solution.flagged, solution.fitted))
   rows
 }
+
+fn name_of(key: Key?) -> Text { key?.name else panic("a gap is measured from a key") }
 
 fn correction_rows(correction: Correction) -> List<Text> {
   claim result.size == 4 and shows_correction(result, correction)

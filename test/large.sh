@@ -38,3 +38,9 @@ expect_count 'shift x  0 µm' 2000
 expect_count 'apart    0 µm from big' 2000
 expect_count 'verdict  in register' 2000
 expect_count 'dropped  m[0-9]*0, 1000 µm from the fit' 4000
+
+"$PROGRAM" marks layout --key big --brief > out
+expect_count '^big: key plate, fitted to 18000 of 20000 marks$' 1
+expect_count '^p[0-9]*: in register, 0 µm from big$' 2000
+expect_count 'shift x' 0
+expect_count 'dropped  m[0-9]*0, 1000 µm from the fit' 4000
