@@ -141,14 +141,14 @@ test "renaming the labels never changes corrections that have no warning, on lar
 }
 
 // Reports on a key and the plates that follow it. The layout has the marks of them all.
-fn key_report(plates: [List<Pair>], limit: Tolerance = 100) -> Report {
+fn key_report(plates: [List<Pair>], limit: Tolerance = 100, is_brief: Bool = false) -> Report {
   var scans = Map<Text, Marks>(), layout: Marks = Map()
   for i, pairs in plates {
     scans["{i}"] = Map.of(pairs, pair => (pair.label, pair.scanned))
     for pair in pairs { layout[pair.label] = pair.reference }
   }
 
-  build(scans, layout, 50, KeyChoice { name: "0", limit })
+  build(scans, layout, 50, KeyChoice { name: "0", limit, is_brief })
 }
 
 // A key and one other plate, which are laid on the scanner at any angle, and up to 100 mm off.
@@ -333,5 +333,34 @@ test "with a key, renaming the labels never changes corrections that have no war
     if before.plates[i].is_trusted {
       expect after.plates[i].lines[..8] == before.plates[i].lines[..8]
     }
+  }
+}
+
+// What `--brief` should make of a plate's section, going by the text of the full one.
+fn shortened(name: Str, full: Section) -> Section {
+  if not full.lines.has("  verdict  in register") { return full }
+
+  var lines: List<Text> = [
+    "{name}: in register, {number_after("  apart    ", full.lines)} µm from 0",
+  ]
+  lines.append(
+    full.lines.filter(line => ["  dropped", "  flagged", "  ignored"].any(s => line.starts_with(s)))
+  )
+  Section { ..full, lines }
+}
+
+test "--brief changes only the plates that are in register, and hides none of their marks" (
+  seed: u32,
+) {
+  var rng = random.new(seed)
+  for plates in [
+    hand_laid_proof(edit rng),
+    hand_laid_proof(edit rng),
+    doubtful_proof(7, edit rng),
+  ] {
+    limit = rng.below(1000)
+    full = key_report(plates, limit)
+    sections = List.filled_by(plates.size, i => shortened("{i}", full.plates[i]))
+    expect key_report(plates, limit, is_brief: true) == Report { ..full, plates: sections }
   }
 }
