@@ -134,8 +134,9 @@ text that's printed and the exit code.
 - Without a key, on a plate with up to 12 paired marks, corrections that have no warning stay the same,
   and still have none, whatever the paired marks' labels and order.
 - Each plate has its own section of the report. That has any warning, its corrections unless it's the
-  key, and any `apart`, `left` and verdict, or says that it's unsolvable. It has a line for each
-  dropped, flagged and ignored mark.
+  key, and any `apart`, `left` and verdict, or says that it's unsolvable. With `--brief`, a plate
+  that's in register has the short line instead. Either way, there's a line for each dropped, flagged
+  and ignored mark.
 - Unless the output is lost, the whole report is printed. The exit code is then 1 if any plate is
   unsolvable or has a warning, and otherwise 0.
 
@@ -152,6 +153,8 @@ With a key:
 - Where a plate and the key have up to 12 paired marks each, and the plate has no warning, its
   corrections, `apart`, `left` and verdict stay the same, and it still has no warning, whatever the
   paired marks' labels and order. So they do if both plates' marks are moved and turned alike, exactly.
+- With `--brief`, the heading and the section of any plate that isn't in register are just what they
+  are without it. So is the exit code, unless the output is lost.
 
 ## What's checked on every run
 The program stops with no report if one of these fails.

@@ -1,4 +1,6 @@
 // Solves every plate, and words the answers for the press operator.
+part brief
+
 import big { Integer }
 import printf { replace_control_chars }
 import ./correction { Correction }
@@ -29,6 +31,7 @@ pub fn build(
 
   // Each plate has its own section, in order.
   claim result.plates.size == plates.size
+  spec asks_brief = choice is some(chosen) and chosen.is_brief
   claim if find_key(choice, plates, layout, result.pivot, tolerance) returns key {
     every i, entry in plates.entry_list() {
       reports_on(
@@ -39,7 +42,26 @@ pub fn build(
         result.pivot,
         tolerance,
         key,
-        choice is some(chosen) and chosen.is_brief,
+        asks_brief,
+      )
+    }
+  }
+
+  // These let a proof compare two reports.
+  claim result.pivot == geometry.center(layout.values())
+  claim result.heading == heading_lines(result.pivot, choice?.name)
+  claim find_key(choice, plates, layout, result.pivot, tolerance) returns _
+  claim if find_key(choice, plates, layout, result.pivot, tolerance) returns key {
+    every i, entry in plates.entry_list() {
+      is_made_for(
+        result.plates[i],
+        entry.key,
+        entry.value,
+        layout,
+        result.pivot,
+        tolerance,
+        key,
+        asks_brief,
       )
     }
   }
@@ -52,7 +74,7 @@ pub fn build(
     sections.push(report_on(name, scanned, layout, pivot, tolerance, key, is_brief))
   }
 
-  Report { pivot, heading: heading_lines(pivot, choice), plates: sections }
+  Report { pivot, heading: heading_lines(pivot, choice?.name), plates: sections }
 }
 
 fn find_key(
@@ -63,6 +85,7 @@ fn find_key(
   tolerance: Tolerance,
 ) -> Key? {
   claim (result is none) == (choice is none)
+  claim has_no_gap(result)
   claim if result is some(key) {
     choice?.name == key.name
       and choice?.limit == key.gauge.limit
@@ -79,11 +102,16 @@ fn find_key(
   }
 }
 
-fn heading_lines(pivot: Position, choice: KeyChoice?) -> List<Text> {
+// The key has no verdict, so it never gets the short line.
+spec fn has_no_gap(key: Key?) -> Bool {
+  if key is some(held) and held.outcome is :solved(solution) { solution.gap is none }
+}
+
+fn heading_lines(pivot: Position, key_name: Text?) -> List<Text> {
   rest = "then turn and resize it about x {short(pivot.x)} mm, y {short(pivot.y)} mm."
-  if choice is some(chosen) {
+  if key_name is some(name) {
     return [
-      "Leave {replace_control_chars(chosen.name)} alone. Shift each other plate, {rest}",
+      "Leave {replace_control_chars(name)} alone. Shift each other plate, {rest}",
       "The axes are the layout's, and a positive turn goes from +x toward +y.",
     ]
   }
@@ -137,6 +165,7 @@ spec fn reports_on(
             :solved(solution) if is_brief and solution.gap?.verdict == Verdict.in_register =>
               section.lines.size == 1 + solution.dropped.size + pairing.unpaired.size
                 and shows_briefly(section.lines, shown, solution, key)
+                and solution.flagged.is_empty()
             :solved(solution) => section.lines.size
                 == 1 + row_count(solution) + pairing.unpaired.size
               and section.lines[0]
@@ -171,15 +200,14 @@ spec fn shows_solution(lines: [Text], solution: Solution, key: Key?) -> Bool {
     and every pair in solution.flagged { lists_far(lines, "flagged", pair, solution.fitted) }
 }
 
-// The short line leaves out no far mark: the dropped ones are listed, and none is flagged.
 spec fn shows_briefly(lines: [Text], name: Str, solution: Solution, key: Key?) -> Bool {
+  opaque
   solution.gap is some(measured)
     and key is some(held)
     and (if replace_control_chars(held.name) returns key_name {
       lines.first() == "{name}: in register, {measured.apart.decimal()} µm from {key_name}"
     })
     and (every pair in solution.dropped { lists_far(lines, "dropped", pair, solution.fitted) })
-    and solution.flagged.is_empty()
 }
 
 spec fn shows_correction(lines: [Text], correction: Correction) -> Bool {
@@ -227,22 +255,21 @@ fn report_on(
   key: Key? = none,
   is_brief: Bool = false,
 ) -> Section {
+  proved require has_no_gap(key)
   claim reports_on(result, name, scanned, layout, pivot, tolerance, key, is_brief)
 
   pairing = marks.pair_up(scanned, layout)
   outcome = outcome_for(name, pairing.pairs, pivot, tolerance, key)
   shown = replace_control_chars(name)
+  if is_brief and outcome is :solved(solution) and solution.gap?.verdict == Verdict.in_register {
+    return Section {
+      lines: brief_lines(shown, solution, key, pairing.unpaired),
+      is_trusted: outcome.is_trusted(),
+    }
+  }
+
   (title, rows) = match outcome {
     :unsolvable(reason) => ("{shown}: unsolvable: {describe_reason(reason)}", List<Text>())
-    // Its dropped and ignored marks are still listed, since none may be left out silently.
-    :solved(solution)
-        if is_brief and solution.gap is some(measured) and measured.verdict is :in_register => {
-      key_name = replace_control_chars(name_of(key))
-      (
-        "{shown}: in register, {measured.apart.decimal()} µm from {key_name}",
-        far_rows("dropped", solution.dropped, solution.fitted),
-      )
-    }
     :solved(solution) => {
       role = if solution.role is :key { "key plate, " } else { "" }
       (
@@ -255,9 +282,7 @@ fn report_on(
   var lines: List<Text> = [title]
   lines.extend(rows)
   lines.append(ignored_rows(pairing.unpaired))
-  prove if outcome is :solved(solution) and shows_solution(rows, solution, key) {
-    shows_solution(lines, solution, key)
-  } by {
+  prove if outcome is :solved(solution) { shows_solution(lines, solution, key) } by {
     if outcome is :solved(solution) { more_lines_show_it(rows, lines, solution, key) }
   }
 
@@ -283,6 +308,20 @@ fn outcome_for(
 
   held = key else return plate.solve(pairs, pivot, tolerance)
   if held.name == name { held.outcome } else { register.solve_other(pairs, held, pivot, tolerance) }
+}
+
+// The short line. Dropped and ignored marks still follow it, since none may be left out silently.
+fn brief_lines(name: Str, solution: Solution, key: Key?, unpaired: [Text]) -> List<Text> {
+  claim result.size == 1 + solution.dropped.size + unpaired.size
+  claim shows_briefly(result, name, solution, key)
+  claim every label in unpaired { lists_ignored(result, label) }
+
+  apart = solution.gap?.apart else panic("a plate that's in register has a gap")
+  key_name = replace_control_chars(name_of(key))
+  var lines: List<Text> = ["{name}: in register, {apart.decimal()} µm from {key_name}"]
+  lines.append(far_rows("dropped", solution.dropped, solution.fitted))
+  lines.append(ignored_rows(unpaired))
+  lines
 }
 
 fn solution_rows(solution: Solution, key: Key?) -> List<Text> {

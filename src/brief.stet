@@ -1,0 +1,94 @@
+// The proof that `--brief` changes only the plates that are in register, and never the exit code.
+// None of this is built into the program.
+part of report
+
+// Whether the two sections count alike for the exit code, and are the same unless it's in register.
+spec fn is_same_unless_in_register(full: Section, brief: Section) -> Bool {
+  brief.is_trusted == full.is_trusted
+    and (brief == full or full.lines.has("  verdict  in register"))
+}
+
+pub proof fn brief_changes_nothing_else(
+  plates: Map<Text, Marks>,
+  layout: Marks,
+  tolerance: Tolerance,
+  plain: KeyChoice,
+  briefly: KeyChoice,
+) {
+  require not layout.is_empty(), plates.has(plain.name)
+  require not plain.is_brief, briefly == KeyChoice { ..plain, is_brief: true }
+  claim if build(plates, layout, tolerance, plain) returns full {
+    if build(plates, layout, tolerance, briefly) returns brief {
+      brief.heading == full.heading
+        and brief.is_trusted() == full.is_trusted()
+        and every i in 0..plates.size {
+          is_same_unless_in_register(full.plates[i], brief.plates[i])
+        }
+    }
+  }
+
+  if build(plates, layout, tolerance, plain) returns full
+      and build(plates, layout, tolerance, briefly) returns brief
+      and find_key(plain, plates, layout, full.pivot, tolerance) returns key {
+    prove brief.pivot == full.pivot
+    prove identical(find_key(briefly, plates, layout, full.pivot, tolerance), key)
+    prove every i, entry in plates.entry_list() {
+      is_same_unless_in_register(full.plates[i], brief.plates[i])
+    } by {
+      brief_keeps_section(
+        full.plates[i],
+        brief.plates[i],
+        entry.key,
+        entry.value,
+        layout,
+        full.pivot,
+        tolerance,
+        key,
+      )
+    }
+  }
+}
+
+// Whether `section` is just what `report_on` returns.
+spec fn is_made_for(
+  section: Section,
+  name: Str,
+  scanned: Marks,
+  layout: Marks,
+  pivot: Position,
+  tolerance: Tolerance,
+  key: Key?,
+  is_brief: Bool,
+) -> Bool {
+  opaque
+  has_no_gap(key)
+    and report_on(name, scanned, layout, pivot, tolerance, key, is_brief) returns _
+    and section == report_on(name, scanned, layout, pivot, tolerance, key, is_brief)
+}
+
+proof fn brief_keeps_section(
+  full: Section,
+  brief: Section,
+  name: Str,
+  scanned: Marks,
+  layout: Marks,
+  pivot: Position,
+  tolerance: Tolerance,
+  key: Key?,
+) {
+  require is_made_for(full, name, scanned, layout, pivot, tolerance, key, false)
+  require is_made_for(brief, name, scanned, layout, pivot, tolerance, key, true)
+  claim is_same_unless_in_register(full, brief)
+
+  if marks.pair_up(scanned, layout) returns pairing
+      and outcome_for(name, pairing.pairs, pivot, tolerance, key) returns outcome {
+    if outcome is :solved(solution) and solution.gap?.verdict == Verdict.in_register {
+      prove reports_on(full, name, scanned, layout, pivot, tolerance, key, false)
+      prove shows_solution(full.lines, solution, key)
+      prove "  verdict  {describe_verdict(:in_register)}" == "  verdict  in register"
+      prove full.lines.has("  verdict  in register")
+    } else {
+      prove brief == full
+    }
+  }
+}
