@@ -52,6 +52,8 @@ proof fn turn_keeps_products(
     == (motion.a * motion.a + motion.b * motion.b) * inner(v, w)
   prove scale * outer(turned_v, turned_w)
     == (motion.a * motion.a + motion.b * motion.b) * outer(v, w)
+
+  // A rigid motion has the same factor on both sides, so it cancels.
   cancel(scale, inner(turned_v, turned_w), inner(v, w))
 }
 
