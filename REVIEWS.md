@@ -1,0 +1,47 @@
+# Reviews
+
+## 2027-01-07, after `--brief`
+**No bug was found.**
+
+### What was tried
+- About 9,500 drawn plates with 3 to 7 marks, against a separate model in exact fractions. They had
+  smudges, ties in rounding, marks on one line, missing and unknown labels, shuffled rows and turned
+  scans, with and without `--key` and `--brief`. Every number, verdict, listed mark, choice of warning
+  and exit code matched. So did the 23 given cases, and README.md's two reports.
+- 2,800 plates with 13 to 40 marks, up to a quarter of them smudged: just the smudges were dropped.
+  Color bars and clusters with one smudge, and 10 µm of noise at most, never lost a good mark.
+- 4,000 runs with coordinates from a nanometer to a kilometer, some mirrored: none crashed.
+- Odd files: a byte-order mark, CRLF, UTF-16, quotes, control characters, odd numbers, the same
+  content twice, a link, a pipe, and the report as input. Also wrong options, and a full or closed output.
+- One plate of 20,000 marks takes 5 s if it's noisy, and 15 s if it's stretched. With 500, it's 0.1 s.
+
+### For the owner to decide
+README.md or NOTES.md allows each of these, but they could mislead an operator. The worst is first.
+Positions are in millimeters. Unless it says otherwise, the key is perfect, the run has
+`--key K --brief`, and the exit code is 0 with no warning.
+
+1. **With over 12 marks, a smudge can be kept in place of a good mark.** The layout has L (10, 250),
+   R (690, 250), and 11 marks 5 mm apart, in rows of four from (340, 245). A plate is in register, but
+   R is smudged by +0.3 in y, and (355, 245) and (355, 250) are read 0.02 high. The good mark L is
+   dropped, and the plate gets `turn -0.05°` and `shift and turn it`. Without the 11th mark, it gets
+   `other marks agree nearly as well`. Should larger plates be checked for rivals too?
+2. **A stretched plate can be called in register.** The layout has five marks from (10, 10) to
+   (690, 10), and (10, 60), (10, 490) and (690, 490). The plate is stretched along y, so that the top
+   two are 0.4 high. It gets `in register, 22 µm from K`, with those two listed as dropped, at 403 and
+   382 µm. Should a dropped mark that's beyond the register limit qualify the verdict?
+3. **`--brief` doesn't show that a verdict rests on one corner.** The layout has the corners of
+   (10, 10) to (690, 490), and (20, 10) and (10, 20). A plate is turned by 0.023° about (10, 10), and
+   read to 0.01. With all six marks it's 330 µm apart. With just the three near (10, 10), it gets
+   `in register, 0 µm from K`. Without `--brief`, the title at least says `3 of 3 marks`. Should a
+   plate that lacks much of the layout get a warning?
+4. **A mark can be twice the limit from the key's, with nothing listed.** With those four corners,
+   move the key's BL and TR by -0.05 in x, and the plate's by +0.15. Move BR and TL by +0.05 on both.
+   Two pairs of crosses are 200 µm apart, and the plate gets `in register, 100 µm from K`.
+5. **A small smudge goes into the corrections.** With those four corners and no key, a smudge of +0.1
+   in x on TR gives `shift x -25 µm` and `size -49 µm/m`. With just BL, BR and TL, and a key, +0.12 on
+   TL isn't flagged, and makes a perfect plate `80 µm from K`.
+6. **The rounded turn can decide the verdict.** On a sheet of 1600 by 1200, with `--register 80`, a
+   plate that's only turned, by 0.0149°, gets `the shift and turn won't be enough`, with 85 µm left.
+   A finer turn would mend it fully.
+7. **`--brief` can print more than the ticket's one line,** as in 2. This is the open question in
+   NOTES.md. If those lines were hidden, nothing would show that the plate in 2 is 0.4 mm out.
