@@ -113,48 +113,53 @@ A set agrees if it has three or more marks, and is just the marks that are near 
 | 141 | The report went to a pipe that was closed, as by `head`. |
 
 ## What's proved
-These hold for every run that finishes. They start from the marks as they were read, and end at the
-text that's printed and the exit code.
-- Each scanned mark is paired once, with the reference mark that has its label, or is set aside
-  because there's none.
-- A plate is refused under the three-mark rule just when its marks break that rule, and the reason is
-  true of them. The marks that remain after dropping still meet it. Any other plate gets a fit, unless
-  the best one would shrink it to a point.
-- No other shift, turn and size has a smaller sum of squared distances to the kept marks.
+These hold for every report. They start from the marks and options as they were read, and end at the
+text that's printed and the exit code. The turn isn't proved, but is checked on every run.
+
+The marks:
+- Each scanned mark is paired once, with the layout's mark that has its label, or is ignored because
+  there's none.
+- A plate is refused under the three-mark rule just when it lacks three paired marks that aren't on one
+  line, in the layout or in the scan. The reason that's given is true. Any other plate gets a fit,
+  unless the best one would shrink it to a point.
+- Each paired mark is kept or dropped, and the kept ones still meet the three-mark rule.
+- A mark is dropped or flagged just when it's over the tolerance from the final fit. That goes by the
+  distance that's printed, which is the exact one, rounded to whole microns.
+- Nothing is dropped if every mark is near the fit of them all.
+- On a plate with up to 12 paired marks, the best set that agrees is kept: the largest, and of two as
+  large, the one that fits better. If it or one that's just as good breaks the three-mark rule, all of
+  the marks may be kept instead. Marks are never dropped to keep a worse set.
+
+The corrections:
+- No other shift, turn and size has a smaller sum of squared distances to the kept marks than the fit.
 - The shift undoes that fit at the center of the layout, to the nearest micron, and the size undoes it
   to the nearest micron per meter. Ties go to even. With a key, they undo the plate's placing instead.
-- Each paired mark is kept or dropped. It's dropped or flagged just when its exact distance from the
-  final fit, rounded to whole microns, is over the tolerance. That's the distance that's printed.
-- Nothing is dropped if every mark is near the fit of them all.
-- On a plate with up to 12 paired marks, marks are dropped only to keep the best set that agrees:
-  the largest, and of two as large, the one that fits better. That set is kept, unless it or one
-  that's just as good breaks the three-mark rule.
-- Corrections come with a warning just when one of the reasons above is true of the plate, and the
-  warning is for the first that is. That goes for the key's warning too.
-- Without a key, on a plate with up to 12 paired marks, corrections that have no warning stay the same,
-  and still have none, whatever the paired marks' labels and order.
-- Each plate has its own section of the report. That has any warning, its corrections unless it's the
-  key, and any `apart`, `left` and verdict, or says that it's unsolvable. With `--brief`, a plate
-  that's in register has the short line instead. Either way, there's a line for each dropped, flagged
-  and ignored mark.
-- Unless the output is lost, the whole report is printed. The exit code is then 1 if any plate is
+- A plate that has a fit gets a warning just when one of the reasons in the table above is true of it,
+  and the warning is for the first that is. That goes for the key too.
+- Without a key, take a plate with up to 12 paired marks and no warning. If you reorder its marks, or
+  rename them in both files, it has the same corrections, and still no warning.
+
+The report:
+- Each plate has its own section. That has any warning, its corrections unless it's the key, and any
+  `apart`, `left` and verdict, or says that it's unsolvable. With `--brief`, a plate that's in register
+  has the short line instead. Either way, there's a line for each dropped, flagged and ignored mark.
+- Unless writing it fails, the whole report is printed. The exit code is then 1 if any plate is
   unsolvable or has a warning, and otherwise 0.
 
 With a key:
-- Each plate's fit, and its kept, dropped and flagged marks, are what they are without one. If the key
-  has no fit, each plate that has one is unsolvable for that reason.
-- A plate's placing, followed by the key's fit, puts every point just where the plate's own fit does.
-  So undoing the placing brings the plate's fit onto the key's.
+- If the key has a fit, each plate's fit, and its kept, dropped and flagged marks, are what they are
+  without a key. If it has none, every plate is unsolvable, and only ignored marks are listed.
+- Undoing a plate's placing brings its fit exactly onto the key's, at every point.
 - `apart` is the farthest that the placing moves a corner of the layout's box, to the nearest micron,
   with ties to even. No point inside the box moves farther. `left` is the same after the printed shift
-  and a turn about the pivot that doesn't resize. That turn's angle is only tested.
-- A plate has a verdict just when neither it nor the key has a warning. That's "in register" just when
-  `apart` is within the limit, and "shift and turn it" just when only `left` is.
-- Where a plate and the key have up to 12 paired marks each, and the plate has no warning, its
-  corrections, `apart`, `left` and verdict stay the same, and it still has no warning, whatever the
-  paired marks' labels and order. So they do if both plates' marks are moved and turned alike, exactly.
-- With `--brief`, the heading and the section of any plate that isn't in register are just what they
-  are without it. So is the exit code, unless the output is lost.
+  and a turn about the layout's center, with no resizing. That turn's angle is only tested.
+- Each other plate that has a fit gets a verdict just when neither it nor the key has a warning. It's
+  "in register" just when `apart` is within the limit, and "shift and turn it" just when only `left` is.
+- Take a plate with no warning, where it and the key have up to 12 paired marks each. It has the same
+  corrections, `apart`, `left` and verdict, and still no warning, if you reorder the marks, rename them
+  in both files, or move and turn the whole scan exactly.
+- `--brief` doesn't change the heading, or the section of any plate that isn't in register. Nor does it
+  change the exit code, unless writing the report fails.
 
 ## What's checked on every run
 The program stops with no report if one of these fails.
@@ -163,11 +168,14 @@ The program stops with no report if one of these fails.
 - Each square root, for a size or a distance, is right. The proofs above rely on this check.
 
 ## What's only tested
-- That the search finds the smudged marks on a plate with over 12. Whatever it keeps is proved to
-  agree, but it can miss a better set. On drawn plates with 13 to 20 marks, it missed none with 15 µm
-  of noise, 5 to 8% with 35 µm, and about 20% of those that were stretched by 0.25 mm along one axis.
+- That the search finds the smudged marks on a plate with over 12 paired marks. If it drops any, the
+  rest are proved to agree. But it can miss a better set, and it doesn't look for rivals, so it can keep
+  a smudge and drop a good mark with no warning. On drawn plates with 13 to 20 marks, it never missed
+  the best set with 15 µm of noise. It missed it on 5 to 8% with 35 µm, and on about 20% of those that
+  were stretched by 0.25 mm along one axis.
 - That one smudge among perfect marks never gets a good one dropped.
-- Reading the files and the options, and the messages for those that are wrong.
+- Reading the files and the options: that good ones are accepted and read rightly, and that wrong ones
+  are refused with a message.
 - The report's heading, the order of a section's lines, and the wording of reasons, warnings and
   verdicts.
 - That the order of the rows doesn't change a plate's answer.
