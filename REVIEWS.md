@@ -45,3 +45,57 @@ Positions are in millimeters. Unless it says otherwise, the key is perfect, the 
    A finer turn would mend it fully.
 7. **`--brief` can print more than the ticket's one line,** as in 2. This is the open question in
    NOTES.md. If those lines were hidden, nothing would show that the plate in 2 is 0.4 mm out.
+
+## 2027-01-07, a second look, where the first didn't
+**No bug was found.**
+
+### What was tried
+- 2,100 drawn plates with 8 to 30 marks, against a separate model in floating point. All had a key, a
+  turned scan, a missing mark, and varied `--tolerance` and `--register`. Every number, verdict, listed
+  mark, warning and exit code matched, and `--brief` changed only the plates in register. The choice of
+  kept marks was checked on those with up to 12.
+- About 1,500 runs with mirrored squares whose fit is nearly a point, and half turns: none crashed.
+- Bowed, skewed, wavy, split and mirrored sheets of up to 7,000 marks took 2.3 s at most. So did 200
+  plates of junk, at 12, 13, 20 and 21 marks.
+- A stretch that every plate shares, a wrong layout, wrong units, and a mark list cut at every byte.
+- Joined and repeated options, the largest limits, swapped files, a folder, a file name that isn't
+  UTF-8, CR line ends, stray quotes and invisible characters. One quibble: a plate name that's just a
+  zero-width space isn't refused as blank.
+
+### For the owner to decide
+These follow the rules in README.md and NOTES.md, but could mislead an operator. The worst is first.
+Positions are in millimeters. In each, the exit code is 0 with no warning.
+
+1. **A stretch that the key shares can move a good plate, or pass a bad one.** The layout has nine
+   marks, at x 10, 350 and 690, and y 10, 250 and 490. The paper has stretched, so on both plates the
+   rows are at y 10, 250.1 and 490.2. The mark at (10, 250) is read as 250.12 on the key, and 250.08 on
+   the plate. So eight pairs of crosses coincide, but the plate gets `shift y +92 µm`, `apart 101 µm`
+   and `shift and turn it`. The key's bottom row is listed as dropped, and the plate's top row. Move the
+   whole plate by +0.18 in y, and it gets `in register, 97 µm`. With 7 µm of noise on that sheet, 7 of 200
+   plates that were in register were told otherwise. README.md does say to distrust a stretched sheet.
+   Should a plate get a warning when it and the key keep different marks?
+2. **A layout mark that's far off the sheet changes the shifts and the verdict.** Take
+   examples/layout.csv, a perfect key, and a plate that's 100 µm/m too large about (350, 250). It's
+   `in register`, at 42 µm. Add a layout mark at (1390, 490) that no plate has, as from a larger job.
+   The plate then gets `shift x -35 µm` and `shift and turn it`, and only the heading's pivot shows why.
+   Or mistype TR's x as 6900. TR is dropped, but the plate gets `shift x -310 µm`, `apart 655 µm` and
+   `won't be enough`. Should the box leave out marks that no plate keeps?
+3. **Two ditto marks in an unused column swallow a row.** With examples/layout.csv and the list below,
+   K is `fitted to 3 of 3 marks`, and TR isn't mentioned. Without the quotes, TR is listed as dropped.
+   It's valid CSV, with a note of two lines. Should a line break in a cell be refused?
+
+       plate,label,x,y,note
+       K,BL,10,10,ok
+       K,BR,690,10,"
+       K,TR,690.4,490,"
+       K,TL,10,490,
+
+4. **A file that's cut short can give wrong corrections.** Cut examples/marks.csv after
+   `magenta,TL,9.952,490`. Magenta gets `shift y -57 µm` in place of -79, from `4 of 4 marks`, and yellow
+   is gone. A warning for a plate that lacks marks, as in the first review's case 3, would show it.
+5. **Marks that are almost on one line hide a mirrored scan.** The layout is (10, 10), (350, 10.03) and
+   (690, 10), and the scan's y is 500 less the true one. A plate that's 0.3 high gets
+   `shift y +300 µm`, which doubles its error. With examples/layout.csv, a mirrored scan is warned of.
+   README.md asks for the same axes. Should the three-mark rule need a mark well off the line?
+6. **Inches in both files pass for millimeters.** A plate that's 800 µm out gets
+   `in register, 31 µm from K`. Only the heading's pivot shows it. Should a tiny layout get a warning?
