@@ -475,6 +475,22 @@ test "bad input is refused, with the file's name" with scenarios {
   })
 }
 
+test "ditto marks on two rows running are refused, and don't swallow a row" with scenarios {
+  marks_file = """
+    plate,label,x,y,note
+    black,BL,10,10,ok
+    black,BR,690,10,"
+    black,TR,690.4,490,"
+    black,TL,10,490,
+
+    """
+  with_marks("", () => {
+    write_file("marks", marks_file)
+    write_file("layout", inset_layout)
+    expect run_command("marks layout") == refusal("marks: line 3: a quoted cell has a line break")
+  })
+}
+
 fn expect_key_report(
   rows: Str,
   exit_code: u8,
