@@ -62,6 +62,25 @@ test "other columns and empty rows never change what's read" (seed: u32) {
   expect read_plates(text) == Map.of_pairs([("K", expected)])
 }
 
+// Lines that each look like a mark or an empty row, with quotes in any of their free cells.
+test "each line that isn't an empty row is read as one mark, or the file is refused" (seed: u32) {
+  var rng = random.new(seed)
+  notes: List<Text> = ["", "ok", "\"a, b\"", "\"\"", "\"", "\"", "\"a", "b\"", "\"\"\""]
+  for _ in 0..50 {
+    var text = "plate,label,x,y,{notes[rng.below(notes.size)]}", expected: Marks = Map()
+    for i in 0..=rng.below(4) {
+      text.add(["\n", "\r\n", "\n\n", "\n,,\n", "\r"][rng.below(5)])
+      text.add("K,m{i},{i},7,{notes[rng.below(notes.size)]}")
+      expected["m{i}"] = at(Millimeters(i), 7)
+    }
+
+    if layout_error(text) == "accepted" { expect read_layout(text) == expected }
+    if plates_error(text) == "accepted" {
+      expect read_plates(text) == Map.of_pairs([("K", expected)])
+    }
+  }
+}
+
 test "a column that's needed can't be there twice" {
   header = each("label,x,y,x", "label,x,y, Y", "LABEL,x,y,label")
   expect layout_error("{header}\na,1,2,3") == "line 1: two columns have the same name"
