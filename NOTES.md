@@ -28,6 +28,7 @@
     within the register limit.
 12. A plate that isn't in register is reported just the same with `--brief` as without it.
 13. `--brief` never changes the exit code of a run with a key.
+14. After the header, every line that isn't an empty row is read as one mark, or the file is refused.
 
 ## Other rules
 - A mark is far if it's over 50 µm from the fit, and `--tolerance` changes that.
@@ -59,6 +60,8 @@
 - A label that's repeated in the layout or on one plate is refused, as is a blank name, a file with
   no marks, a needed column that's there twice, or a row that's longer or shorter than the header. A
   layout mark that a plate doesn't have is no error.
+- A line break in a cell is an LF or a CR, and it's refused even in a row that's otherwise empty. A row
+  that isn't valid CSV, as when its quote is never closed, is refused for that instead.
 - Labels and plate names are matched by their exact spelling, apart from spaces around them. Column
   names ignore case and order. Other columns and empty rows are skipped.
 - Plates are reported in the order that they first appear, and far marks from the farthest. Marks that

@@ -76,6 +76,10 @@ The rest of the report and the exit code are the same as without `--brief`.
 Both files are UTF-8 CSV with a header row, and positions are in millimeters, on the same axes. The
 mark list has the columns `plate,label,x,y`, and the layout has `label,x,y`.
 
+Each row has to be on one line. A file with a line break in a quoted cell is refused, even if that's in
+the header or an unused column, and the message names the line where the row begins. Otherwise two ditto
+marks (`"`) would hide a row.
+
 ## Reading the report
 - The numbers are **corrections**: a plate that landed 50 µm too far along x gets `-50 µm`. Size is in
   microns per meter, so `-100 µm/m` means shrinking it by 0.01%. A positive turn is counterclockwise
@@ -176,6 +180,7 @@ The program stops with no report if one of these fails.
 - That one smudge among perfect marks never gets a good one dropped.
 - Reading the files and the options: that good ones are accepted and read rightly, and that wrong ones
   are refused with a message.
+- That after the header, each line that isn't an empty row is read as one mark, or the file is refused.
 - The report's heading, the order of a section's lines, and the wording of reasons, warnings and
   verdicts.
 - That the order of the rows doesn't change a plate's answer.

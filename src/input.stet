@@ -68,6 +68,11 @@ fn each_row(text: Str, columns: [Str], handle: fn(Row) fails InputError) {
 // Moves to the next row that isn't empty. A spreadsheet saves an empty one as a line of commas.
 fn next_row(edit reader: csv.Reader) -> Bool {
   while (reader.next() catch e { fail malformed(e.line, e.kind) }) {
+    // CSV allows this, but then two stray quotes would hide every row between them.
+    if reader.row.any(cell => cell.has('\n') or cell.has('\r')) {
+      fail at_line(reader.line, "a quoted cell has a line break")
+    }
+
     if not reader.row.all(cell => cell.is_blank()) { return true }
   }
 

@@ -81,6 +81,22 @@ test "each line that isn't an empty row is read as one mark, or the file is refu
   }
 }
 
+test "a line break in any cell is refused, at the line where its row begins" {
+  (template, line) = each(
+    ("plate,label,x,y,\"no~te\"\nK,a,1,2,", 1),
+    ("\n\"~\"\nplate,label,x,y\nK,a,1,2", 2),
+    ("plate,label,x,y\n\"K~\",a,1,2", 2),
+    ("plate,label,x,y\nK,\"a~b\",1,2", 2),
+    ("plate,label,x,y\nK,a,\"~1\",2", 2),
+    ("plate,label,x,y,note\r\n\r\nK,a,1,2,\"b~c~d\"", 3),
+    ("plate,label,x,y\nK,a,1,2\n,\"~\",,", 3),
+    ("plate,label,x,y\nK,a,1,2\nK,\"b~\"", 3),
+  )
+  text = template.replace("~", each("\n", "\r\n", "\r"))
+  expect layout_error(text) == "line {line}: a quoted cell has a line break"
+  expect plates_error(text) == "line {line}: a quoted cell has a line break"
+}
+
 test "a column that's needed can't be there twice" {
   header = each("label,x,y,x", "label,x,y, Y", "LABEL,x,y,label")
   expect layout_error("{header}\na,1,2,3") == "line 1: two columns have the same name"

@@ -455,7 +455,7 @@ test "too large comes after far marks, and before a rival" with scenarios {
 }
 
 test "a name can't send codes to the terminal" with scenarios {
-  expect_report("\u{1b}[2J,\"a\nb\",0,0", 1, """
+  expect_report("\u{1b}[2J,\"a\u{8}b\",0,0", 1, """
     \u{fffd}[2J: unsolvable: fewer than three of its marks are paired with the layout
       ignored  a\u{fffd}b, which isn't in the layout
     """)
