@@ -1,5 +1,5 @@
 // Solves every plate, and words the answers for the press operator.
-part brief
+part brief, trust
 
 import big { Integer }
 import printf { replace_control_chars }
