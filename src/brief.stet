@@ -29,9 +29,9 @@ pub proof fn brief_changes_nothing_else(
 
   if build(plates, layout, tolerance, plain) returns full
       and build(plates, layout, tolerance, briefly) returns brief
-      and find_key(plain, plates, layout, full.pivot, tolerance) returns key {
-    prove brief.pivot == full.pivot
-    prove identical(find_key(briefly, plates, layout, full.pivot, tolerance), key)
+      and find_key(plain, plates, layout, full.sheet, tolerance) returns key {
+    prove brief.sheet == full.sheet
+    prove identical(find_key(briefly, plates, layout, full.sheet, tolerance), key)
     prove every i, entry in plates.entry_list() {
       is_same_unless_in_register(full.plates[i], brief.plates[i])
     } by {
@@ -41,7 +41,7 @@ pub proof fn brief_changes_nothing_else(
         entry.key,
         entry.value,
         layout,
-        full.pivot,
+        full.sheet,
         tolerance,
         key,
       )
@@ -55,15 +55,15 @@ spec fn is_made_for(
   name: Str,
   scanned: Marks,
   layout: Marks,
-  pivot: Position,
+  sheet: Sheet,
   tolerance: Tolerance,
   key: Key?,
   is_brief: Bool,
 ) -> Bool {
   opaque
   has_no_gap(key)
-    and report_on(name, scanned, layout, pivot, tolerance, key, is_brief) returns _
-    and section == report_on(name, scanned, layout, pivot, tolerance, key, is_brief)
+    and report_on(name, scanned, layout, sheet, tolerance, key, is_brief) returns _
+    and section == report_on(name, scanned, layout, sheet, tolerance, key, is_brief)
 }
 
 proof fn brief_keeps_section(
@@ -72,18 +72,18 @@ proof fn brief_keeps_section(
   name: Str,
   scanned: Marks,
   layout: Marks,
-  pivot: Position,
+  sheet: Sheet,
   tolerance: Tolerance,
   key: Key?,
 ) {
-  require is_made_for(full, name, scanned, layout, pivot, tolerance, key, false)
-  require is_made_for(brief, name, scanned, layout, pivot, tolerance, key, true)
+  require is_made_for(full, name, scanned, layout, sheet, tolerance, key, false)
+  require is_made_for(brief, name, scanned, layout, sheet, tolerance, key, true)
   claim is_same_unless_in_register(full, brief)
 
   if marks.pair_up(scanned, layout) returns pairing
-      and outcome_for(name, pairing.pairs, pivot, tolerance, key) returns outcome {
+      and outcome_for(name, pairing.pairs, sheet, tolerance, key) returns outcome {
     if outcome is :solved(solution) and solution.gap?.verdict == Verdict.in_register {
-      prove reports_on(full, name, scanned, layout, pivot, tolerance, key, false)
+      prove reports_on(full, name, scanned, layout, sheet, tolerance, key, false)
       prove shows_solution(full.lines, solution, key)
       prove "  verdict  {describe_verdict(:in_register)}" == "  verdict  in register"
       prove full.lines.has("  verdict  in register")

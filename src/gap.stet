@@ -2,11 +2,8 @@
 import big { Integer }
 import ./correction { Correction, is_over }
 import ./fit { Fit, Similarity, Tolerance, exact, is_distance, is_within }
-import ./geometry { Position }
+import ./geometry { Position, Sheet }
 import ./marks { Pair }
-
-// The register limit, and the corners of the layout that it's applied to.
-pub data Gauge { corners: [Position; 4], limit: Tolerance }
 
 pub type Verdict = in_register | shift_and_turn | not_enough
 
@@ -26,27 +23,27 @@ pub spec fn is_gap(
   gap: Gap,
   placing: Fit,
   printed: Correction,
-  pivot: Position,
-  gauge: Gauge,
+  sheet: Sheet,
+  limit: Tolerance,
 ) -> Bool {
-  is_farthest_move(gap.apart.value(), exact(placing), gauge.corners)
-    and (if printed.shift_and_turn(pivot) returns press {
+  is_farthest_move(gap.apart.value(), exact(placing), sheet.corners)
+    and (if printed.shift_and_turn(sheet.pivot) returns press {
       if placing.then(press) returns mended {
-        is_farthest_move(gap.left.value(), exact(mended), gauge.corners)
+        is_farthest_move(gap.left.value(), exact(mended), sheet.corners)
       }
     })
-    and (gap.verdict is :in_register) == (gap.apart.value() <= gauge.limit)
-    and (gap.verdict is :shift_and_turn) == (gap.left.value() <= gauge.limit < gap.apart.value())
+    and (gap.verdict is :in_register) == (gap.apart.value() <= limit)
+    and (gap.verdict is :shift_and_turn) == (gap.left.value() <= limit < gap.apart.value())
 }
 
-pub fn measure(placing: Fit, printed: Correction, pivot: Position, gauge: Gauge) -> Gap {
-  claim is_gap(result, placing, printed, pivot, gauge)
+pub fn measure(placing: Fit, printed: Correction, sheet: Sheet, limit: Tolerance) -> Gap {
+  claim is_gap(result, placing, printed, sheet, limit)
 
-  apart = farthest_move(placing, gauge.corners)
-  left = farthest_move(placing.then(printed.shift_and_turn(pivot)), gauge.corners)
-  verdict: Verdict = if not is_over(apart, gauge.limit) {
+  apart = farthest_move(placing, sheet.corners)
+  left = farthest_move(placing.then(printed.shift_and_turn(sheet.pivot)), sheet.corners)
+  verdict: Verdict = if not is_over(apart, limit) {
     :in_register
-  } else if not is_over(left, gauge.limit) {
+  } else if not is_over(left, limit) {
     :shift_and_turn
   } else {
     :not_enough

@@ -76,6 +76,16 @@ pub fn corners(positions: [Position]) -> [Position; 4] {
   ]
 }
 
+// What every plate is judged by: the corners of the box around the layout's marks, and its center.
+pub data Sheet { pivot: Position, corners: [Position; 4] }
+
+pub fn sheet_around(positions: [Position]) -> Sheet {
+  require not positions.is_empty()
+  claim is_center(result.pivot, positions) and is_box_around(result.corners, positions)
+
+  Sheet { pivot: center(positions), corners: corners(positions) }
+}
+
 fn extremes(values: [Coordinate]) -> (Coordinate, Coordinate) {
   (values.min() else panic("there's a value"), values.max() else panic("there's a value"))
 }

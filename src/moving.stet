@@ -6,12 +6,12 @@ pub proof fn motion_keeps_marks(
   pairs: [Pair],
   moved: [Pair],
   motion: fit.Similarity,
-  pivot: Position,
+  sheet: Sheet,
   tolerance: Tolerance,
 ) {
   require pairs.size <= 12, are_moved(pairs, moved, motion)
-  claim if solve(pairs, pivot, tolerance) returns outcome {
-    if solve(moved, pivot, tolerance) returns moved_outcome {
+  claim if solve(pairs, sheet, tolerance) returns outcome {
+    if solve(moved, sheet, tolerance) returns moved_outcome {
       if outcome is :solved(solution) and has_good_marks(solution) {
         moved_outcome is :solved(other)
           and has_good_marks(other)
@@ -21,11 +21,11 @@ pub proof fn motion_keeps_marks(
     }
   }
 
-  if solve(pairs, pivot, tolerance) returns :solved(solution) and has_good_marks(solution) {
+  if solve(pairs, sheet, tolerance) returns :solved(solution) and has_good_marks(solution) {
     winner = beside(best_fit(solution.kept), pairs, moved, tolerance)
-    trusted_is_winner(pairs, pivot, tolerance)  // Good marks beat every other set.
+    trusted_is_winner(pairs, sheet, tolerance)  // Good marks beat every other set.
     winner_moves(solution.kept, pairs, moved, motion, tolerance)
-    winner_is_kept(winner, moved, pivot, tolerance)
+    winner_is_kept(winner, moved, sheet, tolerance)
     fit.fit_moves(solution.kept, winner, motion)
   }
 }

@@ -7,7 +7,7 @@ import ./fit {
   Fit, Tolerance, are_moved, best_fit, exact, has_fit, is_balanced, is_within, squared_error,
 }
 import ./gap { Gap }
-import ./geometry { Position }
+import ./geometry { Sheet }
 import ./marks { Defect, Pair, meets_three_mark_rule }
 import ./outliers { Consensus, max_marks_for_all_sets, split }
 
@@ -34,14 +34,14 @@ pub type Outcome = solved(Solution) | unsolvable(Unsolvable)
 // Marks are dropped only if the best consensus meets the three-mark rule. The next best won't do,
 // since it may have a smudge in place of a good mark. Otherwise all are kept, and the far ones are
 // flagged.
-pub fn solve(pairs: [Pair], pivot: Position, tolerance: Tolerance) -> Outcome {
+pub fn solve(pairs: [Pair], sheet: Sheet, tolerance: Tolerance) -> Outcome {
   claim (result is :unsolvable(:breaks_rule(_))) == not meets_three_mark_rule(pairs)
   claim if result is :unsolvable(:breaks_rule(defect)) { marks.has_defect(pairs, defect) }
   claim if result is :unsolvable(:no_fit) { fit.shrinks_to_point(pairs) }
   claim if result is :solved(solution) {
     meets_three_mark_rule(solution.kept)
       and is_balanced(exact(solution.fitted), solution.kept)
-      and shifts_back(solution.correction, solution.fitted, pivot)
+      and shifts_back(solution.correction, solution.fitted, sheet.pivot)
       and turns_back(solution.correction.turn, solution.fitted)
       and resizes_back(solution.correction, solution.fitted)
   }
@@ -55,7 +55,7 @@ pub fn solve(pairs: [Pair], pivot: Position, tolerance: Tolerance) -> Outcome {
   // The corrections depend on the kept marks alone, and those agree unless some are flagged.
   claim if result is :solved(solution) {
     exact(solution.fitted) == best_fit(solution.kept)
-      and solution.correction == correction.undo(solution.fitted, pivot)
+      and solution.correction == correction.undo(solution.fitted, sheet.pivot)
       and if solution.flagged.is_empty() { agrees(solution.kept, pairs, tolerance) }
   }
 
@@ -113,7 +113,11 @@ pub fn solve(pairs: [Pair], pivot: Position, tolerance: Tolerance) -> Outcome {
   }
 
   if overall is some(fitted) and split(pairs, fitted, tolerance).far.is_empty() {
-    return :solved(Solution { fitted, correction: correction.undo(fitted, pivot), kept: pairs })
+    return :solved(Solution {
+      fitted,
+      correction: correction.undo(fitted, sheet.pivot),
+      kept: pairs,
+    })
   }
 
   best = outliers.find_consensus(pairs, tolerance)
@@ -124,7 +128,7 @@ pub fn solve(pairs: [Pair], pivot: Position, tolerance: Tolerance) -> Outcome {
     Consensus { fitted, kept, dropped } = found
     return :solved(Solution {
       fitted,
-      correction: correction.undo(fitted, pivot),
+      correction: correction.undo(fitted, sheet.pivot),
       kept,
       dropped,
       has_rival,
@@ -133,7 +137,12 @@ pub fn solve(pairs: [Pair], pivot: Position, tolerance: Tolerance) -> Outcome {
 
   fitted = overall else return :unsolvable(:no_fit)
   flagged = split(pairs, fitted, tolerance).far
-  :solved(Solution { fitted, correction: correction.undo(fitted, pivot), kept: pairs, flagged })
+  :solved(Solution {
+    fitted,
+    correction: correction.undo(fitted, sheet.pivot),
+    kept: pairs,
+    flagged,
+  })
 }
 
 // Whether `set` meets the three-mark rule, and beats each set that agrees but doesn't meet it.

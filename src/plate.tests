@@ -1,9 +1,9 @@
 import random
-import ./geometry { Coordinate, Millimeters }
+import ./geometry { Coordinate, Millimeters, Position }
 import ./model
-import ./samples { ExtremeRows, at, doubtful_sheet, extreme_sheet, mark }
+import ./samples { ExtremeRows, at, doubtful_sheet, extreme_sheet, mark, plain_sheet }
 
-fn outcome(pairs: [Pair]) -> Outcome { solve(pairs, at(350, 250), 50) }
+fn outcome(pairs: [Pair]) -> Outcome { solve(pairs, plain_sheet(), 50) }
 
 fn solution_of(pairs: [Pair]) -> Solution {
   :solved(solution) = outcome(pairs) else panic("this plate is solvable")
@@ -41,10 +41,10 @@ test "a smudge among three marks is flagged" {
 test "a mark is far only if it's over the tolerance" {
   // The middle mark pulls the fit a fifth of the way toward itself, which leaves it 80 µm away.
   pairs = [mark(0, 0), mark(700, 0), mark(700, 500), mark(0, 500), mark(350, 250, 0.1)]
-  expect solve(pairs, at(0, 0), 80) is :solved(loose)
+  expect solve(pairs, plain_sheet(), 80) is :solved(loose)
     and loose.kept == pairs
     and loose.flagged.is_empty()
-  expect solve(pairs, at(0, 0), 79) is :solved(tight) and tight.dropped == [pairs[4]]
+  expect solve(pairs, plain_sheet(), 79) is :solved(tight) and tight.dropped == [pairs[4]]
 }
 
 test "a mark that's a hair over the tolerance is dropped" {

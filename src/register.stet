@@ -3,16 +3,16 @@ part steady
 
 import ./correction { resizes_back, shifts_back, turns_back }
 import ./fit { Fit, Similarity, Tolerance, exact, is_proper }
-import ./gap { Gauge }
-import ./geometry { Position }
+import ./gap
+import ./geometry { Position, Sheet }
 import ./marks { Pair }
 import ./plate { Outcome, Solution, first_reason, has_good_marks }
 
-pub data Key { name: Text, outcome: Outcome, gauge: Gauge }
+pub data Key { name: Text, outcome: Outcome, limit: Tolerance }
 
-pub fn solve_key(pairs: [Pair], pivot: Position, tolerance: Tolerance) -> Outcome {
+pub fn solve_key(pairs: [Pair], sheet: Sheet, tolerance: Tolerance) -> Outcome {
   // Only its role differs from what it gets without a key, and with that its warning.
-  claim if plate.solve(pairs, pivot, tolerance) returns alone {
+  claim if plate.solve(pairs, sheet, tolerance) returns alone {
     if alone is :solved(own) {
       result == :solved(Solution { ..own, role: :key })
     } else {
@@ -25,20 +25,20 @@ pub fn solve_key(pairs: [Pair], pivot: Position, tolerance: Tolerance) -> Outcom
       and solution.doubt() == first_reason(solution, pairs, tolerance)
   }
 
-  match plate.solve(pairs, pivot, tolerance) {
+  match plate.solve(pairs, sheet, tolerance) {
     :solved(solution) => :solved(Solution { ..solution, role: :key })
     :unsolvable(reason) => :unsolvable(reason)
   }
 }
 
 // Solves any plate but the key. Its marks are fitted just as they are without a key.
-pub fn solve_other(pairs: [Pair], key: Key, pivot: Position, tolerance: Tolerance) -> Outcome {
-  claim if plate.solve(pairs, pivot, tolerance) returns alone {
+pub fn solve_other(pairs: [Pair], key: Key, sheet: Sheet, tolerance: Tolerance) -> Outcome {
+  claim if plate.solve(pairs, sheet, tolerance) returns alone {
     match (alone, key.outcome) {
       (:unsolvable(_), _) => result == alone
       (:solved(_), :unsolvable(_)) => result == :unsolvable(:key_has_no_fit)
       (:solved(own), :solved(held)) =>
-        result is :solved(solution) and follows(solution, own, held, pivot, key.gauge)
+        result is :solved(solution) and follows(solution, own, held, sheet, key.limit)
     }
   }
 
@@ -50,23 +50,23 @@ pub fn solve_other(pairs: [Pair], key: Key, pivot: Position, tolerance: Toleranc
   claim if result is :solved(solution) {
     (solution.gap is not none) == (solution.doubt() is none and key.outcome.is_trusted())
       and if solution.gap is some(measured) {
-        (measured.verdict is :in_register) == (measured.apart.value() <= key.gauge.limit)
+        (measured.verdict is :in_register) == (measured.apart.value() <= key.limit)
       }
   }
 
-  outcome = plate.solve(pairs, pivot, tolerance)
+  outcome = plate.solve(pairs, sheet, tolerance)
   :solved(own) = outcome else return outcome
   :solved(key_solution) = key.outcome else return :unsolvable(:key_has_no_fit)
 
   placing = place_on_layout(own.fitted, key_solution.fitted)
   var solution = Solution {
     ..own,
-    correction: correction.undo(placing, pivot),
+    correction: correction.undo(placing, sheet.pivot),
     role: :follower(key_has_warning: key_solution.doubt() is not none),
   }
 
   if solution.doubt() is none {
-    solution.gap = gap.measure(placing, solution.correction, pivot, key.gauge)
+    solution.gap = gap.measure(placing, solution.correction, sheet, key.limit)
   }
 
   :solved(solution)
@@ -77,8 +77,8 @@ spec fn follows(
   solution: Solution,
   own: Solution,
   key: Solution,
-  pivot: Position,
-  gauge: Gauge,
+  sheet: Sheet,
+  limit: Tolerance,
 ) -> Bool {
   solution == Solution {
     ..own,
@@ -88,13 +88,13 @@ spec fn follows(
   }
     and if place_on_layout(own.fitted, key.fitted) returns placing {
       (if is_proper(exact(key.fitted)) { is_proper(exact(placing)) })
-        and solution.correction == correction.undo(placing, pivot)
-        and shifts_back(solution.correction, placing, pivot)
+        and solution.correction == correction.undo(placing, sheet.pivot)
+        and shifts_back(solution.correction, placing, sheet.pivot)
         and turns_back(solution.correction.turn, placing)
         and resizes_back(solution.correction, placing)
         and if solution.gap is some(measured) {
-          measured == gap.measure(placing, solution.correction, pivot, gauge)
-            and gap.is_gap(measured, placing, solution.correction, pivot, gauge)
+          measured == gap.measure(placing, solution.correction, sheet, limit)
+            and gap.is_gap(measured, placing, solution.correction, sheet, limit)
         }
     }
 }

@@ -1,10 +1,9 @@
 import ./geometry { Millimeters }
 import ./plate { Doubt }
-import ./samples { ExtremeRows, at, extreme_sheet, mark }
+import ./samples { ExtremeRows, at, extreme_sheet, mark, plain_sheet }
 
 fn key_of(pairs: [Pair]) -> Key {
-  gauge = Gauge { corners: geometry.corners([at(0, 0), at(700, 500)]), limit: 100 }
-  Key { name: "K", outcome: solve_key(pairs, at(350, 250), 50), gauge }
+  Key { name: "K", outcome: solve_key(pairs, plain_sheet(), 50), limit: 100 }
 }
 
 fn solution_in(outcome: Outcome) -> Solution {
@@ -12,8 +11,8 @@ fn solution_in(outcome: Outcome) -> Solution {
   solution
 }
 
-fn follower(pairs: [Pair], key: Key) -> Solution {
-  solution_in(solve_other(pairs, key, at(350, 250), 50))
+fn follower(pairs: [Pair], key: Key, sheet: Sheet = plain_sheet()) -> Solution {
+  solution_in(solve_other(pairs, key, sheet, 50))
 }
 
 // Marks in two rows that are all shifted by `dx`. The first `smudged` are each out by another
@@ -59,13 +58,13 @@ test "any warning on the key reaches the other plates, after their own" {
 test "what's left with no turn is rounded exactly, with ties to even" {
   // The plate is larger than the key. That moves each corner of this box by five times `step`.
   (step, left) = each<(Millimeters, Int)>((0.0201, 100), (0.020101, 101), (0.0203, 102))
-  corners = geometry.corners([at(-50, -50), at(750, 550)])
-  key = Key { ..key_of(two_rows(4)), gauge: Gauge { corners, limit: 100 } }
+  sheet = geometry.sheet_around([at(-50, -50), at(750, 550)])
+  key = key_of(two_rows(4))
   pairs = [(-1, -1), (1, -1), (1, 1), (-1, 1)].map(((x, y)) => {
     mark(Millimeters(350 + 400 * x), Millimeters(250 + 300 * y), step * 4 * x + 1, step * 3 * y)
   })
 
-  measured = follower(pairs, key).gap else panic("it has no warning")
+  measured = follower(pairs, key, sheet).gap else panic("it has no warning")
   expect measured.left.to_int() == left
   expect measured.verdict == if left == 100 { :shift_and_turn } else { :not_enough }
 }
@@ -73,8 +72,8 @@ test "what's left with no turn is rounded exactly, with ties to even" {
 test "extreme positions get an answer" (key_rows: ExtremeRows, rows: ExtremeRows, extra: u8) {
   key = key_of(extreme_sheet(key_rows, extra))
   pairs = extreme_sheet(rows, extra / 3)
-  expect (solve_other(pairs, key, at(350, 250), 50) is :solved(_))
-    == (key.outcome is :solved(_) and plate.solve(pairs, at(350, 250), 50) is :solved(_))
+  expect (solve_other(pairs, key, plain_sheet(), 50) is :solved(_))
+    == (key.outcome is :solved(_) and plate.solve(pairs, plain_sheet(), 50) is :solved(_))
 }
 
 test "the largest plate can follow the smallest key, and the smallest the largest" {

@@ -12,12 +12,12 @@ spec fn unlabeled(pair: Pair) -> Pair { Pair { ..pair, label: "" } }
 pub proof fn labels_are_ignored(
   pairs: [Pair],
   renamed: [Pair],
-  pivot: Position,
+  sheet: Sheet,
   tolerance: Tolerance,
 ) {
   require pairs.size <= 12, are_same_marks(pairs, renamed)
-  claim if solve(pairs, pivot, tolerance) returns outcome {
-    if solve(renamed, pivot, tolerance) returns renamed_outcome {
+  claim if solve(pairs, sheet, tolerance) returns outcome {
+    if solve(renamed, sheet, tolerance) returns renamed_outcome {
       if outcome is :solved(solution) and solution.doubt() is none {
         renamed_outcome is :solved(other)
           and other.doubt() is none
@@ -26,7 +26,7 @@ pub proof fn labels_are_ignored(
     }
   }
 
-  labels_keep_fit(pairs, renamed, pivot, tolerance)
+  labels_keep_fit(pairs, renamed, sheet, tolerance)
 }
 
 // Whether the marks of a plate with up to 12 give no reason for a warning.
@@ -36,15 +36,10 @@ pub spec fn has_good_marks(solution: Solution) -> Bool {
     and not solution.has_rival
 }
 
-pub proof fn labels_keep_fit(
-  pairs: [Pair],
-  renamed: [Pair],
-  pivot: Position,
-  tolerance: Tolerance,
-) {
+pub proof fn labels_keep_fit(pairs: [Pair], renamed: [Pair], sheet: Sheet, tolerance: Tolerance) {
   require pairs.size <= 12, are_same_marks(pairs, renamed)
-  claim if solve(pairs, pivot, tolerance) returns outcome {
-    if solve(renamed, pivot, tolerance) returns renamed_outcome {
+  claim if solve(pairs, sheet, tolerance) returns outcome {
+    if solve(renamed, sheet, tolerance) returns renamed_outcome {
       if outcome is :solved(solution) and has_good_marks(solution) {
         renamed_outcome is :solved(other)
           and has_good_marks(other)
@@ -55,12 +50,12 @@ pub proof fn labels_keep_fit(
   }
 
   same_marks_fit_alike(pairs, renamed)
-  if solve(pairs, pivot, tolerance) returns outcome {
-    if solve(renamed, pivot, tolerance) returns renamed_outcome {
+  if solve(pairs, sheet, tolerance) returns outcome {
+    if solve(renamed, sheet, tolerance) returns renamed_outcome {
       if outcome is :solved(solution) and has_good_marks(solution) {
-        trusted_is_winner(pairs, pivot, tolerance)
+        trusted_is_winner(pairs, sheet, tolerance)
         winner_has_twin(solution.kept, pairs, renamed, tolerance)
-        winner_is_kept(twin(solution.kept, renamed, tolerance), renamed, pivot, tolerance)
+        winner_is_kept(twin(solution.kept, renamed, tolerance), renamed, sheet, tolerance)
         if renamed_outcome is :solved(other) {
           same_fit(solution.fitted, other.fitted)
           prove other.correction == solution.correction
@@ -80,18 +75,18 @@ spec fn is_clear_winner(kept: [Pair], pairs: [Pair], tolerance: Tolerance) -> Bo
   }
 }
 
-proof fn trusted_is_winner(pairs: [Pair], pivot: Position, tolerance: Tolerance) {
+proof fn trusted_is_winner(pairs: [Pair], sheet: Sheet, tolerance: Tolerance) {
   require pairs.size <= 12
-  claim if solve(pairs, pivot, tolerance) returns outcome {
+  claim if solve(pairs, sheet, tolerance) returns outcome {
     if outcome is :solved(solution) and has_good_marks(solution) {
       is_clear_winner(solution.kept, pairs, tolerance)
     }
   }
 }
 
-proof fn winner_is_kept(kept: [Pair], pairs: [Pair], pivot: Position, tolerance: Tolerance) {
+proof fn winner_is_kept(kept: [Pair], pairs: [Pair], sheet: Sheet, tolerance: Tolerance) {
   require pairs.size <= 12, is_clear_winner(kept, pairs, tolerance)
-  claim if solve(pairs, pivot, tolerance) returns outcome {
+  claim if solve(pairs, sheet, tolerance) returns outcome {
     outcome is :solved(solution) and solution.kept == kept and solution.flagged.is_empty()
   }
 

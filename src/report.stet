@@ -5,8 +5,8 @@ import big { Integer }
 import printf { replace_control_chars }
 import ./correction { Correction }
 import ./fit { Fit, Tolerance }
-import ./gap { Gap, Gauge, Verdict }
-import ./geometry { Millimeters, Position }
+import ./gap { Gap, Verdict }
+import ./geometry { Millimeters, Position, Sheet }
 import ./marks { Defect, Marks, Pair }
 import ./plate { Doubt, Outcome, Solution, Unsolvable }
 import ./register { Key }
@@ -14,7 +14,7 @@ import ./register { Key }
 // Some lines of the report, which a blank line sets apart from the rest.
 pub data Section { lines: List<Text>, is_trusted: Bool }
 
-pub data Report { pivot: Position, heading: List<Text>, plates: List<Section> }
+pub data Report { sheet: Sheet, heading: List<Text>, plates: List<Section> }
 
 // What the operator asked for with `--key`, `--register` and `--brief`.
 pub data KeyChoice { name: Text, limit: Tolerance, is_brief: Bool = false }
@@ -27,19 +27,20 @@ pub fn build(
 ) -> Report {
   require not layout.is_empty()
   require if choice is some(chosen) { plates.has(chosen.name) }
-  claim geometry.is_center(result.pivot, layout.values())
+  claim geometry.is_center(result.sheet.pivot, layout.values())
+  claim geometry.is_box_around(result.sheet.corners, layout.values())
 
   // Each plate has its own section, in order.
   claim result.plates.size == plates.size
   spec asks_brief = choice is some(chosen) and chosen.is_brief
-  claim if find_key(choice, plates, layout, result.pivot, tolerance) returns key {
+  claim if find_key(choice, plates, layout, result.sheet, tolerance) returns key {
     every i, entry in plates.entry_list() {
       reports_on(
         result.plates[i],
         entry.key,
         entry.value,
         layout,
-        result.pivot,
+        result.sheet,
         tolerance,
         key,
         asks_brief,
@@ -48,17 +49,17 @@ pub fn build(
   }
 
   // These let a proof compare two reports.
-  claim result.pivot == geometry.center(layout.values())
-  claim result.heading == heading_lines(result.pivot, choice?.name)
-  claim find_key(choice, plates, layout, result.pivot, tolerance) returns _
-  claim if find_key(choice, plates, layout, result.pivot, tolerance) returns key {
+  claim result.sheet == geometry.sheet_around(layout.values())
+  claim result.heading == heading_lines(result.sheet.pivot, choice?.name)
+  claim find_key(choice, plates, layout, result.sheet, tolerance) returns _
+  claim if find_key(choice, plates, layout, result.sheet, tolerance) returns key {
     every i, entry in plates.entry_list() {
       is_made_for(
         result.plates[i],
         entry.key,
         entry.value,
         layout,
-        result.pivot,
+        result.sheet,
         tolerance,
         key,
         asks_brief,
@@ -66,39 +67,38 @@ pub fn build(
     }
   }
 
-  pivot = geometry.center(layout.values())
-  key = find_key(choice, plates, layout, pivot, tolerance)
+  sheet = geometry.sheet_around(layout.values())
+  key = find_key(choice, plates, layout, sheet, tolerance)
   is_brief = choice?.is_brief else false
   var sections = List<Section>()
   for name, scanned in plates {
-    sections.push(report_on(name, scanned, layout, pivot, tolerance, key, is_brief))
+    sections.push(report_on(name, scanned, layout, sheet, tolerance, key, is_brief))
   }
 
-  Report { pivot, heading: heading_lines(pivot, choice?.name), plates: sections }
+  Report { sheet, heading: heading_lines(sheet.pivot, choice?.name), plates: sections }
 }
 
 fn find_key(
   choice: KeyChoice?,
   plates: Map<Text, Marks>,
   layout: Marks,
-  pivot: Position,
+  sheet: Sheet,
   tolerance: Tolerance,
 ) -> Key? {
   claim (result is none) == (choice is none)
   claim has_no_gap(result)
   claim if result is some(key) {
     choice?.name == key.name
-      and choice?.limit == key.gauge.limit
-      and geometry.is_box_around(key.gauge.corners, layout.values())
+      and choice?.limit == key.limit
       and key.outcome
-        == register.solve_key(marks.pair_up(plates[key.name], layout).pairs, pivot, tolerance)
+        == register.solve_key(marks.pair_up(plates[key.name], layout).pairs, sheet, tolerance)
   }
 
   KeyChoice { name, limit, .. } = try choice
   Key {
     name,
-    outcome: register.solve_key(marks.pair_up(plates[name], layout).pairs, pivot, tolerance),
-    gauge: Gauge { corners: geometry.corners(layout.values()), limit },
+    outcome: register.solve_key(marks.pair_up(plates[name], layout).pairs, sheet, tolerance),
+    limit,
   }
 }
 
@@ -148,14 +148,14 @@ spec fn reports_on(
   name: Str,
   scanned: Marks,
   layout: Marks,
-  pivot: Position,
+  sheet: Sheet,
   tolerance: Tolerance,
   key: Key?,
   is_brief: Bool,
 ) -> Bool {
   opaque
   if marks.pair_up(scanned, layout) returns pairing {
-    if outcome_for(name, pairing.pairs, pivot, tolerance, key) returns outcome {
+    if outcome_for(name, pairing.pairs, sheet, tolerance, key) returns outcome {
       if replace_control_chars(name) returns shown {
         section.is_trusted == (outcome is :solved(solved) and solved.doubt() is none)
           and (every label in pairing.unpaired { lists_ignored(section.lines, label) })
@@ -250,16 +250,16 @@ fn report_on(
   name: Str,
   scanned: Marks,
   layout: Marks,
-  pivot: Position,
+  sheet: Sheet,
   tolerance: Tolerance,
   key: Key? = none,
   is_brief: Bool = false,
 ) -> Section {
   proved require has_no_gap(key)
-  claim reports_on(result, name, scanned, layout, pivot, tolerance, key, is_brief)
+  claim reports_on(result, name, scanned, layout, sheet, tolerance, key, is_brief)
 
   pairing = marks.pair_up(scanned, layout)
-  outcome = outcome_for(name, pairing.pairs, pivot, tolerance, key)
+  outcome = outcome_for(name, pairing.pairs, sheet, tolerance, key)
   shown = replace_control_chars(name)
   if is_brief and outcome is :solved(solution) and solution.gap?.verdict == Verdict.in_register {
     return Section {
@@ -289,25 +289,19 @@ fn report_on(
   Section { lines, is_trusted: outcome.is_trusted() }
 }
 
-fn outcome_for(
-  name: Str,
-  pairs: [Pair],
-  pivot: Position,
-  tolerance: Tolerance,
-  key: Key?,
-) -> Outcome {
-  claim if key is none { result == plate.solve(pairs, pivot, tolerance) }
+fn outcome_for(name: Str, pairs: [Pair], sheet: Sheet, tolerance: Tolerance, key: Key?) -> Outcome {
+  claim if key is none { result == plate.solve(pairs, sheet, tolerance) }
   claim if key is some(held) {
     result
       == if held.name == name {
         held.outcome
       } else {
-        register.solve_other(pairs, held, pivot, tolerance)
+        register.solve_other(pairs, held, sheet, tolerance)
       }
   }
 
-  held = key else return plate.solve(pairs, pivot, tolerance)
-  if held.name == name { held.outcome } else { register.solve_other(pairs, held, pivot, tolerance) }
+  held = key else return plate.solve(pairs, sheet, tolerance)
+  if held.name == name { held.outcome } else { register.solve_other(pairs, held, sheet, tolerance) }
 }
 
 // The short line. Dropped and ignored marks still follow it, since none may be left out silently.

@@ -53,7 +53,7 @@ test "every number that's printed is the plain model's, rounded" (seed: u32) {
 
   report = report_for(pairs)
   lines = report.plates[0].lines
-  pivot = report.pivot.point()
+  pivot = report.sheet.pivot.point()
   shift = (pivot - fitted.place(pivot)) / 1000
   expect lines[0] == "K: fitted to {kept.size} of {pairs.size} marks"
   expect_number(lines, "  shift x  ", shift.x)
@@ -95,7 +95,7 @@ test "marks that aren't in the layout don't count toward a quarter" {
   var scanned: Marks = Map.of(pairs, pair => (pair.label, pair.scanned))
   for i in 0..8 { scanned["extra {i}"] = at(0, 0) }
   layout: Marks = Map.of(pairs, pair => (pair.label, pair.reference))
-  section = report_on("K", scanned, layout, at(0, 0), 50)
+  section = report_on("K", scanned, layout, geometry.sheet_around(layout.values()), 50)
   expect section.lines[0] == "K: fitted to {count - smudged_count} of {count + 8} marks"
   expect section.is_trusted == is_trusted
 }
@@ -193,7 +193,7 @@ fn expect_key_report_to_match_model(key: [Pair], own: [Pair], limit: Tolerance) 
   (key_fit, key_has_good_marks) = modeled(key)
   (own_fit, has_good_marks) = modeled(own)
   placing = own_fit.placed_by(key_fit)
-  pivot = report.pivot.point()
+  pivot = report.sheet.pivot.point()
   shift = (pivot - placing.place(pivot)) / 1000
   expect_number(lines, "  shift x  ", shift.x)
   expect_number(lines, "  shift y  ", shift.y)
@@ -252,7 +252,7 @@ test "following the corrections brings a plate's fit onto the key's" (seed: u32)
   report = key_report(plates)
   lines = report.plates[1].lines
   (turn, size) = (number_after("  turn     ", lines), number_after("  size     ", lines))
-  press = model.adjustment(printed_shift(lines), turn, size, report.pivot.point())
+  press = model.adjustment(printed_shift(lines), turn, size, report.sheet.pivot.point())
   key_fit = modeled(plates[0]).0
   placing = modeled(plates[1]).0.placed_by(key_fit)
   for corner in box_corners(plates[0] + plates[1]) {

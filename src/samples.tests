@@ -1,9 +1,11 @@
 // Marks for the other modules' tests.
 import random
-import ./geometry { Coordinate, Millimeters, Position }
+import ./geometry { Coordinate, Millimeters, Position, Sheet }
 import ./marks { Pair }
 
 pub fn at(x: Coordinate, y: Coordinate) -> Position { Position { x, y } }
+
+pub fn plain_sheet() -> Sheet { geometry.sheet_around([at(0, 0), at(700, 500)]) }
 
 // A mark whose reference is at (x, y), and which landed (dx, dy) from there.
 pub fn mark(x: Coordinate, y: Coordinate, dx: Millimeters = 0, dy: Millimeters = 0) -> Pair {

@@ -13,22 +13,22 @@ spec fn gets_same_advice(
   first: Scan,
   second: Scan,
   name: Text,
-  gauge: Gauge,
-  pivot: Position,
+  limit: Tolerance,
+  sheet: Sheet,
   tolerance: Tolerance,
 ) -> Bool {
-  if solve_key(first.key, pivot, tolerance) returns first_key {
-    if solve_key(second.key, pivot, tolerance) returns second_key {
+  if solve_key(first.key, sheet, tolerance) returns first_key {
+    if solve_key(second.key, sheet, tolerance) returns second_key {
       if solve_other(
         first.own,
-        Key { name, outcome: first_key, gauge },
-        pivot,
+        Key { name, outcome: first_key, limit },
+        sheet,
         tolerance,
       ) returns before {
         if solve_other(
           second.own,
-          Key { name, outcome: second_key, gauge },
-          pivot,
+          Key { name, outcome: second_key, limit },
+          sheet,
           tolerance,
         ) returns after {
           if before is :solved(solution) and solution.doubt() is none {
@@ -47,17 +47,17 @@ pub proof fn labels_are_ignored(
   scan: Scan,
   renamed: Scan,
   name: Text,
-  gauge: Gauge,
-  pivot: Position,
+  limit: Tolerance,
+  sheet: Sheet,
   tolerance: Tolerance,
 ) {
   require scan.key.size <= 12, plate.are_same_marks(scan.key, renamed.key)
   require scan.own.size <= 12, plate.are_same_marks(scan.own, renamed.own)
-  claim gets_same_advice(scan, renamed, name, gauge, pivot, tolerance)
+  claim gets_same_advice(scan, renamed, name, limit, sheet, tolerance)
 
-  plate.labels_keep_fit(scan.key, renamed.key, pivot, tolerance)
-  plate.labels_keep_fit(scan.own, renamed.own, pivot, tolerance)
-  same_placing_same_advice(scan, renamed, name, gauge, pivot, tolerance)
+  plate.labels_keep_fit(scan.key, renamed.key, sheet, tolerance)
+  plate.labels_keep_fit(scan.own, renamed.own, sheet, tolerance)
+  same_placing_same_advice(scan, renamed, name, limit, sheet, tolerance)
 }
 
 pub proof fn motion_is_ignored(
@@ -65,22 +65,22 @@ pub proof fn motion_is_ignored(
   moved: Scan,
   motion: Similarity,
   name: Text,
-  gauge: Gauge,
-  pivot: Position,
+  limit: Tolerance,
+  sheet: Sheet,
   tolerance: Tolerance,
 ) {
   require scan.key.size <= 12, fit.are_moved(scan.key, moved.key, motion)
   require scan.own.size <= 12, fit.are_moved(scan.own, moved.own, motion)
-  claim gets_same_advice(scan, moved, name, gauge, pivot, tolerance)
+  claim gets_same_advice(scan, moved, name, limit, sheet, tolerance)
 
-  plate.motion_keeps_marks(scan.key, moved.key, motion, pivot, tolerance)
-  plate.motion_keeps_marks(scan.own, moved.own, motion, pivot, tolerance)
-  if plate.solve(scan.key, pivot, tolerance) returns :solved(key)
+  plate.motion_keeps_marks(scan.key, moved.key, motion, sheet, tolerance)
+  plate.motion_keeps_marks(scan.own, moved.own, motion, sheet, tolerance)
+  if plate.solve(scan.key, sheet, tolerance) returns :solved(key)
       and has_good_marks(key)
-      and plate.solve(scan.own, pivot, tolerance) returns :solved(own)
+      and plate.solve(scan.own, sheet, tolerance) returns :solved(own)
       and has_good_marks(own)
-      and plate.solve(moved.key, pivot, tolerance) returns :solved(moved_key)
-      and plate.solve(moved.own, pivot, tolerance) returns :solved(moved_own) {
+      and plate.solve(moved.key, sheet, tolerance) returns :solved(moved_key)
+      and plate.solve(moved.own, sheet, tolerance) returns :solved(moved_own) {
     s = exact(key.fitted)
     fit.motion_cancels(
       exact(own.fitted),
@@ -97,17 +97,17 @@ pub proof fn motion_is_ignored(
     )
   }
 
-  prove is_placed_alike(scan, moved, pivot, tolerance)
-  same_placing_same_advice(scan, moved, name, gauge, pivot, tolerance)
+  prove is_placed_alike(scan, moved, sheet, tolerance)
+  same_placing_same_advice(scan, moved, name, limit, sheet, tolerance)
 }
 
 // Whether good marks in the first scan are good in the second, and give the same placing and the
 // same size for the key.
-spec fn is_placed_alike(first: Scan, second: Scan, pivot: Position, tolerance: Tolerance) -> Bool {
-  if plate.solve(first.key, pivot, tolerance) returns :solved(key) and has_good_marks(key) {
-    if plate.solve(first.own, pivot, tolerance) returns :solved(own) and has_good_marks(own) {
-      if plate.solve(second.key, pivot, tolerance) returns second_key
-          and plate.solve(second.own, pivot, tolerance) returns after {
+spec fn is_placed_alike(first: Scan, second: Scan, sheet: Sheet, tolerance: Tolerance) -> Bool {
+  if plate.solve(first.key, sheet, tolerance) returns :solved(key) and has_good_marks(key) {
+    if plate.solve(first.own, sheet, tolerance) returns :solved(own) and has_good_marks(own) {
+      if plate.solve(second.key, sheet, tolerance) returns second_key
+          and plate.solve(second.own, sheet, tolerance) returns after {
         second_key is :solved(other_key)
           and has_good_marks(other_key)
           and after is :solved(other)
@@ -124,37 +124,37 @@ proof fn same_placing_same_advice(
   first: Scan,
   second: Scan,
   name: Text,
-  gauge: Gauge,
-  pivot: Position,
+  limit: Tolerance,
+  sheet: Sheet,
   tolerance: Tolerance,
 ) {
   require second.key.size <= 12, second.own.size <= 12
-  claim if is_placed_alike(first, second, pivot, tolerance) {
-    gets_same_advice(first, second, name, gauge, pivot, tolerance)
+  claim if is_placed_alike(first, second, sheet, tolerance) {
+    gets_same_advice(first, second, name, limit, sheet, tolerance)
   }
 
-  if is_placed_alike(first, second, pivot, tolerance)
-      and solve_key(first.key, pivot, tolerance) returns first_key
-      and solve_key(second.key, pivot, tolerance) returns second_key
+  if is_placed_alike(first, second, sheet, tolerance)
+      and solve_key(first.key, sheet, tolerance) returns first_key
+      and solve_key(second.key, sheet, tolerance) returns second_key
       and solve_other(
         first.own,
-        Key { name, outcome: first_key, gauge },
-        pivot,
+        Key { name, outcome: first_key, limit },
+        sheet,
         tolerance,
       ) returns :solved(own)
       and solve_other(
         second.own,
-        Key { name, outcome: second_key, gauge },
-        pivot,
+        Key { name, outcome: second_key, limit },
+        sheet,
         tolerance,
       ) returns after
       and own.doubt() is none {
-    prove plate.solve(first.key, pivot, tolerance) is :solved(alone) and has_good_marks(alone)
-    prove plate.solve(first.own, pivot, tolerance) is :solved(alone) and has_good_marks(alone)
-    prove plate.solve(second.key, pivot, tolerance) returns _
-    prove plate.solve(second.own, pivot, tolerance) returns _
-    prove plate.solve(second.key, pivot, tolerance) is :solved(alone) and has_good_marks(alone)
-    prove plate.solve(second.own, pivot, tolerance) is :solved(alone) and has_good_marks(alone)
+    prove plate.solve(first.key, sheet, tolerance) is :solved(alone) and has_good_marks(alone)
+    prove plate.solve(first.own, sheet, tolerance) is :solved(alone) and has_good_marks(alone)
+    prove plate.solve(second.key, sheet, tolerance) returns _
+    prove plate.solve(second.own, sheet, tolerance) returns _
+    prove plate.solve(second.key, sheet, tolerance) is :solved(alone) and has_good_marks(alone)
+    prove plate.solve(second.own, sheet, tolerance) is :solved(alone) and has_good_marks(alone)
     if first_key is :solved(key) and second_key is :solved(other_key) and after is :solved(other) {
       plate.same_fit(
         place_on_layout(own.fitted, key.fitted),

@@ -11,11 +11,11 @@ pub proof fn trusted_marks_span_layout(
   require not layout.is_empty()
   require if choice is some(chosen) { plates.has(chosen.name) }
   claim if build(plates, layout, tolerance, choice) returns built
-      and find_key(choice, plates, layout, built.pivot, tolerance) returns key {
+      and find_key(choice, plates, layout, built.sheet, tolerance) returns key {
     every i, entry in plates.entry_list() {
       if built.plates[i].is_trusted
           and marks.pair_up(entry.value, layout) returns pairing
-          and outcome_for(entry.key, pairing.pairs, built.pivot, tolerance, key) returns outcome {
+          and outcome_for(entry.key, pairing.pairs, built.sheet, tolerance, key) returns outcome {
         reaches_halfway(outcome, layout.values())
           and if key is some(held) { reaches_halfway(held.outcome, layout.values()) }
       }
