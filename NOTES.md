@@ -29,6 +29,8 @@
 12. A plate that isn't in register is reported just the same with `--brief` as without it.
 13. `--brief` never changes the exit code of a run with a key.
 14. After the header, every line that isn't an empty row is read as one mark, or the file is refused.
+15. Corrections that come without a warning rest on marks that span at least half of the layout's
+    width and height. With a key, so do the key's.
 
 ## Other rules
 - A mark is far if it's over 50 µm from the fit, and `--tolerance` changes that.

@@ -102,10 +102,12 @@ A plate gets one `WARNING` at most, right under its title. It's the first of the
 | the scan isn't the layout's size | It's the key, and its size correction without a key is over 10000 µm/m, in either direction. The key gets this in place of the one above. |
 | other marks agree nearly as well | It has up to 12 paired marks, and the kept ones have a rival: another set of as many marks that agrees, with at most four times their sum of squared distances. |
 | over a quarter of the marks were dropped | It has over 12 paired marks, and over a quarter of those were dropped. |
+| the fitted marks span under half of the layout | The box around the layout positions of its kept marks is less than half as wide, or less than half as tall, as the box around all of the layout's marks. That goes for the key too, and for a run without one. |
 | the key plate has a warning | It isn't the key, and the key has a warning. |
 
 A set agrees if it has three or more marks, and is just the marks that are near its own fit.
-**A small smudge or a slight stretch can still pass without a warning.**
+**A small smudge can still pass without a warning. So can a stretch or a mistyped layout, when none of
+these applies.**
 
 | Exit code | Meaning |
 |-|-|

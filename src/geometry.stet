@@ -76,6 +76,11 @@ pub fn corners(positions: [Position]) -> [Position; 4] {
   ]
 }
 
+// Returns the width and the height of a box.
+pub fn extent(box: [Position; 4]) -> (Millimeters, Millimeters) {
+  (box[3].x - box[0].x, box[3].y - box[0].y)
+}
+
 // What every plate is judged by: the corners of the box around the layout's marks, and its center.
 pub data Sheet { pivot: Position, corners: [Position; 4] }
 

@@ -1,5 +1,5 @@
 // Registration marks, and how a scanned one is paired with its reference.
-import ./geometry { Position, Shortfall, has_three_distinct, has_triangle }
+import ./geometry { Position, Sheet, Shortfall, has_three_distinct, has_triangle }
 
 // One cross of one plate: where the layout puts it, and where it landed.
 pub data Pair { label: Text, reference: Position, scanned: Position }
@@ -80,6 +80,26 @@ pub fn three_mark_defect(pairs: [Pair]) -> Defect? {
   if geometry.shortfall(pairs.map(pair => pair.reference)) is some(why) { return :in_layout(why) }
   if geometry.shortfall(pairs.map(pair => pair.scanned)) is some(why) { return :in_scan(why) }
   none
+}
+
+// Whether the marks' places in the layout reach across half of its width, and half of its height.
+pub spec fn spans_half(pairs: [Pair], sheet: Sheet) -> Bool {
+  (low, high) = (sheet.corners[0], sheet.corners[3])
+  (any a in pairs, b in pairs {
+    2 * (a.reference.x.units - b.reference.x.units) >= high.x.units - low.x.units
+  })
+    and any a in pairs, b in pairs {
+      2 * (a.reference.y.units - b.reference.y.units) >= high.y.units - low.y.units
+    }
+}
+
+pub fn is_narrow(pairs: [Pair], sheet: Sheet) -> Bool {
+  require not pairs.is_empty()
+  claim result == not spans_half(pairs, sheet)
+
+  (width, height) = geometry.extent(geometry.corners(pairs.map(pair => pair.reference)))
+  (sheet_width, sheet_height) = geometry.extent(sheet.corners)
+  2 * width < sheet_width or 2 * height < sheet_height
 }
 
 test "marks are paired by label, whatever their order" {

@@ -98,3 +98,21 @@ pub fn has_rival(kept: [Pair], pairs: [Pair], tolerance: F64) -> Bool {
     and sets_that_agree(pairs, kept.size, tolerance)
       .any(set => set != kept and error_of(set) <= 4 * error_of(kept))
 }
+
+// Whether the box around `kept` is under half as wide, or under half as tall, as the layout's.
+pub fn is_narrow(kept: [Pair], layout: [Pair]) -> Bool {
+  (own, whole) = (box_size(kept), box_size(layout))
+  own.x < whole.x / 2 or own.y < whole.y / 2
+}
+
+fn box_size(pairs: [Pair]) -> Point {
+  var size = Point { x: 0, y: 0 }
+  for a in pairs {
+    for b in pairs {
+      step = a.reference.point() - b.reference.point()
+      size = Point { x: max(size.x, step.x), y: max(size.y, step.y) }
+    }
+  }
+
+  size
+}

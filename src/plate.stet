@@ -8,7 +8,7 @@ import ./fit {
 }
 import ./gap { Gap }
 import ./geometry { Sheet }
-import ./marks { Defect, Pair, meets_three_mark_rule }
+import ./marks { Defect, Pair, meets_three_mark_rule, spans_half }
 import ./outliers { Consensus, max_marks_for_all_sets, split }
 
 pub data Solution {
@@ -18,6 +18,7 @@ pub data Solution {
   flagged: List<Pair> = [],  // the kept marks that are far from the fit
   dropped: List<Pair> = [],  // the outliers, which had no say in the fit
   has_rival: Bool = false,   // whether other marks agree nearly as well
+  is_narrow: Bool,           // whether the kept marks span under half of the layout
   role: Role = :alone,
   gap: Gap? = none,  // how far it is from the key, if it's a follower with no warning
 }
@@ -49,7 +50,7 @@ pub fn solve(pairs: [Pair], sheet: Sheet, tolerance: Tolerance) -> Outcome {
   claim result is not :unsolvable(:key_has_no_fit)
   claim if result is :solved(solution) { solution.role is :alone and solution.gap is none }
   claim if result is :solved(solution) { fit.is_proper(exact(solution.fitted)) }
-  claim if result is :solved(solution) { records_its_marks(solution, pairs, tolerance) }
+  claim if result is :solved(solution) { records_its_marks(solution, pairs, sheet, tolerance) }
   claim if result is :solved(solution) { accounts_for_marks(solution, pairs, tolerance) }
 
   // The corrections depend on the kept marks alone, and those agree unless some are flagged.
@@ -75,25 +76,29 @@ pub fn solve(pairs: [Pair], sheet: Sheet, tolerance: Tolerance) -> Outcome {
     }
   }
 
-  // On any plate, nothing is dropped if all the marks agree, and only a limit can bring a warning.
+  // On any plate, nothing is dropped if all the marks agree, and only a limit or their span can
+  // bring a warning.
   claim if meets_three_mark_rule(pairs) and agrees(pairs, pairs, tolerance) {
     result is :solved(solution)
       and solution.kept == pairs
-      and (solution.doubt() is none) == is_within_limits(solution.correction)
+      and (solution.doubt() is none)
+        == (is_within_limits(solution.correction) and spans_half(pairs, sheet))
   }
 
   // Corrections come without a warning just when they rest on most of the marks and on no far one,
-  // those marks were the clear choice, and a press could be set by them.
+  // those marks were the clear choice and span half of the layout, and a press could be set by
+  // them.
   claim if result is :solved(solution) {
     (solution.doubt() is none)
       == (2 * solution.kept.size > pairs.size
         and solution.kept.all(pair => is_within(tolerance, exact(solution.fitted), pair))
         and is_clear_choice(solution.kept, pairs, tolerance)
+        and spans_half(solution.kept, sheet)
         and is_within_limits(solution.correction))
   }
 
   claim if result is :solved(solution) {
-    solution.doubt() == first_reason(solution, pairs, tolerance)
+    solution.doubt() == first_reason(solution, pairs, sheet, tolerance)
   }
 
   // A plate that breaks the three-mark rule has no set that meets it.
@@ -117,6 +122,7 @@ pub fn solve(pairs: [Pair], sheet: Sheet, tolerance: Tolerance) -> Outcome {
       fitted,
       correction: correction.undo(fitted, sheet.pivot),
       kept: pairs,
+      is_narrow: marks.is_narrow(pairs, sheet),
     })
   }
 
@@ -132,6 +138,7 @@ pub fn solve(pairs: [Pair], sheet: Sheet, tolerance: Tolerance) -> Outcome {
       kept,
       dropped,
       has_rival,
+      is_narrow: marks.is_narrow(kept, sheet),
     })
   }
 
@@ -142,6 +149,7 @@ pub fn solve(pairs: [Pair], sheet: Sheet, tolerance: Tolerance) -> Outcome {
     correction: correction.undo(fitted, sheet.pivot),
     kept: pairs,
     flagged,
+    is_narrow: marks.is_narrow(pairs, sheet),
   })
 }
 
@@ -163,7 +171,12 @@ spec fn is_clear_choice(kept: [Pair], pairs: [Pair], tolerance: Tolerance) -> Bo
 }
 
 // The first of the reasons for a warning that's true of the plate.
-pub spec fn first_reason(solution: Solution, pairs: [Pair], tolerance: Tolerance) -> Doubt? {
+pub spec fn first_reason(
+  solution: Solution,
+  pairs: [Pair],
+  sheet: Sheet,
+  tolerance: Tolerance,
+) -> Doubt? {
   dropped = pairs.size - solution.kept.size
   if solution.kept.any(pair => not is_within(tolerance, exact(solution.fitted), pair)) {
     :far_marks_kept
@@ -179,6 +192,8 @@ pub spec fn first_reason(solution: Solution, pairs: [Pair], tolerance: Tolerance
     :rival_set
   } else if pairs.size > 12 and 4 * dropped > pairs.size {
     :many_dropped
+  } else if not spans_half(solution.kept, sheet) {
+    :narrow_span
   } else if solution.role == :follower(true) {
     :key_has_warning
   } else {
@@ -187,10 +202,16 @@ pub spec fn first_reason(solution: Solution, pairs: [Pair], tolerance: Tolerance
 }
 
 // Whether what `doubt` reads about the marks is true of them. A key plate changes none of that.
-pub spec fn records_its_marks(solution: Solution, pairs: [Pair], tolerance: Tolerance) -> Bool {
+pub spec fn records_its_marks(
+  solution: Solution,
+  pairs: [Pair],
+  sheet: Sheet,
+  tolerance: Tolerance,
+) -> Bool {
   solution.kept.size + solution.dropped.size == pairs.size
     and solution.flagged.is_empty()
       == solution.kept.all(pair => is_within(tolerance, exact(solution.fitted), pair))
+    and solution.is_narrow == not spans_half(solution.kept, sheet)
     and solution.has_rival
       == (pairs.size <= 12
         and solution.dropped.size > 0
@@ -219,6 +240,7 @@ pub type Doubt =
   | wrong_size
   | rival_set
   | many_dropped
+  | narrow_span
   | key_has_warning
 
 pub fn Solution.doubt(self) -> Doubt? {
@@ -239,6 +261,9 @@ pub fn Solution.doubt(self) -> Doubt? {
   // A large plate's search can miss the best set, and doesn't look for rivals.
   paired = @kept.size + @dropped.size
   if paired > max_marks_for_all_sets and 4 * @dropped.size > paired { return :many_dropped }
+
+  // Marks on a small part of the sheet can't show how far out the rest of it is.
+  if @is_narrow { return :narrow_span }
   if @role is :follower(true) { return :key_has_warning }
 
   none

@@ -3,10 +3,10 @@ import ./geometry { Coordinate, Millimeters, Position }
 import ./model
 import ./samples { ExtremeRows, at, doubtful_sheet, extreme_sheet, mark, plain_sheet }
 
-fn outcome(pairs: [Pair]) -> Outcome { solve(pairs, plain_sheet(), 50) }
+fn outcome(pairs: [Pair], sheet: Sheet = plain_sheet()) -> Outcome { solve(pairs, sheet, 50) }
 
-fn solution_of(pairs: [Pair]) -> Solution {
-  :solved(solution) = outcome(pairs) else panic("this plate is solvable")
+fn solution_of(pairs: [Pair], sheet: Sheet = plain_sheet()) -> Solution {
+  :solved(solution) = outcome(pairs, sheet) else panic("this plate is solvable")
   solution
 }
 
@@ -124,7 +124,7 @@ test "a rival may have just four times the error, and no more" {
     (0, 0.000001, none),
   )
   pairs = two_wings(first, second)
-  solution = solution_of(pairs)
+  solution = solution_of(pairs, geometry.sheet_around(pairs.map(pair => pair.reference)))
   expect solution.kept.size == 3 and solution.doubt() == doubt
 }
 
@@ -225,6 +225,28 @@ test "too large comes after a lost majority, and before a lost quarter" {
   for edit pair in pairs[16 - smudged_count..] { smudge(edit pair, edit rng) }
   solution = solution_of(pairs)
   expect solution.dropped.size == smudged_count and solution.doubt() == doubt
+}
+
+test "a narrow span comes after a rival and a lost quarter" {
+  wide = geometry.sheet_around([at(0, 0), at(7000, 500)])
+  expect solution_of(two_wings(0.01, 0.02), wide).doubt() == :rival_set
+
+  (smudged_count, doubt) = each<(Size, Doubt)>((5, :many_dropped), (4, :narrow_span))
+  var rng = random.new(1)
+  var pairs = noisy_sheet(16, edit rng)
+  for edit pair in pairs[16 - smudged_count..] { smudge(edit pair, edit rng) }
+  expect solution_of(pairs, wide).doubt() == doubt
+}
+
+test "the span is judged to the nanometer, even on the largest layout" {
+  largest = geometry.sheet_around([at(-1e6, -1e6), at(1e6, 1e6)])
+  (x, y, doubt) = each<(Coordinate, Coordinate, Doubt?)>(
+    (1e6, 1e6, none),
+    (0, 0, none),
+    (-0.000001, 0, :narrow_span),
+    (0, -0.000001, :narrow_span),
+  )
+  expect solution_of([mark(-1e6, -1e6), mark(x, -1e6), mark(-1e6, y)], largest).doubt() == doubt
 }
 
 type MarkCount = Int where 4 <= it <= 40

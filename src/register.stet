@@ -22,7 +22,7 @@ pub fn solve_key(pairs: [Pair], sheet: Sheet, tolerance: Tolerance) -> Outcome {
 
   claim if result is :solved(solution) {
     is_proper(exact(solution.fitted))
-      and solution.doubt() == first_reason(solution, pairs, tolerance)
+      and solution.doubt() == first_reason(solution, pairs, sheet, tolerance)
   }
 
   match plate.solve(pairs, sheet, tolerance) {
@@ -43,7 +43,7 @@ pub fn solve_other(pairs: [Pair], key: Key, sheet: Sheet, tolerance: Tolerance) 
   }
 
   claim if result is :solved(solution) {
-    solution.doubt() == first_reason(solution, pairs, tolerance)
+    solution.doubt() == first_reason(solution, pairs, sheet, tolerance)
   }
 
   // It's called in register just when neither plate has a warning, and `apart` is within the limit.

@@ -46,11 +46,16 @@ test "the key's wrong size comes where too large does" {
 }
 
 test "any warning on the key reaches the other plates, after their own" {
-  (count, smudged, doubt) =
-    each<(Size, Size, Doubt)>((3, 1, :far_marks_kept), (8, 4, :no_majority), (13, 4, :many_dropped))
+  (count, smudged, doubt) = each<(Size, Size, Doubt)>(
+    (3, 1, :far_marks_kept),
+    (8, 4, :no_majority),
+    (13, 4, :many_dropped),
+    (7, 0, :narrow_span),
+  )
   key = key_of(two_rows(count, smudged, dx: 30))
   expect solution_in(key.outcome).doubt() == doubt
-  expect follower(two_rows(5, dx: 30), key).doubt() == :key_has_warning
+  expect follower(two_rows(8, dx: 30), key).doubt() == :key_has_warning
+  expect follower(two_rows(5, dx: 30), key).doubt() == :narrow_span
   expect follower(two_rows(5), key).doubt() == :too_large
   expect follower(two_rows(13, 4, dx: 30), key).doubt() == :many_dropped
 }
@@ -59,7 +64,7 @@ test "what's left with no turn is rounded exactly, with ties to even" {
   // The plate is larger than the key. That moves each corner of this box by five times `step`.
   (step, left) = each<(Millimeters, Int)>((0.0201, 100), (0.020101, 101), (0.0203, 102))
   sheet = geometry.sheet_around([at(-50, -50), at(750, 550)])
-  key = key_of(two_rows(4))
+  key = key_of(two_rows(8))
   pairs = [(-1, -1), (1, -1), (1, 1), (-1, 1)].map(((x, y)) => {
     mark(Millimeters(350 + 400 * x), Millimeters(250 + 300 * y), step * 4 * x + 1, step * 3 * y)
   })

@@ -34,6 +34,7 @@ pub spec fn has_good_marks(solution: Solution) -> Bool {
   solution.flagged.is_empty()
     and solution.dropped.size < solution.kept.size
     and not solution.has_rival
+    and not solution.is_narrow
 }
 
 pub proof fn labels_keep_fit(pairs: [Pair], renamed: [Pair], sheet: Sheet, tolerance: Tolerance) {

@@ -384,6 +384,7 @@ table describe_doubt(doubt: Doubt) -> Str {
   :wrong_size      => "the scan isn't the layout's size, so check the units"
   :rival_set       => "other marks agree nearly as well, so check the dropped ones before you adjust"
   :many_dropped    => "over a quarter of the marks were dropped, so check them before you adjust"
+  :narrow_span     => "the fitted marks span under half of the layout, so check the marks and the layout"
   :key_has_warning => "the key plate has a warning, so check it before you adjust"
 }
 

@@ -67,7 +67,10 @@ test "every number that's printed is the plain model's, rounded" (seed: u32) {
   }
 
   expect report.is_trusted()
-    == (best is not none and 2 * kept.size > pairs.size and not model.has_rival(kept, pairs, 50))
+    == (best is not none
+      and 2 * kept.size > pairs.size
+      and not model.has_rival(kept, pairs, 50)
+      and not model.is_narrow(kept, pairs))
 }
 
 test "perfect marks have no warning just when the printed numbers are within the limits" (
@@ -168,9 +171,12 @@ fn hand_laid_proof(edit rng: random.Rng) -> List<List<Pair>> {
 }
 
 // Returns the model of the marks that should be kept, and whether they call for no warning.
-fn modeled(pairs: [Pair]) -> (Model, Bool) {
+fn modeled(pairs: [Pair], layout: [Pair]) -> (Model, Bool) {
   if model.best_set(pairs, 50) is some(kept) and marks.three_mark_defect(kept) is none {
-    return (Model(kept), 2 * kept.size > pairs.size and not model.has_rival(kept, pairs, 50))
+    are_good = 2 * kept.size > pairs.size
+      and not model.has_rival(kept, pairs, 50)
+      and not model.is_narrow(kept, layout)
+    return (Model(kept), are_good)
   }
 
   (Model(pairs), false)
@@ -190,8 +196,8 @@ fn box_corners(pairs: [Pair]) -> List<Point> {
 fn expect_key_report_to_match_model(key: [Pair], own: [Pair], limit: Tolerance) {
   report = key_report([copy key, copy own], limit)
   lines = report.plates[1].lines
-  (key_fit, key_has_good_marks) = modeled(key)
-  (own_fit, has_good_marks) = modeled(own)
+  (key_fit, key_has_good_marks) = modeled(key, key + own)
+  (own_fit, has_good_marks) = modeled(own, key + own)
   placing = own_fit.placed_by(key_fit)
   pivot = report.sheet.pivot.point()
   shift = (pivot - placing.place(pivot)) / 1000
@@ -253,9 +259,10 @@ test "following the corrections brings a plate's fit onto the key's" (seed: u32)
   lines = report.plates[1].lines
   (turn, size) = (number_after("  turn     ", lines), number_after("  size     ", lines))
   press = model.adjustment(printed_shift(lines), turn, size, report.sheet.pivot.point())
-  key_fit = modeled(plates[0]).0
-  placing = modeled(plates[1]).0.placed_by(key_fit)
-  for corner in box_corners(plates[0] + plates[1]) {
+  layout = copy plates[0] + plates[1]
+  key_fit = modeled(plates[0], layout).0
+  placing = modeled(plates[1], layout).0.placed_by(key_fit)
+  for corner in box_corners(layout) {
     scanned_again = key_fit.place(press.place(placing.place(corner)))
     expect model.microns_between(scanned_again, key_fit.place(corner)) < 38.2
   }
