@@ -34,3 +34,24 @@ spec fn reaches_halfway(outcome: Outcome, layout: [Position]) -> Bool {
       }
   }
 }
+
+pub proof fn verdicts_rest_on_shared_marks(
+  plates: Map<Text, Marks>,
+  layout: Marks,
+  sheet: Sheet,
+  tolerance: Tolerance,
+  choice: KeyChoice,
+  name: Text,
+) {
+  require plates.has(choice.name), plates.has(name)
+  claim if find_key(choice, plates, layout, sheet, tolerance) returns some(key)
+      and marks.pair_up(plates[name], layout) returns pairing
+      and outcome_for(name, pairing.pairs, sheet, tolerance, key) returns :solved(solution)
+      and solution.gap is not none {
+    shared = pairing.pairs.count(pair => plates[choice.name].has(pair.label))
+    key.outcome is :solved(held)
+      and (shared == 0
+        or 2 * solution.kept.count(pair => held.kept.any(other => other.label == pair.label))
+          > shared)
+  }
+}
