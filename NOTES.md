@@ -31,6 +31,8 @@
 14. After the header, every line that isn't an empty row is read as one mark, or the file is refused.
 15. Corrections that come without a warning rest on marks that span at least half of the layout's
     width and height. With a key, so do the key's.
+16. A plate that shares paired labels with the key gets a verdict only if over half of those were
+    kept on both.
 
 ## Other rules
 - A mark is far if it's over 50 µm from the fit, and `--tolerance` changes that.

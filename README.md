@@ -104,6 +104,7 @@ A plate gets one `WARNING` at most, right under its title. It's the first of the
 | over a quarter of the marks were dropped | It has over 12 paired marks, and over a quarter of those were dropped. |
 | the fitted marks span under half of the layout | The box around the layout positions of its kept marks is less than half as wide, or less than half as tall, as the box around all of the layout's marks. That goes for the key too, and for a run without one. |
 | the key plate has a warning | It isn't the key, and the key has a warning. |
+| half or more of the marks were dropped here or on the key | It isn't the key, and of the labels that are paired with the layout on both it and the key, half or more were dropped from either one. One that's dropped from both counts once. This doesn't apply if they share no label. |
 
 A set agrees if it has three or more marks, and is just the marks that are near its own fit.
 **A small smudge can still pass without a warning. So can a stretch or a mistyped layout, when none of

@@ -116,3 +116,15 @@ fn box_size(pairs: [Pair]) -> Point {
 
   size
 }
+
+// Whether half or more of the labels that are on both plates were dropped from either one.
+pub fn drops_half_of_shared(key: [Pair], own: [Pair], tolerance: F64) -> Bool {
+  var dropped = Set<Text>()
+  for pairs in [key, own] {
+    kept = best_set(pairs, tolerance) else continue
+    dropped.extend(pairs.filter(pair => not kept.has(pair)).map(pair => pair.label))
+  }
+
+  shared = own.filter(pair => key.any(other => other.label == pair.label))
+  not shared.is_empty() and 2 * shared.count(pair => dropped.has(pair.label)) >= shared.size
+}

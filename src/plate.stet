@@ -24,9 +24,9 @@ pub data Solution {
 }
 
 pub type Role =
-  | alone                            // there's no key, so its correction brings it to the layout
-  | key                              // it's left alone, so its correction isn't printed
-  | follower(key_has_warning: Bool)  // its correction brings it to the key
+  | alone  // there's no key, so its correction brings it to the layout
+  | key  // it's left alone, so its correction isn't printed
+  | follower(key_has_warning: Bool, lost_shared: Bool)  // its correction brings it to the key
 
 pub type Unsolvable = breaks_rule(Defect) | no_fit | key_has_no_fit
 
@@ -194,8 +194,10 @@ pub spec fn first_reason(
     :many_dropped
   } else if not spans_half(solution.kept, sheet) {
     :narrow_span
-  } else if solution.role == :follower(true) {
+  } else if solution.role is :follower(true, _) {
     :key_has_warning
+  } else if solution.role is :follower(_, true) {
+    :shared_dropped
   } else {
     none
   }
@@ -242,6 +244,7 @@ pub type Doubt =
   | many_dropped
   | narrow_span
   | key_has_warning
+  | shared_dropped
 
 pub fn Solution.doubt(self) -> Doubt? {
   if not @flagged.is_empty() { return :far_marks_kept }
@@ -264,7 +267,10 @@ pub fn Solution.doubt(self) -> Doubt? {
 
   // Marks on a small part of the sheet can't show how far out the rest of it is.
   if @is_narrow { return :narrow_span }
-  if @role is :follower(true) { return :key_has_warning }
+  if @role is :follower(true, _) { return :key_has_warning }
+
+  // On stretched paper, fits to different marks differ even where the crosses coincide.
+  if @role is :follower(_, true) { return :shared_dropped }
 
   none
 }

@@ -8,9 +8,54 @@ import ./geometry { Position, Sheet }
 import ./marks { Pair }
 import ./plate { Outcome, Solution, first_reason, has_good_marks }
 
-pub data Key { name: Text, outcome: Outcome, limit: Tolerance }
+pub data Key {
+  name: Text,
+  outcome: Outcome,
+  limit: Tolerance,   // the register limit
+  paired: Set<Text>,  // the labels of its marks that the layout has
+  kept: Set<Text>,    // those of them that were fitted
+}
 
-pub fn solve_key(pairs: [Pair], sheet: Sheet, tolerance: Tolerance) -> Outcome {
+pub fn Key.new(
+  name: Str,
+  pairs: [Pair],
+  sheet: Sheet,
+  tolerance: Tolerance,
+  limit: Tolerance,
+) -> Key {
+  claim result.name == name
+    and result.limit == limit
+    and is_key_for(result, pairs, sheet, tolerance)
+
+  outcome = solve_key(pairs, sheet, tolerance)
+  kept = if outcome is :solved(solution) { labels_of(solution.kept) } else { Set<Text>() }
+  Key { name, outcome, limit, paired: labels_of(pairs), kept }
+}
+
+pub spec fn is_key_for(key: Key, pairs: [Pair], sheet: Sheet, tolerance: Tolerance) -> Bool {
+  key.outcome == solve_key(pairs, sheet, tolerance)
+    and are_labels_of(key.paired, pairs)
+    and if key.outcome is :solved(solution) { are_labels_of(key.kept, solution.kept) }
+}
+
+spec fn are_labels_of(labels: Set<Text>, pairs: [Pair]) -> Bool {
+  every label: Text { labels.has(label) == pairs.any(pair => pair.label == label) }
+}
+
+fn labels_of(pairs: [Pair]) -> Set<Text> {
+  claim are_labels_of(result, pairs)
+
+  Set.of(pairs.map(pair => pair.label))
+}
+
+// Whether half or more of the labels that a plate shares with the key were dropped from either one.
+fn loses_shared(pairs: [Pair], kept: [Pair], key: Key) -> Bool {
+  shared = pairs.count(pair => key.paired.has(pair.label))
+  kept_on_both = kept.count(pair => key.kept.has(pair.label))
+  shared > 0 and 2 * kept_on_both <= shared
+}
+
+fn solve_key(pairs: [Pair], sheet: Sheet, tolerance: Tolerance) -> Outcome {
   // Only its role differs from what it gets without a key, and with that its warning.
   claim if plate.solve(pairs, sheet, tolerance) returns alone {
     if alone is :solved(own) {
@@ -37,8 +82,9 @@ pub fn solve_other(pairs: [Pair], key: Key, sheet: Sheet, tolerance: Tolerance) 
     match (alone, key.outcome) {
       (:unsolvable(_), _) => result == alone
       (:solved(_), :unsolvable(_)) => result == :unsolvable(:key_has_no_fit)
-      (:solved(own), :solved(held)) =>
-        result is :solved(solution) and follows(solution, own, held, sheet, key.limit)
+      (:solved(own), :solved(held)) => result is :solved(solution)
+        and follows(solution, own, held, sheet, key.limit)
+        and solution.role == :follower(held.doubt() is not none, loses_shared(pairs, own.kept, key))
     }
   }
 
@@ -62,7 +108,10 @@ pub fn solve_other(pairs: [Pair], key: Key, sheet: Sheet, tolerance: Tolerance) 
   var solution = Solution {
     ..own,
     correction: correction.undo(placing, sheet.pivot),
-    role: :follower(key_has_warning: key_solution.doubt() is not none),
+    role: :follower(
+      key_has_warning: key_solution.doubt() is not none,
+      lost_shared: loses_shared(pairs, own.kept, key),
+    ),
   }
 
   if solution.doubt() is none {
@@ -80,12 +129,8 @@ spec fn follows(
   sheet: Sheet,
   limit: Tolerance,
 ) -> Bool {
-  solution == Solution {
-    ..own,
-    correction: solution.correction,
-    role: :follower(key.doubt() is not none),
-    gap: solution.gap,
-  }
+  solution
+      == Solution { ..own, correction: solution.correction, role: solution.role, gap: solution.gap }
     and if place_on_layout(own.fitted, key.fitted) returns placing {
       (if is_proper(exact(key.fitted)) { is_proper(exact(placing)) })
         and solution.correction == correction.undo(placing, sheet.pivot)

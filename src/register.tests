@@ -2,9 +2,7 @@ import ./geometry { Millimeters }
 import ./plate { Doubt }
 import ./samples { ExtremeRows, at, extreme_sheet, mark, plain_sheet }
 
-fn key_of(pairs: [Pair]) -> Key {
-  Key { name: "K", outcome: solve_key(pairs, plain_sheet(), 50), limit: 100 }
-}
+fn key_of(pairs: [Pair]) -> Key { Key("K", pairs, plain_sheet(), 50, limit: 100) }
 
 fn solution_in(outcome: Outcome) -> Solution {
   :solved(solution) = outcome else panic("this plate is solvable")
@@ -58,6 +56,25 @@ test "any warning on the key reaches the other plates, after their own" {
   expect follower(two_rows(5, dx: 30), key).doubt() == :narrow_span
   expect follower(two_rows(5), key).doubt() == :too_large
   expect follower(two_rows(13, 4, dx: 30), key).doubt() == :many_dropped
+}
+
+test "lost shared marks come last, after the key's warning and a narrow span" {
+  // The key drops the first three marks, and the plate has only the first six.
+  key = key_of(two_rows(12, 3))
+  narrow = two_rows(6)
+  wide = narrow[..] + [mark(700, 250)]
+  expect follower(wide, key).doubt() == :shared_dropped
+  expect follower(narrow, key).doubt() == :narrow_span
+  expect follower(wide, key_of(two_rows(7, 3))).doubt() == :key_has_warning
+  expect follower(two_rows(7)[..] + [mark(700, 250)], key).doubt() is none
+}
+
+test "one shared label is enough for a warning, if it's dropped from either plate" {
+  (on_key, on_plate) = (each<Millimeters>(0, 1), each<Millimeters>(0, 1))
+  key = key_of([mark(0, 0), mark(690, 0), mark(0, 490), mark(690, 490), mark(350, 250, on_key)])
+  own = [mark(9, 9), mark(700, 9), mark(9, 500), mark(700, 500), mark(350, 250, on_plate)]
+  expect follower(own, key).doubt()
+    == if on_key == 0 and on_plate == 0 { none } else { :shared_dropped }
 }
 
 test "what's left with no turn is rounded exactly, with ties to even" {

@@ -90,16 +90,11 @@ fn find_key(
   claim if result is some(key) {
     choice?.name == key.name
       and choice?.limit == key.limit
-      and key.outcome
-        == register.solve_key(marks.pair_up(plates[key.name], layout).pairs, sheet, tolerance)
+      and register.is_key_for(key, marks.pair_up(plates[key.name], layout).pairs, sheet, tolerance)
   }
 
   KeyChoice { name, limit, .. } = try choice
-  Key {
-    name,
-    outcome: register.solve_key(marks.pair_up(plates[name], layout).pairs, sheet, tolerance),
-    limit,
-  }
+  Key(name, marks.pair_up(plates[name], layout).pairs, sheet, tolerance, limit)
 }
 
 // The key has no verdict, so it never gets the short line.
@@ -386,6 +381,7 @@ table describe_doubt(doubt: Doubt) -> Str {
   :many_dropped    => "over a quarter of the marks were dropped, so check them before you adjust"
   :narrow_span     => "the fitted marks span under half of the layout, so check the marks and the layout"
   :key_has_warning => "the key plate has a warning, so check it before you adjust"
+  :shared_dropped  => "half or more of the marks were dropped here or on the key, so check for stretch"
 }
 
 table describe_verdict(verdict: Verdict) -> Str {

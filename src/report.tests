@@ -208,7 +208,10 @@ fn expect_key_report_to_match_model(key: [Pair], own: [Pair], limit: Tolerance) 
 
   key_size = (1e6 / key_fit.a.hypot(key_fit.b) - 1e6).round_half_even()
   is_key_trusted = key_has_good_marks and key_size.abs() <= 1e4
-  is_trusted = is_key_trusted and has_good_marks and prints_within_limits(lines)
+  is_trusted = is_key_trusted
+    and has_good_marks
+    and prints_within_limits(lines)
+    and not model.drops_half_of_shared(key, own, 50)
   expect report.plates.map(section => section.is_trusted) == [is_key_trusted, is_trusted]
   if not is_trusted {
     expect not lines.any(line => ["  apart", "  left", "  verdict"].any(s => line.starts_with(s)))

@@ -17,20 +17,10 @@ spec fn gets_same_advice(
   sheet: Sheet,
   tolerance: Tolerance,
 ) -> Bool {
-  if solve_key(first.key, sheet, tolerance) returns first_key {
-    if solve_key(second.key, sheet, tolerance) returns second_key {
-      if solve_other(
-        first.own,
-        Key { name, outcome: first_key, limit },
-        sheet,
-        tolerance,
-      ) returns before {
-        if solve_other(
-          second.own,
-          Key { name, outcome: second_key, limit },
-          sheet,
-          tolerance,
-        ) returns after {
+  if Key(name, first.key, sheet, tolerance, limit) returns first_key {
+    if Key(name, second.key, sheet, tolerance, limit) returns second_key {
+      if solve_other(first.own, first_key, sheet, tolerance) returns before {
+        if solve_other(second.own, second_key, sheet, tolerance) returns after {
           if before is :solved(solution) and solution.doubt() is none {
             after is :solved(other)
               and other.doubt() is none
@@ -134,20 +124,10 @@ proof fn same_placing_same_advice(
   }
 
   if is_placed_alike(first, second, sheet, tolerance)
-      and solve_key(first.key, sheet, tolerance) returns first_key
-      and solve_key(second.key, sheet, tolerance) returns second_key
-      and solve_other(
-        first.own,
-        Key { name, outcome: first_key, limit },
-        sheet,
-        tolerance,
-      ) returns :solved(own)
-      and solve_other(
-        second.own,
-        Key { name, outcome: second_key, limit },
-        sheet,
-        tolerance,
-      ) returns after
+      and Key(name, first.key, sheet, tolerance, limit) returns first_key
+      and Key(name, second.key, sheet, tolerance, limit) returns second_key
+      and solve_other(first.own, first_key, sheet, tolerance) returns :solved(own)
+      and solve_other(second.own, second_key, sheet, tolerance) returns after
       and own.doubt() is none {
     prove plate.solve(first.key, sheet, tolerance) is :solved(alone) and has_good_marks(alone)
     prove plate.solve(first.own, sheet, tolerance) is :solved(alone) and has_good_marks(alone)
@@ -155,7 +135,9 @@ proof fn same_placing_same_advice(
     prove plate.solve(second.own, sheet, tolerance) returns _
     prove plate.solve(second.key, sheet, tolerance) is :solved(alone) and has_good_marks(alone)
     prove plate.solve(second.own, sheet, tolerance) is :solved(alone) and has_good_marks(alone)
-    if first_key is :solved(key) and second_key is :solved(other_key) and after is :solved(other) {
+    if first_key.outcome is :solved(key)
+        and second_key.outcome is :solved(other_key)
+        and after is :solved(other) {
       plate.same_fit(
         place_on_layout(own.fitted, key.fitted),
         place_on_layout(other.fitted, other_key.fitted),
