@@ -82,13 +82,22 @@ proof fn brief_keeps_section(
 
   if marks.pair_up(scanned, layout) returns pairing
       and outcome_for(name, pairing.pairs, sheet, tolerance, key) returns outcome {
+    prove full.is_trusted == outcome.is_trusted()
+    prove brief.is_trusted == outcome.is_trusted()
     if outcome is :solved(solution) and solution.gap?.verdict == Verdict.in_register {
       prove reports_on(full, name, scanned, layout, sheet, tolerance, key, false)
+      prove replace_control_chars(name) returns _
       prove shows_solution(full.lines, solution, key)
-      prove "  verdict  {describe_verdict(:in_register)}" == "  verdict  in register"
-      prove full.lines.has("  verdict  in register")
+      verdict_is_shown(full.lines, solution, key)
     } else {
-      prove brief == full
+      prove brief.lines == full.lines
     }
   }
+}
+
+proof fn verdict_is_shown(lines: [Text], solution: Solution, key: Key?) {
+  require shows_solution(lines, solution, key), solution.gap?.verdict == Verdict.in_register
+  claim lines.has("  verdict  in register")
+
+  prove "  verdict  {describe_verdict(:in_register)}" == "  verdict  in register"
 }

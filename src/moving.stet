@@ -27,7 +27,15 @@ pub proof fn motion_keeps_marks(
     winner_moves(solution.kept, pairs, moved, motion, tolerance)
     winner_is_kept(winner, moved, sheet, tolerance)
     fit.fit_moves(solution.kept, winner, motion)
+    span_stays(solution.kept, winner, motion, sheet)
   }
+}
+
+proof fn span_stays(pairs: [Pair], moved: [Pair], motion: fit.Similarity, sheet: Sheet) {
+  require are_moved(pairs, moved, motion), spans_half(pairs, sheet)
+  claim spans_half(moved, sheet)
+
+  prove every i in 0..pairs.size { moved[i].reference == pairs[i].reference }
 }
 
 // The marks of `moved` that are in the same places as those of `pairs` that are near `s`.

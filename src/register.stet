@@ -1,5 +1,5 @@
 // Brings each plate into register with a key plate, which is left alone.
-part steady
+part sharing, steady
 
 import ./correction { resizes_back, shifts_back, turns_back }
 import ./fit { Fit, Similarity, Tolerance, exact, is_proper }

@@ -7,7 +7,7 @@ pub spec fn are_same_marks(pairs: [Pair], renamed: [Pair]) -> Bool {
   is_permutation(pairs.map(pair => unlabeled(pair)), renamed.map(pair => unlabeled(pair)))
 }
 
-spec fn unlabeled(pair: Pair) -> Pair { Pair { ..pair, label: "" } }
+pub spec fn unlabeled(pair: Pair) -> Pair { Pair { ..pair, label: "" } }
 
 pub proof fn labels_are_ignored(
   pairs: [Pair],
@@ -57,6 +57,8 @@ pub proof fn labels_keep_fit(pairs: [Pair], renamed: [Pair], sheet: Sheet, toler
         trusted_is_winner(pairs, sheet, tolerance)
         winner_has_twin(solution.kept, pairs, renamed, tolerance)
         winner_is_kept(twin(solution.kept, renamed, tolerance), renamed, sheet, tolerance)
+        twin_agrees(solution.kept, pairs, renamed, tolerance)
+        same_marks_span_alike(solution.kept, twin(solution.kept, renamed, tolerance), sheet)
         if renamed_outcome is :solved(other) {
           same_fit(solution.fitted, other.fitted)
           prove other.correction == solution.correction
@@ -126,6 +128,7 @@ proof fn twin_agrees(set: [Pair], pairs: [Pair], renamed: [Pair], tolerance: Tol
   require are_same_marks(pairs, renamed), agrees(set, pairs, tolerance)
   claim agrees(twin(set, renamed, tolerance), renamed, tolerance)
   claim fit_alike(set, twin(set, renamed, tolerance))
+  claim are_same_marks(set, twin(set, renamed, tolerance))
 
   s = best_fit(set)
   filter_ignores_labels(pairs, s, tolerance)
@@ -163,6 +166,19 @@ proof fn same_marks_fit_alike(set: [Pair], other: [Pair]) {
   fit_ignores_labels(set)
   fit_ignores_labels(other)
   fit_ignores_order(a, b)
+}
+
+proof fn same_marks_span_alike(set: [Pair], other: [Pair], sheet: Sheet) {
+  require are_same_marks(set, other), spans_half(set, sheet)
+  claim spans_half(other, sheet)
+
+  prove every pair in set {
+    other.map(each_pair => unlabeled(each_pair)).has(unlabeled(pair))
+  }
+
+  prove every pair in set {
+    any same in other { same.reference == pair.reference }
+  }
 }
 
 proof fn fit_ignores_labels(set: [Pair]) {

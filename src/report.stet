@@ -216,11 +216,11 @@ spec fn shows_correction(lines: [Text], correction: Correction) -> Bool {
 }
 
 spec fn shows_gap(lines: [Text], measured: Gap, key_name: Str) -> Bool {
-  if replace_control_chars(key_name) returns shown {
+  (if replace_control_chars(key_name) returns shown {
     lines.has("  apart    {measured.apart.decimal()} µm from {shown}")
-      and lines.has("  left     {measured.left.decimal()} µm after the shift and turn")
-      and lines.has("  verdict  {describe_verdict(measured.verdict)}")
-  }
+  })
+    and lines.has("  left     {measured.left.decimal()} µm after the shift and turn")
+    and lines.has("  verdict  {describe_verdict(measured.verdict)}")
 }
 
 spec fn with_sign(number: Int) -> [u8] {
@@ -253,22 +253,44 @@ fn report_on(
   proved require has_no_gap(key)
   claim reports_on(result, name, scanned, layout, sheet, tolerance, key, is_brief)
 
+  // These let a proof compare two reports.
+  claim marks.pair_up(scanned, layout) returns _ and replace_control_chars(name) returns _
+  claim if marks.pair_up(scanned, layout) returns paired {
+    outcome_for(name, paired.pairs, sheet, tolerance, key) returns _
+      and if outcome_for(name, paired.pairs, sheet, tolerance, key) returns answer {
+        (is_brief and answer is :solved(solved) and solved.gap?.verdict == Verdict.in_register)
+          or result.lines
+            == full_lines(replace_control_chars(name), answer, key, scanned.size, paired.unpaired)
+      }
+  }
+
   pairing = marks.pair_up(scanned, layout)
   outcome = outcome_for(name, pairing.pairs, sheet, tolerance, key)
   shown = replace_control_chars(name)
-  if is_brief and outcome is :solved(solution) and solution.gap?.verdict == Verdict.in_register {
-    return Section {
-      lines: brief_lines(shown, solution, key, pairing.unpaired),
-      is_trusted: outcome.is_trusted(),
-    }
+  lines = match outcome {
+    :solved(solution) if is_brief and solution.gap?.verdict == Verdict.in_register =>
+      brief_lines(shown, solution, key, pairing.unpaired)
+    else => full_lines(shown, outcome, key, scanned.size, pairing.unpaired)
   }
 
+  Section { lines, is_trusted: outcome.is_trusted() }
+}
+
+fn full_lines(
+  name: Str,
+  outcome: Outcome,
+  key: Key?,
+  mark_count: Size,
+  unpaired: [Text],
+) -> List<Text> {
+  claim if outcome is :solved(solution) { shows_solution(result, solution, key) }
+
   (title, rows) = match outcome {
-    :unsolvable(reason) => ("{shown}: unsolvable: {describe_reason(reason)}", List<Text>())
+    :unsolvable(reason) => ("{name}: unsolvable: {describe_reason(reason)}", List<Text>())
     :solved(solution) => {
       role = if solution.role is :key { "key plate, " } else { "" }
       (
-        "{shown}: {role}fitted to {solution.kept.size} of {scanned.size} marks",
+        "{name}: {role}fitted to {solution.kept.size} of {mark_count} marks",
         solution_rows(solution, key),
       )
     }
@@ -276,12 +298,12 @@ fn report_on(
 
   var lines: List<Text> = [title]
   lines.extend(rows)
-  lines.append(ignored_rows(pairing.unpaired))
+  lines.append(ignored_rows(unpaired))
   prove if outcome is :solved(solution) { shows_solution(lines, solution, key) } by {
     if outcome is :solved(solution) { more_lines_show_it(rows, lines, solution, key) }
   }
 
-  Section { lines, is_trusted: outcome.is_trusted() }
+  lines
 }
 
 fn outcome_for(name: Str, pairs: [Pair], sheet: Sheet, tolerance: Tolerance, key: Key?) -> Outcome {

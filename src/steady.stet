@@ -36,17 +36,41 @@ spec fn gets_same_advice(
 pub proof fn labels_are_ignored(
   scan: Scan,
   renamed: Scan,
+  names: NewLabels,
   name: Text,
   limit: Tolerance,
   sheet: Sheet,
   tolerance: Tolerance,
 ) {
-  require scan.key.size <= 12, plate.are_same_marks(scan.key, renamed.key)
-  require scan.own.size <= 12, plate.are_same_marks(scan.own, renamed.own)
+  require scan.key.size <= 12, are_renamed(scan.key, renamed.key, names)
+  require scan.own.size <= 12, are_renamed(scan.own, renamed.own, names)
+  require keeps_apart(scan.own, scan.key, names)
   claim gets_same_advice(scan, renamed, name, limit, sheet, tolerance)
 
+  renamed_are_same_marks(scan.key, renamed.key, names)
+  renamed_are_same_marks(scan.own, renamed.own, names)
   plate.labels_keep_fit(scan.key, renamed.key, sheet, tolerance)
   plate.labels_keep_fit(scan.own, renamed.own, sheet, tolerance)
+  renaming_keeps_count(scan.own, scan.key, renamed.own, renamed.key, names)
+  if plate.solve(scan.key, sheet, tolerance) returns :solved(key)
+      and has_good_marks(key)
+      and plate.solve(scan.own, sheet, tolerance) returns :solved(own)
+      and has_good_marks(own)
+      and plate.solve(renamed.key, sheet, tolerance) returns :solved(renamed_key)
+      and plate.solve(renamed.own, sheet, tolerance) returns :solved(renamed_own) {
+    kept_marks_are_near(scan.key, sheet, tolerance)
+    kept_marks_are_near(scan.own, sheet, tolerance)
+    kept_marks_are_near(renamed.key, sheet, tolerance)
+    kept_marks_are_near(renamed.own, sheet, tolerance)
+    near_marks_are_renamed(scan.key, renamed.key, names, exact(key.fitted), tolerance)
+    near_marks_are_renamed(scan.own, renamed.own, names, exact(own.fitted), tolerance)
+    prove every pair in own.kept { scan.own.has(pair) }
+    prove every pair in key.kept { scan.key.has(pair) }
+    parts_stay_apart(own.kept, key.kept, scan.own, scan.key, names)
+    renaming_keeps_count(own.kept, key.kept, renamed_own.kept, renamed_key.kept, names)
+  }
+
+  prove is_placed_alike(scan, renamed, sheet, tolerance)
   same_placing_same_advice(scan, renamed, name, limit, sheet, tolerance)
 }
 
@@ -65,12 +89,14 @@ pub proof fn motion_is_ignored(
 
   plate.motion_keeps_marks(scan.key, moved.key, motion, sheet, tolerance)
   plate.motion_keeps_marks(scan.own, moved.own, motion, sheet, tolerance)
+  motion_keeps_count(scan.own, scan.key, moved.own, moved.key, motion)
   if plate.solve(scan.key, sheet, tolerance) returns :solved(key)
       and has_good_marks(key)
       and plate.solve(scan.own, sheet, tolerance) returns :solved(own)
       and has_good_marks(own)
       and plate.solve(moved.key, sheet, tolerance) returns :solved(moved_key)
       and plate.solve(moved.own, sheet, tolerance) returns :solved(moved_own) {
+    motion_keeps_count(own.kept, key.kept, moved_own.kept, moved_key.kept, motion)
     s = exact(key.fitted)
     fit.motion_cancels(
       exact(own.fitted),
@@ -91,8 +117,8 @@ pub proof fn motion_is_ignored(
   same_placing_same_advice(scan, moved, name, limit, sheet, tolerance)
 }
 
-// Whether good marks in the first scan are good in the second, and give the same placing and the
-// same size for the key.
+// Whether good marks in the first scan are good in the second, and give the same placing, the
+// same size for the key, and as many shared labels.
 spec fn is_placed_alike(first: Scan, second: Scan, sheet: Sheet, tolerance: Tolerance) -> Bool {
   if plate.solve(first.key, sheet, tolerance) returns :solved(key) and has_good_marks(key) {
     if plate.solve(first.own, sheet, tolerance) returns :solved(own) and has_good_marks(own) {
@@ -102,6 +128,8 @@ spec fn is_placed_alike(first: Scan, second: Scan, sheet: Sheet, tolerance: Tole
           and has_good_marks(other_key)
           and after is :solved(other)
           and has_good_marks(other)
+          and shared_count(second.own, second.key) == shared_count(first.own, first.key)
+          and shared_count(other.kept, other_key.kept) == shared_count(own.kept, key.kept)
           and other_key.correction.size.value() == key.correction.size.value()
           and placing_of(exact(other.fitted), exact(other_key.fitted))
             == placing_of(exact(own.fitted), exact(key.fitted))
@@ -133,15 +161,33 @@ proof fn same_placing_same_advice(
     prove plate.solve(first.own, sheet, tolerance) is :solved(alone) and has_good_marks(alone)
     prove plate.solve(second.key, sheet, tolerance) returns _
     prove plate.solve(second.own, sheet, tolerance) returns _
+    prove solve_other(first.own, first_key, sheet, tolerance) is :solved(_)
+    prove plate.solve(first.key, sheet, tolerance) returns _
+    prove plate.solve(first.own, sheet, tolerance) returns _
     prove plate.solve(second.key, sheet, tolerance) is :solved(alone) and has_good_marks(alone)
     prove plate.solve(second.own, sheet, tolerance) is :solved(alone) and has_good_marks(alone)
     if first_key.outcome is :solved(key)
         and second_key.outcome is :solved(other_key)
         and after is :solved(other) {
+      key_counts_its_marks(first.own, own.kept, first_key, first.key, key.kept)
+      key_counts_its_marks(second.own, other.kept, second_key, second.key, other_key.kept)
+      prove shared_count(second.own, second.key) == shared_count(first.own, first.key)
+      prove shared_count(other.kept, other_key.kept) == shared_count(own.kept, key.kept)
+      prove not loses_shared(first.own, own.kept, first_key)
+      prove not loses_shared(second.own, other.kept, second_key)
+      prove key.doubt() is none
+      prove other_key.doubt() is none
+      prove other.role == :follower(false, false)
+      prove place_on_layout(own.fitted, key.fitted) returns _
+      prove place_on_layout(other.fitted, other_key.fitted) returns _
       plate.same_fit(
         place_on_layout(own.fitted, key.fitted),
         place_on_layout(other.fitted, other_key.fitted),
       )
+      prove other.correction == own.correction
+      prove has_good_marks(other)
+      prove other.doubt() is none
+      prove other.gap == own.gap
     }
   }
 }
