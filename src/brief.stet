@@ -86,8 +86,6 @@ proof fn brief_keeps_section(
     prove brief.is_trusted == outcome.is_trusted()
     if outcome is :solved(solution) and solution.gap?.verdict == Verdict.in_register {
       prove reports_on(full, name, scanned, layout, sheet, tolerance, key, false)
-      prove replace_control_chars(name) returns _
-      prove shows_solution(full.lines, solution, key)
       verdict_is_shown(full.lines, solution, key)
     } else {
       prove brief.lines == full.lines
@@ -98,6 +96,4 @@ proof fn brief_keeps_section(
 proof fn verdict_is_shown(lines: [Text], solution: Solution, key: Key?) {
   require shows_solution(lines, solution, key), solution.gap?.verdict == Verdict.in_register
   claim lines.has("  verdict  in register")
-
-  prove "  verdict  {describe_verdict(:in_register)}" == "  verdict  in register"
 }

@@ -34,8 +34,6 @@ pub proof fn motion_keeps_marks(
 proof fn span_stays(pairs: [Pair], moved: [Pair], motion: fit.Similarity, sheet: Sheet) {
   require are_moved(pairs, moved, motion), spans_half(pairs, sheet)
   claim spans_half(moved, sheet)
-
-  prove every i in 0..pairs.size { moved[i].reference == pairs[i].reference }
 }
 
 // The marks of `moved` that are in the same places as those of `pairs` that are near `s`.

@@ -108,6 +108,11 @@ pub fn solve(pairs: [Pair], sheet: Sheet, tolerance: Tolerance) -> Outcome {
     marks.more_marks_meet_rule(set, pairs)
   }
 
+  // No fit shrinks the plate to a point. Saying so here saves the prover a long search.
+  prove every set: List<Pair> {
+    if has_fit(set) { fit.is_proper(best_fit(set)) }
+  }
+
   if marks.three_mark_defect(pairs) is some(defect) { return :unsolvable(:breaks_rule(defect)) }
 
   proof fit.three_marks_have_fit(pairs)

@@ -175,10 +175,6 @@ proof fn same_marks_span_alike(set: [Pair], other: [Pair], sheet: Sheet) {
   prove every pair in set {
     other.map(each_pair => unlabeled(each_pair)).has(unlabeled(pair))
   }
-
-  prove every pair in set {
-    any same in other { same.reference == pair.reference }
-  }
 }
 
 proof fn fit_ignores_labels(set: [Pair]) {

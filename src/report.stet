@@ -284,6 +284,7 @@ fn full_lines(
   unpaired: [Text],
 ) -> List<Text> {
   claim if outcome is :solved(solution) { shows_solution(result, solution, key) }
+  claim every label in unpaired { lists_ignored(result, label) }
 
   (title, rows) = match outcome {
     :unsolvable(reason) => ("{name}: unsolvable: {describe_reason(reason)}", List<Text>())

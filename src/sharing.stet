@@ -72,11 +72,6 @@ proof fn near_marks_are_renamed(
   claim are_renamed(near(pairs, s, tolerance), near(renamed, s, tolerance), names)
 
   near_ignores_labels(pairs, names, s, tolerance)
-  permutation_filter(
-    pairs.map(pair => relabel(pair, names)),
-    renamed,
-    pair => fit.is_within(tolerance, s, pair),
-  )
 }
 
 spec fn near(pairs: [Pair], s: Similarity, tolerance: Tolerance) -> [Pair] {
@@ -113,14 +108,7 @@ proof fn renaming_keeps_count(
   relabeled = own.map(pair => relabel(pair, names))
   prove every other in key { renamed_key.has(relabel(other, names)) }
 
-  prove every new in renamed_key { key.any(other => relabel(other, names).label == new.label) }
-  prove every pair in own {
-    renamed_key.any(other => other.label == relabel(pair, names).label)
-      == key.any(other => other.label == pair.label)
-  }
-
   prove shared_count(relabeled, renamed_key) == shared_count(own, key)
-  prove shared_count(relabeled, renamed_key) == shared_count(renamed_own, renamed_key)
 }
 
 proof fn motion_keeps_count(
@@ -133,11 +121,8 @@ proof fn motion_keeps_count(
   require fit.are_moved(own, moved_own, motion), fit.are_moved(key, moved_key, motion)
   claim shared_count(moved_own, moved_key) == shared_count(own, key)
 
-  prove every i in 0..key.size { moved_key[i].label == key[i].label }
-
   if own.size > 0 {
     last = own.size - 1
-    prove moved_own[last].label == own[last].label
     motion_keeps_count(own[..last], key, moved_own[..last], moved_key, motion)
   }
 }

@@ -47,6 +47,7 @@ pub proof fn labels_are_ignored(
   require keeps_apart(scan.own, scan.key, names)
   claim gets_same_advice(scan, renamed, name, limit, sheet, tolerance)
 
+  // Each plate keeps its own fit, so what's left is to count the labels that they share.
   renamed_are_same_marks(scan.key, renamed.key, names)
   renamed_are_same_marks(scan.own, renamed.own, names)
   plate.labels_keep_fit(scan.key, renamed.key, sheet, tolerance)
@@ -64,8 +65,6 @@ pub proof fn labels_are_ignored(
     kept_marks_are_near(renamed.own, sheet, tolerance)
     near_marks_are_renamed(scan.key, renamed.key, names, exact(key.fitted), tolerance)
     near_marks_are_renamed(scan.own, renamed.own, names, exact(own.fitted), tolerance)
-    prove every pair in own.kept { scan.own.has(pair) }
-    prove every pair in key.kept { scan.key.has(pair) }
     parts_stay_apart(own.kept, key.kept, scan.own, scan.key, names)
     renaming_keeps_count(own.kept, key.kept, renamed_own.kept, renamed_key.kept, names)
   }
@@ -161,7 +160,6 @@ proof fn same_placing_same_advice(
     prove plate.solve(first.own, sheet, tolerance) is :solved(alone) and has_good_marks(alone)
     prove plate.solve(second.key, sheet, tolerance) returns _
     prove plate.solve(second.own, sheet, tolerance) returns _
-    prove solve_other(first.own, first_key, sheet, tolerance) is :solved(_)
     prove plate.solve(first.key, sheet, tolerance) returns _
     prove plate.solve(first.own, sheet, tolerance) returns _
     prove plate.solve(second.key, sheet, tolerance) is :solved(alone) and has_good_marks(alone)
@@ -171,13 +169,6 @@ proof fn same_placing_same_advice(
         and after is :solved(other) {
       key_counts_its_marks(first.own, own.kept, first_key, first.key, key.kept)
       key_counts_its_marks(second.own, other.kept, second_key, second.key, other_key.kept)
-      prove shared_count(second.own, second.key) == shared_count(first.own, first.key)
-      prove shared_count(other.kept, other_key.kept) == shared_count(own.kept, key.kept)
-      prove not loses_shared(first.own, own.kept, first_key)
-      prove not loses_shared(second.own, other.kept, second_key)
-      prove key.doubt() is none
-      prove other_key.doubt() is none
-      prove other.role == :follower(false, false)
       prove place_on_layout(own.fitted, key.fitted) returns _
       prove place_on_layout(other.fitted, other_key.fitted) returns _
       plate.same_fit(
@@ -185,8 +176,6 @@ proof fn same_placing_same_advice(
         place_on_layout(other.fitted, other_key.fitted),
       )
       prove other.correction == own.correction
-      prove has_good_marks(other)
-      prove other.doubt() is none
       prove other.gap == own.gap
     }
   }
