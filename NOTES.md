@@ -1,10 +1,5 @@
 # Notes
 
-## Open question
-- Should `--brief` hide the dropped and ignored marks of a plate that's in register? The ticket asks
-  for one line in place of the section, but rules 4 and 5 say that no mark is left out silently, and
-  the ticket doesn't lift them. So for now those marks are still listed, under the short line.
-
 ## Rules that must always hold
 1. A plate gets corrections only if it has three marks at distinct positions that aren't on one
    line. Otherwise I'm told why it's unsolvable.
@@ -14,7 +9,8 @@
 4. A mark that's far from the fit never skews the answer without my being told: it's dropped, or
    it's flagged with a warning.
 5. No mark is left out silently. A dropped mark is listed and really is far from the fit, and the
-   marks that remain still meet the three-mark rule.
+   marks that remain still meet the three-mark rule. With `--brief`, dropped and ignored marks are
+   listed under the short line.
 6. Corrections are rounded to whole microns, and a tie goes to the even one.
 7. On a plate with up to 12 paired marks, renaming the labels in both files never changes
    corrections that come without a warning. With a key, that holds if the key has up to 12 too.

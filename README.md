@@ -107,8 +107,8 @@ A plate gets one `WARNING` at most, right under its title. It's the first of the
 | half or more of the marks were dropped here or on the key | It isn't the key, and of the labels that are paired with the layout on both it and the key, half or more were dropped from either one. One that's dropped from both counts once. This doesn't apply if they share no label. |
 
 A set agrees if it has three or more marks, and is just the marks that are near its own fit.
-**A small smudge can still pass without a warning. So can a stretch or a mistyped layout, when none of
-these applies.**
+**A small smudge can still pass without a warning. So can a stretch or a mistyped layout,** when neither
+the warning for the marks' span nor the one for marks dropped here or on the key applies.
 
 | Exit code | Meaning |
 |-|-|
@@ -143,6 +143,8 @@ The corrections:
   to the nearest micron per meter. Ties go to even. With a key, they undo the plate's placing instead.
 - A plate that has a fit gets a warning just when one of the reasons in the table above is true of it,
   and the warning is for the first that is. That goes for the key too.
+- Corrections that come without a warning rest on kept marks that span at least half of the layout's
+  width and height. With a key, the key's kept marks do too.
 - Without a key, take a plate with up to 12 paired marks and no warning. If you reorder its marks, or
   rename them in both files, it has the same corrections, and still no warning.
 
@@ -162,6 +164,8 @@ With a key:
   and a turn about the layout's center, with no resizing. That turn's angle is only tested.
 - Each other plate that has a fit gets a verdict just when neither it nor the key has a warning. It's
   "in register" just when `apart` is within the limit, and "shift and turn it" just when only `left` is.
+- A plate that shares paired labels with the key gets a verdict only if over half of those were kept on
+  both.
 - Take a plate with no warning, where it and the key have up to 12 paired marks each. It has the same
   corrections, `apart`, `left` and verdict, and still no warning, if you reorder the marks, rename them
   in both files, or move and turn the whole scan exactly.

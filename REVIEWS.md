@@ -1,4 +1,6 @@
 # Reviews
+Each review describes the program as it was then. The owner has since decided the first one's cases 2, 3
+and 7, and the second one's cases 1 to 3. README.md has the rules.
 
 ## 2027-01-07, after `--brief`
 **No bug was found.**
