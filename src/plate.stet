@@ -23,6 +23,7 @@ pub data Solution {
   gap: Gap? = none,  // how far it is from the key, if it's a follower with no warning
 }
 
+// `lost_shared` is whether half or more of the labels shared with the key were dropped from either.
 pub type Role =
   | alone  // there's no key, so its correction brings it to the layout
   | key  // it's left alone, so its correction isn't printed
