@@ -1,40 +1,54 @@
 // These tests run the real main on a simulated machine.
-import server/scenarios { CommandResult, run_command, start_command, write_file }
+import server/scenarios { CommandResult, run_command, start_command }
 import ./geometry { Millimeters }
 
-const layout_file = "label,x,y\nBL,0,0\nBR,700,0\nTR,700,500\nTL,0,500\nBC,350,0\n"
-const centered_layout = "label,x,y\nA,0,0\nB,700,0\nC,0,500\nD,700,500\nE,350,250"
-const key_layout = "label,x,y\nBL,0,0\nBR,700,0\nTL,0,500\nTR,700,500\nC,350,250"
-const inset_layout = "label,x,y\nBL,10,10\nBR,690,10\nTL,10,490\nTR,690,490\n"
-const six_mark_layout = "label,x,y\nBL,0,0\nBM,350,0\nBR,700,0\nTL,0,500\nTM,350,500\nTR,700,500"
-
-const heading = """
-  Shift each plate, then turn and resize it about x 350 mm, y 250 mm.
-  A positive turn goes from +x toward +y.
-
-
-  """
+// Each of these layouts has its center at (350, 250).
+const corners_and_center = "label,x,y\nBL,0,0\nBR,700,0\nTL,0,500\nTR,700,500\nC,350,250"
+const corners_and_bottom_middle = "label,x,y\nBL,0,0\nBR,700,0\nTR,700,500\nTL,0,500\nBC,350,0\n"
+const inset_corners = "label,x,y\nBL,10,10\nBR,690,10\nTL,10,490\nTR,690,490\n"
+const two_rows_of_three = "label,x,y\nBL,0,0\nBM,350,0\nBR,700,0\nTL,0,500\nTM,350,500\nTR,700,500"
 
 // Runs a test's commands on a machine with the files `layout` and `marks`.
-fn with_marks(rows: Str, scene: fn()) {
-  scenarios.run(main, autostart: false, files: [("layout", layout_file)], () => {
-    write_file("marks", "plate,label,x,y\n{rows}")
-    scene()
-  })
+fn with_files(layout: Str, rows: Str, columns: Str = "plate,label,x,y", scene: fn()) {
+  marks = "{columns}\n{rows}"
+  scenarios.run(main, autostart: false, files: [("layout", layout), ("marks", marks)], scene: scene)
 }
 
+fn plain_heading(pivot_x: Str = "350", pivot_y: Str = "250") -> Text {
+  """
+    Shift each plate, then turn and resize it about x {pivot_x} mm, y {pivot_y} mm.
+    A positive turn goes from +x toward +y.
+
+
+    """
+}
+
+fn key_heading(key: Str, pivot_x: Str = "350") -> Text {
+  """
+    Leave {key} alone. Shift each other plate, then turn and resize it about x {pivot_x} mm, y 250 mm.
+    The axes are the layout's, and a positive turn goes from +x toward +y.
+
+
+    """
+}
+
+// Expects just the heading and the plates' sections to be printed.
 fn expect_report(
+  layout: Str,
   rows: Str,
   exit_code: u8,
   plates: Str,
   options: Str = "",
-  layout: Str = layout_file,
+  heading: Text = plain_heading(),
 ) {
-  with_marks(rows, () => {
-    write_file("layout", layout)
+  with_files(layout, rows, () => {
     expect run_command("marks layout {options}")
       == CommandResult { exit_code, stdout: "{heading}{plates}\n" }
   })
+}
+
+fn refusal(message: Str) -> CommandResult {
+  CommandResult { exit_code: 2, stderr: "platereg: {message}\n" }
 }
 
 test "each plate's corrections are printed" with scenarios {
@@ -48,7 +62,7 @@ test "each plate's corrections are printed" with scenarios {
     black,TL,-0.17,499.91
     cyan,T1,5,5
     """
-  expect_report(rows, 0, """
+  plates = """
     cyan: fitted to 3 of 4 marks
       shift x  -120 µm
       shift y  +35 µm
@@ -61,7 +75,8 @@ test "each plate's corrections are printed" with scenarios {
       shift y  0 µm
       turn     -0.02°
       size     -200 µm/m
-    """)
+    """
+  expect_report(corners_and_bottom_middle, rows, 0, plates)
 }
 
 test "an unsolvable plate gets its reason, and doesn't stop the others" with scenarios {
@@ -79,7 +94,7 @@ test "an unsolvable plate gets its reason, and doesn't stop the others" with sce
     good,BR,700,0
     good,TL,0,500
     """
-  expect_report(rows, 1, """
+  plates = """
     few: unsolvable: fewer than three of its marks are paired with the layout
       ignored  XX, which isn't in the layout
 
@@ -92,7 +107,8 @@ test "an unsolvable plate gets its reason, and doesn't stop the others" with sce
       shift y  0 µm
       turn     0.00°
       size     0 µm/m
-    """)
+    """
+  expect_report(corners_and_bottom_middle, rows, 1, plates)
 }
 
 test "the other reasons for an unsolvable plate are worded too" with scenarios {
@@ -108,8 +124,7 @@ test "the other reasons for an unsolvable plate are worded too" with scenarios {
     mirror,C,700,700
     mirror,D,0,700
     """
-  with_marks(rows, () => {
-    write_file("layout", "label,x,y\nA,0,0\nA2,0,0\nB,700,0\nC,0,700\nD,700,700")
+  with_files("label,x,y\nA,0,0\nA2,0,0\nB,700,0\nC,0,700\nD,700,700", rows, () => {
     result = run_command("marks layout")
     expect result.exit_code == 1
     expect result.stdout.lines()[3..].filter(line => not line.is_empty()) == [
@@ -121,70 +136,66 @@ test "the other reasons for an unsolvable plate are worded too" with scenarios {
 }
 
 test "a smudged mark is dropped and listed" with scenarios {
-  expect_report("K,BL,0.02,0\nK,BR,700.02,0\nK,TR,700.32,499.6\nK,TL,0.02,500", 0, """
+  rows = "K,BL,0.02,0\nK,BR,700.02,0\nK,TR,700.32,499.6\nK,TL,0.02,500"
+  plates = """
     K: fitted to 3 of 4 marks
       shift x  -20 µm
       shift y  0 µm
       turn     0.00°
       size     0 µm/m
       dropped  TR, 500 µm from the fit
-    """)
+    """
+  expect_report(corners_and_bottom_middle, rows, 0, plates)
 }
 
 test "a mark may be 50 µm from the fit, unless the tolerance is set" with scenarios {
   // The middle mark pulls the fit a fifth of the way toward itself.
   (x, fitted) = each(("350.0625", 5), ("350.06375", 4))
-  with_marks("K,A,0,0\nK,B,700,0\nK,C,0,500\nK,D,700,500\nK,E,{x},250", () => {
-    write_file("layout", centered_layout)
+  rows = "K,BL,0,0\nK,BR,700,0\nK,TL,0,500\nK,TR,700,500\nK,C,{x},250"
+  with_files(corners_and_center, rows, () => {
     expect run_command("marks layout").stdout.contains("K: fitted to {fitted} of 5 marks")
   })
 }
 
 test "a mark that's 81.4997 µm from the fit is listed as 81" with scenarios {
-  with_marks("K,A,0,0\nK,B,700,0\nK,C,0,500\nK,D,700,500\nK,E,350.081,250.009011", () => {
-    write_file("layout", centered_layout)
-    expect run_command("marks layout").stdout.ends_with("  dropped  E, 81 µm from the fit\n")
+  rows = "K,BL,0,0\nK,BR,700,0\nK,TL,0,500\nK,TR,700,500\nK,C,350.081,250.009011"
+  with_files(corners_and_center, rows, () => {
+    expect run_command("marks layout").stdout.ends_with("  dropped  C, 81 µm from the fit\n")
   })
 }
 
 test "far marks that can't be dropped are flagged, with a warning" with scenarios {
   rows = "K,BL,0.4,0\nK,BR,700,0\nK,TL,0,500"
-  expect_report(
-    rows,
-    1,
-    plates: """
-      K: fitted to 3 of 3 marks
-        WARNING  too few marks agree to drop the far ones, so scan again before you adjust
-        shift x  -100 µm
-        shift y  0 µm
-        turn     -0.01°
-        size     +189 µm/m
-        flagged  BL, 200 µm from the fit
-        flagged  TL, 163 µm from the fit
-      """,
-    options: "--tolerance 150",
-  )
+  plates = """
+    K: fitted to 3 of 3 marks
+      WARNING  too few marks agree to drop the far ones, so scan again before you adjust
+      shift x  -100 µm
+      shift y  0 µm
+      turn     -0.01°
+      size     +189 µm/m
+      flagged  BL, 200 µm from the fit
+      flagged  TL, 163 µm from the fit
+    """
+  expect_report(corners_and_bottom_middle, rows, 1, plates, "--tolerance 150")
 }
 
 test "a plate that loses half its marks gets a warning, and its farthest comes first"
     with scenarios {
-  with_marks("K,A,0,0\nK,B,700,0\nK,C,0,500\nK,D,702,500\nK,E,350,9\nK,F,348,500\nK,G,1,1", () => {
-    write_file("layout", "label,x,y\nA,0,0\nB,700,0\nC,0,500\nD,700,500\nE,350,0\nF,350,500")
-    section = """
-      K: fitted to 3 of 7 marks
-        WARNING  half or more of the marks were dropped, so scan again before you adjust
-        shift x  0 µm
-        shift y  0 µm
-        turn     0.00°
-        size     0 µm/m
-        dropped  E, 9000 µm from the fit
-        dropped  D, 2000 µm from the fit
-        dropped  F, 2000 µm from the fit
-        ignored  G, which isn't in the layout
-      """
-    expect run_command("marks layout")
-      == CommandResult { exit_code: 1, stdout: "{heading}{section}\n" }
-  })
+  layout = "label,x,y\nA,0,0\nB,700,0\nC,0,500\nD,700,500\nE,350,0\nF,350,500"
+  rows = "K,A,0,0\nK,B,700,0\nK,C,0,500\nK,D,702,500\nK,E,350,9\nK,F,348,500\nK,G,1,1"
+  plates = """
+    K: fitted to 3 of 7 marks
+      WARNING  half or more of the marks were dropped, so scan again before you adjust
+      shift x  0 µm
+      shift y  0 µm
+      turn     0.00°
+      size     0 µm/m
+      dropped  E, 9000 µm from the fit
+      dropped  D, 2000 µm from the fit
+      dropped  F, 2000 µm from the fit
+      ignored  G, which isn't in the layout
+    """
+  expect_report(layout, rows, 1, plates)
 }
 
 test "a stretched sheet gets a warning, whichever corners its labels drop" with scenarios {
@@ -207,7 +218,7 @@ test "a stretched sheet gets a warning, whichever corners its labels drop" with 
       dropped  {first}, 104 µm from the fit
       dropped  {second}, 104 µm from the fit
     """
-  expect_report(rows, 1, plates, layout: six_mark_layout.replace("TR", corner))
+  expect_report(two_rows_of_three.replace("TR", corner), rows, 1, plates)
 }
 
 test "other marks that agree get a warning only if they fit nearly as well" with scenarios {
@@ -221,7 +232,7 @@ test "other marks that agree get a warning only if they fit nearly as well" with
     magenta,TR,700.122,500
     magenta,TL,0,500
     """
-  expect_report(rows, 1, """
+  plates = """
     cyan: fitted to 3 of 4 marks
       WARNING  other marks agree nearly as well, so check the dropped ones before you adjust
       shift x  -2 µm
@@ -236,18 +247,21 @@ test "other marks that agree get a warning only if they fit nearly as well" with
       turn     0.00°
       size     -6 µm/m
       dropped  TR, 122 µm from the fit
-    """)
+    """
+  expect_report(corners_and_bottom_middle, rows, 1, plates)
 }
 
 test "a small smudge among good marks gets no warning" with scenarios {
-  expect_report("cyan,BL,0.004,-0.003\ncyan,BR,700,0\ncyan,TR,700.12,500\ncyan,TL,0,500", 0, """
+  rows = "cyan,BL,0.004,-0.003\ncyan,BR,700,0\ncyan,TR,700.12,500\ncyan,TL,0,500"
+  plates = """
     cyan: fitted to 3 of 4 marks
       shift x  -1 µm
       shift y  +1 µm
       turn     0.00°
       size     +1 µm/m
       dropped  TR, 120 µm from the fit
-    """)
+    """
+  expect_report(corners_and_bottom_middle, rows, 0, plates)
 }
 
 test "a larger plate gets a warning if it loses over a quarter of its marks" with scenarios {
@@ -270,10 +284,7 @@ test "a larger plate gets a warning if it loses over a quarter of its marks" wit
     }
   }
 
-  stdout = """
-    Shift each plate, then turn and resize it about x 360 mm, y 240 mm.
-    A positive turn goes from +x toward +y.
-
+  plates = """
     cyan: fitted to 12 of 16 marks
       shift x  -30 µm
       shift y  +20 µm
@@ -295,12 +306,8 @@ test "a larger plate gets a warning if it loses over a quarter of its marks" wit
       dropped  B3, 500 µm from the fit
       dropped  A4, 424 µm from the fit
       dropped  A1, 400 µm from the fit
-
     """
-  with_marks(cyan + magenta, () => {
-    write_file("layout", layout)
-    expect run_command("marks layout") == CommandResult { exit_code: 1, stdout }
-  })
+  expect_report(layout, cyan + magenta, 1, plates, heading: plain_heading("360", "240"))
 }
 
 test "a stretched sheet that loses 7 of its 15 good marks gets a warning" with scenarios {
@@ -313,8 +320,7 @@ test "a stretched sheet that loses 7 of its 15 good marks gets a warning" with s
     }
   }
 
-  with_marks(rows, () => {
-    write_file("layout", layout)
+  with_files(layout, rows, () => {
     result = run_command("marks layout")
     expect result.stdout.lines()[3..5] == [
       "K: fitted to 8 of 15 marks",
@@ -339,7 +345,7 @@ test "a scan in inches gets a warning" with scenarios {
       turn     0.00°
       size     +24399990 µm/m
     """
-  expect_report(rows, 1, plates)
+  expect_report(corners_and_bottom_middle, rows, 1, plates)
 }
 
 test "a correction that's printed as just the limit gets no warning" with scenarios {
@@ -376,7 +382,7 @@ test "a correction that's printed as just the limit gets no warning" with scenar
       turn     0.00°
       size     +10000 µm/m
     """
-  expect_report(rows, 0, plates)
+  expect_report(corners_and_bottom_middle, rows, 0, plates)
 }
 
 test "a correction that's one step over the limit gets a warning" with scenarios {
@@ -416,7 +422,7 @@ test "a correction that's one step over the limit gets a warning" with scenarios
       turn     0.00°
       size     -10001 µm/m
     """
-  expect_report(rows, 1, plates)
+  expect_report(corners_and_bottom_middle, rows, 1, plates)
 }
 
 test "too large comes after far marks, and before a rival" with scenarios {
@@ -451,22 +457,20 @@ test "too large comes after far marks, and before a rival" with scenarios {
       flagged  TL, 132 µm from the fit
       flagged  BR, 95 µm from the fit
     """
-  expect_report(rows, 1, plates, layout: six_mark_layout)
+  expect_report(two_rows_of_three, rows, 1, plates)
 }
 
 test "a name can't send codes to the terminal" with scenarios {
-  expect_report("\u{1b}[2J,\"a\u{8}b\",0,0", 1, """
+  rows = "\u{1b}[2J,\"a\u{8}b\",0,0"
+  plates = """
     \u{fffd}[2J: unsolvable: fewer than three of its marks are paired with the layout
       ignored  a\u{fffd}b, which isn't in the layout
-    """)
-}
-
-fn refusal(message: Str) -> CommandResult {
-  CommandResult { exit_code: 2, stderr: "platereg: {message}\n" }
+    """
+  expect_report(corners_and_bottom_middle, rows, 1, plates)
 }
 
 test "bad input is refused, with the file's name" with scenarios {
-  with_marks("K,BL,0,0\nK,BL,1,1", () => {
+  with_files(corners_and_bottom_middle, "K,BL,0,0\nK,BL,1,1", () => {
     expect run_command("x layout") == refusal("x: no such file or folder")
     expect run_command("marks layout") == refusal(`marks: line 3: plate "K" already has "BL"`)
     expect run_command("layout marks") == refusal(`layout: the header row has no column "plate"`)
@@ -476,40 +480,15 @@ test "bad input is refused, with the file's name" with scenarios {
 }
 
 test "ditto marks on two rows running are refused, and don't swallow a row" with scenarios {
-  marks_file = """
-    plate,label,x,y,note
+  rows = """
     black,BL,10,10,ok
     black,BR,690,10,"
     black,TR,690.4,490,"
     black,TL,10,490,
 
     """
-  with_marks("", () => {
-    write_file("marks", marks_file)
-    write_file("layout", inset_layout)
+  with_files(inset_corners, rows, columns: "plate,label,x,y,note", scene: () => {
     expect run_command("marks layout") == refusal("marks: line 3: a quoted cell has a line break")
-  })
-}
-
-fn expect_key_report(
-  rows: Str,
-  exit_code: u8,
-  plates: Str,
-  options: Str = "--key black",
-  key: Str = "black",
-  layout: Str = key_layout,
-  pivot_x: Str = "350",
-) {
-  stdout = """
-    Leave {key} alone. Shift each other plate, then turn and resize it about x {pivot_x} mm, y 250 mm.
-    The axes are the layout's, and a positive turn goes from +x toward +y.
-
-    {plates}
-
-    """
-  with_marks(rows, () => {
-    write_file("layout", layout)
-    expect run_command("marks layout {options}") == CommandResult { exit_code, stdout }
   })
 }
 
@@ -568,7 +547,7 @@ test "the other plates are brought to the key" with scenarios {
     black,TR,699.69,502.77
     black,C,351.444,250.343
     """
-  expect_key_report(rows, 0, hand_laid_report)
+  expect_report(corners_and_center, rows, 0, hand_laid_report, "--key black", key_heading("black"))
 }
 
 test "the key may lie anywhere, at any angle" with scenarios {
@@ -594,7 +573,7 @@ test "the key may lie anywhere, at any angle" with scenarios {
     black,TR,17.23,714.69
     black,C,269.657,366.444
     """
-  expect_key_report(rows, 0, hand_laid_report, options: "-k black")
+  expect_report(corners_and_center, rows, 0, hand_laid_report, "-k black", key_heading("black"))
 }
 
 test "the key lists its marks, and corrections are rounded only once" with scenarios {
@@ -616,7 +595,7 @@ test "the key lists its marks, and corrections are rounded only once" with scena
     magenta,TR,700.0226,500.0106
     magenta,C,350.0226,250.0106
     """
-  expect_key_report(rows, 0, """
+  plates = """
     black: key plate, fitted to 4 of 6 marks
       dropped  BR, 400 µm from the fit
       ignored  bar, which isn't in the layout
@@ -638,7 +617,8 @@ test "the key lists its marks, and corrections are rounded only once" with scena
       apart    2 µm from black
       left     0 µm after the shift and turn
       verdict  in register
-    """)
+    """
+  expect_report(corners_and_center, rows, 0, plates, "--key black", key_heading("black"))
 }
 
 test "the verdict goes by the corners of the layout's box, and the register limit" with scenarios {
@@ -704,7 +684,7 @@ test "the verdict goes by the corners of the layout's box, and the register limi
       verdict  the shift and turn won't be enough
     """
   layout = "label,x,y\nL,0,250\nR,700,250\nB,350,0\nT,350,500"
-  expect_key_report(rows, 0, plates, options: "--key K --register 80", key: "K", layout: layout)
+  expect_report(layout, rows, 0, plates, "--key K --register 80", key_heading("K"))
 }
 
 test "the register limit is 100 µm unless it's set, and a tie goes to the even micron"
@@ -718,7 +698,7 @@ test "the register limit is 100 µm unless it's set, and a tie goes to the even 
     (9, "--register {Int.max_value()}", "in register"),
   )
   rows = "K,BL,0,0\nK,BR,700,0\nK,TL,0,500\nC,BL,{dx},0\nC,BR,{dx + 700},0\nC,TL,{dx},500"
-  with_marks(rows, () => {
+  with_files(corners_and_bottom_middle, rows, () => {
     result = run_command("marks layout -k K {options}")
     expect result.stdout.ends_with("  verdict  {verdict}\n") and result.exit_code == 0
   })
@@ -730,7 +710,7 @@ test "a register limit needs a key, and can't be negative" with scenarios {
     ("-k K --register -1", "can't be negative"),
     ("-k K --register 0.5", "--register"),
   )
-  with_marks("K,BL,0,0", () => {
+  with_files(corners_and_bottom_middle, "K,BL,0,0", () => {
     result = run_command("marks layout {options}")
     expect result.exit_code == 2 and result.stdout.is_empty() and result.stderr.contains(problem)
   })
@@ -738,7 +718,7 @@ test "a register limit needs a key, and can't be negative" with scenarios {
 
 test "the key's name can't send codes to the terminal" with scenarios {
   rows = ["BL,0,0", "BR,700,0", "TL,0,500"].map(mark => "\u{1b}K,{mark}\nC,{mark}\n")
-  with_marks(rows.join(""), () => {
+  with_files(corners_and_bottom_middle, rows.join(""), () => {
     expect run_command("marks layout -k \u{1b}K").stdout.count("\u{fffd}K") == 3
     expect not run_command("marks layout -k \u{1b}C").stderr.contains("\u{1b}")
   })
@@ -767,7 +747,7 @@ test "with a key, too large goes by the corrections that are printed" with scena
     yellow,TR,700,500
     yellow,C,350,250
     """
-  expect_key_report(rows, 1, """
+  plates = """
     black: key plate, fitted to 5 of 5 marks
 
     cyan: fitted to 5 of 5 marks
@@ -792,7 +772,8 @@ test "with a key, too large goes by the corrections that are printed" with scena
       shift y  0 µm
       turn     0.00°
       size     0 µm/m
-    """)
+    """
+  expect_report(corners_and_center, rows, 1, plates, "--key black", key_heading("black"))
 }
 
 test "a key that's scanned in inches brings a warning to each plate that has none" with scenarios {
@@ -815,7 +796,7 @@ test "a key that's scanned in inches brings a warning to each plate that has non
     yellow,BL,0,0
     yellow,TR,27.5591,19.685
     """
-  expect_key_report(rows, 1, """
+  plates = """
     black: key plate, fitted to 5 of 5 marks
       WARNING  the scan isn't the layout's size, so check the units
 
@@ -834,7 +815,8 @@ test "a key that's scanned in inches brings a warning to each plate that has non
       size     -960630 µm/m
 
     yellow: unsolvable: fewer than three of its marks are paired with the layout
-    """)
+    """
+  expect_report(corners_and_center, rows, 1, plates, "--key black", key_heading("black"))
 }
 
 test "no plate gets corrections if the key has no fit" with scenarios {
@@ -851,18 +833,19 @@ test "no plate gets corrections if the key has no fit" with scenarios {
     yellow,BL,0,0
     yellow,TR,700,500
     """
-  expect_key_report(rows, 1, """
+  plates = """
     cyan: unsolvable: the key plate has no fit
       ignored  bar, which isn't in the layout
 
     black: unsolvable: its marks all lie on one line in the layout
 
     yellow: unsolvable: fewer than three of its marks are paired with the layout
-    """)
+    """
+  expect_report(corners_and_center, rows, 1, plates, "--key black", key_heading("black"))
 }
 
 test "the key's name is matched as plate names are" with scenarios {
-  with_marks("black,BL,0,0\nblack,BR,700,0\nblack,TL,0,500", () => {
+  with_files(corners_and_bottom_middle, "black,BL,0,0\nblack,BR,700,0\nblack,TL,0,500", () => {
     expect run_command("marks layout --key Black") == refusal(`marks: there's no plate "Black"`)
     expect run_command("marks layout --key=") == refusal(`marks: there's no plate ""`)
     expect run_command("marks layout --key ' black\u{a0}'") == run_command("marks layout -k black")
@@ -911,7 +894,7 @@ test "with --brief, a plate that's in register takes one line, in its place" wit
 
     black: key plate, fitted to 4 of 4 marks
     """
-  expect_key_report(rows, 0, plates, options: "--key black --brief", layout: inset_layout)
+  expect_report(inset_corners, rows, 0, plates, "--key black --brief", key_heading("black"))
 }
 
 test "a plate that's just at the register limit gets the short line" with scenarios {
@@ -949,7 +932,7 @@ test "a plate that's just at the register limit gets the short line" with scenar
       left     0 µm after the shift and turn
       verdict  shift and turn it
     """
-  expect_key_report(rows, 0, plates, options: "-k black -b", layout: inset_layout)
+  expect_report(inset_corners, rows, 0, plates, "-k black -b", key_heading("black"))
 }
 
 test "--register moves the limit for the short line" with scenarios {
@@ -981,7 +964,7 @@ test "--register moves the limit for the short line" with scenarios {
       left     0 µm after the shift and turn
       verdict  shift and turn it
     """
-  expect_key_report(rows, 0, plates, options: "-b -k black --register 40", layout: inset_layout)
+  expect_report(inset_corners, rows, 0, plates, "-b -k black --register 40", key_heading("black"))
 }
 
 test "the heading and the key's section stay, even if all other plates are in register"
@@ -1007,13 +990,13 @@ test "the heading and the key's section stay, even if all other plates are in re
 
     spot varnish: in register, 42 µm from PMS 286 C
     """
-  expect_key_report(
+  expect_report(
+    inset_corners,
     rows,
     0,
     plates,
-    options: "--brief --key 'PMS 286 C'",
-    key: "PMS 286 C",
-    layout: inset_layout,
+    "--brief --key 'PMS 286 C'",
+    key_heading("PMS 286 C"),
   )
 }
 
@@ -1039,7 +1022,7 @@ test "no plate gets the short line if the key has a warning" with scenarios {
       turn     0.00°
       size     0 µm/m
     """
-  expect_key_report(rows, 1, plates, options: "-k black -b", layout: inset_layout)
+  expect_report(inset_corners, rows, 1, plates, "-k black -b", key_heading("black"))
 }
 
 test "--brief leaves a plate that's unsolvable or has a warning as it is" with scenarios {
@@ -1073,7 +1056,7 @@ test "--brief leaves a plate that's unsolvable or has a warning as it is" with s
       turn     0.00°
       size     0 µm/m
     """
-  expect_key_report(rows, 1, plates, options: "-k black -b", layout: inset_layout)
+  expect_report(inset_corners, rows, 1, plates, "-k black -b", key_heading("black"))
 }
 
 test "--brief needs a key, takes no value, and is in the help" with scenarios {
@@ -1093,8 +1076,7 @@ test "--brief needs a key, takes no value, and is in the help" with scenarios {
     ("-b --register 80", "needs --key"),
     ("-k black --brief=1", "--brief"),
   )
-  with_marks(rows, () => {
-    write_file("layout", inset_layout)
+  with_files(inset_corners, rows, () => {
     result = run_command("marks layout {options}")
     expect result.exit_code == 2 and result.stdout.is_empty() and result.stderr.contains(problem)
     expect run_command("--help").stdout.contains("-b, --brief")
@@ -1127,12 +1109,12 @@ test "dropped and ignored marks are still listed under the short line" with scen
     magenta: in register, 30 µm from black
       ignored  tr, which isn't in the layout
     """
-  expect_key_report(rows, 0, plates, options: "-k black -b")
+  expect_report(corners_and_center, rows, 0, plates, "-k black -b", key_heading("black"))
 }
 
 test "the short line's names can't send codes to the terminal" with scenarios {
   rows = ["BL,0,0", "BR,700,0", "TL,0,500"].map(mark => "\u{1b}K,{mark}\n\u{1b}C,{mark}\n")
-  with_marks(rows.join(""), () => {
+  with_files(corners_and_bottom_middle, rows.join(""), () => {
     stdout = run_command("marks layout -b -k \u{1b}K").stdout
     expect stdout.ends_with("\n\n\u{fffd}C: in register, 0 µm from \u{fffd}K\n")
   })
@@ -1180,7 +1162,7 @@ test "a stretched plate that keeps only its lowest marks gets a warning" with sc
       dropped  TR, 403 µm from the fit
       dropped  TL, 382 µm from the fit
     """
-  expect_key_report(rows, 1, plates, options: "--key black --brief", layout: layout)
+  expect_report(layout, rows, 1, plates, "--key black --brief", key_heading("black"))
 }
 
 test "a plate with three marks in one corner gets a warning" with scenarios {
@@ -1230,7 +1212,7 @@ test "a plate with three marks in one corner gets a warning" with scenarios {
       left     21 µm after the shift and turn
       verdict  shift and turn it
     """
-  expect_key_report(rows, 1, plates, options: "--key black --brief", layout: layout)
+  expect_report(layout, rows, 1, plates, "--key black --brief", key_heading("black"))
 }
 
 test "a mistyped layout mark brings a warning to each plate, and to the key" with scenarios {
@@ -1267,13 +1249,13 @@ test "a mistyped layout mark brings a warning to each plate, and to the key" wit
       size     -100 µm/m
       dropped  TR, 6210621 µm from the fit
     """
-  expect_key_report(
+  expect_report(
+    layout,
     rows,
     1,
     plates,
-    options: "--key black --brief",
-    layout: layout,
-    pivot_x: "3455",
+    "--key black --brief",
+    key_heading("black", pivot_x: "3455"),
   )
 }
 
@@ -1331,7 +1313,7 @@ test "marks that span just half of the layout are enough, and too large comes fi
       turn     0.00°
       size     0 µm/m
     """
-  expect_report(rows, 1, plates, layout: layout)
+  expect_report(layout, rows, 1, plates)
 }
 
 test "a plate that keeps other rows than the key on stretched paper gets a warning" with scenarios {
@@ -1403,7 +1385,7 @@ test "a plate that keeps other rows than the key on stretched paper gets a warni
       dropped  TC, 131 µm from the fit
       dropped  TR, 128 µm from the fit
     """
-  expect_key_report(rows, 1, plates, options: "--key black --brief", layout: layout)
+  expect_report(layout, rows, 1, plates, "--key black --brief", key_heading("black"))
 }
 
 test "a plate that loses just half of its shared marks gets a warning, and each counts once"
@@ -1465,7 +1447,7 @@ test "a plate that loses just half of its shared marks gets a warning, and each 
       dropped  TR, 700 µm from the fit
       dropped  BC, 300 µm from the fit
     """
-  expect_key_report(rows, 1, plates, options: "--key black --brief", layout: layout)
+  expect_report(layout, rows, 1, plates, "--key black --brief", key_heading("black"))
 }
 
 test "only the labels that a plate shares with the key can bring a warning for stretch"
@@ -1504,13 +1486,13 @@ test "only the labels that a plate shares with the key can bring a warning for s
 
     spot: in register, 10 µm from black
     """
-  expect_key_report(
+  expect_report(
+    layout,
     rows,
     0,
     plates,
-    options: "--key black --brief",
-    layout: layout,
-    pivot_x: "352.5",
+    "--key black --brief",
+    key_heading("black", pivot_x: "352.5"),
   )
 }
 
@@ -1520,11 +1502,13 @@ test "damaged input is refused or reported on" (position: u16, new_byte: u8?) {
   index = Int(position) % bytes.size
   if new_byte is some(byte) { bytes[index] = byte } else { bytes.truncate(index) }
   plates = input.read_plates(bytes.utf8_lossy()) catch _ { return }
-  expect report.build(plates, input.read_layout(layout_file), 50).text().starts_with(heading)
+  expect report.build(plates, input.read_layout(corners_and_bottom_middle), 50)
+    .text()
+    .starts_with(plain_heading())
 }
 
 test "a reader that goes away ends the tool with 141" with scenarios {
-  with_marks("K,BL,0,0", () => {
+  with_files(corners_and_bottom_middle, "K,BL,0,0", () => {
     process = start_command("marks layout")
     process.close_output()
     expect process.wait_for_exit(1m) == 141
