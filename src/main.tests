@@ -8,6 +8,25 @@ const corners_and_bottom_middle = "label,x,y\nBL,0,0\nBR,700,0\nTR,700,500\nTL,0
 const inset_corners = "label,x,y\nBL,10,10\nBR,690,10\nTL,10,490\nTR,690,490\n"
 const two_rows_of_three = "label,x,y\nBL,0,0\nBM,350,0\nBR,700,0\nTL,0,500\nTM,350,500\nTR,700,500"
 
+// Returns the mark list's rows for a plate whose marks all landed (dx, dy) from the layout's.
+fn shifted(plate: Str, layout: Str, dx: Millimeters = 0, dy: Millimeters = 0) -> Text {
+  var rows = ""
+  for line in layout.lines()[1..] {
+    [label, x, y] = line.split(',').list() else panic("a layout has three columns")
+    rows.add("{plate},{label},{millimeters(x) + dx},{millimeters(y) + dy}\n")
+  }
+
+  rows
+}
+
+fn millimeters(cell: Str) -> Millimeters { Millimeters.read(cell) else panic("it's a number") }
+
+// Returns the part of the layout that has these labels, which are set apart by spaces.
+fn only(layout: Str, labels: Str) -> Text {
+  lines = layout.lines().filter(line => labels.words().has(line.cut(',').0))
+  "label,x,y\n{lines.join("\n")}"
+}
+
 // Runs a test's commands on a machine with the files `layout` and `marks`.
 fn with_files(layout: Str, rows: Str, columns: Str = "plate,label,x,y", scene: fn()) {
   marks = "{columns}\n{rows}"
@@ -80,6 +99,7 @@ test "each plate's corrections are printed" with scenarios {
 }
 
 test "an unsolvable plate gets its reason, and doesn't stop the others" with scenarios {
+  layout = corners_and_bottom_middle
   rows = """
     few,BL,0,0
     few,BR,700,0
@@ -90,10 +110,9 @@ test "an unsolvable plate gets its reason, and doesn't stop the others" with sce
     same,BL,0,0
     same,BR,700,0
     same,TL,0,0
-    good,BL,0,0
-    good,BR,700,0
-    good,TL,0,500
+
     """
+    + shifted("good", only(layout, "BL BR TL"))
   plates = """
     few: unsolvable: fewer than three of its marks are paired with the layout
       ignored  XX, which isn't in the layout
@@ -108,7 +127,7 @@ test "an unsolvable plate gets its reason, and doesn't stop the others" with sce
       turn     0.00°
       size     0 µm/m
     """
-  expect_report(corners_and_bottom_middle, rows, 1, plates)
+  expect_report(layout, rows, 1, plates)
 }
 
 test "the other reasons for an unsolvable plate are worded too" with scenarios {
@@ -136,7 +155,8 @@ test "the other reasons for an unsolvable plate are worded too" with scenarios {
 }
 
 test "a smudged mark is dropped and listed" with scenarios {
-  rows = "K,BL,0.02,0\nK,BR,700.02,0\nK,TR,700.32,499.6\nK,TL,0.02,500"
+  layout = corners_and_bottom_middle
+  rows = shifted("K", only(layout, "BL BR TL"), dx: 0.02) + "K,TR,700.32,499.6"
   plates = """
     K: fitted to 3 of 4 marks
       shift x  -20 µm
@@ -145,21 +165,23 @@ test "a smudged mark is dropped and listed" with scenarios {
       size     0 µm/m
       dropped  TR, 500 µm from the fit
     """
-  expect_report(corners_and_bottom_middle, rows, 0, plates)
+  expect_report(layout, rows, 0, plates)
 }
 
 test "a mark may be 50 µm from the fit, unless the tolerance is set" with scenarios {
   // The middle mark pulls the fit a fifth of the way toward itself.
   (x, fitted) = each(("350.0625", 5), ("350.06375", 4))
-  rows = "K,BL,0,0\nK,BR,700,0\nK,TL,0,500\nK,TR,700,500\nK,C,{x},250"
-  with_files(corners_and_center, rows, () => {
+  layout = corners_and_center
+  rows = shifted("K", only(layout, "BL BR TL TR")) + "K,C,{x},250"
+  with_files(layout, rows, () => {
     expect run_command("marks layout").stdout.contains("K: fitted to {fitted} of 5 marks")
   })
 }
 
 test "a mark that's 81.4997 µm from the fit is listed as 81" with scenarios {
-  rows = "K,BL,0,0\nK,BR,700,0\nK,TL,0,500\nK,TR,700,500\nK,C,350.081,250.009011"
-  with_files(corners_and_center, rows, () => {
+  layout = corners_and_center
+  rows = shifted("K", only(layout, "BL BR TL TR")) + "K,C,350.081,250.009011"
+  with_files(layout, rows, () => {
     expect run_command("marks layout").stdout.ends_with("  dropped  C, 81 µm from the fit\n")
   })
 }
@@ -349,11 +371,8 @@ test "a scan in inches gets a warning" with scenarios {
 }
 
 test "a correction that's printed as just the limit gets no warning" with scenarios {
-  rows = """
-    a,BL,10.0005,-10
-    a,BR,710.0005,-10
-    a,TR,710.0005,490
-    a,TL,10.0005,490
+  layout = corners_and_bottom_middle
+  rows = shifted("a", only(layout, "BL BR TR TL"), dx: 10.0005, dy: -10) + """
     b,BL,4.43429,-6.09439
     b,BR,704.32682,6.17115
     b,TR,695.56571,506.09439
@@ -382,15 +401,12 @@ test "a correction that's printed as just the limit gets no warning" with scenar
       turn     0.00°
       size     +10000 µm/m
     """
-  expect_report(corners_and_bottom_middle, rows, 0, plates)
+  expect_report(layout, rows, 0, plates)
 }
 
 test "a correction that's one step over the limit gets a warning" with scenarios {
-  rows = """
-    a,BL,0,10.001
-    a,BR,700,10.001
-    a,TR,700,510.001
-    a,TL,0,510.001
+  layout = corners_and_bottom_middle
+  rows = shifted("a", only(layout, "BL BR TR TL"), dy: 10.001) + """
     b,BL,-4.35235,6.20826
     b,BR,695.53889,-6.13058
     b,TR,704.35235,493.79174
@@ -422,7 +438,7 @@ test "a correction that's one step over the limit gets a warning" with scenarios
       turn     0.00°
       size     -10001 µm/m
     """
-  expect_report(corners_and_bottom_middle, rows, 1, plates)
+  expect_report(layout, rows, 1, plates)
 }
 
 test "too large comes after far marks, and before a rival" with scenarios {
@@ -577,24 +593,11 @@ test "the key may lie anywhere, at any angle" with scenarios {
 }
 
 test "the key lists its marks, and corrections are rounded only once" with scenarios {
-  rows = """
-    black,BL,0.0204,0.0106
-    black,BR,700.4204,0.0106
-    black,TL,0.0204,500.0106
-    black,TR,700.0204,500.0106
-    black,C,350.0204,250.0106
-    black,bar,5,5
-    cyan,BL,0.0329,-0.0029
-    cyan,BR,700.0329,-0.0029
-    cyan,TL,0.0329,499.9971
-    cyan,TR,700.0329,499.9971
-    cyan,C,350.0329,249.9971
-    magenta,BL,0.0226,0.0106
-    magenta,BR,700.0226,0.0106
-    magenta,TL,0.0226,500.0106
-    magenta,TR,700.0226,500.0106
-    magenta,C,350.0226,250.0106
-    """
+  layout = corners_and_center
+  rows = shifted("black", only(layout, "BL TL TR C"), dx: 0.0204, dy: 0.0106)
+    + "black,BR,700.4204,0.0106\nblack,bar,5,5\n"
+    + shifted("cyan", layout, dx: 0.0329, dy: -0.0029)
+    + shifted("magenta", layout, dx: 0.0226, dy: 0.0106)
   plates = """
     black: key plate, fitted to 4 of 6 marks
       dropped  BR, 400 µm from the fit
@@ -618,32 +621,24 @@ test "the key lists its marks, and corrections are rounded only once" with scena
       left     0 µm after the shift and turn
       verdict  in register
     """
-  expect_report(corners_and_center, rows, 0, plates, "--key black", key_heading("black"))
+  expect_report(layout, rows, 0, plates, "--key black", key_heading("black"))
 }
 
 test "the verdict goes by the corners of the layout's box, and the register limit" with scenarios {
-  rows = """
-    K,L,0,250
-    K,R,700,250
-    K,B,350,0
-    K,T,350,500
-    C,L,0.048,250.064
-    C,R,700.048,250.064
-    C,B,350.048,0.064
-    C,T,350.048,500.064
-    M,L,0.081,250
-    M,R,700.081,250
-    M,B,350.081,0
-    M,T,350.081,500
-    Y,L,0.0349,250
-    Y,R,700.1651,250
-    Y,B,350.1,-0.0465
-    Y,T,350.1,500.0465
-    spot,L,-0.0658,250
-    spot,R,700.0658,250
-    spot,B,350,-0.047
-    spot,T,350,500.047
-    """
+  layout = "label,x,y\nL,0,250\nR,700,250\nB,350,0\nT,350,500"
+  rows = shifted("K", layout)
+    + shifted("C", layout, dx: 0.048, dy: 0.064)
+    + shifted("M", layout, dx: 0.081)
+    + """
+      Y,L,0.0349,250
+      Y,R,700.1651,250
+      Y,B,350.1,-0.0465
+      Y,T,350.1,500.0465
+      spot,L,-0.0658,250
+      spot,R,700.0658,250
+      spot,B,350,-0.047
+      spot,T,350,500.047
+      """
   plates = """
     K: key plate, fitted to 4 of 4 marks
 
@@ -683,7 +678,6 @@ test "the verdict goes by the corners of the layout's box, and the register limi
       left     81 µm after the shift and turn
       verdict  the shift and turn won't be enough
     """
-  layout = "label,x,y\nL,0,250\nR,700,250\nB,350,0\nT,350,500"
   expect_report(layout, rows, 0, plates, "--key K --register 80", key_heading("K"))
 }
 
@@ -697,7 +691,8 @@ test "the register limit is 100 µm unless it's set, and a tie goes to the even 
     (0.0005, "--register 0", "in register"),
     (9, "--register {Int.max_value()}", "in register"),
   )
-  rows = "K,BL,0,0\nK,BR,700,0\nK,TL,0,500\nC,BL,{dx},0\nC,BR,{dx + 700},0\nC,TL,{dx},500"
+  three = only(corners_and_bottom_middle, "BL BR TL")
+  rows = shifted("K", three) + shifted("C", three, dx)
   with_files(corners_and_bottom_middle, rows, () => {
     result = run_command("marks layout -k K {options}")
     expect result.stdout.ends_with("  verdict  {verdict}\n") and result.exit_code == 0
@@ -725,28 +720,11 @@ test "the key's name can't send codes to the terminal" with scenarios {
 }
 
 test "with a key, too large goes by the corrections that are printed" with scenarios {
-  rows = """
-    black,BL,25,0
-    black,BR,725,0
-    black,TL,25,500
-    black,TR,725,500
-    black,C,375,250
-    cyan,BL,35,0
-    cyan,BR,735,0
-    cyan,TL,35,500
-    cyan,TR,735,500
-    cyan,C,385,250
-    magenta,BL,14.999,0
-    magenta,BR,714.999,0
-    magenta,TL,14.999,500
-    magenta,TR,714.999,500
-    magenta,C,364.999,250
-    yellow,BL,0,0
-    yellow,BR,700,0
-    yellow,TL,0,500
-    yellow,TR,700,500
-    yellow,C,350,250
-    """
+  layout = corners_and_center
+  rows = shifted("black", layout, dx: 25)
+    + shifted("cyan", layout, dx: 35)
+    + shifted("magenta", layout, dx: 14.999)
+    + shifted("yellow", layout)
   plates = """
     black: key plate, fitted to 5 of 5 marks
 
@@ -773,10 +751,11 @@ test "with a key, too large goes by the corrections that are printed" with scena
       turn     0.00°
       size     0 µm/m
     """
-  expect_report(corners_and_center, rows, 1, plates, "--key black", key_heading("black"))
+  expect_report(layout, rows, 1, plates, "--key black", key_heading("black"))
 }
 
 test "a key that's scanned in inches brings a warning to each plate that has none" with scenarios {
+  layout = corners_and_center
   rows = """
     black,BL,0,0
     black,BR,27.5591,0
@@ -788,14 +767,10 @@ test "a key that's scanned in inches brings a warning to each plate that has non
     cyan,TL,0.01,19.685
     cyan,TR,27.5691,19.685
     cyan,C,13.7895,9.8425
-    magenta,BL,0.1,0
-    magenta,BR,700.1,0
-    magenta,TL,0.1,500
-    magenta,TR,700.1,500
-    magenta,C,350.1,250
-    yellow,BL,0,0
-    yellow,TR,27.5591,19.685
+
     """
+    + shifted("magenta", layout, dx: 0.1)
+    + "yellow,BL,0,0\nyellow,TR,27.5591,19.685"
   plates = """
     black: key plate, fitted to 5 of 5 marks
       WARNING  the scan isn't the layout's size, so check the units
@@ -816,23 +791,15 @@ test "a key that's scanned in inches brings a warning to each plate that has non
 
     yellow: unsolvable: fewer than three of its marks are paired with the layout
     """
-  expect_report(corners_and_center, rows, 1, plates, "--key black", key_heading("black"))
+  expect_report(layout, rows, 1, plates, "--key black", key_heading("black"))
 }
 
 test "no plate gets corrections if the key has no fit" with scenarios {
-  rows = """
-    cyan,BL,0.1,0
-    cyan,BR,700.1,0
-    cyan,TL,0.1,500
-    cyan,TR,700.1,500
-    cyan,C,350.1,250
-    cyan,bar,5,5
-    black,BL,0,0
-    black,C,350,250
-    black,TR,700,500
-    yellow,BL,0,0
-    yellow,TR,700,500
-    """
+  layout = corners_and_center
+  rows = shifted("cyan", layout, dx: 0.1)
+    + "cyan,bar,5,5\n"
+    + shifted("black", only(layout, "BL C TR"))
+    + shifted("yellow", only(layout, "BL TR"))
   plates = """
     cyan: unsolvable: the key plate has no fit
       ignored  bar, which isn't in the layout
@@ -841,7 +808,7 @@ test "no plate gets corrections if the key has no fit" with scenarios {
 
     yellow: unsolvable: fewer than three of its marks are paired with the layout
     """
-  expect_report(corners_and_center, rows, 1, plates, "--key black", key_heading("black"))
+  expect_report(layout, rows, 1, plates, "--key black", key_heading("black"))
 }
 
 test "the key's name is matched as plate names are" with scenarios {
@@ -853,24 +820,17 @@ test "the key's name is matched as plate names are" with scenarios {
 }
 
 test "with --brief, a plate that's in register takes one line, in its place" with scenarios {
-  rows = """
-    cyan,BL,10.043,10
-    cyan,BR,690.043,10
-    cyan,TL,10.043,490
-    cyan,TR,690.043,490
-    magenta,BL,9.7,10.4
-    magenta,BR,689.7,10.4
-    magenta,TL,9.7,490.4
-    magenta,TR,689.7,490.4
-    yellow,BL,9.83,9.88
-    yellow,BR,690.17,9.88
-    yellow,TL,9.83,490.12
-    yellow,TR,690.17,490.12
-    black,BL,10,10
-    black,BR,690,10
-    black,TL,10,490
-    black,TR,690,490
-    """
+  layout = inset_corners
+  rows = shifted("cyan", layout, dx: 0.043)
+    + shifted("magenta", layout, dx: -0.3, dy: 0.4)
+    + """
+      yellow,BL,9.83,9.88
+      yellow,BR,690.17,9.88
+      yellow,TL,9.83,490.12
+      yellow,TR,690.17,490.12
+
+      """
+    + shifted("black", layout)
   plates = """
     cyan: in register, 43 µm from black
 
@@ -894,28 +854,15 @@ test "with --brief, a plate that's in register takes one line, in its place" wit
 
     black: key plate, fitted to 4 of 4 marks
     """
-  expect_report(inset_corners, rows, 0, plates, "--key black --brief", key_heading("black"))
+  expect_report(layout, rows, 0, plates, "--key black --brief", key_heading("black"))
 }
 
 test "a plate that's just at the register limit gets the short line" with scenarios {
-  rows = """
-    black,BL,10,10
-    black,BR,690,10
-    black,TL,10,490
-    black,TR,690,490
-    cyan,BL,10.06,9.92
-    cyan,BR,690.06,9.92
-    cyan,TL,10.06,489.92
-    cyan,TR,690.06,489.92
-    magenta,BL,10.1005,10
-    magenta,BR,690.1005,10
-    magenta,TL,10.1005,490
-    magenta,TR,690.1005,490
-    yellow,BL,10.1006,10
-    yellow,BR,690.1006,10
-    yellow,TL,10.1006,490
-    yellow,TR,690.1006,490
-    """
+  layout = inset_corners
+  rows = shifted("black", layout)
+    + shifted("cyan", layout, dx: 0.06, dy: -0.08)
+    + shifted("magenta", layout, dx: 0.1005)
+    + shifted("yellow", layout, dx: 0.1006)
   plates = """
     black: key plate, fitted to 4 of 4 marks
 
@@ -932,24 +879,14 @@ test "a plate that's just at the register limit gets the short line" with scenar
       left     0 µm after the shift and turn
       verdict  shift and turn it
     """
-  expect_report(inset_corners, rows, 0, plates, "-k black -b", key_heading("black"))
+  expect_report(layout, rows, 0, plates, "-k black -b", key_heading("black"))
 }
 
 test "--register moves the limit for the short line" with scenarios {
-  rows = """
-    black,BL,10,10
-    black,BR,690,10
-    black,TL,10,490
-    black,TR,690,490
-    cyan,BL,10.024,10.032
-    cyan,BR,690.024,10.032
-    cyan,TL,10.024,490.032
-    cyan,TR,690.024,490.032
-    magenta,BL,10.043,10
-    magenta,BR,690.043,10
-    magenta,TL,10.043,490
-    magenta,TR,690.043,490
-    """
+  layout = inset_corners
+  rows = shifted("black", layout)
+    + shifted("cyan", layout, dx: 0.024, dy: 0.032)
+    + shifted("magenta", layout, dx: 0.043)
   plates = """
     black: key plate, fitted to 4 of 4 marks
 
@@ -964,7 +901,7 @@ test "--register moves the limit for the short line" with scenarios {
       left     0 µm after the shift and turn
       verdict  shift and turn it
     """
-  expect_report(inset_corners, rows, 0, plates, "-b -k black --register 40", key_heading("black"))
+  expect_report(layout, rows, 0, plates, "-b -k black --register 40", key_heading("black"))
 }
 
 test "the heading and the key's section stay, even if all other plates are in register"
@@ -1026,22 +963,11 @@ test "no plate gets the short line if the key has a warning" with scenarios {
 }
 
 test "--brief leaves a plate that's unsolvable or has a warning as it is" with scenarios {
-  rows = """
-    black,BL,10,10
-    black,BR,690,10
-    black,TL,10,490
-    black,TR,690,490
-    cyan,BL,10,10.012
-    cyan,BR,690,10.012
-    cyan,TL,10,490.012
-    cyan,TR,690,490.012
-    magenta,BL,10,10
-    magenta,TR,690,490
-    yellow,BL,22,10
-    yellow,BR,702,10
-    yellow,TL,22,490
-    yellow,TR,702,490
-    """
+  layout = inset_corners
+  rows = shifted("black", layout)
+    + shifted("cyan", layout, dy: 0.012)
+    + shifted("magenta", only(layout, "BL TR"))
+    + shifted("yellow", layout, dx: 12)
   plates = """
     black: key plate, fitted to 4 of 4 marks
 
@@ -1056,27 +982,19 @@ test "--brief leaves a plate that's unsolvable or has a warning as it is" with s
       turn     0.00°
       size     0 µm/m
     """
-  expect_report(inset_corners, rows, 1, plates, "-k black -b", key_heading("black"))
+  expect_report(layout, rows, 1, plates, "-k black -b", key_heading("black"))
 }
 
 test "--brief needs a key, takes no value, and is in the help" with scenarios {
-  rows = """
-    black,BL,10,10
-    black,BR,690,10
-    black,TL,10,490
-    black,TR,690,490
-    cyan,BL,10.043,10
-    cyan,BR,690.043,10
-    cyan,TL,10.043,490
-    cyan,TR,690.043,490
-    """
+  layout = inset_corners
+  rows = shifted("black", layout) + shifted("cyan", layout, dx: 0.043)
   (options, problem) = each(
     ("--brief", "--brief needs --key"),
     ("-b", "--brief needs --key"),
     ("-b --register 80", "needs --key"),
     ("-k black --brief=1", "--brief"),
   )
-  with_files(inset_corners, rows, () => {
+  with_files(layout, rows, () => {
     result = run_command("marks layout {options}")
     expect result.exit_code == 2 and result.stdout.is_empty() and result.stderr.contains(problem)
     expect run_command("--help").stdout.contains("-b, --brief")
@@ -1084,21 +1002,12 @@ test "--brief needs a key, takes no value, and is in the help" with scenarios {
 }
 
 test "dropped and ignored marks are still listed under the short line" with scenarios {
-  rows = """
-    black,BL,0,0
-    black,BR,700,0
-    black,TL,0,500
-    cyan,BL,0.02,0
-    cyan,BR,700.02,0
-    cyan,TL,0.02,500
-    cyan,TR,700.42,500
-    cyan,C,350.02,250
-    cyan,bar,5,5
-    magenta,BL,0,0.03
-    magenta,BR,700,0.03
-    magenta,TL,0,500.03
-    magenta,tr,700,500.03
-    """
+  layout = corners_and_center
+  rows = shifted("black", only(layout, "BL BR TL"))
+    + shifted("cyan", only(layout, "BL BR TL C"), dx: 0.02)
+    + "cyan,TR,700.42,500\ncyan,bar,5,5\n"
+    + shifted("magenta", only(layout, "BL BR TL"), dy: 0.03)
+    + "magenta,tr,700,500.03"
   plates = """
     black: key plate, fitted to 3 of 3 marks
 
@@ -1109,7 +1018,7 @@ test "dropped and ignored marks are still listed under the short line" with scen
     magenta: in register, 30 µm from black
       ignored  tr, which isn't in the layout
     """
-  expect_report(corners_and_center, rows, 0, plates, "-k black -b", key_heading("black"))
+  expect_report(layout, rows, 0, plates, "-k black -b", key_heading("black"))
 }
 
 test "the short line's names can't send codes to the terminal" with scenarios {
@@ -1132,24 +1041,9 @@ test "a stretched plate that keeps only its lowest marks gets a warning" with sc
     TL,10,490
     TR,690,490
     """
-  rows = """
-    black,B1,10,10
-    black,B2,180,10
-    black,B3,350,10
-    black,B4,520,10
-    black,B5,690,10
-    black,S,10,60
-    black,TL,10,490
-    black,TR,690,490
-    cyan,B1,10,10
-    cyan,B2,180,10
-    cyan,B3,350,10
-    cyan,B4,520,10
-    cyan,B5,690,10
-    cyan,S,10,60.042
-    cyan,TL,10,490.4
-    cyan,TR,690,490.4
-    """
+  rows = shifted("black", layout)
+    + shifted("cyan", only(layout, "B1 B2 B3 B4 B5"))
+    + "cyan,S,10,60.042\ncyan,TL,10,490.4\ncyan,TR,690,490.4"
   plates = """
     black: key plate, fitted to 8 of 8 marks
 
@@ -1176,16 +1070,7 @@ test "a plate with three marks in one corner gets a warning" with scenarios {
     A,20,10
     B,10,20
     """
-  rows = """
-    black,BL,10,10
-    black,BR,690,10
-    black,TR,690,490
-    black,TL,10,490
-    black,A,20,10
-    black,B,10,20
-    cyan,BL,10,10
-    cyan,A,20,10
-    cyan,B,10,20
+  rows = shifted("black", layout) + shifted("cyan", only(layout, "BL A B")) + """
     magenta,BL,10,10
     magenta,BR,690,10.27
     magenta,TR,689.81,490.27
@@ -1271,20 +1156,10 @@ test "marks that span just half of the layout are enough, and too large comes fi
     MN,0,249.999
     TR,700,500
     """
-  rows = """
-    half,BL,0.03,-0.02
-    half,BC,350.03,-0.02
-    half,ML,0.03,249.98
-    narrow,BL,0.03,-0.02
-    narrow,BN,350.029,-0.02
-    narrow,ML,0.03,249.98
-    low,BL,0.03,-0.02
-    low,BR,700.03,-0.02
-    low,MN,0.03,249.979
-    far,BL,12,0
-    far,BN,361.999,0
-    far,MN,12,249.999
-    """
+  rows = shifted("half", only(layout, "BL BC ML"), dx: 0.03, dy: -0.02)
+    + shifted("narrow", only(layout, "BL BN ML"), dx: 0.03, dy: -0.02)
+    + shifted("low", only(layout, "BL BR MN"), dx: 0.03, dy: -0.02)
+    + shifted("far", only(layout, "BL BN MN"), dx: 12)
   plates = """
     half: fitted to 3 of 3 marks
       shift x  -30 µm
@@ -1399,33 +1274,14 @@ test "a plate that loses just half of its shared marks gets a warning, and each 
     TC,350,490
     TR,690,490
     """
-  rows = """
-    black,BL,10,10
-    black,BC,350.4,10
-    black,BR,690,10
-    black,TL,10,490
-    black,TC,350,490
-    black,TR,690,490
-    cyan,BL,10.03,9.96
-    cyan,BC,350.03,9.96
-    cyan,BR,690.03,9.96
-    cyan,TL,10.03,489.96
-    cyan,TC,350.03,490.43
-    cyan,TR,690.03,489.96
-    cyan,bar,100,5
-    magenta,BL,10.03,9.96
-    magenta,BC,350.03,9.96
-    magenta,BR,690.03,9.36
-    magenta,TL,10.53,489.96
-    magenta,TC,350.03,489.96
-    magenta,TR,690.03,489.96
-    yellow,BL,10.03,9.96
-    yellow,BC,350.03,10.26
-    yellow,BR,690.03,9.96
-    yellow,TL,10.03,489.96
-    yellow,TC,350.03,489.96
-    yellow,TR,689.33,489.96
-    """
+  rows = shifted("black", only(layout, "BL BR TL TC TR"))
+    + "black,BC,350.4,10\n"
+    + shifted("cyan", only(layout, "BL BC BR TL TR"), dx: 0.03, dy: -0.04)
+    + "cyan,TC,350.03,490.43\ncyan,bar,100,5\n"
+    + shifted("magenta", only(layout, "BL BC TC TR"), dx: 0.03, dy: -0.04)
+    + "magenta,BR,690.03,9.36\nmagenta,TL,10.53,489.96\n"
+    + shifted("yellow", only(layout, "BL BR TL TC"), dx: 0.03, dy: -0.04)
+    + "yellow,BC,350.03,10.26\nyellow,TR,689.33,489.96"
   plates = """
     black: key plate, fitted to 5 of 6 marks
       dropped  BC, 400 µm from the fit
@@ -1464,20 +1320,10 @@ test "only the labels that a plate shares with the key can bring a warning for s
     CTR,695,490
     CTL,15,490
     """
-  rows = """
-    black,KBL,10,10
-    black,KBR,690,10
-    black,KTR,690,490
-    black,KTL,10,490
-    black,KC,350.4,250
-    cyan,CBL,15.02,10
-    cyan,CBR,695.02,10
-    cyan,CTR,695.02,490
-    cyan,CTL,15.02,490
-    spot,KBL,10,10.01
-    spot,KBR,690,10.01
-    spot,KTL,10,490.01
-    """
+  rows = shifted("black", only(layout, "KBL KBR KTR KTL"))
+    + "black,KC,350.4,250\n"
+    + shifted("cyan", only(layout, "CBL CBR CTR CTL"), dx: 0.02)
+    + shifted("spot", only(layout, "KBL KBR KTL"), dy: 0.01)
   plates = """
     black: key plate, fitted to 4 of 5 marks
       dropped  KC, 400 µm from the fit
