@@ -89,6 +89,33 @@ test "--register moves the limit for the short line" with scenarios {
   expect_report(layout, rows, 0, plates, "-b -k black --register 40", key_heading("black"))
 }
 
+test "--brief works along with --tolerance and --register" with scenarios {
+  // The C marks of black and cyan would be dropped at 50 µm.
+  layout = "{inset_corners}C,350,250\n"
+  rows = shifted("black", inset_corners, dx: 2, dy: -1)
+    + "black,C,352,249.15\n"
+    + shifted("cyan", inset_corners, dx: 2.02, dy: -1)
+    + "cyan,C,352.02,249.15\n"
+    + shifted("magenta", inset_corners, dx: 2.04, dy: -0.97)
+    + "magenta,C,352.44,249.03"
+  plates = """
+    black: key plate, fitted to 5 of 5 marks
+
+    cyan: in register, 20 µm from black
+
+    magenta: fitted to 4 of 5 marks
+      shift x  -40 µm
+      shift y  0 µm
+      turn     0.00°
+      size     0 µm/m
+      apart    40 µm from black
+      left     0 µm after the shift and turn
+      verdict  shift and turn it
+      dropped  C, 400 µm from the fit
+    """
+  expect_report(layout, rows, 0, plates, "-k black -t 150 --register 30 -b", key_heading("black"))
+}
+
 test "dropped and ignored marks are still listed under the short line" with scenarios {
   layout = corners_and_center
   rows = shifted("black", only(layout, "BL BR TL"))

@@ -1,7 +1,8 @@
 // Which marks are far from the fit, and how they're listed.
 import server/scenarios { run_command }
 import ../main {
-  corners_and_bottom_middle, corners_and_center, expect_report, only, shifted, with_files,
+  corners_and_bottom_middle, corners_and_center, expect_report, inset_corners, only, shifted,
+  with_files,
 }
 
 test "a smudged mark is dropped and listed" with scenarios {
@@ -26,6 +27,29 @@ test "a mark may be 50 µm from the fit, unless the tolerance is set" with scena
   with_files(layout, rows, () => {
     expect run_command("marks layout").stdout.contains("K: fitted to {fitted} of 5 marks")
   })
+}
+
+test "--tolerance goes by the rounded distance, so a tie at 30.5 µm is near" with scenarios {
+  // The middle mark pulls the fit a fifth of the way toward itself.
+  rows = shifted("cyan", inset_corners)
+    + "cyan,C,350.038125,250\n"
+    + shifted("magenta", inset_corners)
+    + "magenta,C,350.0382,250"
+  plates = """
+    cyan: fitted to 5 of 5 marks
+      shift x  -8 µm
+      shift y  0 µm
+      turn     0.00°
+      size     0 µm/m
+
+    magenta: fitted to 4 of 5 marks
+      shift x  0 µm
+      shift y  0 µm
+      turn     0.00°
+      size     0 µm/m
+      dropped  C, 38 µm from the fit
+    """
+  expect_report("{inset_corners}C,350,250\n", rows, 0, plates, "--tolerance 30")
 }
 
 test "a mark that's 81.4997 µm from the fit is listed as 81" with scenarios {

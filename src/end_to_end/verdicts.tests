@@ -1,7 +1,10 @@
 // Each plate's verdict, and the limit that `--register` sets.
 import server/scenarios { run_command }
 import ../geometry { Millimeters }
-import ../main { corners_and_bottom_middle, expect_report, key_heading, only, shifted, with_files }
+import ../main {
+  corners_and_bottom_middle, expect_report, inset_corners, key_heading, only, refusal, shifted,
+  with_files,
+}
 
 test "the verdict goes by the corners of the layout's box, and the register limit" with scenarios {
   layout = "label,x,y\nL,0,250\nR,700,250\nB,350,0\nT,350,500"
@@ -87,5 +90,13 @@ test "a register limit needs a key, and can't be negative" with scenarios {
   with_files(corners_and_bottom_middle, "K,BL,0,0", () => {
     result = run_command("marks layout {options}")
     expect result.exit_code == 2 and result.stdout.is_empty() and result.stderr.contains(problem)
+  })
+}
+
+test "a register limit with no key is refused, even if the plates could be solved" with scenarios {
+  rows = shifted("black", inset_corners) + shifted("cyan", inset_corners, dx: 0.043)
+  with_files(inset_corners, rows, () => {
+    expect run_command("marks layout --register 80")
+      == refusal("--register needs --key (see --help)")
   })
 }

@@ -1,7 +1,7 @@
 // The warnings for dropping half of a plate's marks, or over a quarter of a larger plate's.
 import server/scenarios { run_command }
 import ../geometry { Millimeters }
-import ../main { expect_report, plain_heading, with_files }
+import ../main { expect_report, inset_corners, only, plain_heading, shifted, with_files }
 
 test "a plate that loses half its marks gets a warning, and its farthest comes first"
     with scenarios {
@@ -18,6 +18,31 @@ test "a plate that loses half its marks gets a warning, and its farthest comes f
       dropped  D, 2000 µm from the fit
       dropped  F, 2000 µm from the fit
       ignored  G, which isn't in the layout
+    """
+  expect_report(layout, rows, 1, plates)
+}
+
+test "ignored marks don't count toward the half, and ties in a list go by label" with scenarios {
+  layout = "{inset_corners}BC,350,10\nTC,350,490\n"
+  rows = shifted("cyan", only(layout, "BL BR TL"), dx: 0.06, dy: -0.025) + """
+    cyan,BC,350.96,11.175
+    cyan,TC,348.06,489.975
+    cyan,TR,690.06,488.475
+    cyan,bar,100,5
+    cyan,Bl,12,10
+    """
+  plates = """
+    cyan: fitted to 3 of 8 marks
+      WARNING  half or more of the marks were dropped, so scan again before you adjust
+      shift x  -60 µm
+      shift y  +25 µm
+      turn     0.00°
+      size     0 µm/m
+      dropped  TC, 2000 µm from the fit
+      dropped  BC, 1500 µm from the fit
+      dropped  TR, 1500 µm from the fit
+      ignored  Bl, which isn't in the layout
+      ignored  bar, which isn't in the layout
     """
   expect_report(layout, rows, 1, plates)
 }
