@@ -1,10 +1,9 @@
 import ./geometry { Millimeters }
 import ./marks { Pair }
-import ./samples { at, mark }
+import ./samples { at, fit_of, mark }
 
 fn summary(pairs: [Pair], pivot: Position = Position { x: 0, y: 0 }) -> Text {
-  fitted = fit.least_squares(pairs) else panic("these marks have a fit")
-  Correction { shift_x, shift_y, turn, size } = undo(fitted, pivot)
+  Correction { shift_x, shift_y, turn, size } = undo(fit_of(pairs), pivot)
   "{shift_x} {shift_y} {turn} {size}"
 }
 
@@ -40,7 +39,7 @@ fn turned_by(degrees: F64) -> Fit {
     mark(1_000_000, 0, cosine - 1_000_000, sine),
     mark(0, 1_000_000, -sine, cosine - 1_000_000),
   ]
-  fit.least_squares(pairs) else panic("these marks have a fit")
+  fit_of(pairs)
 }
 
 test "a turn of any size goes to the nearest hundredth of a degree" {
@@ -90,7 +89,7 @@ test "following the corrections brings the plate into register" (
     )
   )
   pivot = at(100, 100)
-  correction = undo(fit.least_squares(pairs) else panic("a square has a fit"), pivot)
+  correction = undo(fit_of(pairs), pivot)
   shift = geometry.Point { x: to_float(correction.shift_x), y: to_float(correction.shift_y) } * 1000
   turn = F64(correction.turn).to_radians()
   for pair in pairs {

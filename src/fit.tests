@@ -1,6 +1,4 @@
-import ./samples { at, mark }
-
-fn fit_of(pairs: [Pair]) -> Fit { least_squares(pairs) else panic("these marks have a fit") }
+import ./samples { at, fit_of, mark }
 
 fn distances(pairs: [Pair]) -> List<Int> {
   fitted = fit_of(pairs)

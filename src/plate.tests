@@ -1,13 +1,12 @@
 import random
 import ./geometry { Coordinate, Millimeters, Position }
 import ./model
-import ./samples { ExtremeRows, at, doubtful_sheet, extreme_sheet, mark, plain_sheet }
+import ./samples { ExtremeRows, at, doubtful_sheet, extreme_sheet, mark, plain_sheet, solution_in }
 
 fn outcome(pairs: [Pair], sheet: Sheet = plain_sheet()) -> Outcome { solve(pairs, sheet, 50) }
 
 fn solution_of(pairs: [Pair], sheet: Sheet = plain_sheet()) -> Solution {
-  :solved(solution) = outcome(pairs, sheet) else panic("this plate is solvable")
-  solution
+  solution_in(outcome(pairs, sheet))
 }
 
 fn breaks(defect: Defect) -> Outcome { :unsolvable(:breaks_rule(defect)) }

@@ -1,13 +1,8 @@
 import ./geometry { Millimeters }
 import ./plate { Doubt }
-import ./samples { ExtremeRows, at, extreme_sheet, mark, plain_sheet }
+import ./samples { ExtremeRows, at, extreme_sheet, mark, plain_sheet, solution_in }
 
 fn key_of(pairs: [Pair]) -> Key { Key("K", pairs, plain_sheet(), 50, limit: 100) }
-
-fn solution_in(outcome: Outcome) -> Solution {
-  :solved(solution) = outcome else panic("this plate is solvable")
-  solution
-}
 
 fn follower(pairs: [Pair], key: Key, sheet: Sheet = plain_sheet()) -> Solution {
   solution_in(solve_other(pairs, key, sheet, 50))

@@ -3,10 +3,26 @@ import ./geometry { Point }
 import ./model { Model }
 import ./samples { at, doubtful_sheet, mark, stretched_sheet }
 
+// The plates are named 0, 1 and so on, and the layout has the marks of them all.
+fn input_for(plates: [List<Pair>]) -> (Map<Text, Marks>, Marks) {
+  var scans = Map<Text, Marks>(), layout: Marks = Map()
+  for i, pairs in plates {
+    scans["{i}"] = Map.of(pairs, pair => (pair.label, pair.scanned))
+    for pair in pairs { layout[pair.label] = pair.reference }
+  }
+
+  (scans, layout)
+}
+
 fn report_for(pairs: [Pair]) -> Report {
-  scanned: Marks = Map.of(pairs, pair => (pair.label, pair.scanned))
-  layout: Marks = Map.of(pairs, pair => (pair.label, pair.reference))
-  build(Map.of_pairs([("K", scanned)]), layout, 50)
+  (scans, layout) = input_for([copy pairs])
+  build(scans, layout, 50)
+}
+
+// Reports on a key and the plates that follow it.
+fn key_report(plates: [List<Pair>], limit: Tolerance = 100, is_brief: Bool = false) -> Report {
+  (scans, layout) = input_for(plates)
+  build(scans, layout, 50, KeyChoice { name: "0", limit, is_brief })
 }
 
 // Shifts the plate by up to `most` mm, and turns and resizes it by up to that much in a meter.
@@ -42,35 +58,61 @@ fn expect_number(lines: [Text], prefix: Str, value: F64, step: F64 = 1) {
   expect (number_after(prefix, lines) - value).abs() <= 0.500_001 * step
 }
 
+// Expects the printed corrections to undo `fitted`.
+fn expect_corrections(lines: [Text], fitted: Model, pivot: Point) {
+  shift = (pivot - fitted.place(pivot)) / 1000
+  expect_number(lines, "  shift x  ", shift.x)
+  expect_number(lines, "  shift y  ", shift.y)
+  expect_number(lines, "  turn     ", -fitted.b.atan2(fitted.a).to_degrees(), step: 0.01)
+  expect_number(lines, "  size     ", size_correction(fitted))
+}
+
+fn size_correction(fitted: Model) -> F64 { 1e6 / fitted.a.hypot(fitted.b) - 1e6 }
+
+// What the plain model makes of a plate's marks.
+data Modeled {
+  fitted: Model,
+  kept_count: Size,
+  far_heading: Text,     // how its far marks should be listed
+  has_good_marks: Bool,  // whether they call for no warning
+}
+
+fn modeled(pairs: [Pair], layout: [Pair]) -> Modeled {
+  if model.best_set(pairs, 50) is some(kept) and marks.three_mark_defect(kept) is none {
+    has_good_marks = 2 * kept.size > pairs.size
+      and not model.has_rival(kept, pairs, 50)
+      and not model.is_narrow(kept, layout)
+    return Modeled {
+      fitted: Model(kept),
+      kept_count: kept.size,
+      far_heading: "dropped",
+      has_good_marks,
+    }
+  }
+
+  Modeled {
+    fitted: Model(pairs),
+    kept_count: pairs.size,
+    far_heading: "flagged",
+    has_good_marks: false,
+  }
+}
+
 test "every number that's printed is the plain model's, rounded" (seed: u32) {
   var rng = random.new(seed)
   var pairs = doubtful_sheet(5 + rng.below(3), edit rng)
   misplace(edit pairs, edit rng)
-  var best = model.best_set(pairs, 50)
-  if best is some(set) and marks.three_mark_defect(set) is not none { best = none }
-  kept = best else pairs
-  fitted = Model(kept)
+  Modeled { fitted, kept_count, far_heading, has_good_marks } = modeled(pairs, layout: pairs)
 
   report = report_for(pairs)
   lines = report.plates[0].lines
-  pivot = report.sheet.pivot.point()
-  shift = (pivot - fitted.place(pivot)) / 1000
-  expect lines[0] == "K: fitted to {kept.size} of {pairs.size} marks"
-  expect_number(lines, "  shift x  ", shift.x)
-  expect_number(lines, "  shift y  ", shift.y)
-  expect_number(lines, "  turn     ", -fitted.b.atan2(fitted.a).to_degrees(), step: 0.01)
-  expect_number(lines, "  size     ", 1e6 / fitted.a.hypot(fitted.b) - 1e6)
-
-  heading = if best is none { "flagged" } else { "dropped" }
+  expect lines[0] == "0: fitted to {kept_count} of {pairs.size} marks"
+  expect_corrections(lines, fitted, report.sheet.pivot.point())
   for pair in pairs.filter(pair => fitted.microns_from(pair) > 50.5) {
-    expect_number(lines, "  {heading}  {pair.label}, ", fitted.microns_from(pair))
+    expect_number(lines, "  {far_heading}  {pair.label}, ", fitted.microns_from(pair))
   }
 
-  expect report.is_trusted()
-    == (best is not none
-      and 2 * kept.size > pairs.size
-      and not model.has_rival(kept, pairs, 50)
-      and not model.is_narrow(kept, pairs))
+  expect report.is_trusted() == has_good_marks
 }
 
 test "perfect marks have no warning just when the printed numbers are within the limits" (
@@ -95,11 +137,10 @@ test "marks that aren't in the layout don't count toward a quarter" {
     mark(Millimeters(50 * i), Millimeters(500 * (i % 2)), smudge)
   })
 
-  var scanned: Marks = Map.of(pairs, pair => (pair.label, pair.scanned))
-  for i in 0..8 { scanned["extra {i}"] = at(0, 0) }
-  layout: Marks = Map.of(pairs, pair => (pair.label, pair.reference))
-  section = report_on("K", scanned, layout, geometry.sheet_around(layout.values()), 50)
-  expect section.lines[0] == "K: fitted to {count - smudged_count} of {count + 8} marks"
+  var (scans, layout) = input_for([pairs])
+  for i in 0..8 { scans["0"]["extra {i}"] = at(0, 0) }
+  section = build(scans, layout, 50).plates[0]
+  expect section.lines[0] == "0: fitted to {count - smudged_count} of {count + 8} marks"
   expect section.is_trusted == is_trusted
 }
 
@@ -143,17 +184,6 @@ test "renaming the labels never changes corrections that have no warning, on lar
   expect_labels_not_to_matter(stretched_sheet(each(9..=12), edit rng), edit rng)
 }
 
-// Reports on a key and the plates that follow it. The layout has the marks of them all.
-fn key_report(plates: [List<Pair>], limit: Tolerance = 100, is_brief: Bool = false) -> Report {
-  var scans = Map<Text, Marks>(), layout: Marks = Map()
-  for i, pairs in plates {
-    scans["{i}"] = Map.of(pairs, pair => (pair.label, pair.scanned))
-    for pair in pairs { layout[pair.label] = pair.reference }
-  }
-
-  build(scans, layout, 50, KeyChoice { name: "0", limit, is_brief })
-}
-
 // A key and one other plate, which are laid on the scanner at any angle, and up to 100 mm off.
 fn hand_laid_proof(edit rng: random.Rng) -> List<List<Pair>> {
   lay = model.adjustment(
@@ -170,18 +200,6 @@ fn hand_laid_proof(edit rng: random.Rng) -> List<List<Pair>> {
   })
 }
 
-// Returns the model of the marks that should be kept, and whether they call for no warning.
-fn modeled(pairs: [Pair], layout: [Pair]) -> (Model, Bool) {
-  if model.best_set(pairs, 50) is some(kept) and marks.three_mark_defect(kept) is none {
-    are_good = 2 * kept.size > pairs.size
-      and not model.has_rival(kept, pairs, 50)
-      and not model.is_narrow(kept, layout)
-    return (Model(kept), are_good)
-  }
-
-  (Model(pairs), false)
-}
-
 fn printed_shift(lines: [Text]) -> Point {
   Point { x: number_after("  shift x  ", lines), y: number_after("  shift y  ", lines) }
 }
@@ -196,20 +214,15 @@ fn box_corners(pairs: [Pair]) -> List<Point> {
 fn expect_key_report_to_match_model(key: [Pair], own: [Pair], limit: Tolerance) {
   report = key_report([copy key, copy own], limit)
   lines = report.plates[1].lines
-  (key_fit, key_has_good_marks) = modeled(key, key + own)
-  (own_fit, has_good_marks) = modeled(own, key + own)
-  placing = own_fit.placed_by(key_fit)
+  (key_model, own_model) = (modeled(key, key + own), modeled(own, key + own))
+  placing = own_model.fitted.placed_by(key_model.fitted)
   pivot = report.sheet.pivot.point()
-  shift = (pivot - placing.place(pivot)) / 1000
-  expect_number(lines, "  shift x  ", shift.x)
-  expect_number(lines, "  shift y  ", shift.y)
-  expect_number(lines, "  turn     ", -placing.b.atan2(placing.a).to_degrees(), step: 0.01)
-  expect_number(lines, "  size     ", 1e6 / placing.a.hypot(placing.b) - 1e6)
+  expect_corrections(lines, placing, pivot)
 
-  key_size = (1e6 / key_fit.a.hypot(key_fit.b) - 1e6).round_half_even()
-  is_key_trusted = key_has_good_marks and key_size.abs() <= 1e4
+  key_size = size_correction(key_model.fitted).round_half_even()
+  is_key_trusted = key_model.has_good_marks and key_size.abs() <= 1e4
   is_trusted = is_key_trusted
-    and has_good_marks
+    and own_model.has_good_marks
     and prints_within_limits(lines)
     and not model.drops_half_of_shared(key, own, 50)
   expect report.plates.map(section => section.is_trusted) == [is_key_trusted, is_trusted]
@@ -263,8 +276,8 @@ test "following the corrections brings a plate's fit onto the key's" (seed: u32)
   (turn, size) = (number_after("  turn     ", lines), number_after("  size     ", lines))
   press = model.adjustment(printed_shift(lines), turn, size, report.sheet.pivot.point())
   layout = copy plates[0] + plates[1]
-  key_fit = modeled(plates[0], layout).0
-  placing = modeled(plates[1], layout).0.placed_by(key_fit)
+  key_fit = modeled(plates[0], layout).fitted
+  placing = modeled(plates[1], layout).fitted.placed_by(key_fit)
   for corner in box_corners(layout) {
     scanned_again = key_fit.place(press.place(placing.place(corner)))
     expect model.microns_between(scanned_again, key_fit.place(corner)) < 38.2

@@ -1,7 +1,9 @@
-// Marks for the other modules' tests.
+// Marks and helpers for the other modules' tests.
 import random
+import ./fit { Fit }
 import ./geometry { Coordinate, Millimeters, Position, Sheet }
 import ./marks { Pair }
+import ./plate { Outcome, Solution }
 
 pub fn at(x: Coordinate, y: Coordinate) -> Position { Position { x, y } }
 
@@ -10,6 +12,15 @@ pub fn plain_sheet() -> Sheet { geometry.sheet_around([at(0, 0), at(700, 500)]) 
 // A mark whose reference is at (x, y), and which landed (dx, dy) from there.
 pub fn mark(x: Coordinate, y: Coordinate, dx: Millimeters = 0, dy: Millimeters = 0) -> Pair {
   Pair { label: "{x} {y}", reference: at(x, y), scanned: at(x + dx, y + dy) }
+}
+
+pub fn fit_of(pairs: [Pair]) -> Fit {
+  fit.least_squares(pairs) else panic("these marks have a fit")
+}
+
+pub fn solution_in(outcome: Outcome) -> Solution {
+  :solved(solution) = outcome else panic("this plate is solvable")
+  solution
 }
 
 // Marks from a 4 by 4 grid. Their noise may be as large as the tolerance, and a fifth are smudged
