@@ -11,7 +11,7 @@ spec fn is_same_unless_in_register(full: Section, brief: Section) -> Bool {
 pub proof fn brief_changes_nothing_else(
   plates: Map<Text, Marks>,
   layout: Marks,
-  tolerance: Tolerance,
+  tolerance: Microns,
   plain: KeyChoice,
   briefly: KeyChoice,
 ) {
@@ -56,7 +56,7 @@ spec fn is_made_for(
   scanned: Marks,
   layout: Marks,
   sheet: Sheet,
-  tolerance: Tolerance,
+  tolerance: Microns,
   key: Key?,
   is_brief: Bool,
 ) -> Bool {
@@ -73,7 +73,7 @@ proof fn brief_keeps_section(
   scanned: Marks,
   layout: Marks,
   sheet: Sheet,
-  tolerance: Tolerance,
+  tolerance: Microns,
   key: Key?,
 ) {
   require is_made_for(full, name, scanned, layout, sheet, tolerance, key, false)

@@ -1,6 +1,6 @@
 // Finds the best consensus by trying every set of marks, from the largest down.
 import big { Integer }
-import ./fit { Tolerance, best_fit, exact, has_fit, is_within, squared_error }
+import ./fit { Microns, best_fit, exact, has_fit, is_within, squared_error }
 import ./marks { Pair }
 import ./outliers { Consensus, is_consensus }
 
@@ -9,7 +9,7 @@ const rival_error_ratio = 4
 
 // Whether `set` has three or more marks, and is just the marks that are near its own fit. They may
 // be on one line: that's too little to correct a plate by, but it still shows which marks are good.
-pub spec fn agrees(set: [Pair], pairs: [Pair], tolerance: Tolerance) -> Bool {
+pub spec fn agrees(set: [Pair], pairs: [Pair], tolerance: Microns) -> Bool {
   set.size >= 3
     and has_fit(set)
     and set == pairs.filter(pair => is_within(tolerance, best_fit(set), pair))
@@ -29,7 +29,7 @@ spec fn has_less_error(set: [Pair], other: [Pair]) -> Bool {
 }
 
 // Whether `set` is another choice of as many marks as `kept`, which agrees and fits nearly as well.
-pub spec fn is_rival(set: [Pair], kept: [Pair], pairs: [Pair], tolerance: Tolerance) -> Bool {
+pub spec fn is_rival(set: [Pair], kept: [Pair], pairs: [Pair], tolerance: Microns) -> Bool {
   set != kept
     and set.size == kept.size
     and agrees(set, pairs, tolerance)
@@ -45,7 +45,7 @@ spec fn has_at_most_four_times_the_error(set: [Pair], other: [Pair]) -> Bool {
 }
 
 // Returns the largest consensus, and of those the one that fits best.
-pub fn best_consensus(pairs: [Pair], tolerance: Tolerance) -> Consensus? {
+pub fn best_consensus(pairs: [Pair], tolerance: Microns) -> Consensus? {
   claim if result is some(found) { is_consensus(found, pairs, tolerance) }
   claim every set: List<Pair> {
     if agrees(set, pairs, tolerance) { result is some(found) and not beats(set, found.kept) }
@@ -63,7 +63,7 @@ pub fn best_consensus(pairs: [Pair], tolerance: Tolerance) -> Consensus? {
   none
 }
 
-fn best_of_size(pairs: [Pair], size: Size, tolerance: Tolerance) -> Consensus? {
+fn best_of_size(pairs: [Pair], size: Size, tolerance: Microns) -> Consensus? {
   claim if result is some(found) {
     is_consensus(found, pairs, tolerance) and found.kept.size == size
   }
@@ -102,7 +102,7 @@ fn best_of_size(pairs: [Pair], size: Size, tolerance: Tolerance) -> Consensus? {
 }
 
 // Whether other marks agree nearly as well as those that `best` keeps. They may be on one line.
-pub fn has_rival(best: Consensus, pairs: [Pair], tolerance: Tolerance) -> Bool {
+pub fn has_rival(best: Consensus, pairs: [Pair], tolerance: Microns) -> Bool {
   proved require is_consensus(best, pairs, tolerance) and best.kept.size >= 3
   claim result == any set: List<Pair> { is_rival(set, best.kept, pairs, tolerance) }
 
@@ -140,7 +140,7 @@ fn sublists(pairs: [Pair], size: Size) -> List<List<Pair>> {
 }
 
 // Returns none unless the marks that are near the fit of `kept` are just those.
-fn consensus_of(kept: [Pair], pairs: [Pair], tolerance: Tolerance) -> Consensus? {
+fn consensus_of(kept: [Pair], pairs: [Pair], tolerance: Microns) -> Consensus? {
   claim if result is some(found) { is_consensus(found, pairs, tolerance) and found.kept == kept }
   claim if kept.size >= 3 { (result is not none) == agrees(kept, pairs, tolerance) }
 
@@ -186,7 +186,7 @@ spec fn is_sublist(part: [Pair], pairs: [Pair]) -> Bool {
   is_sublist(part, rest) or (last == pairs[rest.size] and is_sublist(part[..part.size - 1], rest))
 }
 
-proof fn filter_is_sublist(pairs: [Pair], s: fit.Similarity, tolerance: Tolerance) {
+proof fn filter_is_sublist(pairs: [Pair], s: fit.Similarity, tolerance: Microns) {
   claim is_sublist(pairs.filter(pair => is_within(tolerance, s, pair)), pairs)
 
   if pairs.size > 0 { filter_is_sublist(pairs[..pairs.size - 1], s, tolerance) }
@@ -217,7 +217,7 @@ proof fn fractions_are_ordered(a: Int, p: Int, b: Int, q: Int, c: Int, r: Int) {
 }
 
 // Of two sets of one size that agree, one that isn't the other's rival is beaten by it.
-pub proof fn rival_or_beaten(set: [Pair], kept: [Pair], pairs: [Pair], tolerance: Tolerance) {
+pub proof fn rival_or_beaten(set: [Pair], kept: [Pair], pairs: [Pair], tolerance: Microns) {
   require agrees(set, pairs, tolerance), set != kept, set.size <= kept.size
   claim is_rival(set, kept, pairs, tolerance) or beats(kept, set)
 }

@@ -87,8 +87,8 @@ pub fn least_squares(pairs: [Pair]) -> Fit? {
   fit
 }
 
-// The farthest that a good mark may be from the fit, in microns.
-pub type Tolerance = Int where it >= 0, "can't be negative"
+// A distance in whole microns, such as the tolerance or the register limit.
+pub type Microns = Int where it >= 0, "can't be negative"
 
 // Whether the mark's true distance from `s` is `microns`, to the nearest micron, with ties to even.
 pub spec fn is_distance(microns: Int, s: Similarity, pair: Pair) -> Bool {
@@ -113,7 +113,7 @@ pub fn Fit.distance(self, pair: Pair) -> Integer {
   rounding.nearest_root(@squared_residual(pair), @squared_micron())
 }
 
-pub fn Fit.is_near(self, pair: Pair, tolerance: Tolerance) -> Bool {
+pub fn Fit.is_near(self, pair: Pair, tolerance: Microns) -> Bool {
   claim result == is_within(tolerance, exact(self), pair)
 
   rounding.is_root_at_most(tolerance, @squared_residual(pair), @squared_micron())

@@ -1,7 +1,7 @@
 // How far a plate is from the key, and whether a press that can't resize can mend that.
 import big { Integer }
 import ./correction { Correction, is_over }
-import ./fit { Fit, Similarity, Tolerance, exact, is_distance, is_within }
+import ./fit { Fit, Similarity, Microns, exact, is_distance, is_within }
 import ./geometry { Position, Sheet }
 import ./marks { Pair }
 
@@ -24,7 +24,7 @@ pub spec fn is_gap(
   placing: Fit,
   printed: Correction,
   sheet: Sheet,
-  limit: Tolerance,
+  limit: Microns,
 ) -> Bool {
   is_farthest_move(gap.apart.value(), exact(placing), sheet.corners)
     and (if printed.shift_and_turn(sheet.pivot) returns press {
@@ -36,7 +36,7 @@ pub spec fn is_gap(
     and (gap.verdict is :shift_and_turn) == (gap.left.value() <= limit < gap.apart.value())
 }
 
-pub fn measure(placing: Fit, printed: Correction, sheet: Sheet, limit: Tolerance) -> Gap {
+pub fn measure(placing: Fit, printed: Correction, sheet: Sheet, limit: Microns) -> Gap {
   claim is_gap(result, placing, printed, sheet, limit)
 
   apart = farthest_move(placing, sheet.corners)

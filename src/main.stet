@@ -3,7 +3,7 @@ import cli
 import io
 import system
 import unicode
-import ./fit { Tolerance }
+import ./fit { Microns }
 import ./input { InputError }
 import ./report { KeyChoice, Report }
 
@@ -12,12 +12,12 @@ const default_register_limit = 100  // in microns
 // Prints the shift, turn and size change that bring each printing plate into register.
 // Both files are CSV with a header row, and positions are in millimeters.
 data Options {
-  marks: cli.File,            // the scanned marks, with the columns plate, label, x and y
-  layout: cli.File,           // the reference positions, with the columns label, x and y
-  tolerance: Tolerance = 50,  // how far from the fit a good mark may be
-  key: Text?,                 // the plate to leave alone, and bring the others to
-  register: Tolerance?,       // how far from the key a plate in register may be (100 by default)
-  brief: Bool,                // show a plate that's in register by one line (needs --key)
+  marks: cli.File,          // the scanned marks, with the columns plate, label, x and y
+  layout: cli.File,         // the reference positions, with the columns label, x and y
+  tolerance: Microns = 50,  // how far from the fit a good mark may be
+  key: Text?,               // the plate to leave alone, and bring the others to
+  register: Microns?,       // how far from the key a plate in register may be (100 by default)
+  brief: Bool,              // show a plate that's in register by one line (needs --key)
 }
   where register is none or key is not none, "--register needs --key",
     not brief or key is not none, "--brief needs --key"

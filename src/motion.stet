@@ -156,7 +156,7 @@ pub proof fn distances_stay(
   pairs: [Pair],
   moved: [Pair],
   motion: Similarity,
-  tolerance: Tolerance,
+  tolerance: Microns,
 ) {
   require are_moved(pairs, moved, motion), is_moved_fit(s, t, motion)
   claim squared_error(t, moved) == squared_error(s, pairs)

@@ -7,7 +7,7 @@ pub proof fn motion_keeps_marks(
   moved: [Pair],
   motion: fit.Similarity,
   sheet: Sheet,
-  tolerance: Tolerance,
+  tolerance: Microns,
 ) {
   require pairs.size <= 12, are_moved(pairs, moved, motion)
   claim if solve(pairs, sheet, tolerance) returns outcome {
@@ -37,7 +37,7 @@ proof fn span_stays(pairs: [Pair], moved: [Pair], motion: fit.Similarity, sheet:
 }
 
 // The marks of `moved` that are in the same places as those of `pairs` that are near `s`.
-spec fn beside(s: fit.Similarity, pairs: [Pair], moved: [Pair], tolerance: Tolerance) -> [Pair] {
+spec fn beside(s: fit.Similarity, pairs: [Pair], moved: [Pair], tolerance: Microns) -> [Pair] {
   if pairs.size == 0 or moved.size != pairs.size { return [] }
   last = pairs.size - 1
   earlier = beside(s, pairs[..last], moved[..last], tolerance)
@@ -49,7 +49,7 @@ proof fn beside_is_moved(
   pairs: [Pair],
   moved: [Pair],
   motion: fit.Similarity,
-  tolerance: Tolerance,
+  tolerance: Microns,
 ) {
   require are_moved(pairs, moved, motion)
   claim are_moved(
@@ -68,7 +68,7 @@ proof fn moved_set_agrees(
   pairs: [Pair],
   moved: [Pair],
   motion: fit.Similarity,
-  tolerance: Tolerance,
+  tolerance: Microns,
 ) {
   require are_moved(pairs, moved, motion), agrees(set, pairs, tolerance)
 
@@ -94,7 +94,7 @@ proof fn winner_moves(
   pairs: [Pair],
   moved: [Pair],
   motion: fit.Similarity,
-  tolerance: Tolerance,
+  tolerance: Microns,
 ) {
   require are_moved(pairs, moved, motion), is_clear_winner(kept, pairs, tolerance)
 

@@ -5,7 +5,7 @@
 // one the search starts from fits of three marks, some of which have no bad one among them.
 import random
 import ./exhaustive { agrees, beats }
-import ./fit { Fit, Tolerance, best_fit, exact, has_fit, is_balanced, is_within }
+import ./fit { Fit, Microns, best_fit, exact, has_fit, is_balanced, is_within }
 import ./marks { Pair }
 
 // A plate with up to this many marks has all of its sets tried. Each mark more doubles the work.
@@ -29,14 +29,14 @@ pub spec fn is_split(
   far: [Pair],
   pairs: [Pair],
   fitted: Fit,
-  tolerance: Tolerance,
+  tolerance: Microns,
 ) -> Bool {
   near.size + far.size == pairs.size
     and near == pairs.filter(pair => is_within(tolerance, exact(fitted), pair))
     and far == pairs.filter(pair => not is_within(tolerance, exact(fitted), pair))
 }
 
-pub fn split(pairs: [Pair], fitted: Fit, tolerance: Tolerance) -> Split {
+pub fn split(pairs: [Pair], fitted: Fit, tolerance: Microns) -> Split {
   claim is_split(result.near, result.far, pairs, fitted, tolerance)
 
   var near = List<Pair>(), far = List<Pair>()
@@ -47,7 +47,7 @@ pub fn split(pairs: [Pair], fitted: Fit, tolerance: Tolerance) -> Split {
   Split { near, far }
 }
 
-fn rough_split(pairs: [Pair], fitted: Fit, tolerance: Tolerance) -> Split {
+fn rough_split(pairs: [Pair], fitted: Fit, tolerance: Microns) -> Split {
   transform = fitted.transform()
   var near = List<Pair>(), far = List<Pair>()
   for pair in pairs {
@@ -63,7 +63,7 @@ type Measure = rough | exact
 pub data Consensus { fitted: Fit, kept: List<Pair>, dropped: List<Pair> }
 
 // Whether the kept marks are just those that are near their own fit. They may be on one line.
-pub spec fn is_consensus(found: Consensus, pairs: [Pair], tolerance: Tolerance) -> Bool {
+pub spec fn is_consensus(found: Consensus, pairs: [Pair], tolerance: Microns) -> Bool {
   has_fit(found.kept)
     and is_balanced(exact(found.fitted), found.kept)
     and exact(found.fitted) == best_fit(found.kept)
@@ -71,7 +71,7 @@ pub spec fn is_consensus(found: Consensus, pairs: [Pair], tolerance: Tolerance) 
 }
 
 // Returns the largest consensus that the search finds, and of those the one that fits best.
-pub fn find_consensus(pairs: [Pair], tolerance: Tolerance) -> Consensus? {
+pub fn find_consensus(pairs: [Pair], tolerance: Microns) -> Consensus? {
   claim if result is some(found) { is_consensus(found, pairs, tolerance) }
   claim if pairs.size <= max_marks_for_all_sets {
     every set: List<Pair> {
@@ -83,7 +83,7 @@ pub fn find_consensus(pairs: [Pair], tolerance: Tolerance) -> Consensus? {
   search_from_triples(pairs, tolerance)
 }
 
-fn search_from_triples(pairs: [Pair], tolerance: Tolerance) -> Consensus? {
+fn search_from_triples(pairs: [Pair], tolerance: Microns) -> Consensus? {
   claim if result is some(found) { is_consensus(found, pairs, tolerance) }
 
   var best: Consensus? = none
@@ -119,7 +119,7 @@ fn starting_triples(count: Size) -> List<(Int, Int, Int)> {
 fn settle(
   take start: List<Pair>,
   pairs: [Pair],
-  tolerance: Tolerance,
+  tolerance: Microns,
   measure: Measure,
 ) -> Consensus? {
   claim if measure is :exact and result is some(found) { is_consensus(found, pairs, tolerance) }
@@ -145,7 +145,7 @@ fn settle(
 
 // A good mark can be far from a fit that leaves it out, and near one that includes it. So this
 // takes back the nearest of the other marks, for as long as that gives a larger consensus.
-fn grow(take start: Consensus, pairs: [Pair], tolerance: Tolerance) -> Consensus {
+fn grow(take start: Consensus, pairs: [Pair], tolerance: Microns) -> Consensus {
   var best = start
   loop {
     transform = best.fitted.transform()

@@ -1,6 +1,6 @@
 // These try the search that's for large plates on small ones, where the right answer is known.
 import ./model
-import ./samples { doubtful_sheet, mark }
+import ./samples { doubtful_marks, mark }
 
 fn kept_of(pairs: [Pair]) -> List<Pair>? { search_from_triples(pairs, 50)?.kept }
 
@@ -30,7 +30,7 @@ test "the search starts from every three of 20 marks" {
 test "the search nearly always finds the best set on a noisy plate" {
   var rng = random.new(1), misses = 0
   for _ in 0..200 {
-    pairs = doubtful_sheet(7, edit rng)
+    pairs = doubtful_marks(7, edit rng)
     if kept_of(pairs) != model.best_set(pairs, 50) { misses += 1 }
   }
 

@@ -4,7 +4,7 @@ part moving, renaming
 import ./correction { Correction, is_within_limits, resizes_back, shifts_back, turns_back }
 import ./exhaustive { agrees, beats, is_rival }
 import ./fit {
-  Fit, Tolerance, are_moved, best_fit, exact, has_fit, is_balanced, is_within, squared_error,
+  Fit, Microns, are_moved, best_fit, exact, has_fit, is_balanced, is_within, squared_error,
 }
 import ./gap { Gap }
 import ./geometry { Sheet }
@@ -36,7 +36,7 @@ pub type Outcome = solved(Solution) | unsolvable(Unsolvable)
 // Marks are dropped only if the best consensus meets the three-mark rule. The next best won't do,
 // since it may have a smudge in place of a good mark. Otherwise all are kept, and the far ones are
 // flagged.
-pub fn solve(pairs: [Pair], sheet: Sheet, tolerance: Tolerance) -> Outcome {
+pub fn solve(pairs: [Pair], sheet: Sheet, tolerance: Microns) -> Outcome {
   claim (result is :unsolvable(:breaks_rule(_))) == not meets_three_mark_rule(pairs)
   claim if result is :unsolvable(:breaks_rule(defect)) { marks.has_defect(pairs, defect) }
   claim if result is :unsolvable(:no_fit) { fit.shrinks_to_point(pairs) }
@@ -160,7 +160,7 @@ pub fn solve(pairs: [Pair], sheet: Sheet, tolerance: Tolerance) -> Outcome {
 }
 
 // Whether `set` meets the three-mark rule, and beats each set that agrees but doesn't meet it.
-spec fn beats_every_line(set: [Pair], pairs: [Pair], tolerance: Tolerance) -> Bool {
+spec fn beats_every_line(set: [Pair], pairs: [Pair], tolerance: Microns) -> Bool {
   meets_three_mark_rule(set) and every line: List<Pair> {
     if agrees(line, pairs, tolerance) and not meets_three_mark_rule(line) { beats(set, line) }
   }
@@ -168,7 +168,7 @@ spec fn beats_every_line(set: [Pair], pairs: [Pair], tolerance: Tolerance) -> Bo
 
 // Whether no other marks could have been kept with nearly as good a reason. A large plate's sets
 // aren't all tried, so it has to keep three quarters of its marks.
-spec fn is_clear_choice(kept: [Pair], pairs: [Pair], tolerance: Tolerance) -> Bool {
+spec fn is_clear_choice(kept: [Pair], pairs: [Pair], tolerance: Microns) -> Bool {
   if pairs.size <= 12 {
     every set: List<Pair> { not is_rival(set, kept, pairs, tolerance) }
   } else {
@@ -181,7 +181,7 @@ pub spec fn first_reason(
   solution: Solution,
   pairs: [Pair],
   sheet: Sheet,
-  tolerance: Tolerance,
+  tolerance: Microns,
 ) -> Doubt? {
   dropped = pairs.size - solution.kept.size
   if solution.kept.any(pair => not is_within(tolerance, exact(solution.fitted), pair)) {
@@ -214,7 +214,7 @@ pub spec fn records_its_marks(
   solution: Solution,
   pairs: [Pair],
   sheet: Sheet,
-  tolerance: Tolerance,
+  tolerance: Microns,
 ) -> Bool {
   solution.kept.size + solution.dropped.size == pairs.size
     and solution.flagged.is_empty()
@@ -228,7 +228,7 @@ pub spec fn records_its_marks(
 
 // Each mark is kept or dropped, and it's listed as dropped or flagged just when it's far from the
 // fit.
-spec fn accounts_for_marks(solution: Solution, pairs: [Pair], tolerance: Tolerance) -> Bool {
+spec fn accounts_for_marks(solution: Solution, pairs: [Pair], tolerance: Microns) -> Bool {
   solution.kept.size + solution.dropped.size == pairs.size
     and (every pair in solution.kept { pairs.has(pair) })
     and (every pair in solution.dropped { pairs.has(pair) })

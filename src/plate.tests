@@ -1,7 +1,7 @@
 import random
 import ./geometry { Coordinate, Millimeters, Position }
 import ./model
-import ./samples { ExtremeRows, at, doubtful_sheet, extreme_sheet, mark, plain_sheet, solution_in }
+import ./samples { ExtremeRows, at, doubtful_marks, extreme_marks, mark, plain_sheet, solution_in }
 
 fn outcome(pairs: [Pair], sheet: Sheet = plain_sheet()) -> Outcome { solve(pairs, sheet, 50) }
 
@@ -173,17 +173,17 @@ fn expect_best_set(pairs: [Pair]) {
 
 test "the kept marks are the best of all the sets" (seed: u32) {
   var rng = random.new(seed)
-  for count in 3..=8 { expect_best_set(doubtful_sheet(count, edit rng)) }
+  for count in 3..=8 { expect_best_set(doubtful_marks(count, edit rng)) }
 }
 
 test "the kept marks are the best of all the sets, on larger plates" {
   var rng = random.new(each(0..4))
-  expect_best_set(doubtful_sheet(each(9..=12), edit rng))
+  expect_best_set(doubtful_marks(each(9..=12), edit rng))
 }
 
 // A 700 by 500 mm sheet's marks, with the corners first. Each is shifted alike, with up to 5 µm of
 // noise on each axis.
-fn noisy_sheet(count: Size, edit rng: random.Rng) -> List<Pair> {
+fn noisy_marks(count: Size, edit rng: random.Rng) -> List<Pair> {
   corners: List<(Int, Int)> = [(0, 0), (700, 0), (700, 500), (0, 500)]
   List.filled_by(count, i => {
     (x, y) = corners.get(i) else (20 + 15 * i, 20 + rng.below(460))
@@ -210,7 +210,7 @@ test "only a plate with over 12 marks gets a warning for losing over a quarter" 
     (24, 12, :no_majority),
   )
   var rng = random.new(1)
-  var pairs = noisy_sheet(count, edit rng)
+  var pairs = noisy_marks(count, edit rng)
   for edit pair in pairs[count - smudged_count..] { smudge(edit pair, edit rng) }
   solution = solution_of(pairs)
   expect solution.dropped.size == smudged_count and solution.doubt() == doubt
@@ -219,7 +219,7 @@ test "only a plate with over 12 marks gets a warning for losing over a quarter" 
 test "too large comes after a lost majority, and before a lost quarter" {
   (smudged_count, doubt) = each<(Size, Doubt)>((8, :no_majority), (5, :too_large))
   var rng = random.new(1)
-  var pairs = noisy_sheet(16, edit rng)
+  var pairs = noisy_marks(16, edit rng)
   for edit pair in pairs { pair.scanned.x += 20 }
   for edit pair in pairs[16 - smudged_count..] { smudge(edit pair, edit rng) }
   solution = solution_of(pairs)
@@ -232,7 +232,7 @@ test "a narrow span comes after a rival and a lost quarter" {
 
   (smudged_count, doubt) = each<(Size, Doubt)>((5, :many_dropped), (4, :narrow_span))
   var rng = random.new(1)
-  var pairs = noisy_sheet(16, edit rng)
+  var pairs = noisy_marks(16, edit rng)
   for edit pair in pairs[16 - smudged_count..] { smudge(edit pair, edit rng) }
   expect solution_of(pairs, wide).doubt() == doubt
 }
@@ -255,7 +255,7 @@ test "smudges on under half the marks give the answer of the clean marks alone" 
   seed: u32,
 ) {
   var rng = random.new(seed)
-  var pairs = noisy_sheet(count, edit rng)
+  var pairs = noisy_marks(count, edit rng)
   rng.shuffle(edit pairs)
   smudged_count = 1 + rng.below((count - 1) / 2)
   for edit pair in pairs[..smudged_count] { smudge(edit pair, edit rng) }
@@ -294,7 +294,7 @@ test "a good mark is never dropped on account of one smudge" (seed: u32) {
 }
 
 test "extreme positions get an answer" (rows: ExtremeRows, extra: u8) {
-  pairs = extreme_sheet(rows, extra)
+  pairs = extreme_marks(rows, extra)
   if outcome(pairs) is :solved(solution) {
     expect marks.three_mark_defect(solution.kept) is none
     expect pairs.all(pair => solution.fitted.transform().rough_distance(pair).is_finite())

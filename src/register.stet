@@ -2,7 +2,7 @@
 part sharing, steady
 
 import ./correction { resizes_back, shifts_back, turns_back }
-import ./fit { Fit, Similarity, Tolerance, exact, is_proper }
+import ./fit { Fit, Similarity, Microns, exact, is_proper }
 import ./gap
 import ./geometry { Position, Sheet }
 import ./marks { Pair }
@@ -11,18 +11,12 @@ import ./plate { Outcome, Solution, first_reason, has_good_marks }
 pub data Key {
   name: Text,
   outcome: Outcome,
-  limit: Tolerance,   // the register limit
+  limit: Microns,     // the register limit
   paired: Set<Text>,  // the labels of its marks that the layout has
   kept: Set<Text>,    // those of them that were fitted
 }
 
-pub fn Key.new(
-  name: Str,
-  pairs: [Pair],
-  sheet: Sheet,
-  tolerance: Tolerance,
-  limit: Tolerance,
-) -> Key {
+pub fn Key.new(name: Str, pairs: [Pair], sheet: Sheet, tolerance: Microns, limit: Microns) -> Key {
   claim result.name == name
     and result.limit == limit
     and is_key_for(result, pairs, sheet, tolerance)
@@ -32,7 +26,7 @@ pub fn Key.new(
   Key { name, outcome, limit, paired: labels_of(pairs), kept }
 }
 
-pub spec fn is_key_for(key: Key, pairs: [Pair], sheet: Sheet, tolerance: Tolerance) -> Bool {
+pub spec fn is_key_for(key: Key, pairs: [Pair], sheet: Sheet, tolerance: Microns) -> Bool {
   key.outcome == solve_key(pairs, sheet, tolerance)
     and are_labels_of(key.paired, pairs)
     and if key.outcome is :solved(solution) { are_labels_of(key.kept, solution.kept) }
@@ -55,7 +49,7 @@ fn loses_shared(pairs: [Pair], kept: [Pair], key: Key) -> Bool {
   shared > 0 and 2 * kept_on_both <= shared
 }
 
-fn solve_key(pairs: [Pair], sheet: Sheet, tolerance: Tolerance) -> Outcome {
+fn solve_key(pairs: [Pair], sheet: Sheet, tolerance: Microns) -> Outcome {
   // Only its role differs from what it gets without a key, and with that its warning.
   claim if plate.solve(pairs, sheet, tolerance) returns alone {
     if alone is :solved(own) {
@@ -77,7 +71,7 @@ fn solve_key(pairs: [Pair], sheet: Sheet, tolerance: Tolerance) -> Outcome {
 }
 
 // Solves any plate but the key. Its marks are fitted just as they are without a key.
-pub fn solve_other(pairs: [Pair], key: Key, sheet: Sheet, tolerance: Tolerance) -> Outcome {
+pub fn solve_other(pairs: [Pair], key: Key, sheet: Sheet, tolerance: Microns) -> Outcome {
   claim if plate.solve(pairs, sheet, tolerance) returns alone {
     match (alone, key.outcome) {
       (:unsolvable(_), _) => result == alone
@@ -127,7 +121,7 @@ spec fn follows(
   own: Solution,
   key: Solution,
   sheet: Sheet,
-  limit: Tolerance,
+  limit: Microns,
 ) -> Bool {
   solution
       == Solution { ..own, correction: solution.correction, role: solution.role, gap: solution.gap }

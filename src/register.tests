@@ -1,6 +1,6 @@
 import ./geometry { Millimeters }
 import ./plate { Doubt }
-import ./samples { ExtremeRows, at, extreme_sheet, mark, plain_sheet, solution_in }
+import ./samples { ExtremeRows, at, extreme_marks, mark, plain_sheet, solution_in }
 
 fn key_of(pairs: [Pair]) -> Key { Key("K", pairs, plain_sheet(), 50, limit: 100) }
 
@@ -87,8 +87,8 @@ test "what's left with no turn is rounded exactly, with ties to even" {
 }
 
 test "extreme positions get an answer" (key_rows: ExtremeRows, rows: ExtremeRows, extra: u8) {
-  key = key_of(extreme_sheet(key_rows, extra))
-  pairs = extreme_sheet(rows, extra / 3)
+  key = key_of(extreme_marks(key_rows, extra))
+  pairs = extreme_marks(rows, extra / 3)
   expect (solve_other(pairs, key, plain_sheet(), 50) is :solved(_))
     == (key.outcome is :solved(_) and plate.solve(pairs, plain_sheet(), 50) is :solved(_))
 }

@@ -9,12 +9,7 @@ pub spec fn are_same_marks(pairs: [Pair], renamed: [Pair]) -> Bool {
 
 pub spec fn unlabeled(pair: Pair) -> Pair { Pair { ..pair, label: "" } }
 
-pub proof fn labels_are_ignored(
-  pairs: [Pair],
-  renamed: [Pair],
-  sheet: Sheet,
-  tolerance: Tolerance,
-) {
+pub proof fn labels_are_ignored(pairs: [Pair], renamed: [Pair], sheet: Sheet, tolerance: Microns) {
   require pairs.size <= 12, are_same_marks(pairs, renamed)
   claim if solve(pairs, sheet, tolerance) returns outcome {
     if solve(renamed, sheet, tolerance) returns renamed_outcome {
@@ -37,7 +32,7 @@ pub spec fn has_good_marks(solution: Solution) -> Bool {
     and not solution.is_narrow
 }
 
-pub proof fn labels_keep_fit(pairs: [Pair], renamed: [Pair], sheet: Sheet, tolerance: Tolerance) {
+pub proof fn labels_keep_fit(pairs: [Pair], renamed: [Pair], sheet: Sheet, tolerance: Microns) {
   require pairs.size <= 12, are_same_marks(pairs, renamed)
   claim if solve(pairs, sheet, tolerance) returns outcome {
     if solve(renamed, sheet, tolerance) returns renamed_outcome {
@@ -70,7 +65,7 @@ pub proof fn labels_keep_fit(pairs: [Pair], renamed: [Pair], sheet: Sheet, toler
 }
 
 // Whether `kept` agrees and meets the three-mark rule, and no other set comes near it.
-spec fn is_clear_winner(kept: [Pair], pairs: [Pair], tolerance: Tolerance) -> Bool {
+spec fn is_clear_winner(kept: [Pair], pairs: [Pair], tolerance: Microns) -> Bool {
   agrees(kept, pairs, tolerance) and meets_three_mark_rule(kept) and every set: List<Pair> {
     if agrees(set, pairs, tolerance) {
       set.size <= kept.size and not is_rival(set, kept, pairs, tolerance)
@@ -78,7 +73,7 @@ spec fn is_clear_winner(kept: [Pair], pairs: [Pair], tolerance: Tolerance) -> Bo
   }
 }
 
-proof fn trusted_is_winner(pairs: [Pair], sheet: Sheet, tolerance: Tolerance) {
+proof fn trusted_is_winner(pairs: [Pair], sheet: Sheet, tolerance: Microns) {
   require pairs.size <= 12
   claim if solve(pairs, sheet, tolerance) returns outcome {
     if outcome is :solved(solution) and has_good_marks(solution) {
@@ -87,7 +82,7 @@ proof fn trusted_is_winner(pairs: [Pair], sheet: Sheet, tolerance: Tolerance) {
   }
 }
 
-proof fn winner_is_kept(kept: [Pair], pairs: [Pair], sheet: Sheet, tolerance: Tolerance) {
+proof fn winner_is_kept(kept: [Pair], pairs: [Pair], sheet: Sheet, tolerance: Microns) {
   require pairs.size <= 12, is_clear_winner(kept, pairs, tolerance)
   claim if solve(pairs, sheet, tolerance) returns outcome {
     outcome is :solved(solution) and solution.kept == kept and solution.flagged.is_empty()
@@ -103,11 +98,11 @@ proof fn winner_is_kept(kept: [Pair], pairs: [Pair], sheet: Sheet, tolerance: To
 }
 
 // The marks of `renamed` that stand for those of a set that agrees.
-spec fn twin(set: [Pair], renamed: [Pair], tolerance: Tolerance) -> [Pair] {
+spec fn twin(set: [Pair], renamed: [Pair], tolerance: Microns) -> [Pair] {
   renamed.filter(pair => is_within(tolerance, best_fit(set), pair))
 }
 
-proof fn winner_has_twin(kept: [Pair], pairs: [Pair], renamed: [Pair], tolerance: Tolerance) {
+proof fn winner_has_twin(kept: [Pair], pairs: [Pair], renamed: [Pair], tolerance: Microns) {
   require are_same_marks(pairs, renamed), is_clear_winner(kept, pairs, tolerance)
   claim is_clear_winner(twin(kept, renamed, tolerance), renamed, tolerance)
   claim fit_alike(kept, twin(kept, renamed, tolerance))
@@ -124,7 +119,7 @@ proof fn winner_has_twin(kept: [Pair], pairs: [Pair], renamed: [Pair], tolerance
   }
 }
 
-proof fn twin_agrees(set: [Pair], pairs: [Pair], renamed: [Pair], tolerance: Tolerance) {
+proof fn twin_agrees(set: [Pair], pairs: [Pair], renamed: [Pair], tolerance: Microns) {
   require are_same_marks(pairs, renamed), agrees(set, pairs, tolerance)
   claim agrees(twin(set, renamed, tolerance), renamed, tolerance)
   claim fit_alike(set, twin(set, renamed, tolerance))
@@ -141,7 +136,7 @@ proof fn twin_agrees(set: [Pair], pairs: [Pair], renamed: [Pair], tolerance: Tol
   same_marks_fit_alike(set, twin(set, renamed, tolerance))
 }
 
-proof fn filter_ignores_labels(pairs: [Pair], s: fit.Similarity, tolerance: Tolerance) {
+proof fn filter_ignores_labels(pairs: [Pair], s: fit.Similarity, tolerance: Microns) {
   claim pairs.filter(pair => is_within(tolerance, s, pair)).map(pair => unlabeled(pair))
     == pairs.map(pair => unlabeled(pair)).filter(pair => is_within(tolerance, s, pair))
 

@@ -4,7 +4,7 @@ part brief, trust
 import big { Integer }
 import printf { replace_control_chars }
 import ./correction { Correction }
-import ./fit { Fit, Tolerance }
+import ./fit { Fit, Microns }
 import ./gap { Gap, Verdict }
 import ./geometry { Millimeters, Position, Sheet }
 import ./marks { Defect, Marks, Pair }
@@ -17,12 +17,12 @@ pub data Section { lines: List<Text>, is_trusted: Bool }
 pub data Report { sheet: Sheet, heading: List<Text>, plates: List<Section> }
 
 // What the operator asked for with `--key`, `--register` and `--brief`.
-pub data KeyChoice { name: Text, limit: Tolerance, is_brief: Bool = false }
+pub data KeyChoice { name: Text, limit: Microns, is_brief: Bool = false }
 
 pub fn build(
   plates: Map<Text, Marks>,
   layout: Marks,
-  tolerance: Tolerance,
+  tolerance: Microns,
   choice: KeyChoice? = none,
 ) -> Report {
   require not layout.is_empty()
@@ -83,7 +83,7 @@ fn find_key(
   plates: Map<Text, Marks>,
   layout: Marks,
   sheet: Sheet,
-  tolerance: Tolerance,
+  tolerance: Microns,
 ) -> Key? {
   claim (result is none) == (choice is none)
   claim has_no_gap(result)
@@ -144,7 +144,7 @@ spec fn reports_on(
   scanned: Marks,
   layout: Marks,
   sheet: Sheet,
-  tolerance: Tolerance,
+  tolerance: Microns,
   key: Key?,
   is_brief: Bool,
 ) -> Bool {
@@ -246,7 +246,7 @@ fn report_on(
   scanned: Marks,
   layout: Marks,
   sheet: Sheet,
-  tolerance: Tolerance,
+  tolerance: Microns,
   key: Key? = none,
   is_brief: Bool = false,
 ) -> Section {
@@ -307,7 +307,7 @@ fn full_lines(
   lines
 }
 
-fn outcome_for(name: Str, pairs: [Pair], sheet: Sheet, tolerance: Tolerance, key: Key?) -> Outcome {
+fn outcome_for(name: Str, pairs: [Pair], sheet: Sheet, tolerance: Microns, key: Key?) -> Outcome {
   claim if key is none { result == plate.solve(pairs, sheet, tolerance) }
   claim if key is some(held) {
     result

@@ -1,7 +1,7 @@
 import random
 import ./geometry { Point }
 import ./model { Model }
-import ./samples { at, doubtful_sheet, mark, stretched_sheet }
+import ./samples { at, doubtful_marks, mark, stretched_marks }
 
 // The plates are named 0, 1 and so on, and the layout has the marks of them all.
 fn input_for(plates: [List<Pair>]) -> (Map<Text, Marks>, Marks) {
@@ -20,7 +20,7 @@ fn report_for(pairs: [Pair]) -> Report {
 }
 
 // Reports on a key and the plates that follow it.
-fn key_report(plates: [List<Pair>], limit: Tolerance = 100, is_brief: Bool = false) -> Report {
+fn key_report(plates: [List<Pair>], limit: Microns = 100, is_brief: Bool = false) -> Report {
   (scans, layout) = input_for(plates)
   build(scans, layout, 50, KeyChoice { name: "0", limit, is_brief })
 }
@@ -100,7 +100,7 @@ fn modeled(pairs: [Pair], layout: [Pair]) -> Modeled {
 
 test "every number that's printed is the plain model's, rounded" (seed: u32) {
   var rng = random.new(seed)
-  var pairs = doubtful_sheet(5 + rng.below(3), edit rng)
+  var pairs = doubtful_marks(5 + rng.below(3), edit rng)
   misplace(edit pairs, edit rng)
   Modeled { fitted, kept_count, far_heading, has_good_marks } = modeled(pairs, layout: pairs)
 
@@ -174,14 +174,14 @@ fn expect_labels_not_to_matter(take pairs: List<Pair>, edit rng: random.Rng) {
 test "renaming the labels never changes corrections that have no warning" (seed: u32) {
   var rng = random.new(seed)
   for count in 4..=8 {
-    expect_labels_not_to_matter(stretched_sheet(count, edit rng), edit rng)
-    expect_labels_not_to_matter(doubtful_sheet(count, edit rng), edit rng)
+    expect_labels_not_to_matter(stretched_marks(count, edit rng), edit rng)
+    expect_labels_not_to_matter(doubtful_marks(count, edit rng), edit rng)
   }
 }
 
 test "renaming the labels never changes corrections that have no warning, on larger plates" {
   var rng = random.new(each(0..4))
-  expect_labels_not_to_matter(stretched_sheet(each(9..=12), edit rng), edit rng)
+  expect_labels_not_to_matter(stretched_marks(each(9..=12), edit rng), edit rng)
 }
 
 // A key and one other plate, which are laid on the scanner at any angle, and up to 100 mm off.
@@ -193,7 +193,7 @@ fn hand_laid_proof(edit rng: random.Rng) -> List<List<Pair>> {
     Point { x: 0, y: 0 },
   )
   List.filled_by(2, _ => {
-    var pairs = doubtful_sheet(4 + rng.below(4), edit rng)
+    var pairs = doubtful_marks(4 + rng.below(4), edit rng)
     misplace(edit pairs, edit rng, most: [0.02, 0.1, 0.5, 9.0][rng.below(4)])
     for edit pair in pairs { pair.scanned = land(lay, pair.scanned) }
     pairs
@@ -211,7 +211,7 @@ fn box_corners(pairs: [Pair]) -> List<Point> {
   [(0, 0), (0, last), (last, 0), (last, last)].map(((i, j)) => at(xs[i], ys[j]).point())
 }
 
-fn expect_key_report_to_match_model(key: [Pair], own: [Pair], limit: Tolerance) {
+fn expect_key_report_to_match_model(key: [Pair], own: [Pair], limit: Microns) {
   report = key_report([copy key, copy own], limit)
   lines = report.plates[1].lines
   (key_model, own_model) = (modeled(key, key + own), modeled(own, key + own))
@@ -290,9 +290,9 @@ fn doubtful_proof(most_marks: Size, edit rng: random.Rng) -> List<List<Pair>> {
   List.filled_by(3, _ => {
     count = most_marks - rng.below(5)
     var pairs = if rng.below(2) == 0 {
-      stretched_sheet(count, edit rng)
+      stretched_marks(count, edit rng)
     } else {
-      doubtful_sheet(count, edit rng)
+      doubtful_marks(count, edit rng)
     }
 
     if rng.below(3) == 0 { misplace(edit pairs, edit rng, most: 14) }

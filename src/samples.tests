@@ -25,7 +25,7 @@ pub fn solution_in(outcome: Outcome) -> Solution {
 
 // Marks from a 4 by 4 grid. Their noise may be as large as the tolerance, and a fifth are smudged
 // by a few times that, so that many sets nearly agree.
-pub fn doubtful_sheet(count: Size, edit rng: random.Rng) -> List<Pair> {
+pub fn doubtful_marks(count: Size, edit rng: random.Rng) -> List<Pair> {
   var cells = List.filled_by(16, i => i)
   rng.shuffle(edit cells)
   noise = 10_000 + rng.below(60_000)
@@ -39,7 +39,7 @@ pub fn doubtful_sheet(count: Size, edit rng: random.Rng) -> List<Pair> {
 
 // Marks from a 4 by 4 grid that has stretched along x by 0.1 to 0.4 mm. Each is followed by its
 // mirror image, so that sets often fit just as well as each other.
-pub fn stretched_sheet(count: Size, edit rng: random.Rng) -> List<Pair> {
+pub fn stretched_marks(count: Size, edit rng: random.Rng) -> List<Pair> {
   var cells = List.filled_by(8, i => i)
   rng.shuffle(edit cells)
   stretch = Millimeters.units(33_000 + rng.below(100_000))
@@ -61,7 +61,7 @@ pub table Extreme | millimeters: Coordinate {
 
 pub type ExtremeRows = [(Extreme, Extreme, Extreme, Extreme); 5]
 
-pub fn extreme_sheet(rows: ExtremeRows, extra: u8) -> List<Pair> {
+pub fn extreme_marks(rows: ExtremeRows, extra: u8) -> List<Pair> {
   List.filled_by(3 + extra % 3, i => {
     (x, y, scanned_x, scanned_y) = rows[i]
     Pair {

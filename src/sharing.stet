@@ -66,7 +66,7 @@ proof fn near_marks_are_renamed(
   renamed: [Pair],
   names: NewLabels,
   s: Similarity,
-  tolerance: Tolerance,
+  tolerance: Microns,
 ) {
   require are_renamed(pairs, renamed, names)
   claim are_renamed(near(pairs, s, tolerance), near(renamed, s, tolerance), names)
@@ -74,18 +74,18 @@ proof fn near_marks_are_renamed(
   near_ignores_labels(pairs, names, s, tolerance)
 }
 
-spec fn near(pairs: [Pair], s: Similarity, tolerance: Tolerance) -> [Pair] {
+spec fn near(pairs: [Pair], s: Similarity, tolerance: Microns) -> [Pair] {
   pairs.filter(pair => fit.is_within(tolerance, s, pair))
 }
 
-proof fn kept_marks_are_near(pairs: [Pair], sheet: Sheet, tolerance: Tolerance) {
+proof fn kept_marks_are_near(pairs: [Pair], sheet: Sheet, tolerance: Microns) {
   claim if plate.solve(pairs, sheet, tolerance) returns :solved(solution)
       and has_good_marks(solution) {
     solution.kept == near(pairs, exact(solution.fitted), tolerance)
   }
 }
 
-proof fn near_ignores_labels(pairs: [Pair], names: NewLabels, s: Similarity, tolerance: Tolerance) {
+proof fn near_ignores_labels(pairs: [Pair], names: NewLabels, s: Similarity, tolerance: Microns) {
   claim near(pairs, s, tolerance).map(pair => relabel(pair, names))
     == near(pairs.map(pair => relabel(pair, names)), s, tolerance)
 

@@ -13,9 +13,9 @@ spec fn gets_same_advice(
   first: Scan,
   second: Scan,
   name: Text,
-  limit: Tolerance,
+  limit: Microns,
   sheet: Sheet,
-  tolerance: Tolerance,
+  tolerance: Microns,
 ) -> Bool {
   if Key(name, first.key, sheet, tolerance, limit) returns first_key {
     if Key(name, second.key, sheet, tolerance, limit) returns second_key {
@@ -38,9 +38,9 @@ pub proof fn labels_are_ignored(
   renamed: Scan,
   names: NewLabels,
   name: Text,
-  limit: Tolerance,
+  limit: Microns,
   sheet: Sheet,
-  tolerance: Tolerance,
+  tolerance: Microns,
 ) {
   require scan.key.size <= 12, are_renamed(scan.key, renamed.key, names)
   require scan.own.size <= 12, are_renamed(scan.own, renamed.own, names)
@@ -78,9 +78,9 @@ pub proof fn motion_is_ignored(
   moved: Scan,
   motion: Similarity,
   name: Text,
-  limit: Tolerance,
+  limit: Microns,
   sheet: Sheet,
-  tolerance: Tolerance,
+  tolerance: Microns,
 ) {
   require scan.key.size <= 12, fit.are_moved(scan.key, moved.key, motion)
   require scan.own.size <= 12, fit.are_moved(scan.own, moved.own, motion)
@@ -118,7 +118,7 @@ pub proof fn motion_is_ignored(
 
 // Whether good marks in the first scan are good in the second, and give the same placing, the
 // same size for the key, and as many shared labels.
-spec fn is_placed_alike(first: Scan, second: Scan, sheet: Sheet, tolerance: Tolerance) -> Bool {
+spec fn is_placed_alike(first: Scan, second: Scan, sheet: Sheet, tolerance: Microns) -> Bool {
   if plate.solve(first.key, sheet, tolerance) returns :solved(key) and has_good_marks(key) {
     if plate.solve(first.own, sheet, tolerance) returns :solved(own) and has_good_marks(own) {
       if plate.solve(second.key, sheet, tolerance) returns second_key
@@ -141,9 +141,9 @@ proof fn same_placing_same_advice(
   first: Scan,
   second: Scan,
   name: Text,
-  limit: Tolerance,
+  limit: Microns,
   sheet: Sheet,
-  tolerance: Tolerance,
+  tolerance: Microns,
 ) {
   require second.key.size <= 12, second.own.size <= 12
   claim if is_placed_alike(first, second, sheet, tolerance) {

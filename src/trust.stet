@@ -5,7 +5,7 @@ part of report
 pub proof fn trusted_marks_span_layout(
   plates: Map<Text, Marks>,
   layout: Marks,
-  tolerance: Tolerance,
+  tolerance: Microns,
   choice: KeyChoice?,
 ) {
   require not layout.is_empty()
@@ -53,7 +53,7 @@ proof fn trusted_section_spans_layout(
   scanned: Marks,
   layout: Marks,
   sheet: Sheet,
-  tolerance: Tolerance,
+  tolerance: Microns,
   key: Key?,
   is_brief: Bool,
 ) {
@@ -104,7 +104,7 @@ pub proof fn verdicts_rest_on_shared_marks(
   plates: Map<Text, Marks>,
   layout: Marks,
   sheet: Sheet,
-  tolerance: Tolerance,
+  tolerance: Microns,
   choice: KeyChoice,
   name: Text,
 ) {
