@@ -29,9 +29,9 @@ pub proof fn brief_changes_nothing_else(
 
   if build(plates, layout, tolerance, plain) returns full
       and build(plates, layout, tolerance, briefly) returns brief
-      and find_key(plain, plates, layout, full.sheet, tolerance) returns key {
-    prove brief.sheet == full.sheet
-    prove identical(find_key(briefly, plates, layout, full.sheet, tolerance), key)
+      and find_key(plain, plates, layout, full.box, tolerance) returns key {
+    prove brief.box == full.box
+    prove identical(find_key(briefly, plates, layout, full.box, tolerance), key)
     prove every i, entry in plates.entry_list() {
       is_same_unless_in_register(full.plates[i], brief.plates[i])
     } by {
@@ -41,7 +41,7 @@ pub proof fn brief_changes_nothing_else(
         entry.key,
         entry.value,
         layout,
-        full.sheet,
+        full.box,
         tolerance,
         key,
       )
@@ -55,15 +55,15 @@ spec fn is_made_for(
   name: Str,
   scanned: Marks,
   layout: Marks,
-  sheet: Sheet,
+  box: LayoutBox,
   tolerance: Microns,
   key: Key?,
   is_brief: Bool,
 ) -> Bool {
   opaque
   has_no_gap(key)
-    and report_on(name, scanned, layout, sheet, tolerance, key, is_brief) returns _
-    and section == report_on(name, scanned, layout, sheet, tolerance, key, is_brief)
+    and report_on(name, scanned, layout, box, tolerance, key, is_brief) returns _
+    and section == report_on(name, scanned, layout, box, tolerance, key, is_brief)
 }
 
 proof fn brief_keeps_section(
@@ -72,20 +72,20 @@ proof fn brief_keeps_section(
   name: Str,
   scanned: Marks,
   layout: Marks,
-  sheet: Sheet,
+  box: LayoutBox,
   tolerance: Microns,
   key: Key?,
 ) {
-  require is_made_for(full, name, scanned, layout, sheet, tolerance, key, false)
-  require is_made_for(brief, name, scanned, layout, sheet, tolerance, key, true)
+  require is_made_for(full, name, scanned, layout, box, tolerance, key, false)
+  require is_made_for(brief, name, scanned, layout, box, tolerance, key, true)
   claim is_same_unless_in_register(full, brief)
 
   if marks.pair_up(scanned, layout) returns pairing
-      and outcome_for(name, pairing.pairs, sheet, tolerance, key) returns outcome {
+      and outcome_for(name, pairing.pairs, box, tolerance, key) returns outcome {
     prove full.is_trusted == outcome.is_trusted()
     prove brief.is_trusted == outcome.is_trusted()
     if outcome is :solved(solution) and solution.gap?.verdict == Verdict.in_register {
-      prove reports_on(full, name, scanned, layout, sheet, tolerance, key, false)
+      prove reports_on(full, name, scanned, layout, box, tolerance, key, false)
       verdict_is_shown(full.lines, solution, key)
     } else {
       prove brief.lines == full.lines

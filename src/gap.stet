@@ -1,8 +1,8 @@
 // How far a plate is from the key, and whether a press that can't resize can mend that.
 import big { Integer }
 import ./correction { Correction, is_over }
-import ./fit { Fit, Similarity, Microns, exact, is_distance, is_within }
-import ./geometry { Position, Sheet }
+import ./fit { Fit, Microns, Similarity, exact, is_distance, is_within }
+import ./geometry { Bounds, LayoutBox, Position }
 import ./marks { Pair }
 
 pub type Verdict = in_register | shift_and_turn | not_enough
@@ -23,24 +23,24 @@ pub spec fn is_gap(
   gap: Gap,
   placing: Fit,
   printed: Correction,
-  sheet: Sheet,
+  box: LayoutBox,
   limit: Microns,
 ) -> Bool {
-  is_farthest_move(gap.apart.value(), exact(placing), sheet.corners)
-    and (if printed.shift_and_turn(sheet.pivot) returns press {
+  is_farthest_move(gap.apart.value(), exact(placing), box.bounds.corners())
+    and (if printed.shift_and_turn(box.pivot) returns press {
       if placing.then(press) returns mended {
-        is_farthest_move(gap.left.value(), exact(mended), sheet.corners)
+        is_farthest_move(gap.left.value(), exact(mended), box.bounds.corners())
       }
     })
     and (gap.verdict is :in_register) == (gap.apart.value() <= limit)
     and (gap.verdict is :shift_and_turn) == (gap.left.value() <= limit < gap.apart.value())
 }
 
-pub fn measure(placing: Fit, printed: Correction, sheet: Sheet, limit: Microns) -> Gap {
-  claim is_gap(result, placing, printed, sheet, limit)
+pub fn measure(placing: Fit, printed: Correction, box: LayoutBox, limit: Microns) -> Gap {
+  claim is_gap(result, placing, printed, box, limit)
 
-  apart = farthest_move(placing, sheet.corners)
-  left = farthest_move(placing.then(printed.shift_and_turn(sheet.pivot)), sheet.corners)
+  apart = farthest_move(placing, box.bounds.corners())
+  left = farthest_move(placing.then(printed.shift_and_turn(box.pivot)), box.bounds.corners())
   verdict: Verdict = if not is_over(apart, limit) {
     :in_register
   } else if not is_over(left, limit) {
@@ -83,17 +83,19 @@ pub proof fn corners_are_worst(
   microns: Int,
   limit: Int,
   s: Similarity,
-  box: [Position; 4],
+  bounds: Bounds,
   at: Position,
 ) {
-  require s.divisor > 0, geometry.is_box(box), is_farthest_move(microns, s, box), microns <= limit
-  require geometry.is_inside(at, box[0], box[3])
+  require s.divisor > 0, is_farthest_move(microns, s, bounds.corners()), microns <= limit
+  require geometry.is_inside(at, bounds)
   claim is_within(limit, s, unmoved(at))
 
+  Bounds { low, high } = bounds
+  corners = bounds.corners()
   spec bend = (s.a - s.divisor) * (s.a - s.divisor) + s.b * s.b
   spec slope_x = 2 * ((s.a - s.divisor) * s.offset_x + s.b * s.offset_y)
   spec slope_y = 2 * ((s.a - s.divisor) * s.offset_y - s.b * s.offset_x)
-  prove every p in [at, box[0], box[1], box[2], box[3]] {
+  prove every p in [at, corners[0], corners[1], corners[2], corners[3]] {
     fit.squared_miss(s, unmoved(p))
       == parabola(bend, slope_x, p.x.units)
         + parabola(bend, slope_y, p.y.units)
@@ -101,11 +103,11 @@ pub proof fn corners_are_worst(
         + s.offset_y * s.offset_y
   }
 
-  an_end_is_highest(bend, slope_x, box[0].x.units, at.x.units, box[3].x.units)
-  an_end_is_highest(bend, slope_y, box[0].y.units, at.y.units, box[3].y.units)
+  an_end_is_highest(bend, slope_x, low.x.units, at.x.units, high.x.units)
+  an_end_is_highest(bend, slope_y, low.y.units, at.y.units, high.y.units)
 
   // The squared distance is a parabola in x plus one in y, so it's highest at a corner.
-  prove any corner in box {
+  prove any corner in corners {
     fit.squared_miss(s, unmoved(at)) <= fit.squared_miss(s, unmoved(corner))
   }
 

@@ -41,54 +41,51 @@ fn midway(values: [Coordinate]) -> Coordinate {
   (low + high).div(2, :half_even)
 }
 
-pub spec fn is_inside(position: Position, low: Position, high: Position) -> Bool {
-  low.x <= position.x <= high.x and low.y <= position.y <= high.y
+// A box whose sides are along the axes. `low` has its least x and y, and `high` its greatest.
+pub data Bounds { low: Position, high: Position }
+
+pub spec fn is_inside(position: Position, bounds: Bounds) -> Bool {
+  bounds.low.x <= position.x <= bounds.high.x and bounds.low.y <= position.y <= bounds.high.y
 }
 
-// Whether these are the corners of a box, from its least to its greatest.
-pub spec fn is_box(box: [Position; 4]) -> Bool {
-  box[1] == Position { x: box[3].x, y: box[0].y }
-    and box[2] == Position { x: box[0].x, y: box[3].y }
-}
-
-// Whether the box holds all of the positions, and has one on each of its sides.
-pub spec fn is_box_around(box: [Position; 4], positions: [Position]) -> Bool {
-  is_box(box)
-    and (every position in positions { is_inside(position, box[0], box[3]) })
-    and every corner in [box[0], box[3]] {
+// Whether the bounds hold all of the positions, and have one on each of their sides.
+pub spec fn are_bounds_of(bounds: Bounds, positions: [Position]) -> Bool {
+  (every position in positions { is_inside(position, bounds) })
+    and every corner in [bounds.low, bounds.high] {
       positions.any(position => position.x == corner.x)
         and positions.any(position => position.y == corner.y)
     }
 }
 
-// Returns the corners of the box around the positions.
-pub fn corners(positions: [Position]) -> [Position; 4] {
+pub fn bounds_of(positions: [Position]) -> Bounds {
   require not positions.is_empty()
-  claim is_box_around(result, positions)
+  claim are_bounds_of(result, positions)
 
   (left, right) = extremes(positions.map(position => position.x))
   (bottom, top) = extremes(positions.map(position => position.y))
-  [
-    Position { x: left, y: bottom },
-    Position { x: right, y: bottom },
-    Position { x: left, y: top },
-    Position { x: right, y: top },
-  ]
+  Bounds { low: Position { x: left, y: bottom }, high: Position { x: right, y: top } }
 }
 
-// Returns the width and the height of a box.
-pub fn extent(box: [Position; 4]) -> (Millimeters, Millimeters) {
-  (box[3].x - box[0].x, box[3].y - box[0].y)
+pub fn Bounds.width(self) -> Millimeters { @high.x - @low.x }
+
+pub fn Bounds.height(self) -> Millimeters { @high.y - @low.y }
+
+pub fn Bounds.corners(self) -> [Position; 4] {
+  claim every at: Position {
+    result.has(at) == ((at.x == @low.x or at.x == @high.x) and (at.y == @low.y or at.y == @high.y))
+  }
+
+  [@low, Position { x: @high.x, y: @low.y }, Position { x: @low.x, y: @high.y }, @high]
 }
 
-// What every plate is judged by: the corners of the box around the layout's marks, and its center.
-pub data Sheet { pivot: Position, corners: [Position; 4] }
+// The box around the layout's marks, which every plate is judged by. The pivot is its center.
+pub data LayoutBox { bounds: Bounds, pivot: Position }
 
-pub fn sheet_around(positions: [Position]) -> Sheet {
+pub fn box_around(positions: [Position]) -> LayoutBox {
   require not positions.is_empty()
-  claim is_center(result.pivot, positions) and is_box_around(result.corners, positions)
+  claim are_bounds_of(result.bounds, positions) and is_center(result.pivot, positions)
 
-  Sheet { pivot: center(positions), corners: corners(positions) }
+  LayoutBox { bounds: bounds_of(positions), pivot: center(positions) }
 }
 
 fn extremes(values: [Coordinate]) -> (Coordinate, Coordinate) {

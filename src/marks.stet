@@ -1,5 +1,5 @@
 // Registration marks, and how a scanned one is paired with its reference.
-import ./geometry { Position, Sheet, Shortfall, has_three_distinct, has_triangle }
+import ./geometry { Bounds, LayoutBox, Position, Shortfall, has_three_distinct, has_triangle }
 
 // One cross of one plate: where the layout puts it, and where it landed.
 pub data Pair { label: Text, reference: Position, scanned: Position }
@@ -83,8 +83,8 @@ pub fn three_mark_defect(pairs: [Pair]) -> Defect? {
 }
 
 // Whether the marks' places in the layout reach across half of its width, and half of its height.
-pub spec fn spans_half(pairs: [Pair], sheet: Sheet) -> Bool {
-  (low, high) = (sheet.corners[0], sheet.corners[3])
+pub spec fn spans_half(pairs: [Pair], box: LayoutBox) -> Bool {
+  Bounds { low, high } = box.bounds
   (any a in pairs, b in pairs {
     2 * (a.reference.x.units - b.reference.x.units) >= high.x.units - low.x.units
   })
@@ -93,13 +93,12 @@ pub spec fn spans_half(pairs: [Pair], sheet: Sheet) -> Bool {
     }
 }
 
-pub fn is_narrow(pairs: [Pair], sheet: Sheet) -> Bool {
+pub fn is_narrow(pairs: [Pair], box: LayoutBox) -> Bool {
   require not pairs.is_empty()
-  claim result == not spans_half(pairs, sheet)
+  claim result == not spans_half(pairs, box)
 
-  (width, height) = geometry.extent(geometry.corners(pairs.map(pair => pair.reference)))
-  (sheet_width, sheet_height) = geometry.extent(sheet.corners)
-  2 * width < sheet_width or 2 * height < sheet_height
+  bounds = geometry.bounds_of(pairs.map(pair => pair.reference))
+  2 * bounds.width() < box.bounds.width() or 2 * bounds.height() < box.bounds.height()
 }
 
 test "marks are paired by label, whatever their order" {

@@ -6,12 +6,12 @@ pub proof fn motion_keeps_marks(
   pairs: [Pair],
   moved: [Pair],
   motion: fit.Similarity,
-  sheet: Sheet,
+  box: LayoutBox,
   tolerance: Microns,
 ) {
   require pairs.size <= 12, are_moved(pairs, moved, motion)
-  claim if solve(pairs, sheet, tolerance) returns outcome {
-    if solve(moved, sheet, tolerance) returns moved_outcome {
+  claim if solve(pairs, box, tolerance) returns outcome {
+    if solve(moved, box, tolerance) returns moved_outcome {
       if outcome is :solved(solution) and has_good_marks(solution) {
         moved_outcome is :solved(other)
           and has_good_marks(other)
@@ -21,19 +21,19 @@ pub proof fn motion_keeps_marks(
     }
   }
 
-  if solve(pairs, sheet, tolerance) returns :solved(solution) and has_good_marks(solution) {
+  if solve(pairs, box, tolerance) returns :solved(solution) and has_good_marks(solution) {
     winner = beside(best_fit(solution.kept), pairs, moved, tolerance)
-    trusted_is_winner(pairs, sheet, tolerance)  // Good marks beat every other set.
+    trusted_is_winner(pairs, box, tolerance)  // Good marks beat every other set.
     winner_moves(solution.kept, pairs, moved, motion, tolerance)
-    winner_is_kept(winner, moved, sheet, tolerance)
+    winner_is_kept(winner, moved, box, tolerance)
     fit.fit_moves(solution.kept, winner, motion)
-    span_stays(solution.kept, winner, motion, sheet)
+    span_stays(solution.kept, winner, motion, box)
   }
 }
 
-proof fn span_stays(pairs: [Pair], moved: [Pair], motion: fit.Similarity, sheet: Sheet) {
-  require are_moved(pairs, moved, motion), spans_half(pairs, sheet)
-  claim spans_half(moved, sheet)
+proof fn span_stays(pairs: [Pair], moved: [Pair], motion: fit.Similarity, box: LayoutBox) {
+  require are_moved(pairs, moved, motion), spans_half(pairs, box)
+  claim spans_half(moved, box)
 }
 
 // The marks of `moved` that are in the same places as those of `pairs` that are near `s`.

@@ -7,7 +7,7 @@ import ./fit {
   Fit, Microns, are_moved, best_fit, exact, has_fit, is_balanced, is_within, squared_error,
 }
 import ./gap { Gap }
-import ./geometry { Sheet }
+import ./geometry { LayoutBox }
 import ./marks { Defect, Pair, meets_three_mark_rule, spans_half }
 import ./outliers { Consensus, max_marks_for_all_sets, split }
 
@@ -36,14 +36,14 @@ pub type Outcome = solved(Solution) | unsolvable(Unsolvable)
 // Marks are dropped only if the best consensus meets the three-mark rule. The next best won't do,
 // since it may have a smudge in place of a good mark. Otherwise all are kept, and the far ones are
 // flagged.
-pub fn solve(pairs: [Pair], sheet: Sheet, tolerance: Microns) -> Outcome {
+pub fn solve(pairs: [Pair], box: LayoutBox, tolerance: Microns) -> Outcome {
   claim (result is :unsolvable(:breaks_rule(_))) == not meets_three_mark_rule(pairs)
   claim if result is :unsolvable(:breaks_rule(defect)) { marks.has_defect(pairs, defect) }
   claim if result is :unsolvable(:no_fit) { fit.shrinks_to_point(pairs) }
   claim if result is :solved(solution) {
     meets_three_mark_rule(solution.kept)
       and is_balanced(exact(solution.fitted), solution.kept)
-      and shifts_back(solution.correction, solution.fitted, sheet.pivot)
+      and shifts_back(solution.correction, solution.fitted, box.pivot)
       and turns_back(solution.correction.turn, solution.fitted)
       and resizes_back(solution.correction, solution.fitted)
   }
@@ -51,13 +51,13 @@ pub fn solve(pairs: [Pair], sheet: Sheet, tolerance: Microns) -> Outcome {
   claim result is not :unsolvable(:key_has_no_fit)
   claim if result is :solved(solution) { solution.role is :alone and solution.gap is none }
   claim if result is :solved(solution) { fit.is_proper(exact(solution.fitted)) }
-  claim if result is :solved(solution) { records_its_marks(solution, pairs, sheet, tolerance) }
+  claim if result is :solved(solution) { records_its_marks(solution, pairs, box, tolerance) }
   claim if result is :solved(solution) { accounts_for_marks(solution, pairs, tolerance) }
 
   // The corrections depend on the kept marks alone, and those agree unless some are flagged.
   claim if result is :solved(solution) {
     exact(solution.fitted) == best_fit(solution.kept)
-      and solution.correction == correction.undo(solution.fitted, sheet.pivot)
+      and solution.correction == correction.undo(solution.fitted, box.pivot)
       and if solution.flagged.is_empty() { agrees(solution.kept, pairs, tolerance) }
   }
 
@@ -83,7 +83,7 @@ pub fn solve(pairs: [Pair], sheet: Sheet, tolerance: Microns) -> Outcome {
     result is :solved(solution)
       and solution.kept == pairs
       and (solution.doubt() is none)
-        == (is_within_limits(solution.correction) and spans_half(pairs, sheet))
+        == (is_within_limits(solution.correction) and spans_half(pairs, box))
   }
 
   // Corrections come without a warning just when they rest on most of the marks and on no far one,
@@ -94,12 +94,12 @@ pub fn solve(pairs: [Pair], sheet: Sheet, tolerance: Microns) -> Outcome {
       == (2 * solution.kept.size > pairs.size
         and solution.kept.all(pair => is_within(tolerance, exact(solution.fitted), pair))
         and is_clear_choice(solution.kept, pairs, tolerance)
-        and spans_half(solution.kept, sheet)
+        and spans_half(solution.kept, box)
         and is_within_limits(solution.correction))
   }
 
   claim if result is :solved(solution) {
-    solution.doubt() == first_reason(solution, pairs, sheet, tolerance)
+    solution.doubt() == first_reason(solution, pairs, box, tolerance)
   }
 
   // A plate that breaks the three-mark rule has no set that meets it.
@@ -126,9 +126,9 @@ pub fn solve(pairs: [Pair], sheet: Sheet, tolerance: Microns) -> Outcome {
   if overall is some(fitted) and split(pairs, fitted, tolerance).far.is_empty() {
     return :solved(Solution {
       fitted,
-      correction: correction.undo(fitted, sheet.pivot),
+      correction: correction.undo(fitted, box.pivot),
       kept: pairs,
-      is_narrow: marks.is_narrow(pairs, sheet),
+      is_narrow: marks.is_narrow(pairs, box),
     })
   }
 
@@ -140,11 +140,11 @@ pub fn solve(pairs: [Pair], sheet: Sheet, tolerance: Microns) -> Outcome {
     Consensus { fitted, kept, dropped } = found
     return :solved(Solution {
       fitted,
-      correction: correction.undo(fitted, sheet.pivot),
+      correction: correction.undo(fitted, box.pivot),
       kept,
       dropped,
       has_rival,
-      is_narrow: marks.is_narrow(kept, sheet),
+      is_narrow: marks.is_narrow(kept, box),
     })
   }
 
@@ -152,10 +152,10 @@ pub fn solve(pairs: [Pair], sheet: Sheet, tolerance: Microns) -> Outcome {
   flagged = split(pairs, fitted, tolerance).far
   :solved(Solution {
     fitted,
-    correction: correction.undo(fitted, sheet.pivot),
+    correction: correction.undo(fitted, box.pivot),
     kept: pairs,
     flagged,
-    is_narrow: marks.is_narrow(pairs, sheet),
+    is_narrow: marks.is_narrow(pairs, box),
   })
 }
 
@@ -180,7 +180,7 @@ spec fn is_clear_choice(kept: [Pair], pairs: [Pair], tolerance: Microns) -> Bool
 pub spec fn first_reason(
   solution: Solution,
   pairs: [Pair],
-  sheet: Sheet,
+  box: LayoutBox,
   tolerance: Microns,
 ) -> Doubt? {
   dropped = pairs.size - solution.kept.size
@@ -198,7 +198,7 @@ pub spec fn first_reason(
     :rival_set
   } else if pairs.size > 12 and 4 * dropped > pairs.size {
     :many_dropped
-  } else if not spans_half(solution.kept, sheet) {
+  } else if not spans_half(solution.kept, box) {
     :narrow_span
   } else if solution.role is :follower(true, _) {
     :key_has_warning
@@ -213,13 +213,13 @@ pub spec fn first_reason(
 pub spec fn records_its_marks(
   solution: Solution,
   pairs: [Pair],
-  sheet: Sheet,
+  box: LayoutBox,
   tolerance: Microns,
 ) -> Bool {
   solution.kept.size + solution.dropped.size == pairs.size
     and solution.flagged.is_empty()
       == solution.kept.all(pair => is_within(tolerance, exact(solution.fitted), pair))
-    and solution.is_narrow == not spans_half(solution.kept, sheet)
+    and solution.is_narrow == not spans_half(solution.kept, box)
     and solution.has_rival
       == (pairs.size <= 12
         and solution.dropped.size > 0

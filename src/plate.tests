@@ -1,12 +1,12 @@
 import random
 import ./geometry { Coordinate, Millimeters, Position }
 import ./model
-import ./samples { ExtremeRows, at, doubtful_marks, extreme_marks, mark, plain_sheet, solution_in }
+import ./samples { ExtremeRows, at, doubtful_marks, extreme_marks, mark, plain_box, solution_in }
 
-fn outcome(pairs: [Pair], sheet: Sheet = plain_sheet()) -> Outcome { solve(pairs, sheet, 50) }
+fn outcome(pairs: [Pair], box: LayoutBox = plain_box()) -> Outcome { solve(pairs, box, 50) }
 
-fn solution_of(pairs: [Pair], sheet: Sheet = plain_sheet()) -> Solution {
-  solution_in(outcome(pairs, sheet))
+fn solution_of(pairs: [Pair], box: LayoutBox = plain_box()) -> Solution {
+  solution_in(outcome(pairs, box))
 }
 
 fn breaks(defect: Defect) -> Outcome { :unsolvable(:breaks_rule(defect)) }
@@ -40,10 +40,10 @@ test "a smudge among three marks is flagged" {
 test "a mark is far only if it's over the tolerance" {
   // The middle mark pulls the fit a fifth of the way toward itself, which leaves it 80 µm away.
   pairs = [mark(0, 0), mark(700, 0), mark(700, 500), mark(0, 500), mark(350, 250, 0.1)]
-  expect solve(pairs, plain_sheet(), 80) is :solved(loose)
+  expect solve(pairs, plain_box(), 80) is :solved(loose)
     and loose.kept == pairs
     and loose.flagged.is_empty()
-  expect solve(pairs, plain_sheet(), 79) is :solved(tight) and tight.dropped == [pairs[4]]
+  expect solve(pairs, plain_box(), 79) is :solved(tight) and tight.dropped == [pairs[4]]
 }
 
 test "a mark that's a hair over the tolerance is dropped" {
@@ -123,7 +123,7 @@ test "a rival may have just four times the error, and no more" {
     (0, 0.000001, none),
   )
   pairs = two_wings(first, second)
-  solution = solution_of(pairs, geometry.sheet_around(pairs.map(pair => pair.reference)))
+  solution = solution_of(pairs, geometry.box_around(pairs.map(pair => pair.reference)))
   expect solution.kept.size == 3 and solution.doubt() == doubt
 }
 
@@ -227,7 +227,7 @@ test "too large comes after a lost majority, and before a lost quarter" {
 }
 
 test "a narrow span comes after a rival and a lost quarter" {
-  wide = geometry.sheet_around([at(0, 0), at(7000, 500)])
+  wide = geometry.box_around([at(0, 0), at(7000, 500)])
   expect solution_of(two_wings(0.01, 0.02), wide).doubt() == :rival_set
 
   (smudged_count, doubt) = each<(Size, Doubt)>((5, :many_dropped), (4, :narrow_span))
@@ -238,7 +238,7 @@ test "a narrow span comes after a rival and a lost quarter" {
 }
 
 test "the span is judged to the nanometer, even on the largest layout" {
-  largest = geometry.sheet_around([at(-1e6, -1e6), at(1e6, 1e6)])
+  largest = geometry.box_around([at(-1e6, -1e6), at(1e6, 1e6)])
   (x, y, doubt) = each<(Coordinate, Coordinate, Doubt?)>(
     (1e6, 1e6, none),
     (0, 0, none),

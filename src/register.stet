@@ -2,9 +2,9 @@
 part sharing, steady
 
 import ./correction { resizes_back, shifts_back, turns_back }
-import ./fit { Fit, Similarity, Microns, exact, is_proper }
+import ./fit { Fit, Microns, Similarity, exact, is_proper }
 import ./gap
-import ./geometry { Position, Sheet }
+import ./geometry { LayoutBox, Position }
 import ./marks { Pair }
 import ./plate { Outcome, Solution, first_reason, has_good_marks }
 
@@ -16,18 +16,22 @@ pub data Key {
   kept: Set<Text>,    // those of them that were fitted
 }
 
-pub fn Key.new(name: Str, pairs: [Pair], sheet: Sheet, tolerance: Microns, limit: Microns) -> Key {
-  claim result.name == name
-    and result.limit == limit
-    and is_key_for(result, pairs, sheet, tolerance)
+pub fn Key.new(
+  name: Str,
+  pairs: [Pair],
+  box: LayoutBox,
+  tolerance: Microns,
+  limit: Microns,
+) -> Key {
+  claim result.name == name and result.limit == limit and is_key_for(result, pairs, box, tolerance)
 
-  outcome = solve_key(pairs, sheet, tolerance)
+  outcome = solve_key(pairs, box, tolerance)
   kept = if outcome is :solved(solution) { labels_of(solution.kept) } else { Set<Text>() }
   Key { name, outcome, limit, paired: labels_of(pairs), kept }
 }
 
-pub spec fn is_key_for(key: Key, pairs: [Pair], sheet: Sheet, tolerance: Microns) -> Bool {
-  key.outcome == solve_key(pairs, sheet, tolerance)
+pub spec fn is_key_for(key: Key, pairs: [Pair], box: LayoutBox, tolerance: Microns) -> Bool {
+  key.outcome == solve_key(pairs, box, tolerance)
     and are_labels_of(key.paired, pairs)
     and if key.outcome is :solved(solution) { are_labels_of(key.kept, solution.kept) }
 }
@@ -49,9 +53,9 @@ fn loses_shared(pairs: [Pair], kept: [Pair], key: Key) -> Bool {
   shared > 0 and 2 * kept_on_both <= shared
 }
 
-fn solve_key(pairs: [Pair], sheet: Sheet, tolerance: Microns) -> Outcome {
+fn solve_key(pairs: [Pair], box: LayoutBox, tolerance: Microns) -> Outcome {
   // Only its role differs from what it gets without a key, and with that its warning.
-  claim if plate.solve(pairs, sheet, tolerance) returns alone {
+  claim if plate.solve(pairs, box, tolerance) returns alone {
     if alone is :solved(own) {
       result == :solved(Solution { ..own, role: :key })
     } else {
@@ -61,29 +65,29 @@ fn solve_key(pairs: [Pair], sheet: Sheet, tolerance: Microns) -> Outcome {
 
   claim if result is :solved(solution) {
     is_proper(exact(solution.fitted))
-      and solution.doubt() == first_reason(solution, pairs, sheet, tolerance)
+      and solution.doubt() == first_reason(solution, pairs, box, tolerance)
   }
 
-  match plate.solve(pairs, sheet, tolerance) {
+  match plate.solve(pairs, box, tolerance) {
     :solved(solution) => :solved(Solution { ..solution, role: :key })
     :unsolvable(reason) => :unsolvable(reason)
   }
 }
 
 // Solves any plate but the key. Its marks are fitted just as they are without a key.
-pub fn solve_other(pairs: [Pair], key: Key, sheet: Sheet, tolerance: Microns) -> Outcome {
-  claim if plate.solve(pairs, sheet, tolerance) returns alone {
+pub fn solve_other(pairs: [Pair], key: Key, box: LayoutBox, tolerance: Microns) -> Outcome {
+  claim if plate.solve(pairs, box, tolerance) returns alone {
     match (alone, key.outcome) {
       (:unsolvable(_), _) => result == alone
       (:solved(_), :unsolvable(_)) => result == :unsolvable(:key_has_no_fit)
       (:solved(own), :solved(held)) => result is :solved(solution)
-        and follows(solution, own, held, sheet, key.limit)
+        and follows(solution, own, held, box, key.limit)
         and solution.role == :follower(held.doubt() is not none, loses_shared(pairs, own.kept, key))
     }
   }
 
   claim if result is :solved(solution) {
-    solution.doubt() == first_reason(solution, pairs, sheet, tolerance)
+    solution.doubt() == first_reason(solution, pairs, box, tolerance)
   }
 
   // It's called in register just when neither plate has a warning, and `apart` is within the limit.
@@ -94,14 +98,14 @@ pub fn solve_other(pairs: [Pair], key: Key, sheet: Sheet, tolerance: Microns) ->
       }
   }
 
-  outcome = plate.solve(pairs, sheet, tolerance)
+  outcome = plate.solve(pairs, box, tolerance)
   :solved(own) = outcome else return outcome
   :solved(key_solution) = key.outcome else return :unsolvable(:key_has_no_fit)
 
   placing = place_on_layout(own.fitted, key_solution.fitted)
   var solution = Solution {
     ..own,
-    correction: correction.undo(placing, sheet.pivot),
+    correction: correction.undo(placing, box.pivot),
     role: :follower(
       key_has_warning: key_solution.doubt() is not none,
       lost_shared: loses_shared(pairs, own.kept, key),
@@ -109,7 +113,7 @@ pub fn solve_other(pairs: [Pair], key: Key, sheet: Sheet, tolerance: Microns) ->
   }
 
   if solution.doubt() is none {
-    solution.gap = gap.measure(placing, solution.correction, sheet, key.limit)
+    solution.gap = gap.measure(placing, solution.correction, box, key.limit)
   }
 
   :solved(solution)
@@ -120,20 +124,20 @@ spec fn follows(
   solution: Solution,
   own: Solution,
   key: Solution,
-  sheet: Sheet,
+  box: LayoutBox,
   limit: Microns,
 ) -> Bool {
   solution
       == Solution { ..own, correction: solution.correction, role: solution.role, gap: solution.gap }
     and if place_on_layout(own.fitted, key.fitted) returns placing {
       (if is_proper(exact(key.fitted)) { is_proper(exact(placing)) })
-        and solution.correction == correction.undo(placing, sheet.pivot)
-        and shifts_back(solution.correction, placing, sheet.pivot)
+        and solution.correction == correction.undo(placing, box.pivot)
+        and shifts_back(solution.correction, placing, box.pivot)
         and turns_back(solution.correction.turn, placing)
         and resizes_back(solution.correction, placing)
         and if solution.gap is some(measured) {
-          measured == gap.measure(placing, solution.correction, sheet, limit)
-            and gap.is_gap(measured, placing, solution.correction, sheet, limit)
+          measured == gap.measure(placing, solution.correction, box, limit)
+            and gap.is_gap(measured, placing, solution.correction, box, limit)
         }
     }
 }

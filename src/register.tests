@@ -1,11 +1,11 @@
 import ./geometry { Millimeters }
 import ./plate { Doubt }
-import ./samples { ExtremeRows, at, extreme_marks, mark, plain_sheet, solution_in }
+import ./samples { ExtremeRows, at, extreme_marks, mark, plain_box, solution_in }
 
-fn key_of(pairs: [Pair]) -> Key { Key("K", pairs, plain_sheet(), 50, limit: 100) }
+fn key_of(pairs: [Pair]) -> Key { Key("K", pairs, plain_box(), 50, limit: 100) }
 
-fn follower(pairs: [Pair], key: Key, sheet: Sheet = plain_sheet()) -> Solution {
-  solution_in(solve_other(pairs, key, sheet, 50))
+fn follower(pairs: [Pair], key: Key, box: LayoutBox = plain_box()) -> Solution {
+  solution_in(solve_other(pairs, key, box, 50))
 }
 
 // Marks in two rows that are all shifted by `dx`. The first `smudged` are each out by another
@@ -75,13 +75,13 @@ test "one shared label is enough for a warning, if it's dropped from either plat
 test "what's left with no turn is rounded exactly, with ties to even" {
   // The plate is larger than the key. That moves each corner of this box by five times `step`.
   (step, left) = each<(Millimeters, Int)>((0.0201, 100), (0.020101, 101), (0.0203, 102))
-  sheet = geometry.sheet_around([at(-50, -50), at(750, 550)])
+  box = geometry.box_around([at(-50, -50), at(750, 550)])
   key = key_of(two_rows(8))
   pairs = [(-1, -1), (1, -1), (1, 1), (-1, 1)].map(((x, y)) => {
     mark(Millimeters(350 + 400 * x), Millimeters(250 + 300 * y), step * 4 * x + 1, step * 3 * y)
   })
 
-  measured = follower(pairs, key, sheet).gap else panic("it has no warning")
+  measured = follower(pairs, key, box).gap else panic("it has no warning")
   expect measured.left.to_int() == left
   expect measured.verdict == if left == 100 { :shift_and_turn } else { :not_enough }
 }
@@ -89,8 +89,8 @@ test "what's left with no turn is rounded exactly, with ties to even" {
 test "extreme positions get an answer" (key_rows: ExtremeRows, rows: ExtremeRows, extra: u8) {
   key = key_of(extreme_marks(key_rows, extra))
   pairs = extreme_marks(rows, extra / 3)
-  expect (solve_other(pairs, key, plain_sheet(), 50) is :solved(_))
-    == (key.outcome is :solved(_) and plate.solve(pairs, plain_sheet(), 50) is :solved(_))
+  expect (solve_other(pairs, key, plain_box(), 50) is :solved(_))
+    == (key.outcome is :solved(_) and plate.solve(pairs, plain_box(), 50) is :solved(_))
 }
 
 test "the largest plate can follow the smallest key, and the smallest the largest" {

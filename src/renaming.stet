@@ -9,10 +9,15 @@ pub spec fn are_same_marks(pairs: [Pair], renamed: [Pair]) -> Bool {
 
 pub spec fn unlabeled(pair: Pair) -> Pair { Pair { ..pair, label: "" } }
 
-pub proof fn labels_are_ignored(pairs: [Pair], renamed: [Pair], sheet: Sheet, tolerance: Microns) {
+pub proof fn labels_are_ignored(
+  pairs: [Pair],
+  renamed: [Pair],
+  box: LayoutBox,
+  tolerance: Microns,
+) {
   require pairs.size <= 12, are_same_marks(pairs, renamed)
-  claim if solve(pairs, sheet, tolerance) returns outcome {
-    if solve(renamed, sheet, tolerance) returns renamed_outcome {
+  claim if solve(pairs, box, tolerance) returns outcome {
+    if solve(renamed, box, tolerance) returns renamed_outcome {
       if outcome is :solved(solution) and solution.doubt() is none {
         renamed_outcome is :solved(other)
           and other.doubt() is none
@@ -21,7 +26,7 @@ pub proof fn labels_are_ignored(pairs: [Pair], renamed: [Pair], sheet: Sheet, to
     }
   }
 
-  labels_keep_fit(pairs, renamed, sheet, tolerance)
+  labels_keep_fit(pairs, renamed, box, tolerance)
 }
 
 // Whether the marks of a plate with up to 12 give no reason for a warning.
@@ -32,10 +37,10 @@ pub spec fn has_good_marks(solution: Solution) -> Bool {
     and not solution.is_narrow
 }
 
-pub proof fn labels_keep_fit(pairs: [Pair], renamed: [Pair], sheet: Sheet, tolerance: Microns) {
+pub proof fn labels_keep_fit(pairs: [Pair], renamed: [Pair], box: LayoutBox, tolerance: Microns) {
   require pairs.size <= 12, are_same_marks(pairs, renamed)
-  claim if solve(pairs, sheet, tolerance) returns outcome {
-    if solve(renamed, sheet, tolerance) returns renamed_outcome {
+  claim if solve(pairs, box, tolerance) returns outcome {
+    if solve(renamed, box, tolerance) returns renamed_outcome {
       if outcome is :solved(solution) and has_good_marks(solution) {
         renamed_outcome is :solved(other)
           and has_good_marks(other)
@@ -46,14 +51,14 @@ pub proof fn labels_keep_fit(pairs: [Pair], renamed: [Pair], sheet: Sheet, toler
   }
 
   same_marks_fit_alike(pairs, renamed)
-  if solve(pairs, sheet, tolerance) returns outcome {
-    if solve(renamed, sheet, tolerance) returns renamed_outcome {
+  if solve(pairs, box, tolerance) returns outcome {
+    if solve(renamed, box, tolerance) returns renamed_outcome {
       if outcome is :solved(solution) and has_good_marks(solution) {
-        trusted_is_winner(pairs, sheet, tolerance)
+        trusted_is_winner(pairs, box, tolerance)
         winner_has_twin(solution.kept, pairs, renamed, tolerance)
-        winner_is_kept(twin(solution.kept, renamed, tolerance), renamed, sheet, tolerance)
+        winner_is_kept(twin(solution.kept, renamed, tolerance), renamed, box, tolerance)
         twin_agrees(solution.kept, pairs, renamed, tolerance)
-        same_marks_span_alike(solution.kept, twin(solution.kept, renamed, tolerance), sheet)
+        same_marks_span_alike(solution.kept, twin(solution.kept, renamed, tolerance), box)
         if renamed_outcome is :solved(other) {
           same_fit(solution.fitted, other.fitted)
           prove other.correction == solution.correction
@@ -73,18 +78,18 @@ spec fn is_clear_winner(kept: [Pair], pairs: [Pair], tolerance: Microns) -> Bool
   }
 }
 
-proof fn trusted_is_winner(pairs: [Pair], sheet: Sheet, tolerance: Microns) {
+proof fn trusted_is_winner(pairs: [Pair], box: LayoutBox, tolerance: Microns) {
   require pairs.size <= 12
-  claim if solve(pairs, sheet, tolerance) returns outcome {
+  claim if solve(pairs, box, tolerance) returns outcome {
     if outcome is :solved(solution) and has_good_marks(solution) {
       is_clear_winner(solution.kept, pairs, tolerance)
     }
   }
 }
 
-proof fn winner_is_kept(kept: [Pair], pairs: [Pair], sheet: Sheet, tolerance: Microns) {
+proof fn winner_is_kept(kept: [Pair], pairs: [Pair], box: LayoutBox, tolerance: Microns) {
   require pairs.size <= 12, is_clear_winner(kept, pairs, tolerance)
-  claim if solve(pairs, sheet, tolerance) returns outcome {
+  claim if solve(pairs, box, tolerance) returns outcome {
     outcome is :solved(solution) and solution.kept == kept and solution.flagged.is_empty()
   }
 
@@ -163,9 +168,9 @@ proof fn same_marks_fit_alike(set: [Pair], other: [Pair]) {
   fit_ignores_order(a, b)
 }
 
-proof fn same_marks_span_alike(set: [Pair], other: [Pair], sheet: Sheet) {
-  require are_same_marks(set, other), spans_half(set, sheet)
-  claim spans_half(other, sheet)
+proof fn same_marks_span_alike(set: [Pair], other: [Pair], box: LayoutBox) {
+  require are_same_marks(set, other), spans_half(set, box)
+  claim spans_half(other, box)
 
   prove every pair in set {
     other.map(each_pair => unlabeled(each_pair)).has(unlabeled(pair))

@@ -6,7 +6,7 @@ import printf { replace_control_chars }
 import ./correction { Correction }
 import ./fit { Fit, Microns }
 import ./gap { Gap, Verdict }
-import ./geometry { Millimeters, Position, Sheet }
+import ./geometry { LayoutBox, Millimeters, Position }
 import ./marks { Defect, Marks, Pair }
 import ./plate { Doubt, Outcome, Solution, Unsolvable }
 import ./register { Key }
@@ -14,7 +14,7 @@ import ./register { Key }
 // Some lines of the report, which a blank line sets apart from the rest.
 pub data Section { lines: List<Text>, is_trusted: Bool }
 
-pub data Report { sheet: Sheet, heading: List<Text>, plates: List<Section> }
+pub data Report { box: LayoutBox, heading: List<Text>, plates: List<Section> }
 
 // What the operator asked for with `--key`, `--register` and `--brief`.
 pub data KeyChoice { name: Text, limit: Microns, is_brief: Bool = false }
@@ -27,20 +27,20 @@ pub fn build(
 ) -> Report {
   require not layout.is_empty()
   require if choice is some(chosen) { plates.has(chosen.name) }
-  claim geometry.is_center(result.sheet.pivot, layout.values())
-  claim geometry.is_box_around(result.sheet.corners, layout.values())
+  claim geometry.is_center(result.box.pivot, layout.values())
+  claim geometry.are_bounds_of(result.box.bounds, layout.values())
 
   // Each plate has its own section, in order.
   claim result.plates.size == plates.size
   spec asks_brief = choice is some(chosen) and chosen.is_brief
-  claim if find_key(choice, plates, layout, result.sheet, tolerance) returns key {
+  claim if find_key(choice, plates, layout, result.box, tolerance) returns key {
     every i, entry in plates.entry_list() {
       reports_on(
         result.plates[i],
         entry.key,
         entry.value,
         layout,
-        result.sheet,
+        result.box,
         tolerance,
         key,
         asks_brief,
@@ -49,17 +49,17 @@ pub fn build(
   }
 
   // These let a proof compare two reports.
-  claim result.sheet == geometry.sheet_around(layout.values())
-  claim result.heading == heading_lines(result.sheet.pivot, choice?.name)
-  claim find_key(choice, plates, layout, result.sheet, tolerance) returns _
-  claim if find_key(choice, plates, layout, result.sheet, tolerance) returns key {
+  claim result.box == geometry.box_around(layout.values())
+  claim result.heading == heading_lines(result.box.pivot, choice?.name)
+  claim find_key(choice, plates, layout, result.box, tolerance) returns _
+  claim if find_key(choice, plates, layout, result.box, tolerance) returns key {
     every i, entry in plates.entry_list() {
       is_made_for(
         result.plates[i],
         entry.key,
         entry.value,
         layout,
-        result.sheet,
+        result.box,
         tolerance,
         key,
         asks_brief,
@@ -67,22 +67,22 @@ pub fn build(
     }
   }
 
-  sheet = geometry.sheet_around(layout.values())
-  key = find_key(choice, plates, layout, sheet, tolerance)
+  box = geometry.box_around(layout.values())
+  key = find_key(choice, plates, layout, box, tolerance)
   is_brief = choice?.is_brief else false
   var sections = List<Section>()
   for name, scanned in plates {
-    sections.push(report_on(name, scanned, layout, sheet, tolerance, key, is_brief))
+    sections.push(report_on(name, scanned, layout, box, tolerance, key, is_brief))
   }
 
-  Report { sheet, heading: heading_lines(sheet.pivot, choice?.name), plates: sections }
+  Report { box, heading: heading_lines(box.pivot, choice?.name), plates: sections }
 }
 
 fn find_key(
   choice: KeyChoice?,
   plates: Map<Text, Marks>,
   layout: Marks,
-  sheet: Sheet,
+  box: LayoutBox,
   tolerance: Microns,
 ) -> Key? {
   claim (result is none) == (choice is none)
@@ -90,11 +90,11 @@ fn find_key(
   claim if result is some(key) {
     choice?.name == key.name
       and choice?.limit == key.limit
-      and register.is_key_for(key, marks.pair_up(plates[key.name], layout).pairs, sheet, tolerance)
+      and register.is_key_for(key, marks.pair_up(plates[key.name], layout).pairs, box, tolerance)
   }
 
   KeyChoice { name, limit, .. } = try choice
-  Key(name, marks.pair_up(plates[name], layout).pairs, sheet, tolerance, limit)
+  Key(name, marks.pair_up(plates[name], layout).pairs, box, tolerance, limit)
 }
 
 // The key has no verdict, so it never gets the short line.
@@ -143,14 +143,14 @@ spec fn reports_on(
   name: Str,
   scanned: Marks,
   layout: Marks,
-  sheet: Sheet,
+  box: LayoutBox,
   tolerance: Microns,
   key: Key?,
   is_brief: Bool,
 ) -> Bool {
   opaque
   if marks.pair_up(scanned, layout) returns pairing {
-    if outcome_for(name, pairing.pairs, sheet, tolerance, key) returns outcome {
+    if outcome_for(name, pairing.pairs, box, tolerance, key) returns outcome {
       if replace_control_chars(name) returns shown {
         section.is_trusted == (outcome is :solved(solved) and solved.doubt() is none)
           and (every label in pairing.unpaired { lists_ignored(section.lines, label) })
@@ -245,19 +245,19 @@ fn report_on(
   name: Str,
   scanned: Marks,
   layout: Marks,
-  sheet: Sheet,
+  box: LayoutBox,
   tolerance: Microns,
   key: Key? = none,
   is_brief: Bool = false,
 ) -> Section {
   proved require has_no_gap(key)
-  claim reports_on(result, name, scanned, layout, sheet, tolerance, key, is_brief)
+  claim reports_on(result, name, scanned, layout, box, tolerance, key, is_brief)
 
   // These let a proof compare two reports.
   claim marks.pair_up(scanned, layout) returns _ and replace_control_chars(name) returns _
   claim if marks.pair_up(scanned, layout) returns paired {
-    outcome_for(name, paired.pairs, sheet, tolerance, key) returns _
-      and if outcome_for(name, paired.pairs, sheet, tolerance, key) returns answer {
+    outcome_for(name, paired.pairs, box, tolerance, key) returns _
+      and if outcome_for(name, paired.pairs, box, tolerance, key) returns answer {
         (is_brief and answer is :solved(solved) and solved.gap?.verdict == Verdict.in_register)
           or result.lines
             == full_lines(replace_control_chars(name), answer, key, scanned.size, paired.unpaired)
@@ -265,7 +265,7 @@ fn report_on(
   }
 
   pairing = marks.pair_up(scanned, layout)
-  outcome = outcome_for(name, pairing.pairs, sheet, tolerance, key)
+  outcome = outcome_for(name, pairing.pairs, box, tolerance, key)
   shown = replace_control_chars(name)
   lines = match outcome {
     :solved(solution) if is_brief and solution.gap?.verdict == Verdict.in_register =>
@@ -307,19 +307,19 @@ fn full_lines(
   lines
 }
 
-fn outcome_for(name: Str, pairs: [Pair], sheet: Sheet, tolerance: Microns, key: Key?) -> Outcome {
-  claim if key is none { result == plate.solve(pairs, sheet, tolerance) }
+fn outcome_for(name: Str, pairs: [Pair], box: LayoutBox, tolerance: Microns, key: Key?) -> Outcome {
+  claim if key is none { result == plate.solve(pairs, box, tolerance) }
   claim if key is some(held) {
     result
       == if held.name == name {
         held.outcome
       } else {
-        register.solve_other(pairs, held, sheet, tolerance)
+        register.solve_other(pairs, held, box, tolerance)
       }
   }
 
-  held = key else return plate.solve(pairs, sheet, tolerance)
-  if held.name == name { held.outcome } else { register.solve_other(pairs, held, sheet, tolerance) }
+  held = key else return plate.solve(pairs, box, tolerance)
+  if held.name == name { held.outcome } else { register.solve_other(pairs, held, box, tolerance) }
 }
 
 // The short line. Dropped and ignored marks still follow it, since none may be left out silently.

@@ -107,7 +107,7 @@ test "every number that's printed is the plain model's, rounded" (seed: u32) {
   report = report_for(pairs)
   lines = report.plates[0].lines
   expect lines[0] == "0: fitted to {kept_count} of {pairs.size} marks"
-  expect_corrections(lines, fitted, report.sheet.pivot.point())
+  expect_corrections(lines, fitted, report.box.pivot.point())
   for pair in pairs.filter(pair => fitted.microns_from(pair) > 50.5) {
     expect_number(lines, "  {far_heading}  {pair.label}, ", fitted.microns_from(pair))
   }
@@ -216,7 +216,7 @@ fn expect_key_report_to_match_model(key: [Pair], own: [Pair], limit: Microns) {
   lines = report.plates[1].lines
   (key_model, own_model) = (modeled(key, key + own), modeled(own, key + own))
   placing = own_model.fitted.placed_by(key_model.fitted)
-  pivot = report.sheet.pivot.point()
+  pivot = report.box.pivot.point()
   expect_corrections(lines, placing, pivot)
 
   key_size = size_correction(key_model.fitted).round_half_even()
@@ -274,7 +274,7 @@ test "following the corrections brings a plate's fit onto the key's" (seed: u32)
   report = key_report(plates)
   lines = report.plates[1].lines
   (turn, size) = (number_after("  turn     ", lines), number_after("  size     ", lines))
-  press = model.adjustment(printed_shift(lines), turn, size, report.sheet.pivot.point())
+  press = model.adjustment(printed_shift(lines), turn, size, report.box.pivot.point())
   layout = copy plates[0] + plates[1]
   key_fit = modeled(plates[0], layout).fitted
   placing = modeled(plates[1], layout).fitted.placed_by(key_fit)

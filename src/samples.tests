@@ -1,13 +1,13 @@
 // Marks and helpers for the other modules' tests.
 import random
 import ./fit { Fit }
-import ./geometry { Coordinate, Millimeters, Position, Sheet }
+import ./geometry { Coordinate, LayoutBox, Millimeters, Position }
 import ./marks { Pair }
 import ./plate { Outcome, Solution }
 
 pub fn at(x: Coordinate, y: Coordinate) -> Position { Position { x, y } }
 
-pub fn plain_sheet() -> Sheet { geometry.sheet_around([at(0, 0), at(700, 500)]) }
+pub fn plain_box() -> LayoutBox { geometry.box_around([at(0, 0), at(700, 500)]) }
 
 // A mark whose reference is at (x, y), and which landed (dx, dy) from there.
 pub fn mark(x: Coordinate, y: Coordinate, dx: Millimeters = 0, dy: Millimeters = 0) -> Pair {

@@ -78,8 +78,8 @@ spec fn near(pairs: [Pair], s: Similarity, tolerance: Microns) -> [Pair] {
   pairs.filter(pair => fit.is_within(tolerance, s, pair))
 }
 
-proof fn kept_marks_are_near(pairs: [Pair], sheet: Sheet, tolerance: Microns) {
-  claim if plate.solve(pairs, sheet, tolerance) returns :solved(solution)
+proof fn kept_marks_are_near(pairs: [Pair], box: LayoutBox, tolerance: Microns) {
+  claim if plate.solve(pairs, box, tolerance) returns :solved(solution)
       and has_good_marks(solution) {
     solution.kept == near(pairs, exact(solution.fitted), tolerance)
   }

@@ -14,13 +14,13 @@ spec fn gets_same_advice(
   second: Scan,
   name: Text,
   limit: Microns,
-  sheet: Sheet,
+  box: LayoutBox,
   tolerance: Microns,
 ) -> Bool {
-  if Key(name, first.key, sheet, tolerance, limit) returns first_key {
-    if Key(name, second.key, sheet, tolerance, limit) returns second_key {
-      if solve_other(first.own, first_key, sheet, tolerance) returns before {
-        if solve_other(second.own, second_key, sheet, tolerance) returns after {
+  if Key(name, first.key, box, tolerance, limit) returns first_key {
+    if Key(name, second.key, box, tolerance, limit) returns second_key {
+      if solve_other(first.own, first_key, box, tolerance) returns before {
+        if solve_other(second.own, second_key, box, tolerance) returns after {
           if before is :solved(solution) and solution.doubt() is none {
             after is :solved(other)
               and other.doubt() is none
@@ -39,38 +39,38 @@ pub proof fn labels_are_ignored(
   names: NewLabels,
   name: Text,
   limit: Microns,
-  sheet: Sheet,
+  box: LayoutBox,
   tolerance: Microns,
 ) {
   require scan.key.size <= 12, are_renamed(scan.key, renamed.key, names)
   require scan.own.size <= 12, are_renamed(scan.own, renamed.own, names)
   require keeps_apart(scan.own, scan.key, names)
-  claim gets_same_advice(scan, renamed, name, limit, sheet, tolerance)
+  claim gets_same_advice(scan, renamed, name, limit, box, tolerance)
 
   // Each plate keeps its own fit, so what's left is to count the labels that they share.
   renamed_are_same_marks(scan.key, renamed.key, names)
   renamed_are_same_marks(scan.own, renamed.own, names)
-  plate.labels_keep_fit(scan.key, renamed.key, sheet, tolerance)
-  plate.labels_keep_fit(scan.own, renamed.own, sheet, tolerance)
+  plate.labels_keep_fit(scan.key, renamed.key, box, tolerance)
+  plate.labels_keep_fit(scan.own, renamed.own, box, tolerance)
   renaming_keeps_count(scan.own, scan.key, renamed.own, renamed.key, names)
-  if plate.solve(scan.key, sheet, tolerance) returns :solved(key)
+  if plate.solve(scan.key, box, tolerance) returns :solved(key)
       and has_good_marks(key)
-      and plate.solve(scan.own, sheet, tolerance) returns :solved(own)
+      and plate.solve(scan.own, box, tolerance) returns :solved(own)
       and has_good_marks(own)
-      and plate.solve(renamed.key, sheet, tolerance) returns :solved(renamed_key)
-      and plate.solve(renamed.own, sheet, tolerance) returns :solved(renamed_own) {
-    kept_marks_are_near(scan.key, sheet, tolerance)
-    kept_marks_are_near(scan.own, sheet, tolerance)
-    kept_marks_are_near(renamed.key, sheet, tolerance)
-    kept_marks_are_near(renamed.own, sheet, tolerance)
+      and plate.solve(renamed.key, box, tolerance) returns :solved(renamed_key)
+      and plate.solve(renamed.own, box, tolerance) returns :solved(renamed_own) {
+    kept_marks_are_near(scan.key, box, tolerance)
+    kept_marks_are_near(scan.own, box, tolerance)
+    kept_marks_are_near(renamed.key, box, tolerance)
+    kept_marks_are_near(renamed.own, box, tolerance)
     near_marks_are_renamed(scan.key, renamed.key, names, exact(key.fitted), tolerance)
     near_marks_are_renamed(scan.own, renamed.own, names, exact(own.fitted), tolerance)
     parts_stay_apart(own.kept, key.kept, scan.own, scan.key, names)
     renaming_keeps_count(own.kept, key.kept, renamed_own.kept, renamed_key.kept, names)
   }
 
-  prove is_placed_alike(scan, renamed, sheet, tolerance)
-  same_placing_same_advice(scan, renamed, name, limit, sheet, tolerance)
+  prove is_placed_alike(scan, renamed, box, tolerance)
+  same_placing_same_advice(scan, renamed, name, limit, box, tolerance)
 }
 
 pub proof fn motion_is_ignored(
@@ -79,22 +79,22 @@ pub proof fn motion_is_ignored(
   motion: Similarity,
   name: Text,
   limit: Microns,
-  sheet: Sheet,
+  box: LayoutBox,
   tolerance: Microns,
 ) {
   require scan.key.size <= 12, fit.are_moved(scan.key, moved.key, motion)
   require scan.own.size <= 12, fit.are_moved(scan.own, moved.own, motion)
-  claim gets_same_advice(scan, moved, name, limit, sheet, tolerance)
+  claim gets_same_advice(scan, moved, name, limit, box, tolerance)
 
-  plate.motion_keeps_marks(scan.key, moved.key, motion, sheet, tolerance)
-  plate.motion_keeps_marks(scan.own, moved.own, motion, sheet, tolerance)
+  plate.motion_keeps_marks(scan.key, moved.key, motion, box, tolerance)
+  plate.motion_keeps_marks(scan.own, moved.own, motion, box, tolerance)
   motion_keeps_count(scan.own, scan.key, moved.own, moved.key, motion)
-  if plate.solve(scan.key, sheet, tolerance) returns :solved(key)
+  if plate.solve(scan.key, box, tolerance) returns :solved(key)
       and has_good_marks(key)
-      and plate.solve(scan.own, sheet, tolerance) returns :solved(own)
+      and plate.solve(scan.own, box, tolerance) returns :solved(own)
       and has_good_marks(own)
-      and plate.solve(moved.key, sheet, tolerance) returns :solved(moved_key)
-      and plate.solve(moved.own, sheet, tolerance) returns :solved(moved_own) {
+      and plate.solve(moved.key, box, tolerance) returns :solved(moved_key)
+      and plate.solve(moved.own, box, tolerance) returns :solved(moved_own) {
     motion_keeps_count(own.kept, key.kept, moved_own.kept, moved_key.kept, motion)
     s = exact(key.fitted)
     fit.motion_cancels(
@@ -112,17 +112,17 @@ pub proof fn motion_is_ignored(
     )
   }
 
-  prove is_placed_alike(scan, moved, sheet, tolerance)
-  same_placing_same_advice(scan, moved, name, limit, sheet, tolerance)
+  prove is_placed_alike(scan, moved, box, tolerance)
+  same_placing_same_advice(scan, moved, name, limit, box, tolerance)
 }
 
 // Whether good marks in the first scan are good in the second, and give the same placing, the
 // same size for the key, and as many shared labels.
-spec fn is_placed_alike(first: Scan, second: Scan, sheet: Sheet, tolerance: Microns) -> Bool {
-  if plate.solve(first.key, sheet, tolerance) returns :solved(key) and has_good_marks(key) {
-    if plate.solve(first.own, sheet, tolerance) returns :solved(own) and has_good_marks(own) {
-      if plate.solve(second.key, sheet, tolerance) returns second_key
-          and plate.solve(second.own, sheet, tolerance) returns after {
+spec fn is_placed_alike(first: Scan, second: Scan, box: LayoutBox, tolerance: Microns) -> Bool {
+  if plate.solve(first.key, box, tolerance) returns :solved(key) and has_good_marks(key) {
+    if plate.solve(first.own, box, tolerance) returns :solved(own) and has_good_marks(own) {
+      if plate.solve(second.key, box, tolerance) returns second_key
+          and plate.solve(second.own, box, tolerance) returns after {
         second_key is :solved(other_key)
           and has_good_marks(other_key)
           and after is :solved(other)
@@ -142,28 +142,28 @@ proof fn same_placing_same_advice(
   second: Scan,
   name: Text,
   limit: Microns,
-  sheet: Sheet,
+  box: LayoutBox,
   tolerance: Microns,
 ) {
   require second.key.size <= 12, second.own.size <= 12
-  claim if is_placed_alike(first, second, sheet, tolerance) {
-    gets_same_advice(first, second, name, limit, sheet, tolerance)
+  claim if is_placed_alike(first, second, box, tolerance) {
+    gets_same_advice(first, second, name, limit, box, tolerance)
   }
 
-  if is_placed_alike(first, second, sheet, tolerance)
-      and Key(name, first.key, sheet, tolerance, limit) returns first_key
-      and Key(name, second.key, sheet, tolerance, limit) returns second_key
-      and solve_other(first.own, first_key, sheet, tolerance) returns :solved(own)
-      and solve_other(second.own, second_key, sheet, tolerance) returns after
+  if is_placed_alike(first, second, box, tolerance)
+      and Key(name, first.key, box, tolerance, limit) returns first_key
+      and Key(name, second.key, box, tolerance, limit) returns second_key
+      and solve_other(first.own, first_key, box, tolerance) returns :solved(own)
+      and solve_other(second.own, second_key, box, tolerance) returns after
       and own.doubt() is none {
-    prove plate.solve(first.key, sheet, tolerance) is :solved(alone) and has_good_marks(alone)
-    prove plate.solve(first.own, sheet, tolerance) is :solved(alone) and has_good_marks(alone)
-    prove plate.solve(second.key, sheet, tolerance) returns _
-    prove plate.solve(second.own, sheet, tolerance) returns _
-    prove plate.solve(first.key, sheet, tolerance) returns _
-    prove plate.solve(first.own, sheet, tolerance) returns _
-    prove plate.solve(second.key, sheet, tolerance) is :solved(alone) and has_good_marks(alone)
-    prove plate.solve(second.own, sheet, tolerance) is :solved(alone) and has_good_marks(alone)
+    prove plate.solve(first.key, box, tolerance) is :solved(alone) and has_good_marks(alone)
+    prove plate.solve(first.own, box, tolerance) is :solved(alone) and has_good_marks(alone)
+    prove plate.solve(second.key, box, tolerance) returns _
+    prove plate.solve(second.own, box, tolerance) returns _
+    prove plate.solve(first.key, box, tolerance) returns _
+    prove plate.solve(first.own, box, tolerance) returns _
+    prove plate.solve(second.key, box, tolerance) is :solved(alone) and has_good_marks(alone)
+    prove plate.solve(second.own, box, tolerance) is :solved(alone) and has_good_marks(alone)
     if first_key.outcome is :solved(key)
         and second_key.outcome is :solved(other_key)
         and after is :solved(other) {

@@ -11,11 +11,11 @@ pub proof fn trusted_marks_span_layout(
   require not layout.is_empty()
   require if choice is some(chosen) { plates.has(chosen.name) }
   claim if build(plates, layout, tolerance, choice) returns built
-      and find_key(choice, plates, layout, built.sheet, tolerance) returns key {
+      and find_key(choice, plates, layout, built.box, tolerance) returns key {
     every i, entry in plates.entry_list() {
       if built.plates[i].is_trusted
           and marks.pair_up(entry.value, layout) returns pairing
-          and outcome_for(entry.key, pairing.pairs, built.sheet, tolerance, key) returns outcome {
+          and outcome_for(entry.key, pairing.pairs, built.box, tolerance, key) returns outcome {
         reaches_halfway(outcome, layout.values())
           and if key is some(held) { reaches_halfway(held.outcome, layout.values()) }
       }
@@ -23,12 +23,12 @@ pub proof fn trusted_marks_span_layout(
   }
 
   if build(plates, layout, tolerance, choice) returns built
-      and find_key(choice, plates, layout, built.sheet, tolerance) returns key {
-    prove if key is some(held) and held.outcome.is_trusted() { is_wide(held.outcome, built.sheet) }
+      and find_key(choice, plates, layout, built.box, tolerance) returns key {
+    prove if key is some(held) and held.outcome.is_trusted() { is_wide(held.outcome, built.box) }
     prove every i, entry in plates.entry_list() {
       if built.plates[i].is_trusted
           and marks.pair_up(entry.value, layout) returns pairing
-          and outcome_for(entry.key, pairing.pairs, built.sheet, tolerance, key) returns outcome {
+          and outcome_for(entry.key, pairing.pairs, built.box, tolerance, key) returns outcome {
         reaches_halfway(outcome, layout.values())
           and if key is some(held) { reaches_halfway(held.outcome, layout.values()) }
       }
@@ -38,7 +38,7 @@ pub proof fn trusted_marks_span_layout(
         entry.key,
         entry.value,
         layout,
-        built.sheet,
+        built.box,
         tolerance,
         key,
         choice is some(chosen) and chosen.is_brief,
@@ -52,37 +52,37 @@ proof fn trusted_section_spans_layout(
   name: Str,
   scanned: Marks,
   layout: Marks,
-  sheet: Sheet,
+  box: LayoutBox,
   tolerance: Microns,
   key: Key?,
   is_brief: Bool,
 ) {
-  require is_made_for(section, name, scanned, layout, sheet, tolerance, key, is_brief)
-  require geometry.is_box_around(sheet.corners, layout.values())
-  require if key is some(held) and held.outcome.is_trusted() { is_wide(held.outcome, sheet) }
+  require is_made_for(section, name, scanned, layout, box, tolerance, key, is_brief)
+  require geometry.are_bounds_of(box.bounds, layout.values())
+  require if key is some(held) and held.outcome.is_trusted() { is_wide(held.outcome, box) }
   claim if section.is_trusted
       and marks.pair_up(scanned, layout) returns pairing
-      and outcome_for(name, pairing.pairs, sheet, tolerance, key) returns outcome {
+      and outcome_for(name, pairing.pairs, box, tolerance, key) returns outcome {
     reaches_halfway(outcome, layout.values())
       and if key is some(held) { reaches_halfway(held.outcome, layout.values()) }
   }
 
   if section.is_trusted
       and marks.pair_up(scanned, layout) returns pairing
-      and outcome_for(name, pairing.pairs, sheet, tolerance, key) returns outcome {
-    prove reports_on(section, name, scanned, layout, sheet, tolerance, key, is_brief)
+      and outcome_for(name, pairing.pairs, box, tolerance, key) returns outcome {
+    prove reports_on(section, name, scanned, layout, box, tolerance, key, is_brief)
     prove outcome.is_trusted()
-    wide_reaches_halfway(outcome, sheet, layout.values())
-    if key is some(held) { wide_reaches_halfway(held.outcome, sheet, layout.values()) }
+    wide_reaches_halfway(outcome, box, layout.values())
+    if key is some(held) { wide_reaches_halfway(held.outcome, box, layout.values()) }
   }
 }
 
-spec fn is_wide(outcome: Outcome, sheet: Sheet) -> Bool {
-  outcome is :solved(solution) and marks.spans_half(solution.kept, sheet)
+spec fn is_wide(outcome: Outcome, box: LayoutBox) -> Bool {
+  outcome is :solved(solution) and marks.spans_half(solution.kept, box)
 }
 
-proof fn wide_reaches_halfway(outcome: Outcome, sheet: Sheet, layout: [Position]) {
-  require is_wide(outcome, sheet), geometry.is_box_around(sheet.corners, layout)
+proof fn wide_reaches_halfway(outcome: Outcome, box: LayoutBox, layout: [Position]) {
+  require is_wide(outcome, box), geometry.are_bounds_of(box.bounds, layout)
   claim reaches_halfway(outcome, layout)
 }
 
@@ -103,15 +103,15 @@ spec fn reaches_halfway(outcome: Outcome, layout: [Position]) -> Bool {
 pub proof fn verdicts_rest_on_shared_marks(
   plates: Map<Text, Marks>,
   layout: Marks,
-  sheet: Sheet,
+  box: LayoutBox,
   tolerance: Microns,
   choice: KeyChoice,
   name: Text,
 ) {
   require plates.has(choice.name), plates.has(name)
-  claim if find_key(choice, plates, layout, sheet, tolerance) returns some(key)
+  claim if find_key(choice, plates, layout, box, tolerance) returns some(key)
       and marks.pair_up(plates[name], layout) returns pairing
-      and outcome_for(name, pairing.pairs, sheet, tolerance, key) returns :solved(solution)
+      and outcome_for(name, pairing.pairs, box, tolerance, key) returns :solved(solution)
       and (solution.gap is not none or solution.doubt() == Doubt.shared_dropped) {
     shared = pairing.pairs.count(pair => plates[choice.name].has(pair.label))
     key.outcome is :solved(held)
@@ -121,10 +121,10 @@ pub proof fn verdicts_rest_on_shared_marks(
             > shared)
   }
 
-  if find_key(choice, plates, layout, sheet, tolerance) returns some(key)
+  if find_key(choice, plates, layout, box, tolerance) returns some(key)
       and marks.pair_up(plates[name], layout) returns pairing
       and marks.pair_up(plates[choice.name], layout) returns key_pairing
-      and outcome_for(name, pairing.pairs, sheet, tolerance, key) returns :solved(solution)
+      and outcome_for(name, pairing.pairs, box, tolerance, key) returns :solved(solution)
       and key.outcome is :solved(held) {
     register.key_counts_its_marks(pairing.pairs, solution.kept, key, key_pairing.pairs, held.kept)
     prove every pair in pairing.pairs {
