@@ -86,14 +86,14 @@ proof fn brief_keeps_section(
     prove brief.is_trusted == outcome.is_trusted()
     if outcome is :solved(solution) and solution.gap?.verdict == Verdict.in_register {
       prove reports_on(full, name, scanned, layout, box, tolerance, key, false)
-      verdict_is_shown(full.lines, solution, key)
+      verdict_is_shown(full.lines, solution)
     } else {
       prove brief.lines == full.lines
     }
   }
 }
 
-proof fn verdict_is_shown(lines: [Text], solution: Solution, key: Key?) {
-  require shows_solution(lines, solution, key), solution.gap?.verdict == Verdict.in_register
+proof fn verdict_is_shown(lines: [Text], solution: Solution) {
+  require shows_solution(lines, solution), solution.gap?.verdict == Verdict.in_register
   claim lines.has("  verdict  in register")
 }

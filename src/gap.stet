@@ -8,6 +8,7 @@ import ./marks { Pair }
 pub type Verdict = in_register | shift_and_turn | not_enough
 
 pub data Gap {
+  key_name: Text,
   apart: Integer,  // in microns
   left: Integer,   // in microns, after the shift and the turn
   verdict: Verdict,
@@ -36,8 +37,14 @@ pub spec fn is_gap(
     and (gap.verdict is :shift_and_turn) == (gap.left.value() <= limit < gap.apart.value())
 }
 
-pub fn measure(placing: Fit, printed: Correction, box: LayoutBox, limit: Microns) -> Gap {
-  claim is_gap(result, placing, printed, box, limit)
+pub fn measure(
+  placing: Fit,
+  printed: Correction,
+  box: LayoutBox,
+  key_name: Str,
+  limit: Microns,
+) -> Gap {
+  claim result.key_name == key_name and is_gap(result, placing, printed, box, limit)
 
   apart = farthest_move(placing, box.bounds.corners())
   left = farthest_move(placing.then(printed.shift_and_turn(box.pivot)), box.bounds.corners())
@@ -49,7 +56,7 @@ pub fn measure(placing: Fit, printed: Correction, box: LayoutBox, limit: Microns
     :not_enough
   }
 
-  Gap { apart, left, verdict }
+  Gap { key_name, apart, left, verdict }
 }
 
 // Returns the farthest that the fit moves any of the corners, in whole microns.

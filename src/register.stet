@@ -81,7 +81,7 @@ pub fn solve_other(pairs: [Pair], key: Key, box: LayoutBox, tolerance: Microns) 
       (:unsolvable(_), _) => result == alone
       (:solved(_), :unsolvable(_)) => result == :unsolvable(:key_has_no_fit)
       (:solved(own), :solved(held)) => result is :solved(solution)
-        and follows(solution, own, held, box, key.limit)
+        and follows(solution, own, held, box, key)
         and solution.role == :follower(held.doubt() is not none, loses_shared(pairs, own.kept, key))
     }
   }
@@ -113,31 +113,33 @@ pub fn solve_other(pairs: [Pair], key: Key, box: LayoutBox, tolerance: Microns) 
   }
 
   if solution.doubt() is none {
-    solution.gap = gap.measure(placing, solution.correction, box, key.limit)
+    solution.gap = gap.measure(placing, solution.correction, box, key.name, key.limit)
   }
 
   :solved(solution)
 }
 
 // Whether `solution` has the fit and the marks of `own`, and corrections that undo its placing.
+// `held` is the key's solution.
 spec fn follows(
   solution: Solution,
   own: Solution,
-  key: Solution,
+  held: Solution,
   box: LayoutBox,
-  limit: Microns,
+  key: Key,
 ) -> Bool {
   solution
       == Solution { ..own, correction: solution.correction, role: solution.role, gap: solution.gap }
-    and if place_on_layout(own.fitted, key.fitted) returns placing {
-      (if is_proper(exact(key.fitted)) { is_proper(exact(placing)) })
+    and if place_on_layout(own.fitted, held.fitted) returns placing {
+      (if is_proper(exact(held.fitted)) { is_proper(exact(placing)) })
         and solution.correction == correction.undo(placing, box.pivot)
         and shifts_back(solution.correction, placing, box.pivot)
         and turns_back(solution.correction.turn, placing)
         and resizes_back(solution.correction, placing)
         and if solution.gap is some(measured) {
-          measured == gap.measure(placing, solution.correction, box, limit)
-            and gap.is_gap(measured, placing, solution.correction, box, limit)
+          measured == gap.measure(placing, solution.correction, box, key.name, key.limit)
+            and measured.key_name == key.name
+            and gap.is_gap(measured, placing, solution.correction, box, key.limit)
         }
     }
 }

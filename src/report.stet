@@ -159,7 +159,7 @@ spec fn reports_on(
               and section.lines[0] == "{shown}: unsolvable: {describe_reason(reason)}"
             :solved(solution) if is_brief and solution.gap?.verdict == Verdict.in_register =>
               section.lines.size == 1 + solution.dropped.size + pairing.unpaired.size
-                and shows_briefly(section.lines, shown, solution, key)
+                and shows_briefly(section.lines, shown, solution)
                 and solution.flagged.is_empty()
             :solved(solution) => section.lines.size
                 == 1 + row_count(solution) + pairing.unpaired.size
@@ -169,7 +169,7 @@ spec fn reports_on(
                 } else {
                   "{shown}: fitted to {solution.kept.size} of {scanned.size} marks"
                 }
-              and shows_solution(section.lines, solution, key)
+              and shows_solution(section.lines, solution)
           }
       }
     }
@@ -184,22 +184,19 @@ spec fn row_count(solution: Solution) -> Int {
     + if solution.doubt() is none { 0 } else { 1 }
 }
 
-spec fn shows_solution(lines: [Text], solution: Solution, key: Key?) -> Bool {
+spec fn shows_solution(lines: [Text], solution: Solution) -> Bool {
   opaque
   (if solution.doubt() is some(doubt) { lines.has("  WARNING  {describe_doubt(doubt)}") })
     and (solution.role is :key or shows_correction(lines, solution.correction))
-    and (if solution.gap is some(measured) {
-      key is some(held) and shows_gap(lines, measured, held.name)
-    })
+    and (if solution.gap is some(measured) { shows_gap(lines, measured) })
     and (every pair in solution.dropped { lists_far(lines, "dropped", pair, solution.fitted) })
     and every pair in solution.flagged { lists_far(lines, "flagged", pair, solution.fitted) }
 }
 
-spec fn shows_briefly(lines: [Text], name: Str, solution: Solution, key: Key?) -> Bool {
+spec fn shows_briefly(lines: [Text], name: Str, solution: Solution) -> Bool {
   opaque
   solution.gap is some(measured)
-    and key is some(held)
-    and (if replace_control_chars(held.name) returns key_name {
+    and (if replace_control_chars(measured.key_name) returns key_name {
       lines.first() == "{name}: in register, {measured.apart.decimal()} µm from {key_name}"
     })
     and (every pair in solution.dropped { lists_far(lines, "dropped", pair, solution.fitted) })
@@ -215,8 +212,8 @@ spec fn shows_correction(lines: [Text], correction: Correction) -> Bool {
     and lines.any(line => line.bytes == "  size     " + with_sign(size.value()) + " µm/m")
 }
 
-spec fn shows_gap(lines: [Text], measured: Gap, key_name: Str) -> Bool {
-  (if replace_control_chars(key_name) returns shown {
+spec fn shows_gap(lines: [Text], measured: Gap) -> Bool {
+  (if replace_control_chars(measured.key_name) returns shown {
     lines.has("  apart    {measured.apart.decimal()} µm from {shown}")
   })
     and lines.has("  left     {measured.left.decimal()} µm after the shift and turn")
@@ -260,7 +257,7 @@ fn report_on(
       and if outcome_for(name, paired.pairs, box, tolerance, key) returns answer {
         (is_brief and answer is :solved(solved) and solved.gap?.verdict == Verdict.in_register)
           or result.lines
-            == full_lines(replace_control_chars(name), answer, key, scanned.size, paired.unpaired)
+            == full_lines(replace_control_chars(name), answer, scanned.size, paired.unpaired)
       }
   }
 
@@ -268,22 +265,17 @@ fn report_on(
   outcome = outcome_for(name, pairing.pairs, box, tolerance, key)
   shown = replace_control_chars(name)
   lines = match outcome {
-    :solved(solution) if is_brief and solution.gap?.verdict == Verdict.in_register =>
-      brief_lines(shown, solution, key, pairing.unpaired)
-    else => full_lines(shown, outcome, key, scanned.size, pairing.unpaired)
+    :solved(solution)
+      if is_brief and solution.gap is some(measured) and measured.verdict is :in_register =>
+        brief_lines(shown, solution, measured, pairing.unpaired)
+    else => full_lines(shown, outcome, scanned.size, pairing.unpaired)
   }
 
   Section { lines, is_trusted: outcome.is_trusted() }
 }
 
-fn full_lines(
-  name: Str,
-  outcome: Outcome,
-  key: Key?,
-  mark_count: Size,
-  unpaired: [Text],
-) -> List<Text> {
-  claim if outcome is :solved(solution) { shows_solution(result, solution, key) }
+fn full_lines(name: Str, outcome: Outcome, mark_count: Size, unpaired: [Text]) -> List<Text> {
+  claim if outcome is :solved(solution) { shows_solution(result, solution) }
   claim every label in unpaired { lists_ignored(result, label) }
 
   (title, rows) = match outcome {
@@ -292,7 +284,7 @@ fn full_lines(
       role = if solution.role is :key { "key plate, " } else { "" }
       (
         "{name}: {role}fitted to {solution.kept.size} of {mark_count} marks",
-        solution_rows(solution, key),
+        solution_rows(solution),
       )
     }
   }
@@ -300,8 +292,8 @@ fn full_lines(
   var lines: List<Text> = [title]
   lines.extend(rows)
   lines.append(ignored_rows(unpaired))
-  prove if outcome is :solved(solution) { shows_solution(lines, solution, key) } by {
-    if outcome is :solved(solution) { more_lines_show_it(rows, lines, solution, key) }
+  prove if outcome is :solved(solution) { shows_solution(lines, solution) } by {
+    if outcome is :solved(solution) { more_lines_show_it(rows, lines, solution) }
   }
 
   lines
@@ -323,32 +315,29 @@ fn outcome_for(name: Str, pairs: [Pair], box: LayoutBox, tolerance: Microns, key
 }
 
 // The short line. Dropped and ignored marks still follow it, since none may be left out silently.
-fn brief_lines(name: Str, solution: Solution, key: Key?, unpaired: [Text]) -> List<Text> {
+fn brief_lines(name: Str, solution: Solution, measured: Gap, unpaired: [Text]) -> List<Text> {
   claim result.size == 1 + solution.dropped.size + unpaired.size
-  claim shows_briefly(result, name, solution, key)
+  claim if solution.gap == measured { shows_briefly(result, name, solution) }
   claim every label in unpaired { lists_ignored(result, label) }
 
-  apart = solution.gap?.apart else panic("a plate that's in register has a gap")
-  key_name = replace_control_chars(name_of(key))
-  var lines: List<Text> = ["{name}: in register, {apart.decimal()} µm from {key_name}"]
+  key_name = replace_control_chars(measured.key_name)
+  var lines: List<Text> = ["{name}: in register, {measured.apart.decimal()} µm from {key_name}"]
   lines.append(far_rows("dropped", solution.dropped, solution.fitted))
   lines.append(ignored_rows(unpaired))
   lines
 }
 
-fn solution_rows(solution: Solution, key: Key?) -> List<Text> {
-  claim result.size == row_count(solution) and shows_solution(result, solution, key)
+fn solution_rows(solution: Solution) -> List<Text> {
+  claim result.size == row_count(solution) and shows_solution(result, solution)
 
   var rows = List<Text>()
   if solution.doubt() is some(doubt) { rows.push("  WARNING  {describe_doubt(doubt)}") }
   if solution.role is not :key { rows.append(correction_rows(solution.correction)) }
-  if solution.gap is some(measured) { rows.append(gap_rows(measured, name_of(key))) }
+  if solution.gap is some(measured) { rows.append(gap_rows(measured)) }
   rows.append(far_rows("dropped", solution.dropped, solution.fitted))
   rows.append(far_rows("flagged", solution.flagged, solution.fitted))
   rows
 }
-
-fn name_of(key: Key?) -> Text { key?.name else panic("a gap is measured from a key") }
 
 fn correction_rows(correction: Correction) -> List<Text> {
   claim result.size == 4 and shows_correction(result, correction)
@@ -362,11 +351,11 @@ fn correction_rows(correction: Correction) -> List<Text> {
   ]
 }
 
-fn gap_rows(measured: Gap, key_name: Str) -> List<Text> {
-  claim result.size == 3 and shows_gap(result, measured, key_name)
+fn gap_rows(measured: Gap) -> List<Text> {
+  claim result.size == 3 and shows_gap(result, measured)
 
   [
-    "  apart    {measured.apart.decimal()} µm from {replace_control_chars(key_name)}",
+    "  apart    {measured.apart.decimal()} µm from {replace_control_chars(measured.key_name)}",
     "  left     {measured.left.decimal()} µm after the shift and turn",
     "  verdict  {describe_verdict(measured.verdict)}",
   ]
@@ -437,7 +426,7 @@ fn signed(number: Integer) -> Text {
 
 fn short(length: Millimeters) -> Text { length.text().without_trailing_zeros() }
 
-proof fn more_lines_show_it(rows: [Text], lines: [Text], solution: Solution, key: Key?) {
-  require shows_solution(rows, solution, key), every row in rows { lines.has(row) }
-  claim shows_solution(lines, solution, key)
+proof fn more_lines_show_it(rows: [Text], lines: [Text], solution: Solution) {
+  require shows_solution(rows, solution), every row in rows { lines.has(row) }
+  claim shows_solution(lines, solution)
 }
