@@ -5,7 +5,8 @@ import system
 import unicode
 import ./fit { Microns }
 import ./input { InputError }
-import ./report { KeyChoice, Report }
+import ./job { KeyChoice }
+import ./report { Report }
 
 const default_register_limit = 100  // in microns
 
@@ -44,29 +45,31 @@ fn read_file<T: Owned>(file: cli.File, parse: fn(Str) -> T fails InputError) -> 
 }
 
 fn run(options: Options) -> Report {
+  // The report is on the job that was solved, and that's the one in the files and the options.
   claim if succeeds {
-    any report.build(plates, layout, tolerance, choice) returned built {
+    any report.build(solved, is_brief) returned built {
       identical(result, built)
-        and tolerance == options.tolerance
-        and choice?.name == options.key.map(name => unicode.trim(name))
-        and (if choice is some(chosen) {
-          chosen.limit == (options.register else 100) and chosen.is_brief == options.brief
-        })
-        and (any input.read_plates(_) returned marks_read { identical(plates, marks_read) })
-        and any input.read_layout(_) returned layout_read { identical(layout, layout_read) }
+        and is_brief == options.brief
+        and any job.solve(plates, layout, tolerance, choice) returned answered {
+          identical(solved, answered)
+            and tolerance == options.tolerance
+            and choice?.name == options.key.map(name => unicode.trim(name))
+            and (if choice is some(chosen) { chosen.limit == (options.register else 100) })
+            and (any input.read_plates(_) returned marks_read { identical(plates, marks_read) })
+            and any input.read_layout(_) returned layout_read { identical(layout, layout_read) }
+        }
     }
   }
 
   plates = read_file(options.marks, text => input.read_plates(text))
   layout = read_file(options.layout, text => input.read_layout(text))
   limit = options.register else default_register_limit
-  choice =
-    options.key.map(name => KeyChoice { name: unicode.trim(name), limit, is_brief: options.brief })
+  choice = options.key.map(name => KeyChoice { name: unicode.trim(name), limit })
   if choice is some(chosen) and not plates.has(chosen.name) {
     fail InputError { message: "{options.marks.text()}: there's no plate \"{chosen.name}\"" }
   }
 
-  report.build(plates, layout, options.tolerance, choice)
+  report.build(job.solve(plates, layout, options.tolerance, choice), options.brief)
 }
 
 fn complain(exit: Exit, message: Str) -> u8 {

@@ -31,7 +31,8 @@ pub fn Key.new(
 }
 
 pub spec fn is_key_for(key: Key, pairs: [Pair], box: LayoutBox, tolerance: Microns) -> Bool {
-  key.outcome == solve_key(pairs, box, tolerance)
+  solve_key(pairs, box, tolerance) returns _
+    and key.outcome == solve_key(pairs, box, tolerance)
     and are_labels_of(key.paired, pairs)
     and if key.outcome is :solved(solution) { are_labels_of(key.kept, solution.kept) }
 }

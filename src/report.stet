@@ -1,105 +1,32 @@
-// Solves every plate, and words the answers for the press operator.
-part brief, trust
+// Words a job's answers for the press operator.
+part brief
 
 import big { Integer }
 import printf { replace_control_chars }
 import ./correction { Correction }
-import ./fit { Fit, Microns }
+import ./fit { Fit }
 import ./gap { Gap, Verdict }
-import ./geometry { LayoutBox, Millimeters, Position }
-import ./marks { Defect, Marks, Pair }
-import ./plate { Doubt, Outcome, Solution, Unsolvable }
-import ./register { Key }
+import ./geometry { Millimeters, Position }
+import ./job { Answer, SolvedJob }
+import ./marks { Defect, Pair }
+import ./plate { Doubt, Solution, Unsolvable }
 
 // Some lines of the report, which a blank line sets apart from the rest.
 pub data Section { lines: List<Text>, is_trusted: Bool }
 
-pub data Report { box: LayoutBox, heading: List<Text>, plates: List<Section> }
+pub data Report { heading: List<Text>, plates: List<Section> }
 
-// What the operator asked for with `--key`, `--register` and `--brief`.
-pub data KeyChoice { name: Text, limit: Microns, is_brief: Bool = false }
-
-pub fn build(
-  plates: Map<Text, Marks>,
-  layout: Marks,
-  tolerance: Microns,
-  choice: KeyChoice? = none,
-) -> Report {
-  require not layout.is_empty()
-  require if choice is some(chosen) { plates.has(chosen.name) }
-  claim geometry.is_center(result.box.pivot, layout.values())
-  claim geometry.are_bounds_of(result.box.bounds, layout.values())
+pub fn build(solved: SolvedJob, is_brief: Bool = false) -> Report {
+  claim result.heading == heading_lines(solved.setup.box.pivot, solved.setup.key?.name)
 
   // Each plate has its own section, in order.
-  claim result.plates.size == plates.size
-  spec asks_brief = choice is some(chosen) and chosen.is_brief
-  claim if find_key(choice, plates, layout, result.box, tolerance) returns key {
-    every i, entry in plates.entry_list() {
-      reports_on(
-        result.plates[i],
-        entry.key,
-        entry.value,
-        layout,
-        result.box,
-        tolerance,
-        key,
-        asks_brief,
-      )
-    }
+  claim result.plates.size == solved.answers.size
+  claim every i, answer in solved.answers { reports_on(result.plates[i], answer, is_brief) }
+
+  Report {
+    heading: heading_lines(solved.setup.box.pivot, solved.setup.key?.name),
+    plates: solved.answers.map(answer => section_for(answer, is_brief)),
   }
-
-  // These let a proof compare two reports.
-  claim result.box == geometry.box_around(layout.values())
-  claim result.heading == heading_lines(result.box.pivot, choice?.name)
-  claim find_key(choice, plates, layout, result.box, tolerance) returns _
-  claim if find_key(choice, plates, layout, result.box, tolerance) returns key {
-    every i, entry in plates.entry_list() {
-      is_made_for(
-        result.plates[i],
-        entry.key,
-        entry.value,
-        layout,
-        result.box,
-        tolerance,
-        key,
-        asks_brief,
-      )
-    }
-  }
-
-  box = geometry.box_around(layout.values())
-  key = find_key(choice, plates, layout, box, tolerance)
-  is_brief = choice?.is_brief else false
-  var sections = List<Section>()
-  for name, scanned in plates {
-    sections.push(report_on(name, scanned, layout, box, tolerance, key, is_brief))
-  }
-
-  Report { box, heading: heading_lines(box.pivot, choice?.name), plates: sections }
-}
-
-fn find_key(
-  choice: KeyChoice?,
-  plates: Map<Text, Marks>,
-  layout: Marks,
-  box: LayoutBox,
-  tolerance: Microns,
-) -> Key? {
-  claim (result is none) == (choice is none)
-  claim has_no_gap(result)
-  claim if result is some(key) {
-    choice?.name == key.name
-      and choice?.limit == key.limit
-      and register.is_key_for(key, marks.pair_up(plates[key.name], layout).pairs, box, tolerance)
-  }
-
-  KeyChoice { name, limit, .. } = try choice
-  Key(name, marks.pair_up(plates[name], layout).pairs, box, tolerance, limit)
-}
-
-// The key has no verdict, so it never gets the short line.
-spec fn has_no_gap(key: Key?) -> Bool {
-  if key is some(held) and held.outcome is :solved(solution) { solution.gap is none }
 }
 
 fn heading_lines(pivot: Position, key_name: Text?) -> List<Text> {
@@ -138,41 +65,29 @@ fn join_lines(lines: [Text]) -> Text {
   text
 }
 
-spec fn reports_on(
-  section: Section,
-  name: Str,
-  scanned: Marks,
-  layout: Marks,
-  box: LayoutBox,
-  tolerance: Microns,
-  key: Key?,
-  is_brief: Bool,
-) -> Bool {
+// Whether the section has just the lines that the answer calls for, and counts rightly for the exit
+// code.
+spec fn reports_on(section: Section, answer: Answer, is_brief: Bool) -> Bool {
   opaque
-  if marks.pair_up(scanned, layout) returns pairing {
-    if outcome_for(name, pairing.pairs, box, tolerance, key) returns outcome {
-      if replace_control_chars(name) returns shown {
-        section.is_trusted == (outcome is :solved(solved) and solved.doubt() is none)
-          and (every label in pairing.unpaired { lists_ignored(section.lines, label) })
-          and match outcome {
-            :unsolvable(reason) => section.lines.size == 1 + pairing.unpaired.size
-              and section.lines[0] == "{shown}: unsolvable: {describe_reason(reason)}"
-            :solved(solution) if is_brief and solution.gap?.verdict == Verdict.in_register =>
-              section.lines.size == 1 + solution.dropped.size + pairing.unpaired.size
-                and shows_briefly(section.lines, shown, solution)
-                and solution.flagged.is_empty()
-            :solved(solution) => section.lines.size
-                == 1 + row_count(solution) + pairing.unpaired.size
-              and section.lines[0]
-                == if solution.role is :key {
-                  "{shown}: key plate, fitted to {solution.kept.size} of {scanned.size} marks"
-                } else {
-                  "{shown}: fitted to {solution.kept.size} of {scanned.size} marks"
-                }
-              and shows_solution(section.lines, solution)
-          }
+  if replace_control_chars(answer.name) returns shown {
+    section.is_trusted == (answer.outcome is :solved(solved) and solved.doubt() is none)
+      and (every label in answer.unpaired { lists_ignored(section.lines, label) })
+      and match answer.outcome {
+        :unsolvable(reason) => section.lines.size == 1 + answer.unpaired.size
+          and section.lines[0] == "{shown}: unsolvable: {describe_reason(reason)}"
+        :solved(solution) if is_brief and solution.gap?.verdict == Verdict.in_register =>
+          section.lines.size == 1 + solution.dropped.size + answer.unpaired.size
+            and shows_briefly(section.lines, shown, solution)
+            and solution.flagged.is_empty()
+        :solved(solution) => section.lines.size == 1 + row_count(solution) + answer.unpaired.size
+          and section.lines[0]
+            == if solution.role is :key {
+              "{shown}: key plate, fitted to {solution.kept.size} of {answer.mark_count} marks"
+            } else {
+              "{shown}: fitted to {solution.kept.size} of {answer.mark_count} marks"
+            }
+          and shows_solution(section.lines, solution)
       }
-    }
   }
 }
 
@@ -238,52 +153,32 @@ spec fn lists_ignored(lines: [Text], label: Str) -> Bool {
   }
 }
 
-fn report_on(
-  name: Str,
-  scanned: Marks,
-  layout: Marks,
-  box: LayoutBox,
-  tolerance: Microns,
-  key: Key? = none,
-  is_brief: Bool = false,
-) -> Section {
-  proved require has_no_gap(key)
-  claim reports_on(result, name, scanned, layout, box, tolerance, key, is_brief)
+fn section_for(answer: Answer, is_brief: Bool) -> Section {
+  claim reports_on(result, answer, is_brief)
 
-  // These let a proof compare two reports.
-  claim marks.pair_up(scanned, layout) returns _ and replace_control_chars(name) returns _
-  claim if marks.pair_up(scanned, layout) returns paired {
-    outcome_for(name, paired.pairs, box, tolerance, key) returns _
-      and if outcome_for(name, paired.pairs, box, tolerance, key) returns answer {
-        (is_brief and answer is :solved(solved) and solved.gap?.verdict == Verdict.in_register)
-          or result.lines
-            == full_lines(replace_control_chars(name), answer, scanned.size, paired.unpaired)
-      }
+  shown = replace_control_chars(answer.name)
+  lines = if is_brief
+      and answer.outcome is :solved(solution)
+      and solution.gap is some(measured)
+      and measured.verdict is :in_register {
+    brief_lines(shown, solution, measured, answer.unpaired)
+  } else {
+    full_lines(shown, answer)
   }
 
-  pairing = marks.pair_up(scanned, layout)
-  outcome = outcome_for(name, pairing.pairs, box, tolerance, key)
-  shown = replace_control_chars(name)
-  lines = match outcome {
-    :solved(solution)
-      if is_brief and solution.gap is some(measured) and measured.verdict is :in_register =>
-        brief_lines(shown, solution, measured, pairing.unpaired)
-    else => full_lines(shown, outcome, scanned.size, pairing.unpaired)
-  }
-
-  Section { lines, is_trusted: outcome.is_trusted() }
+  Section { lines, is_trusted: answer.outcome.is_trusted() }
 }
 
-fn full_lines(name: Str, outcome: Outcome, mark_count: Size, unpaired: [Text]) -> List<Text> {
-  claim if outcome is :solved(solution) { shows_solution(result, solution) }
-  claim every label in unpaired { lists_ignored(result, label) }
+fn full_lines(name: Str, answer: Answer) -> List<Text> {
+  claim if answer.outcome is :solved(solution) { shows_solution(result, solution) }
+  claim every label in answer.unpaired { lists_ignored(result, label) }
 
-  (title, rows) = match outcome {
+  (title, rows) = match answer.outcome {
     :unsolvable(reason) => ("{name}: unsolvable: {describe_reason(reason)}", List<Text>())
     :solved(solution) => {
       role = if solution.role is :key { "key plate, " } else { "" }
       (
-        "{name}: {role}fitted to {solution.kept.size} of {mark_count} marks",
+        "{name}: {role}fitted to {solution.kept.size} of {answer.mark_count} marks",
         solution_rows(solution),
       )
     }
@@ -291,27 +186,12 @@ fn full_lines(name: Str, outcome: Outcome, mark_count: Size, unpaired: [Text]) -
 
   var lines: List<Text> = [title]
   lines.extend(rows)
-  lines.append(ignored_rows(unpaired))
-  prove if outcome is :solved(solution) { shows_solution(lines, solution) } by {
-    if outcome is :solved(solution) { more_lines_show_it(rows, lines, solution) }
+  lines.append(ignored_rows(answer.unpaired))
+  prove if answer.outcome is :solved(solution) { shows_solution(lines, solution) } by {
+    if answer.outcome is :solved(solution) { more_lines_show_it(rows, lines, solution) }
   }
 
   lines
-}
-
-fn outcome_for(name: Str, pairs: [Pair], box: LayoutBox, tolerance: Microns, key: Key?) -> Outcome {
-  claim if key is none { result == plate.solve(pairs, box, tolerance) }
-  claim if key is some(held) {
-    result
-      == if held.name == name {
-        held.outcome
-      } else {
-        register.solve_other(pairs, held, box, tolerance)
-      }
-  }
-
-  held = key else return plate.solve(pairs, box, tolerance)
-  if held.name == name { held.outcome } else { register.solve_other(pairs, held, box, tolerance) }
 }
 
 // The short line. Dropped and ignored marks still follow it, since none may be left out silently.

@@ -1,5 +1,8 @@
 import random
+import ./fit { Microns }
 import ./geometry { Point }
+import ./job { KeyChoice }
+import ./marks { Marks }
 import ./model { Model }
 import ./samples { at, doubtful_marks, mark, stretched_marks }
 
@@ -16,13 +19,13 @@ fn input_for(plates: [List<Pair>]) -> (Map<Text, Marks>, Marks) {
 
 fn report_for(pairs: [Pair]) -> Report {
   (scans, layout) = input_for([copy pairs])
-  build(scans, layout, 50)
+  build(job.solve(scans, layout, 50))
 }
 
 // Reports on a key and the plates that follow it.
 fn key_report(plates: [List<Pair>], limit: Microns = 100, is_brief: Bool = false) -> Report {
   (scans, layout) = input_for(plates)
-  build(scans, layout, 50, KeyChoice { name: "0", limit, is_brief })
+  build(job.solve(scans, layout, 50, KeyChoice { name: "0", limit }), is_brief)
 }
 
 // Shifts the plate by up to `most` mm, and turns and resizes it by up to that much in a meter.
@@ -107,7 +110,7 @@ test "every number that's printed is the plain model's, rounded" (seed: u32) {
   report = report_for(pairs)
   lines = report.plates[0].lines
   expect lines[0] == "0: fitted to {kept_count} of {pairs.size} marks"
-  expect_corrections(lines, fitted, report.box.pivot.point())
+  expect_corrections(lines, fitted, box_center(pairs))
   for pair in pairs.filter(pair => fitted.microns_from(pair) > 50.5) {
     expect_number(lines, "  {far_heading}  {pair.label}, ", fitted.microns_from(pair))
   }
@@ -139,7 +142,7 @@ test "marks that aren't in the layout don't count toward a quarter" {
 
   var (scans, layout) = input_for([pairs])
   for i in 0..8 { scans["0"]["extra {i}"] = at(0, 0) }
-  section = build(scans, layout, 50).plates[0]
+  section = build(job.solve(scans, layout, 50)).plates[0]
   expect section.lines[0] == "0: fitted to {count - smudged_count} of {count + 8} marks"
   expect section.is_trusted == is_trusted
 }
@@ -211,12 +214,17 @@ fn box_corners(pairs: [Pair]) -> List<Point> {
   [(0, 0), (0, last), (last, 0), (last, last)].map(((i, j)) => at(xs[i], ys[j]).point())
 }
 
+fn box_center(pairs: [Pair]) -> Point {
+  [low, _, _, high] = box_corners(pairs) else panic("there are four")
+  (low + high) / 2
+}
+
 fn expect_key_report_to_match_model(key: [Pair], own: [Pair], limit: Microns) {
   report = key_report([copy key, copy own], limit)
   lines = report.plates[1].lines
   (key_model, own_model) = (modeled(key, key + own), modeled(own, key + own))
   placing = own_model.fitted.placed_by(key_model.fitted)
-  pivot = report.box.pivot.point()
+  pivot = box_center(key + own)
   expect_corrections(lines, placing, pivot)
 
   key_size = size_correction(key_model.fitted).round_half_even()
@@ -271,11 +279,10 @@ test "following the corrections brings a plate's fit onto the key's" (seed: u32)
   plates = hand_laid_proof(edit rng)
   if not meet_the_rule(plates) { return }
 
-  report = key_report(plates)
-  lines = report.plates[1].lines
+  lines = key_report(plates).plates[1].lines
   (turn, size) = (number_after("  turn     ", lines), number_after("  size     ", lines))
-  press = model.adjustment(printed_shift(lines), turn, size, report.box.pivot.point())
   layout = copy plates[0] + plates[1]
+  press = model.adjustment(printed_shift(lines), turn, size, box_center(layout))
   key_fit = modeled(plates[0], layout).fitted
   placing = modeled(plates[1], layout).fitted.placed_by(key_fit)
   for corner in box_corners(layout) {

@@ -1,6 +1,6 @@
 // The proofs of what an answer rests on, if it comes without a warning. None of this is built into
 // the program.
-part of report
+part of job
 
 pub proof fn trusted_marks_span_layout(
   plates: Map<Text, Marks>,
@@ -10,70 +10,53 @@ pub proof fn trusted_marks_span_layout(
 ) {
   require not layout.is_empty()
   require if choice is some(chosen) { plates.has(chosen.name) }
-  claim if build(plates, layout, tolerance, choice) returns built
-      and find_key(choice, plates, layout, built.box, tolerance) returns key {
-    every i, entry in plates.entry_list() {
-      if built.plates[i].is_trusted
-          and marks.pair_up(entry.value, layout) returns pairing
-          and outcome_for(entry.key, pairing.pairs, built.box, tolerance, key) returns outcome {
-        reaches_halfway(outcome, layout.values())
-          and if key is some(held) { reaches_halfway(held.outcome, layout.values()) }
-      }
-    }
+  claim if solve(plates, layout, tolerance, choice) returns solved {
+    every answer in solved.answers { rests_on_wide_marks(answer, solved.setup, layout.values()) }
   }
 
-  if build(plates, layout, tolerance, choice) returns built
-      and find_key(choice, plates, layout, built.box, tolerance) returns key {
-    prove if key is some(held) and held.outcome.is_trusted() { is_wide(held.outcome, built.box) }
+  if solve(plates, layout, tolerance, choice) returns solved {
+    prove if solved.setup.key is some(key) and key.outcome.is_trusted() {
+      is_wide(key.outcome, solved.setup.box)
+    }
+
     prove every i, entry in plates.entry_list() {
-      if built.plates[i].is_trusted
-          and marks.pair_up(entry.value, layout) returns pairing
-          and outcome_for(entry.key, pairing.pairs, built.box, tolerance, key) returns outcome {
-        reaches_halfway(outcome, layout.values())
-          and if key is some(held) { reaches_halfway(held.outcome, layout.values()) }
-      }
+      rests_on_wide_marks(solved.answers[i], solved.setup, layout.values())
     } by {
-      trusted_section_spans_layout(
-        built.plates[i],
+      trusted_answer_spans_layout(
+        solved.answers[i],
         entry.key,
         entry.value,
-        layout,
-        built.box,
-        tolerance,
-        key,
-        choice is some(chosen) and chosen.is_brief,
+        solved.setup,
+        layout.values(),
       )
     }
   }
 }
 
-proof fn trusted_section_spans_layout(
-  section: Section,
+// Whether the plate has a warning or no fit, or else its kept marks reach halfway, and the key's do
+// too.
+spec fn rests_on_wide_marks(answer: Answer, setup: Setup, layout: [Position]) -> Bool {
+  if answer.outcome.is_trusted() {
+    reaches_halfway(answer.outcome, layout)
+      and if setup.key is some(key) { reaches_halfway(key.outcome, layout) }
+  }
+}
+
+proof fn trusted_answer_spans_layout(
+  answer: Answer,
   name: Str,
   scanned: Marks,
-  layout: Marks,
-  box: LayoutBox,
-  tolerance: Microns,
-  key: Key?,
-  is_brief: Bool,
+  setup: Setup,
+  layout: [Position],
 ) {
-  require is_made_for(section, name, scanned, layout, box, tolerance, key, is_brief)
-  require geometry.are_bounds_of(box.bounds, layout.values())
-  require if key is some(held) and held.outcome.is_trusted() { is_wide(held.outcome, box) }
-  claim if section.is_trusted
-      and marks.pair_up(scanned, layout) returns pairing
-      and outcome_for(name, pairing.pairs, box, tolerance, key) returns outcome {
-    reaches_halfway(outcome, layout.values())
-      and if key is some(held) { reaches_halfway(held.outcome, layout.values()) }
-  }
+  require is_answer_for(answer, name, scanned, setup)
+  require geometry.are_bounds_of(setup.box.bounds, layout)
+  require if setup.key is some(key) and key.outcome.is_trusted() { is_wide(key.outcome, setup.box) }
+  claim rests_on_wide_marks(answer, setup, layout)
 
-  if section.is_trusted
-      and marks.pair_up(scanned, layout) returns pairing
-      and outcome_for(name, pairing.pairs, box, tolerance, key) returns outcome {
-    prove reports_on(section, name, scanned, layout, box, tolerance, key, is_brief)
-    prove outcome.is_trusted()
-    wide_reaches_halfway(outcome, box, layout.values())
-    if key is some(held) { wide_reaches_halfway(held.outcome, box, layout.values()) }
+  if answer.outcome.is_trusted() {
+    wide_reaches_halfway(answer.outcome, setup.box, layout)
+    if setup.key is some(key) { wide_reaches_halfway(key.outcome, setup.box, layout) }
   }
 }
 
@@ -103,17 +86,17 @@ spec fn reaches_halfway(outcome: Outcome, layout: [Position]) -> Bool {
 pub proof fn verdicts_rest_on_shared_marks(
   plates: Map<Text, Marks>,
   layout: Marks,
-  box: LayoutBox,
   tolerance: Microns,
   choice: KeyChoice,
+  setup: Setup,
   name: Text,
 ) {
-  require plates.has(choice.name), plates.has(name)
-  claim if find_key(choice, plates, layout, box, tolerance) returns some(key)
+  require is_setup_for(setup, plates, layout, tolerance, choice), plates.has(name)
+  claim if setup.key is some(key)
       and marks.pair_up(plates[name], layout) returns pairing
-      and outcome_for(name, pairing.pairs, box, tolerance, key) returns :solved(solution)
+      and outcome_for(name, pairing.pairs, setup) returns :solved(solution)
       and (solution.gap is not none or solution.doubt() == Doubt.shared_dropped) {
-    shared = pairing.pairs.count(pair => plates[choice.name].has(pair.label))
+    shared = pairing.pairs.count(pair => plates[key.name].has(pair.label))
     key.outcome is :solved(held)
       and (solution.gap is not none)
         == (shared == 0
@@ -121,18 +104,28 @@ pub proof fn verdicts_rest_on_shared_marks(
             > shared)
   }
 
-  if find_key(choice, plates, layout, box, tolerance) returns some(key)
+  if setup.key is some(key)
       and marks.pair_up(plates[name], layout) returns pairing
-      and marks.pair_up(plates[choice.name], layout) returns key_pairing
-      and outcome_for(name, pairing.pairs, box, tolerance, key) returns :solved(solution)
+      and marks.pair_up(plates[key.name], layout) returns key_pairing
+      and outcome_for(name, pairing.pairs, setup) returns :solved(solution)
       and key.outcome is :solved(held) {
     register.key_counts_its_marks(pairing.pairs, solution.kept, key, key_pairing.pairs, held.kept)
-    prove every pair in pairing.pairs {
-      plates[choice.name].has(pair.label)
-        == key_pairing.pairs.any(other => other.label == pair.label)
-    }
+    paired_labels_are_shared(plates[name], plates[key.name], layout)
+  }
+}
 
-    prove pairing.pairs.count(pair => plates[choice.name].has(pair.label))
-      == register.shared_count(pairing.pairs, key_pairing.pairs)
+// A label that one plate has paired is in the layout, so the other has it paired too, if at all.
+proof fn paired_labels_are_shared(scanned: Marks, other: Marks, layout: Marks) {
+  claim if marks.pair_up(scanned, layout) returns pairing
+      and marks.pair_up(other, layout) returns other_pairing {
+    pairing.pairs.count(pair => other.has(pair.label))
+      == register.shared_count(pairing.pairs, other_pairing.pairs)
+  }
+
+  if marks.pair_up(scanned, layout) returns pairing
+      and marks.pair_up(other, layout) returns other_pairing {
+    prove every pair in pairing.pairs {
+      other.has(pair.label) == other_pairing.pairs.any(twin => twin.label == pair.label)
+    }
   }
 }
