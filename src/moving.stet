@@ -9,7 +9,7 @@ pub proof fn motion_keeps_marks(
   box: LayoutBox,
   tolerance: Microns,
 ) {
-  require pairs.size <= 12, are_moved(pairs, moved, motion)
+  require is_small(pairs), are_moved(pairs, moved, motion)
   claim if solve(pairs, box, tolerance) returns outcome {
     if solve(moved, box, tolerance) returns moved_outcome {
       if outcome is :solved(solution) and has_good_marks(solution) {

@@ -23,15 +23,25 @@ pub data Solution {
   gap: Gap? = none,  // how far it is from the key, if it's a follower with no warning
 }
 
-// `lost_shared` is whether half or more of the labels shared with the key were dropped from either.
 pub type Role =
-  | alone  // there's no key, so its correction brings it to the layout
-  | key  // it's left alone, so its correction isn't printed
-  | follower(key_has_warning: Bool, lost_shared: Bool)  // its correction brings it to the key
+  | alone                // there's no key, so its correction brings it to the layout
+  | key                  // it's left alone, so its correction isn't printed
+  | follower(KeyDoubts)  // its correction brings it to the key
+
+// The reasons for a warning that a plate gets from the key.
+pub data KeyDoubts {
+  key_has_warning: Bool,
+  lost_shared: Bool,  // whether half or more of the labels that they share were dropped from either
+}
 
 pub type Unsolvable = breaks_rule(Defect) | no_fit | key_has_no_fit
 
 pub type Outcome = solved(Solution) | unsolvable(Unsolvable)
+
+// Whether the plate is small enough for the rules that need all of its sets to be tried. The number
+// is README.md's promise. It's written out, in place of `max_marks_for_all_sets`, so that changing
+// that constant fails the proofs, and doesn't change what they say.
+pub spec fn is_small(pairs: [Pair]) -> Bool { pairs.size <= 12 }
 
 // Marks are dropped only if the best consensus meets the three-mark rule. The next best won't do,
 // since it may have a smudge in place of a good mark. Otherwise all are kept, and the far ones are
@@ -62,14 +72,14 @@ pub fn solve(pairs: [Pair], box: LayoutBox, tolerance: Microns) -> Outcome {
   }
 
   // On a small plate, marks are never dropped in favor of a worse set than one that agrees.
-  claim if pairs.size <= 12 and result is :solved(solution) and not solution.dropped.is_empty() {
+  claim if is_small(pairs) and result is :solved(solution) and not solution.dropped.is_empty() {
     solution.flagged.is_empty() and every set: List<Pair> {
       if agrees(set, pairs, tolerance) { not beats(set, solution.kept) }
     }
   }
 
   // Its far marks are dropped and not flagged, if the best set meets the three-mark rule.
-  claim if pairs.size <= 12 {
+  claim if is_small(pairs) {
     every set: List<Pair> {
       if agrees(set, pairs, tolerance) and beats_every_line(set, pairs, tolerance) {
         result is :solved(solution) and solution.flagged.is_empty()
@@ -169,7 +179,7 @@ spec fn beats_every_line(set: [Pair], pairs: [Pair], tolerance: Microns) -> Bool
 // Whether no other marks could have been kept with nearly as good a reason. A large plate's sets
 // aren't all tried, so it has to keep three quarters of its marks.
 spec fn is_clear_choice(kept: [Pair], pairs: [Pair], tolerance: Microns) -> Bool {
-  if pairs.size <= 12 {
+  if is_small(pairs) {
     every set: List<Pair> { not is_rival(set, kept, pairs, tolerance) }
   } else {
     4 * kept.size >= 3 * pairs.size
@@ -192,17 +202,17 @@ pub spec fn first_reason(
     :wrong_size
   } else if solution.role is not :key and not is_within_limits(solution.correction) {
     :too_large
-  } else if pairs.size <= 12
+  } else if is_small(pairs)
       and dropped > 0
       and any set: List<Pair> { is_rival(set, solution.kept, pairs, tolerance) } {
     :rival_set
-  } else if pairs.size > 12 and 4 * dropped > pairs.size {
+  } else if not is_small(pairs) and 4 * dropped > pairs.size {
     :many_dropped
   } else if not spans_half(solution.kept, box) {
     :narrow_span
-  } else if solution.role is :follower(true, _) {
+  } else if solution.role is :follower(doubts) and doubts.key_has_warning {
     :key_has_warning
-  } else if solution.role is :follower(_, true) {
+  } else if solution.role is :follower(doubts) and doubts.lost_shared {
     :shared_dropped
   } else {
     none
@@ -221,7 +231,7 @@ pub spec fn records_its_marks(
       == solution.kept.all(pair => is_within(tolerance, exact(solution.fitted), pair))
     and solution.is_narrow == not spans_half(solution.kept, box)
     and solution.has_rival
-      == (pairs.size <= 12
+      == (is_small(pairs)
         and solution.dropped.size > 0
         and any set: List<Pair> { is_rival(set, solution.kept, pairs, tolerance) })
 }
@@ -273,10 +283,10 @@ pub fn Solution.doubt(self) -> Doubt? {
 
   // Marks on a small part of the sheet can't show how far out the rest of it is.
   if @is_narrow { return :narrow_span }
-  if @role is :follower(true, _) { return :key_has_warning }
+  if @role is :follower(doubts) and doubts.key_has_warning { return :key_has_warning }
 
   // On stretched paper, fits to different marks differ even where the crosses coincide.
-  if @role is :follower(_, true) { return :shared_dropped }
+  if @role is :follower(doubts) and doubts.lost_shared { return :shared_dropped }
 
   none
 }

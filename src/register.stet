@@ -6,7 +6,7 @@ import ./fit { Fit, Microns, Similarity, exact, is_proper }
 import ./gap
 import ./geometry { LayoutBox, Position }
 import ./marks { Pair }
-import ./plate { Outcome, Solution, first_reason, has_good_marks }
+import ./plate { KeyDoubts, Outcome, Solution, first_reason, has_good_marks, is_small }
 
 pub data Key {
   name: Text,
@@ -83,7 +83,9 @@ pub fn solve_other(pairs: [Pair], key: Key, box: LayoutBox, tolerance: Microns) 
       (:solved(_), :unsolvable(_)) => result == :unsolvable(:key_has_no_fit)
       (:solved(own), :solved(held)) => result is :solved(solution)
         and follows(solution, own, held, box, key)
-        and solution.role == :follower(held.doubt() is not none, loses_shared(pairs, own.kept, key))
+        and solution.role is :follower(doubts)
+        and doubts.key_has_warning == (held.doubt() is not none)
+        and doubts.lost_shared == loses_shared(pairs, own.kept, key)
     }
   }
 
@@ -107,10 +109,10 @@ pub fn solve_other(pairs: [Pair], key: Key, box: LayoutBox, tolerance: Microns) 
   var solution = Solution {
     ..own,
     correction: correction.undo(placing, box.pivot),
-    role: :follower(
+    role: :follower(KeyDoubts {
       key_has_warning: key_solution.doubt() is not none,
       lost_shared: loses_shared(pairs, own.kept, key),
-    ),
+    }),
   }
 
   if solution.doubt() is none {

@@ -15,7 +15,7 @@ pub proof fn labels_are_ignored(
   box: LayoutBox,
   tolerance: Microns,
 ) {
-  require pairs.size <= 12, are_same_marks(pairs, renamed)
+  require is_small(pairs), are_same_marks(pairs, renamed)
   claim if solve(pairs, box, tolerance) returns outcome {
     if solve(renamed, box, tolerance) returns renamed_outcome {
       if outcome is :solved(solution) and solution.doubt() is none {
@@ -38,7 +38,7 @@ pub spec fn has_good_marks(solution: Solution) -> Bool {
 }
 
 pub proof fn labels_keep_fit(pairs: [Pair], renamed: [Pair], box: LayoutBox, tolerance: Microns) {
-  require pairs.size <= 12, are_same_marks(pairs, renamed)
+  require is_small(pairs), are_same_marks(pairs, renamed)
   claim if solve(pairs, box, tolerance) returns outcome {
     if solve(renamed, box, tolerance) returns renamed_outcome {
       if outcome is :solved(solution) and has_good_marks(solution) {
@@ -79,7 +79,7 @@ spec fn is_clear_winner(kept: [Pair], pairs: [Pair], tolerance: Microns) -> Bool
 }
 
 proof fn trusted_is_winner(pairs: [Pair], box: LayoutBox, tolerance: Microns) {
-  require pairs.size <= 12
+  require is_small(pairs)
   claim if solve(pairs, box, tolerance) returns outcome {
     if outcome is :solved(solution) and has_good_marks(solution) {
       is_clear_winner(solution.kept, pairs, tolerance)
@@ -88,7 +88,7 @@ proof fn trusted_is_winner(pairs: [Pair], box: LayoutBox, tolerance: Microns) {
 }
 
 proof fn winner_is_kept(kept: [Pair], pairs: [Pair], box: LayoutBox, tolerance: Microns) {
-  require pairs.size <= 12, is_clear_winner(kept, pairs, tolerance)
+  require is_small(pairs), is_clear_winner(kept, pairs, tolerance)
   claim if solve(pairs, box, tolerance) returns outcome {
     outcome is :solved(solution) and solution.kept == kept and solution.flagged.is_empty()
   }

@@ -42,8 +42,8 @@ pub proof fn labels_are_ignored(
   box: LayoutBox,
   tolerance: Microns,
 ) {
-  require scan.key.size <= 12, are_renamed(scan.key, renamed.key, names)
-  require scan.own.size <= 12, are_renamed(scan.own, renamed.own, names)
+  require is_small(scan.key), are_renamed(scan.key, renamed.key, names)
+  require is_small(scan.own), are_renamed(scan.own, renamed.own, names)
   require keeps_apart(scan.own, scan.key, names)
   claim gets_same_advice(scan, renamed, name, limit, box, tolerance)
 
@@ -82,8 +82,8 @@ pub proof fn motion_is_ignored(
   box: LayoutBox,
   tolerance: Microns,
 ) {
-  require scan.key.size <= 12, fit.are_moved(scan.key, moved.key, motion)
-  require scan.own.size <= 12, fit.are_moved(scan.own, moved.own, motion)
+  require is_small(scan.key), fit.are_moved(scan.key, moved.key, motion)
+  require is_small(scan.own), fit.are_moved(scan.own, moved.own, motion)
   claim gets_same_advice(scan, moved, name, limit, box, tolerance)
 
   plate.motion_keeps_marks(scan.key, moved.key, motion, box, tolerance)
@@ -145,7 +145,7 @@ proof fn same_placing_same_advice(
   box: LayoutBox,
   tolerance: Microns,
 ) {
-  require second.key.size <= 12, second.own.size <= 12
+  require is_small(second.key), is_small(second.own)
   claim if is_placed_alike(first, second, box, tolerance) {
     gets_same_advice(first, second, name, limit, box, tolerance)
   }
