@@ -1,5 +1,5 @@
 // Decides what to tell the operator about one plate.
-part moving, renaming
+part moving, renaming, unwarned
 
 import ./correction { Correction, is_within_limits, resizes_back, shifts_back, turns_back }
 import ./exhaustive { agrees, beats, is_rival }
@@ -43,32 +43,23 @@ pub type Outcome = solved(Solution) | unsolvable(Unsolvable)
 // that constant fails the proofs, and doesn't change what they say.
 pub spec fn is_small(pairs: [Pair]) -> Bool { pairs.size <= 12 }
 
-// Marks are dropped only if the best consensus meets the three-mark rule. The next best won't do,
-// since it may have a smudge in place of a good mark. Otherwise all are kept, and the far ones are
-// flagged.
 pub fn solve(pairs: [Pair], box: LayoutBox, tolerance: Microns) -> Outcome {
+  // A plate is unsolvable if it breaks the three-mark rule, and otherwise only if its best fit is a
+  // point. The reason that's given is true.
   claim (result is :unsolvable(:breaks_rule(_))) == not meets_three_mark_rule(pairs)
-  claim if result is :unsolvable(:breaks_rule(defect)) { marks.has_defect(pairs, defect) }
-  claim if result is :unsolvable(:no_fit) { fit.shrinks_to_point(pairs) }
+  claim if result is :unsolvable(reason) { is_true_of(reason, pairs) }
+
+  // Each mark is kept or dropped. The kept ones meet the three-mark rule, and agree unless some are
+  // flagged.
   claim if result is :solved(solution) {
-    meets_three_mark_rule(solution.kept)
-      and is_balanced(exact(solution.fitted), solution.kept)
-      and shifts_back(solution.correction, solution.fitted, box.pivot)
-      and turns_back(solution.correction.turn, solution.fitted)
-      and resizes_back(solution.correction, solution.fitted)
+    accounts_for_marks(solution, pairs, tolerance)
+      and meets_three_mark_rule(solution.kept)
+      and if solution.flagged.is_empty() { agrees(solution.kept, pairs, tolerance) }
   }
 
-  claim result is not :unsolvable(:key_has_no_fit)
-  claim if result is :solved(solution) { solution.role is :alone and solution.gap is none }
-  claim if result is :solved(solution) { fit.is_proper(exact(solution.fitted)) }
-  claim if result is :solved(solution) { records_its_marks(solution, pairs, box, tolerance) }
-  claim if result is :solved(solution) { accounts_for_marks(solution, pairs, tolerance) }
-
-  // The corrections depend on the kept marks alone, and those agree unless some are flagged.
-  claim if result is :solved(solution) {
-    exact(solution.fitted) == best_fit(solution.kept)
-      and solution.correction == correction.undo(solution.fitted, box.pivot)
-      and if solution.flagged.is_empty() { agrees(solution.kept, pairs, tolerance) }
+  // Nothing is dropped if all of the marks agree.
+  claim if meets_three_mark_rule(pairs) and agrees(pairs, pairs, tolerance) {
+    result is :solved(solution) and solution.kept == pairs
   }
 
   // On a small plate, marks are never dropped in favor of a worse set than one that agrees.
@@ -87,29 +78,31 @@ pub fn solve(pairs: [Pair], box: LayoutBox, tolerance: Microns) -> Outcome {
     }
   }
 
-  // On any plate, nothing is dropped if all the marks agree, and only a limit or their span can
-  // bring a warning.
-  claim if meets_three_mark_rule(pairs) and agrees(pairs, pairs, tolerance) {
-    result is :solved(solution)
-      and solution.kept == pairs
-      and (solution.doubt() is none)
-        == (is_within_limits(solution.correction) and spans_half(pairs, box))
-  }
-
-  // Corrections come without a warning just when they rest on most of the marks and on no far one,
-  // those marks were the clear choice and span half of the layout, and a press could be set by
-  // them.
+  // The corrections undo the least-squares fit of the kept marks.
   claim if result is :solved(solution) {
-    (solution.doubt() is none)
-      == (2 * solution.kept.size > pairs.size
-        and solution.kept.all(pair => is_within(tolerance, exact(solution.fitted), pair))
-        and is_clear_choice(solution.kept, pairs, tolerance)
-        and spans_half(solution.kept, box)
-        and is_within_limits(solution.correction))
+    is_balanced(exact(solution.fitted), solution.kept)
+      and shifts_back(solution.correction, solution.fitted, box.pivot)
+      and turns_back(solution.correction.turn, solution.fitted)
+      and resizes_back(solution.correction, solution.fitted)
   }
 
+  // It gets a warning just when there's a reason for one, and the warning is for the first.
   claim if result is :solved(solution) {
     solution.doubt() == first_reason(solution, pairs, box, tolerance)
+  }
+
+  // Those are the user's rules. These last two only serve other proofs. The first lets a plate be
+  // given another role under a key, and the second lets two scans be compared.
+  claim if result is :solved(solution) {
+    solution.role is :alone
+      and solution.gap is none
+      and fit.is_proper(exact(solution.fitted))
+      and records_its_marks(solution, pairs, box, tolerance)
+  }
+
+  claim if result is :solved(solution) {
+    exact(solution.fitted) == best_fit(solution.kept)
+      and solution.correction == correction.undo(solution.fitted, box.pivot)
   }
 
   // A plate that breaks the three-mark rule has no set that meets it.
@@ -127,6 +120,31 @@ pub fn solve(pairs: [Pair], box: LayoutBox, tolerance: Microns) -> Outcome {
   if marks.three_mark_defect(pairs) is some(defect) { return :unsolvable(:breaks_rule(defect)) }
 
   proof fit.three_marks_have_fit(pairs)
+  Selection { fitted, kept, flagged, dropped, has_rival } =
+    select_marks(pairs, tolerance) else return :unsolvable(:no_fit)
+  correction = correction.undo(fitted, box.pivot)
+  is_narrow = marks.is_narrow(kept, box)
+  solution = Solution { fitted, correction, kept, flagged, dropped, has_rival, is_narrow }
+
+  // The claim on the warning follows from these two.
+  prove records_its_marks(solution, pairs, box, tolerance)
+  prove solution.kept.size + solution.dropped.size == pairs.size
+  :solved(solution)
+}
+
+// The marks to fit, and their fit. The fields are as in a Solution.
+data Selection {
+  fitted: Fit,
+  kept: List<Pair>,
+  flagged: List<Pair> = [],
+  dropped: List<Pair> = [],
+  has_rival: Bool = false,
+}
+
+// Marks are dropped only if the best consensus meets the three-mark rule. The next best won't do,
+// since it may have a smudge in place of a good mark. Otherwise all are kept, and the far ones are
+// flagged. Returns none if they have no fit.
+fn select_marks(pairs: [Pair], tolerance: Microns) -> Selection? {
   overall = fit.least_squares(pairs)
   prove if agrees(pairs, pairs, tolerance) {
     overall is some(whole)
@@ -134,12 +152,7 @@ pub fn solve(pairs: [Pair], box: LayoutBox, tolerance: Microns) -> Outcome {
   }
 
   if overall is some(fitted) and split(pairs, fitted, tolerance).far.is_empty() {
-    return :solved(Solution {
-      fitted,
-      correction: correction.undo(fitted, box.pivot),
-      kept: pairs,
-      is_narrow: marks.is_narrow(pairs, box),
-    })
+    return Selection { fitted, kept: pairs }
   }
 
   best = outliers.find_consensus(pairs, tolerance)
@@ -148,41 +161,25 @@ pub fn solve(pairs: [Pair], box: LayoutBox, tolerance: Microns) -> Outcome {
     has_rival =
       pairs.size <= max_marks_for_all_sets and exhaustive.has_rival(found, pairs, tolerance)
     Consensus { fitted, kept, dropped } = found
-    return :solved(Solution {
-      fitted,
-      correction: correction.undo(fitted, box.pivot),
-      kept,
-      dropped,
-      has_rival,
-      is_narrow: marks.is_narrow(kept, box),
-    })
+    return Selection { fitted, kept, dropped, has_rival }
   }
 
-  fitted = overall else return :unsolvable(:no_fit)
-  flagged = split(pairs, fitted, tolerance).far
-  :solved(Solution {
-    fitted,
-    correction: correction.undo(fitted, box.pivot),
-    kept: pairs,
-    flagged,
-    is_narrow: marks.is_narrow(pairs, box),
-  })
+  fitted = try overall
+  Selection { fitted, kept: pairs, flagged: split(pairs, fitted, tolerance).far }
+}
+
+spec fn is_true_of(reason: Unsolvable, pairs: [Pair]) -> Bool {
+  match reason {
+    :breaks_rule(defect) => marks.has_defect(pairs, defect)
+    :no_fit => fit.shrinks_to_point(pairs)
+    :key_has_no_fit => false  // A plate that's solved alone has no key.
+  }
 }
 
 // Whether `set` meets the three-mark rule, and beats each set that agrees but doesn't meet it.
 spec fn beats_every_line(set: [Pair], pairs: [Pair], tolerance: Microns) -> Bool {
   meets_three_mark_rule(set) and every line: List<Pair> {
     if agrees(line, pairs, tolerance) and not meets_three_mark_rule(line) { beats(set, line) }
-  }
-}
-
-// Whether no other marks could have been kept with nearly as good a reason. A large plate's sets
-// aren't all tried, so it has to keep three quarters of its marks.
-spec fn is_clear_choice(kept: [Pair], pairs: [Pair], tolerance: Microns) -> Bool {
-  if is_small(pairs) {
-    every set: List<Pair> { not is_rival(set, kept, pairs, tolerance) }
-  } else {
-    4 * kept.size >= 3 * pairs.size
   }
 }
 
@@ -219,15 +216,15 @@ pub spec fn first_reason(
   }
 }
 
-// Whether what `doubt` reads about the marks is true of them. A key plate changes none of that.
-pub spec fn records_its_marks(
+// Whether `flagged`, `is_narrow` and `has_rival`, which `doubt` reads, are true of the marks. A key
+// plate changes none of that.
+spec fn records_its_marks(
   solution: Solution,
   pairs: [Pair],
   box: LayoutBox,
   tolerance: Microns,
 ) -> Bool {
-  solution.kept.size + solution.dropped.size == pairs.size
-    and solution.flagged.is_empty()
+  solution.flagged.is_empty()
       == solution.kept.all(pair => is_within(tolerance, exact(solution.fitted), pair))
     and solution.is_narrow == not spans_half(solution.kept, box)
     and solution.has_rival
