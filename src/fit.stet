@@ -1,6 +1,6 @@
 // The least-squares similarity fit. It's worked out in exact fractions, so that a result that's
 // halfway between two microns is seen to be a tie.
-part chaining, motion, optimal
+part proofs/fit_is_best, proofs/fit_moves_with_scan, proofs/fits_chain_and_invert
 
 import big { Integer }
 import vectors { vec2 }

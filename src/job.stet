@@ -1,5 +1,5 @@
 // Solves every plate of a print job, and leaves the wording to report.stet.
-part trust
+part proofs/trusted_marks_span_layout, proofs/verdicts_rest_on_shared_marks
 
 import ./fit { Microns }
 import ./geometry { LayoutBox, Position }

@@ -1,5 +1,5 @@
 // Decides what to tell the operator about one plate.
-part moving, renaming, unwarned
+part moving, renaming, proofs/unwarned_corrections_are_sound
 
 import ./correction { Correction, is_within_limits, resizes_back, shifts_back, turns_back }
 import ./exhaustive { agrees, beats, is_rival }

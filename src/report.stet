@@ -1,5 +1,5 @@
 // Words a job's answers for the press operator.
-part brief
+part proofs/brief_changes_nothing_else
 
 import big { Integer }
 import printf { replace_control_chars }

@@ -1,4 +1,4 @@
-// The proof that `least_squares` finds the best fit. None of this is built into the program.
+// The proof that `least_squares` finds the best fit.
 part of fit
 
 // Any shift, turn and change of size whose numbers are fractions, laid out as in a Fit.

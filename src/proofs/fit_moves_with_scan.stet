@@ -1,5 +1,4 @@
-// The proof that a fit moves with the scan, and that its distances stay the same. None of this is
-// built into the program.
+// The proof that a fit moves with the scan, and that its distances stay the same.
 part of fit
 
 // Whether `moved` is the same mark, after `motion` has been applied to the scan with no rounding.

@@ -1,5 +1,4 @@
 // The proof that `--brief` changes only the plates that are in register, and never the exit code.
-// None of this is built into the program.
 part of report
 
 // Whether the two sections count alike for the exit code, and are the same unless it's in register.

@@ -1,5 +1,4 @@
-// What it means to follow one fit by another, or to undo one. None of this is built into the
-// program.
+// What it means to follow one fit by another, or to undo one.
 part of fit
 
 // Where `s` puts the point (x, y) / scale, times that scale and the divisor.
