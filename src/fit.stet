@@ -15,6 +15,17 @@ pub const nanometers_per_micron = 1000
 // (a * x - b * y + offset_x, b * x + a * y + offset_y) / divisor.
 pub data Fit { a: Integer, b: Integer, offset_x: Integer, offset_y: Integer, divisor: Integer }
 
+pub proof fn same_fit(a: Fit, b: Fit) {
+  require exact(a) == exact(b)
+  claim a == b
+
+  a.a.equals_by_value(b.a)
+  a.b.equals_by_value(b.b)
+  a.offset_x.equals_by_value(b.offset_x)
+  a.offset_y.equals_by_value(b.offset_y)
+  a.divisor.equals_by_value(b.divisor)
+}
+
 // Totals over the pairs, in nanometers. The products are of a reference position with itself
 // (`squares`) and with its scanned position (`dots` and `crosses`).
 data Sums {

@@ -1,11 +1,9 @@
 // Decides what to tell the operator about one plate.
-part moving, renaming, proofs/unwarned_corrections_are_sound
+part proofs/good_marks_are_clear_winner, proofs/unwarned_corrections_are_sound
 
 import ./correction { Correction, is_within_limits, resizes_back, shifts_back, turns_back }
 import ./exhaustive { agrees, beats, is_rival }
-import ./fit {
-  Fit, Microns, are_moved, best_fit, exact, has_fit, is_balanced, is_within, squared_error,
-}
+import ./fit { Fit, Microns, best_fit, exact, has_fit, is_balanced, is_within, squared_error }
 import ./gap { Gap }
 import ./geometry { LayoutBox }
 import ./marks { Defect, Pair, meets_three_mark_rule, spans_half }

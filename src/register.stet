@@ -1,12 +1,13 @@
 // Brings each plate into register with a key plate, which is left alone.
-part sharing, steady
+part proofs/key_counts_shared_marks, proofs/labels_are_ignored
+part proofs/same_placing_same_advice, proofs/scan_position_is_ignored
 
 import ./correction { resizes_back, shifts_back, turns_back }
 import ./fit { Fit, Microns, Similarity, exact, is_proper }
 import ./gap
 import ./geometry { LayoutBox, Position }
 import ./marks { Pair }
-import ./plate { KeyDoubts, Outcome, Solution, first_reason, has_good_marks, is_small }
+import ./plate { KeyDoubts, Outcome, Solution, first_reason }
 
 pub data Key {
   name: Text,
