@@ -144,6 +144,8 @@ data Selection {
 // flagged. Returns none if they have no fit.
 fn select_marks(pairs: [Pair], tolerance: Microns) -> Selection? {
   overall = fit.least_squares(pairs)
+
+  // The claims on `solve` are proved through this code, and they need both of its steps.
   prove if agrees(pairs, pairs, tolerance) {
     overall is some(whole)
       and pairs.filter(pair => is_within(tolerance, exact(whole), pair)) == pairs

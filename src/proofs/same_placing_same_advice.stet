@@ -2,6 +2,8 @@
 // on labels and on the scan's position both end with it.
 part of register
 
+import ../plate { has_good_marks, is_small }
+
 // The paired marks of a key and of one other plate.
 data Scan { key: List<Pair>, own: List<Pair> }
 
@@ -71,19 +73,18 @@ proof fn same_placing_same_advice(
       and solve_other(first.own, first_key, box, tolerance) returns :solved(own)
       and solve_other(second.own, second_key, box, tolerance) returns after
       and own.doubt() is none {
-    prove plate.solve(first.key, box, tolerance) is :solved(alone) and has_good_marks(alone)
-    prove plate.solve(first.own, box, tolerance) is :solved(alone) and has_good_marks(alone)
-    prove plate.solve(second.key, box, tolerance) returns _
-    prove plate.solve(second.own, box, tolerance) returns _
-    prove plate.solve(first.key, box, tolerance) returns _
-    prove plate.solve(first.own, box, tolerance) returns _
-    prove plate.solve(second.key, box, tolerance) is :solved(alone) and has_good_marks(alone)
-    prove plate.solve(second.own, box, tolerance) is :solved(alone) and has_good_marks(alone)
+    // `is_placed_alike` only speaks of plates that are solved alone and have good marks. This shows
+    // that it applies.
+    both_are_solved_alone(first, name, limit, box, tolerance)
+    both_are_solved_alone(second, name, limit, box, tolerance)
     if first_key.outcome is :solved(key)
         and second_key.outcome is :solved(other_key)
         and after is :solved(other) {
+      // The counts of shared labels are the same, so neither scan gets a warning for those.
       key_counts_its_marks(first.own, own.kept, first_key, first.key, key.kept)
       key_counts_its_marks(second.own, other.kept, second_key, second.key, other_key.kept)
+
+      // The placings are the same Fit, so they give the same corrections and the same gap.
       prove place_on_layout(own.fitted, key.fitted) returns _
       prove place_on_layout(other.fitted, other_key.fitted) returns _
       fit.same_fit(
@@ -93,5 +94,27 @@ proof fn same_placing_same_advice(
       prove other.correction == own.correction
       prove other.gap == own.gap
     }
+  }
+}
+
+// Solving a plate under a key solves each of them alone, and it has no warning only if both have
+// good marks.
+proof fn both_are_solved_alone(
+  scan: Scan,
+  name: Text,
+  limit: Microns,
+  box: LayoutBox,
+  tolerance: Microns,
+) {
+  claim if Key(name, scan.key, box, tolerance, limit) returns key
+      and solve_other(scan.own, key, box, tolerance) returns outcome {
+    plate.solve(scan.key, box, tolerance) returns _
+      and plate.solve(scan.own, box, tolerance) returns _
+      and if outcome is :solved(solution) and solution.doubt() is none {
+        plate.solve(scan.key, box, tolerance) is :solved(held)
+          and has_good_marks(held)
+          and plate.solve(scan.own, box, tolerance) is :solved(own)
+          and has_good_marks(own)
+      }
   }
 }

@@ -2,6 +2,10 @@
 // if it comes without a warning.
 part of register
 
+import ../exhaustive { agrees, is_rival }
+import ../fit { best_fit, is_within, squared_error }
+import ../marks { spans_half }
+import ../plate { has_good_marks, is_clear_winner, is_small }
 import ../rounding
 
 pub proof fn scan_position_is_ignored(
