@@ -3,7 +3,7 @@ part proofs/good_marks_are_clear_winner, proofs/unwarned_corrections_are_sound
 
 import ./correction { Correction, is_within_limits, resizes_back, shifts_back, turns_back }
 import ./exhaustive { agrees, beats, is_rival }
-import ./fit { Fit, Microns, best_fit, exact, has_fit, is_balanced, is_within, squared_error }
+import ./fit { Fit, Microns, best_fit, exact, has_fit, is_balanced, is_within }
 import ./gap { Gap }
 import ./geometry { LayoutBox }
 import ./marks { Defect, Pair, meets_three_mark_rule, spans_half }

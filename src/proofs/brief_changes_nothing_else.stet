@@ -34,7 +34,6 @@ proof fn brief_keeps_section(answer: Answer) {
   if section_for(answer, false) returns full
       and answer.outcome is :solved(solution)
       and solution.gap?.verdict == Verdict.in_register {
-    prove reports_on(full, answer, false)
     verdict_is_shown(full.lines, solution)
   }
 }

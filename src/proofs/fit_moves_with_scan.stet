@@ -47,6 +47,8 @@ proof fn turn_keeps_products(
   claim inner(turned_v, turned_w) == inner(v, w) and outer(turned_v, turned_w) == outer(v, w)
 
   spec scale = motion.divisor * motion.divisor
+
+  // The turn multiplies each product by a² + b².
   prove scale * inner(turned_v, turned_w)
     == (motion.a * motion.a + motion.b * motion.b) * inner(v, w)
   prove scale * outer(turned_v, turned_w)

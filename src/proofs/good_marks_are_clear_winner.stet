@@ -40,5 +40,6 @@ pub proof fn winner_is_kept(kept: [Pair], pairs: [Pair], box: LayoutBox, toleran
     exhaustive.rival_or_beaten(set, kept, pairs, tolerance)
   }
 
+  // So the claim on `solve` applies, that far marks are dropped and not flagged.
   prove beats_every_line(kept, pairs, tolerance)
 }

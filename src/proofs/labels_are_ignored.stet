@@ -117,7 +117,6 @@ proof fn labels_keep_fit(pairs: [Pair], renamed: [Pair], box: LayoutBox, toleran
         same_marks_span_alike(solution.kept, twin(solution.kept, renamed, tolerance), box)
         if renamed_outcome is :solved(other) {
           fit.same_fit(solution.fitted, other.fitted)
-          prove other.correction == solution.correction
           prove has_good_marks(other)
         }
       }

@@ -30,6 +30,7 @@ pub proof fn scan_position_is_ignored(
       and has_good_marks(own)
       and plate.solve(moved.key, box, tolerance) returns :solved(moved_key)
       and plate.solve(moved.own, box, tolerance) returns :solved(moved_own) {
+    // The plates keep the same marks, so as many are kept on both.
     motion_keeps_count(own.kept, key.kept, moved_own.kept, moved_key.kept, motion)
     s = exact(key.fitted)
     fit.motion_cancels(

@@ -41,11 +41,4 @@ proof fn paired_labels_are_shared(scanned: Marks, other: Marks, layout: Marks) {
     pairing.pairs.count(pair => other.has(pair.label))
       == register.shared_count(pairing.pairs, other_pairing.pairs)
   }
-
-  if marks.pair_up(scanned, layout) returns pairing
-      and marks.pair_up(other, layout) returns other_pairing {
-    prove every pair in pairing.pairs {
-      other.has(pair.label) == other_pairing.pairs.any(twin => twin.label == pair.label)
-    }
-  }
 }
