@@ -1,4 +1,4 @@
-// Solves every plate of a print job, and leaves the wording to report.stet.
+// Solves the plates of a print job, and leaves the wording to report.stet.
 part proofs/trusted_marks_span_layout, proofs/verdicts_rest_on_shared_marks
 
 import ./fit { Microns }
@@ -11,7 +11,14 @@ import ./register { Key }
 pub data KeyChoice { name: Text, limit: Microns }
 
 // What every plate is solved against.
-pub data Setup { layout: Marks, box: LayoutBox, tolerance: Microns, key: Key? }
+pub type Setup {
+  pub readonly layout: Marks,
+  pub readonly box: LayoutBox,
+  pub readonly tolerance: Microns,
+  pub readonly key: Key?,
+}
+  // The key gets no verdict, since the other plates are measured from it.
+  claim if @key is some(key) and key.outcome is :solved(solution) { solution.gap is none }
 
 // All that there is to tell about one plate.
 pub type Answer {
@@ -20,41 +27,29 @@ pub type Answer {
   pub readonly unpaired: List<Text>,  // the labels that the layout doesn't have
   pub readonly outcome: Outcome,
 }
-  // A plate with a verdict has no warning and no flagged mark, so `--brief` can't hide either.
-  claim has_no_warning_beside_gap(@outcome)
+  // A plate with a verdict has no flagged mark, so `--brief` can't hide one.
+  claim has_no_flag_beside_verdict(@outcome)
 
-spec fn has_no_warning_beside_gap(outcome: Outcome) -> Bool {
-  if outcome is :solved(solution) and solution.gap is not none { solution.doubt() is none }
+spec fn has_no_flag_beside_verdict(outcome: Outcome) -> Bool {
+  if outcome is :solved(solution) and solution.gap is not none { solution.flagged.is_empty() }
 }
 
-pub data SolvedJob { setup: Setup, answers: List<Answer> }
-
-pub fn solve(
+pub fn Setup.new(
   plates: Map<Text, Marks>,
   take layout: Marks,
   tolerance: Microns,
   choice: KeyChoice? = none,
-) -> SolvedJob {
+) -> Setup {
   require not layout.is_empty()
   require if choice is some(chosen) { plates.has(chosen.name) }
-  claim is_setup_for(result.setup, plates, layout, tolerance, choice)
-
-  // Each plate has its own answer, in order.
-  claim result.answers.size == plates.size
-  claim every i, entry in plates.entry_list() {
-    is_answer_for(result.answers[i], entry.key, entry.value, result.setup)
-  }
+  claim is_setup_for(result, plates, layout, tolerance, choice)
 
   box = geometry.box_around(layout.values())
   key = choice.map(chosen => {
     Key(chosen.name, marks.pair_up(plates[chosen.name], layout).pairs, box, tolerance, chosen.limit)
   })
 
-  setup = Setup { layout, box, tolerance, key }
-
-  var answers = List<Answer>()
-  for name, scanned in plates { answers.push(answer_for(name, scanned, setup)) }
-  SolvedJob { setup, answers }
+  Setup { layout, box, tolerance, key }
 }
 
 // Whether the setup has the layout, its box, the tolerance and the key that the operator gave.
@@ -83,24 +78,16 @@ spec fn is_setup_for(
     }
 }
 
-spec fn is_answer_for(answer: Answer, name: Str, scanned: Marks, setup: Setup) -> Bool {
-  opaque
-  answer.name == name
-    and answer.mark_count == scanned.size
-    and marks.pair_up(scanned, setup.layout) returns _
-    and if marks.pair_up(scanned, setup.layout) returns pairing {
-      answer.unpaired == pairing.unpaired
-        and outcome_for(name, pairing.pairs, setup) returns _
-        and answer.outcome == outcome_for(name, pairing.pairs, setup)
-    }
-}
+pub fn Setup.solve(self, name: Str, scanned: Marks) -> Answer {
+  claim result.name == name and result.mark_count == scanned.size
+  claim if marks.pair_up(scanned, @layout) returns pairing {
+    result.unpaired == pairing.unpaired and result.outcome == outcome_for(name, pairing.pairs, self)
+  }
 
-fn answer_for(name: Str, scanned: Marks, setup: Setup) -> Answer {
-  proved require if setup.key is some(key) { has_no_warning_beside_gap(key.outcome) }
-  claim is_answer_for(result, name, scanned, setup)
-
-  marks.Pairing { pairs, unpaired } = marks.pair_up(scanned, setup.layout)
-  Answer { name, mark_count: scanned.size, unpaired, outcome: outcome_for(name, pairs, setup) }
+  marks.Pairing { pairs, unpaired } = marks.pair_up(scanned, @layout)
+  outcome = outcome_for(name, pairs, self)
+  prove has_no_flag_beside_verdict(outcome)
+  Answer { name, mark_count: scanned.size, unpaired, outcome }
 }
 
 fn outcome_for(name: Str, pairs: [Pair], setup: Setup) -> Outcome {

@@ -5,7 +5,7 @@ import system
 import unicode
 import ./fit { Microns }
 import ./input { InputError }
-import ./job { KeyChoice }
+import ./job { KeyChoice, Setup }
 import ./report { Report }
 
 const default_register_limit = 100  // in microns
@@ -45,17 +45,18 @@ fn read_file<T: Owned>(file: cli.File, parse: fn(Str) -> T fails InputError) -> 
 }
 
 fn run(options: Options) -> Report {
-  // The report is on the job that was solved, and that's the one in the files and the options.
+  // The report is on just what the files and the options say.
   claim if succeeds {
-    any report.build(solved, is_brief) returned built {
+    any report.build(plates, setup, is_brief) returned built {
       identical(result, built)
         and is_brief == options.brief
-        and any job.solve(plates, layout, tolerance, choice) returned answered {
-          identical(solved, answered)
+        and (any input.read_plates(_) returned marks_read { identical(plates, marks_read) })
+        and any Setup.new(setup_plates, layout, tolerance, choice) returned made {
+          identical(setup, made)
+            and identical(setup_plates, plates)
             and tolerance == options.tolerance
             and choice?.name == options.key.map(name => unicode.trim(name))
             and (if choice is some(chosen) { chosen.limit == (options.register else 100) })
-            and (any input.read_plates(_) returned marks_read { identical(plates, marks_read) })
             and any input.read_layout(_) returned layout_read { identical(layout, layout_read) }
         }
     }
@@ -69,7 +70,7 @@ fn run(options: Options) -> Report {
     fail InputError { message: "{options.marks.text()}: there's no plate \"{chosen.name}\"" }
   }
 
-  report.build(job.solve(plates, layout, options.tolerance, choice), options.brief)
+  report.build(plates, Setup(plates, layout, options.tolerance, choice), options.brief)
 }
 
 fn complain(exit: Exit, message: Str) -> u8 {

@@ -7,8 +7,8 @@ import ./correction { Correction }
 import ./fit { Fit }
 import ./gap { Gap, Verdict }
 import ./geometry { Millimeters, Position }
-import ./job { Answer, SolvedJob }
-import ./marks { Defect, Pair }
+import ./job { Answer, Setup }
+import ./marks { Defect, Marks, Pair }
 import ./plate { Doubt, Solution, Unsolvable }
 
 // Some lines of the report, which a blank line sets apart from the rest.
@@ -16,16 +16,25 @@ pub data Section { lines: List<Text>, is_trusted: Bool }
 
 pub data Report { heading: List<Text>, plates: List<Section> }
 
-pub fn build(solved: SolvedJob, is_brief: Bool = false) -> Report {
-  claim result.heading == heading_lines(solved.setup.box.pivot, solved.setup.key?.name)
+// Each answer is worded as soon as it's given, since holding them all takes twice the memory.
+pub fn build(plates: Map<Text, Marks>, setup: Setup, is_brief: Bool = false) -> Report {
+  claim result.heading == heading_lines(setup.box.pivot, setup.key?.name)
 
-  // Each plate has its own section, in order.
-  claim result.plates.size == solved.answers.size
-  claim every i, answer in solved.answers { reports_on(result.plates[i], answer, is_brief) }
+  // Each plate has its own section, in order. Naming `section_for` lets a proof compare two
+  // reports.
+  claim result.plates.size == plates.size
+  claim every i, entry in plates.entry_list() {
+    setup.solve(entry.key, entry.value) returns _
+      and if setup.solve(entry.key, entry.value) returns answer {
+        reports_on(result.plates[i], answer, is_brief)
+          and section_for(answer, is_brief) returns _
+          and result.plates[i] == section_for(answer, is_brief)
+      }
+  }
 
   Report {
-    heading: heading_lines(solved.setup.box.pivot, solved.setup.key?.name),
-    plates: solved.answers.map(answer => section_for(answer, is_brief)),
+    heading: heading_lines(setup.box.pivot, setup.key?.name),
+    plates: plates.map((name, scanned) => section_for(setup.solve(name, scanned), is_brief)),
   }
 }
 

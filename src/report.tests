@@ -2,7 +2,6 @@ import random
 import ./fit { Microns }
 import ./geometry { Point }
 import ./job { KeyChoice }
-import ./marks { Marks }
 import ./model { Model }
 import ./samples { at, doubtful_marks, mark, stretched_marks }
 
@@ -19,13 +18,13 @@ fn input_for(plates: [List<Pair>]) -> (Map<Text, Marks>, Marks) {
 
 fn report_for(pairs: [Pair]) -> Report {
   (scans, layout) = input_for([copy pairs])
-  build(job.solve(scans, layout, 50))
+  build(scans, Setup(scans, layout, 50))
 }
 
 // Reports on a key and the plates that follow it.
 fn key_report(plates: [List<Pair>], limit: Microns = 100, is_brief: Bool = false) -> Report {
   (scans, layout) = input_for(plates)
-  build(job.solve(scans, layout, 50, KeyChoice { name: "0", limit }), is_brief)
+  build(scans, Setup(scans, layout, 50, KeyChoice { name: "0", limit }), is_brief)
 }
 
 // Shifts the plate by up to `most` mm, and turns and resizes it by up to that much in a meter.
@@ -142,7 +141,7 @@ test "marks that aren't in the layout don't count toward a quarter" {
 
   var (scans, layout) = input_for([pairs])
   for i in 0..8 { scans["0"]["extra {i}"] = at(0, 0) }
-  section = build(job.solve(scans, layout, 50)).plates[0]
+  section = build(scans, Setup(scans, layout, 50)).plates[0]
   expect section.lines[0] == "0: fitted to {count - smudged_count} of {count + 8} marks"
   expect section.is_trusted == is_trusted
 }

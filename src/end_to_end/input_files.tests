@@ -1,7 +1,7 @@
 // The files that are read, and those that are refused.
 import server/scenarios { CommandResult, run_command }
 import ../input
-import ../job
+import ../job { Setup }
 import ../main {
   corners_and_bottom_middle, inset_corners, plain_heading, refusal, shifted, with_files,
 }
@@ -86,6 +86,6 @@ test "damaged input is refused or reported on" (position: u16, new_byte: u8?) {
   index = Int(position) % bytes.size
   if new_byte is some(byte) { bytes[index] = byte } else { bytes.truncate(index) }
   plates = input.read_plates(bytes.utf8_lossy()) catch _ { return }
-  solved = job.solve(plates, input.read_layout(corners_and_bottom_middle), 50)
-  expect report.build(solved).text().starts_with(plain_heading())
+  setup = Setup(plates, input.read_layout(corners_and_bottom_middle), 50)
+  expect report.build(plates, setup).text().starts_with(plain_heading())
 }

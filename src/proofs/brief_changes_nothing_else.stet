@@ -7,21 +7,19 @@ spec fn is_same_unless_in_register(full: Section, brief: Section) -> Bool {
     and (brief == full or full.lines.has("  verdict  in register"))
 }
 
-// `job.solve` isn't told of `--brief`, so both reports are on the same answers.
-pub proof fn brief_changes_nothing_else(solved: SolvedJob) {
-  claim if build(solved, false) returns full and build(solved, true) returns brief {
+// A Setup isn't told of `--brief`, so both reports are on the same answers.
+pub proof fn brief_changes_nothing_else(plates: Map<Text, Marks>, setup: Setup) {
+  claim if build(plates, setup, false) returns full and build(plates, setup, true) returns brief {
     brief.heading == full.heading
       and brief.is_trusted() == full.is_trusted()
-      and every i in 0..solved.answers.size {
-        is_same_unless_in_register(full.plates[i], brief.plates[i])
-      }
+      and every i in 0..plates.size { is_same_unless_in_register(full.plates[i], brief.plates[i]) }
   }
 
-  if build(solved, false) returns full and build(solved, true) returns brief {
-    prove every i, answer in solved.answers {
+  if build(plates, setup, false) returns full and build(plates, setup, true) returns brief {
+    prove every i, entry in plates.entry_list() {
       is_same_unless_in_register(full.plates[i], brief.plates[i])
     } by {
-      brief_keeps_section(answer)
+      if setup.solve(entry.key, entry.value) returns answer { brief_keeps_section(answer) }
     }
   }
 }

@@ -6,56 +6,21 @@ pub proof fn trusted_marks_span_layout(
   layout: Marks,
   tolerance: Microns,
   choice: KeyChoice?,
-) {
-  require not layout.is_empty()
-  require if choice is some(chosen) { plates.has(chosen.name) }
-  claim if solve(plates, layout, tolerance, choice) returns solved {
-    every answer in solved.answers { rests_on_wide_marks(answer, solved.setup, layout.values()) }
-  }
-
-  if solve(plates, layout, tolerance, choice) returns solved {
-    prove if solved.setup.key is some(key) and key.outcome.is_trusted() {
-      is_wide(key.outcome, solved.setup.box)
-    }
-
-    prove every i, entry in plates.entry_list() {
-      rests_on_wide_marks(solved.answers[i], solved.setup, layout.values())
-    } by {
-      trusted_answer_spans_layout(
-        solved.answers[i],
-        entry.key,
-        entry.value,
-        solved.setup,
-        layout.values(),
-      )
-    }
-  }
-}
-
-// Whether the plate has a warning or no fit, or else its kept marks reach halfway, and the key's do
-// too.
-spec fn rests_on_wide_marks(answer: Answer, setup: Setup, layout: [Position]) -> Bool {
-  if answer.outcome.is_trusted() {
-    reaches_halfway(answer.outcome, layout)
-      and if setup.key is some(key) { reaches_halfway(key.outcome, layout) }
-  }
-}
-
-proof fn trusted_answer_spans_layout(
-  answer: Answer,
-  name: Str,
-  scanned: Marks,
   setup: Setup,
-  layout: [Position],
+  name: Text,
 ) {
-  require is_answer_for(answer, name, scanned, setup)
-  require geometry.are_bounds_of(setup.box.bounds, layout)
-  require if setup.key is some(key) and key.outcome.is_trusted() { is_wide(key.outcome, setup.box) }
-  claim rests_on_wide_marks(answer, setup, layout)
+  require is_setup_for(setup, plates, layout, tolerance, choice), plates.has(name)
+  claim if setup.solve(name, plates[name]) returns answer and answer.outcome.is_trusted() {
+    reaches_halfway(answer.outcome, layout.values())
+      and if setup.key is some(key) { reaches_halfway(key.outcome, layout.values()) }
+  }
 
-  if answer.outcome.is_trusted() {
-    wide_reaches_halfway(answer.outcome, setup.box, layout)
-    if setup.key is some(key) { wide_reaches_halfway(key.outcome, setup.box, layout) }
+  if setup.solve(name, plates[name]) returns answer and answer.outcome.is_trusted() {
+    prove if setup.key is some(key) and key.outcome.is_trusted() { is_wide(key.outcome, setup.box) }
+    wide_reaches_halfway(answer.outcome, setup.box, layout.values())
+    if setup.key is some(key) {
+      wide_reaches_halfway(key.outcome, setup.box, layout.values())
+    }
   }
 }
 
