@@ -255,3 +255,12 @@ Tests try these on some inputs, but nothing proves them.
   warnings and its lines for marks, where no plate has over 12 paired marks.
 - `left` turns the plate by the printed angle.
 - No input crashes the program.
+
+## Where the code is
+- src/main.stet reads the options, and input.stet reads the files.
+- job.stet solves each plate. It calls plate.stet for a plate that's alone, and register.stet for one
+  under a key. report.stet then words the answers.
+- A claim about one function is at the top of it. The longer proofs are in src/proofs/, where each file
+  is named for what it proves. None of those is built into the program.
+- src/end_to_end/ has the tests of the whole command, with a file for each rule. A module's own tests are
+  next to it, and model.tests is a slow, plain solver that they compare with.
