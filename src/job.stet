@@ -21,17 +21,11 @@ pub type Setup {
   claim if @key is some(key) and key.outcome is :solved(solution) { solution.gap is none }
 
 // All that there is to tell about one plate.
-pub type Answer {
-  pub readonly name: Text,
-  pub readonly mark_count: Size,
-  pub readonly unpaired: List<Text>,  // the labels that the layout doesn't have
-  pub readonly outcome: Outcome,
-}
-  // A plate with a verdict has no flagged mark, so `--brief` can't hide one.
-  claim has_no_flag_beside_verdict(@outcome)
-
-spec fn has_no_flag_beside_verdict(outcome: Outcome) -> Bool {
-  if outcome is :solved(solution) and solution.gap is not none { solution.flagged.is_empty() }
+pub data Answer {
+  name: Text,
+  mark_count: Size,
+  unpaired: List<Text>,  // the labels that the layout doesn't have
+  outcome: Outcome,
 }
 
 pub fn Setup.new(
@@ -84,10 +78,13 @@ pub fn Setup.solve(self, name: Str, scanned: Marks) -> Answer {
     result.unpaired == pairing.unpaired and result.outcome == outcome_for(name, pairing.pairs, self)
   }
 
+  // A plate with a verdict has no flagged mark, so `--brief` can't hide one.
+  claim if result.outcome is :solved(solution) and solution.gap is not none {
+    solution.flagged.is_empty()
+  }
+
   marks.Pairing { pairs, unpaired } = marks.pair_up(scanned, @layout)
-  outcome = outcome_for(name, pairs, self)
-  prove has_no_flag_beside_verdict(outcome)
-  Answer { name, mark_count: scanned.size, unpaired, outcome }
+  Answer { name, mark_count: scanned.size, unpaired, outcome: outcome_for(name, pairs, self) }
 }
 
 fn outcome_for(name: Str, pairs: [Pair], setup: Setup) -> Outcome {

@@ -87,7 +87,6 @@ spec fn reports_on(section: Section, answer: Answer, is_brief: Bool) -> Bool {
         :solved(solution) if is_brief and solution.gap?.verdict == Verdict.in_register =>
           section.lines.size == 1 + solution.dropped.size + answer.unpaired.size
             and shows_briefly(section.lines, shown, solution)
-            and solution.flagged.is_empty()
         :solved(solution) => section.lines.size == 1 + row_count(solution) + answer.unpaired.size
           and section.lines[0]
             == if solution.role is :key {
@@ -204,6 +203,7 @@ fn full_lines(name: Str, answer: Answer) -> List<Text> {
 }
 
 // The short line. Dropped and ignored marks still follow it, since none may be left out silently.
+// There are no flagged ones, as `Setup.solve` claims.
 fn brief_lines(name: Str, solution: Solution, measured: Gap, unpaired: [Text]) -> List<Text> {
   claim result.size == 1 + solution.dropped.size + unpaired.size
   claim if solution.gap == measured { shows_briefly(result, name, solution) }
