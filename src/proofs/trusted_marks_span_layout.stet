@@ -17,6 +17,8 @@ pub proof fn trusted_marks_span_layout(
 
   if setup.solve(name, plates[name]) returns answer and answer.outcome.is_trusted() {
     prove if setup.key is some(key) and key.outcome.is_trusted() { is_wide(key.outcome, setup.box) }
+
+    // Neither the plate nor the key has a warning, so both are wide.
     wide_reaches_halfway(answer.outcome, setup.box, layout.values())
     if setup.key is some(key) {
       wide_reaches_halfway(key.outcome, setup.box, layout.values())
